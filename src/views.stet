@@ -1,0 +1,50 @@
+// The route where the app posts its screen views.
+import error
+import json { Json }
+import server/http { Request, Response, SignedIn }
+import server/rules
+import server/verbs { Verbs }
+import ./session { Session, SessionId, Version, View }
+import ./state { database, State }
+
+pub fn add_routes(edit router: http.Router<Text>) {
+  router.with(http.Options { caller_kinds: ["app"], max_body: 2_000_000 }, group => {
+    group.write("POST /views", post_views)
+  })
+}
+
+type Views = List<View> where 1 <= it.size <= 1_000
+data Batch is Json { session: SessionId, version: Version, views: Views }
+data Receipt is Json { added: Int, repeated: Int }
+
+fn post_views(caller: SignedIn<Text>, request: Request, batch: Batch) -> Response {
+  // A view's number already makes a retry harmless. Every phone is the same caller, so their
+  // idempotency keys could only collide.
+  app = rules.caller(caller).ignore_idempotency_key()
+  database.write(request, app, (state, _) => http.json_of(200, record(edit state, batch)))
+}
+
+// Saves all of the batch, or fails and saves none of it.
+fn record(edit state: State, batch: Batch) -> Receipt {
+  var session = state.sessions.get(batch.session) else Session(batch.version)
+  if session.version != batch.version {
+    fail error.conflict("This session belongs to another version.", code: "version_conflict")
+  }
+
+  var receipt = Receipt { added: 0, repeated: 0 }
+  for view in batch.views {
+    match session.record(view) {
+      :added => receipt.added += 1
+      :repeated => receipt.repeated += 1
+      :conflicting => {
+        fail error.conflict(
+          "View {view.sequence} already has another screen.",
+          code: "view_conflict",
+        )
+      }
+    }
+  }
+
+  if receipt.added > 0 { state.sessions.put(batch.session, session) }
+  receipt
+}
