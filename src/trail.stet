@@ -1,0 +1,78 @@
+// Walks a session outward from one of its views, and marks where numbers are missing.
+import ./session { Session, View }
+
+// `step` is how the sequence number changes from one view to the next.
+pub table Direction | step: Int {
+  before            | -1
+  after             | 1
+}
+
+// Returns the view at `start` and then those beyond it, nearest first. A none is a gap, which
+// stands for one or more missing numbers. Nothing shows that the end of a session is missing.
+pub fn walk(session: Session, start: Size, direction: Direction) -> List<View?> {
+  require start < session.views.size
+
+  // No view is skipped or made up.
+  claim result.size > 0 and result[0] == session.views[start]
+  claim result.filter_map(stop => stop) == match direction {
+    :before => session.views[..start + 1].reversed()
+    :after => session.views[start..]
+  }
+
+  claim joins_only_neighbors(result, direction)
+  claim has_only_real_gaps(result, session, direction)
+
+  // The way back ends at the session's real start, or else in a gap.
+  claim if direction is :before and result[result.size - 1] is some(view) { view.sequence == 1 }
+
+  views = session.views
+  proof all_in_order(session)
+  ahead = if direction is :before { views[..start + 1].reversed() } else { copy views[start..] }
+  var stops: List<View?> = [some(ahead[0])]
+  for at in 1..ahead.size {
+    invariant stops.size > 0 and stops[0] == ahead[0] and stops[stops.size - 1] == ahead[at - 1]
+    invariant stops.filter_map(stop => stop) == ahead[..at]
+    invariant joins_only_neighbors(stops, direction)
+    invariant has_only_real_gaps(stops, session, direction)
+
+    if ahead[at].sequence != ahead[at - 1].sequence + direction.step {
+      prove ahead[at - 1] == views[start + (at - 1) * direction.step]
+      prove ahead[at] == views[start + at * direction.step]
+      prove is_missing(session, ahead[at - 1].sequence + direction.step) by { cases direction }
+      stops.push(none)
+    }
+
+    stops.push(some(ahead[at]))
+  }
+
+  if direction is :before and views[0].sequence != 1 { stops.push(none) }
+  stops
+}
+
+// Two views are side by side only if their numbers are.
+pub spec fn joins_only_neighbors(stops: [View?], direction: Direction) -> Bool {
+  every i in 1..stops.size {
+    if stops[i - 1] is some(near) and stops[i] is some(far) {
+      far.sequence == near.sequence + direction.step
+    }
+  }
+}
+
+// A gap comes only after a view whose next number is missing.
+spec fn has_only_real_gaps(stops: [View?], session: Session, direction: Direction) -> Bool {
+  every i in 1..stops.size {
+    if stops[i] is none {
+      stops[i - 1] is some(near) and is_missing(session, near.sequence + direction.step)
+    }
+  }
+}
+
+spec fn is_missing(session: Session, sequence: Int) -> Bool {
+  sequence >= 1 and every view in session.views { view.sequence != sequence }
+}
+
+proof fn all_in_order(session: Session) {
+  claim every i in 0..session.views.size {
+    every j in 0..i { session.views[j].sequence < session.views[i].sequence }
+  }
+}
