@@ -1,0 +1,132 @@
+// Merges routes into a tree, and gathers the rare branches together.
+import format
+import json { Json }
+import ./folding { Leg, Route, Step }
+import ./trail { Direction }
+
+// Some sessions that took the same route, and the legs of it that are still ahead of them.
+pub data Flow { legs: [Leg], goes_on: Bool, sessions: Size }
+
+pub fn flows_of(routes: Map<Route, Size>) -> List<Flow> {
+  var flows = List<Flow>()
+  for route, sessions in routes {
+    flows.push(Flow { legs: route.legs, goes_on: route.goes_on, sessions })
+  }
+
+  flows
+}
+
+pub fn total(flows: [Flow]) -> Int { flows.sum(flow => flow.sessions) }
+
+// Groups the flows that have a leg ahead by its step.
+pub fn by_next_step(flows: [Flow]) -> Map<Step, List<Flow>> {
+  claim sessions_in_groups(result) == sessions_in(flows.filter(flow => not flow.legs.is_empty()))
+
+  var groups = Map<Step, List<Flow>>()
+  for at, flow in flows {
+    invariant sessions_in_groups(groups)
+      == sessions_in(flows[..at].filter(done => not done.legs.is_empty()))
+
+    if flow.legs.first() is some(leg) { groups.get_or_insert(leg.step, []).push(flow) }
+  }
+
+  groups
+}
+
+pub fn advanced(flows: [Flow]) -> List<Flow> {
+  flows.map(flow => Flow { ..flow, legs: flow.legs[1..] })
+}
+
+pub type Kind = screen | gap | circle
+Kind is Json { circle as "loop" }
+
+// A step as it's sent. A loop's screens are in the order that the customer saw them.
+pub data Label is Json { kind: Kind, screens: List<Text> }
+
+pub fn label_of(step: Step, direction: Direction) -> Label {
+  match step {
+    :screen(name) => Label { kind: :screen, screens: [name] }
+    :gap => Label { kind: :gap, screens: [] }
+    :circle(names) if direction is :before => Label { kind: :circle, screens: names.reversed() }
+    :circle(names) => Label { kind: :circle, screens: names }
+  }
+}
+
+// Breaks ties, so that a report doesn't depend on the order in which sessions are read.
+pub fn Label.sort_key(self) -> (Int, List<Text>) { (Int(@kind), @screens) }
+
+pub data Laps is Json { laps: Int, sessions: Int }
+
+pub type Node {
+  pub readonly step: format.Flat<Label>,
+  pub readonly laps: List<Laps>?,  // for a loop, how many sessions went round how often
+  pub readonly sessions: Int,
+  pub readonly continuing: Int,
+  pub readonly ending: Int,
+  pub readonly other: Int,  // those that went on by a rare step, or past the tree's depth
+  pub readonly branches: List<Node>,
+}
+  claim @sessions == @continuing + @ending + @other
+  claim @continuing == @branches.sum(branch => branch.sessions)
+  claim @continuing >= 0 and @ending >= 0 and @other >= 0
+
+pub Node is Json
+
+// Builds the tree of the flows that have just taken `step`. A branch is rare if it has fewer than
+// `min_sessions`.
+pub fn grow(
+  step: Step,
+  take laps: List<Laps>?,
+  flows: [Flow],
+  direction: Direction,
+  min_sessions: Int,
+) -> Node {
+  claim result.sessions == sessions_in(flows)
+  claim result.ending
+    == sessions_in(flows.filter(flow => flow.legs.is_empty() and not flow.goes_on))
+  claim every branch in result.branches { branch.sessions >= min_sessions }
+
+  ending = total(flows.filter(flow => flow.legs.is_empty() and not flow.goes_on))
+  too_deep = total(flows.filter(flow => flow.legs.is_empty() and flow.goes_on))
+  var branches = List<Node>(), other = too_deep
+  groups = by_next_step(flows)
+  for next, group in groups {
+    invariant other >= 0
+      and every branch in branches { branch.sessions >= min_sessions and branch.sessions >= 0 }
+    invariant other
+        + branches.sum(branch => branch.sessions)
+        + _rest.entry_list().sum(entry => sessions_in(entry.value))
+      == too_deep + sessions_in_groups(groups)
+
+    if total(group) < min_sessions {
+      other += total(group)
+      continue
+    }
+
+    next_laps = if next is :circle(_) { some(count_laps(group)) } else { none }
+    branches.push(grow(next, next_laps, advanced(group), direction, min_sessions))
+  }
+
+  branches.sort_by(branch => (-branch.sessions, branch.step.value.sort_key()))
+  Node {
+    step: format.Flat(label_of(step, direction)),
+    laps,
+    sessions: total(flows),
+    continuing: branches.sum(branch => branch.sessions),
+    ending,
+    other,
+    branches,
+  }
+}
+
+fn count_laps(flows: [Flow]) -> List<Laps> {
+  var counts = Map<Int, Int>()
+  for flow in flows { counts.get_or_insert(flow.legs[0].laps, 0) += flow.sessions }
+  counts.map((laps, sessions) => Laps { laps, sessions }).sorted_by(row => row.laps)
+}
+
+pub spec fn sessions_in(flows: [Flow]) -> Int { flows.sum(flow => flow.sessions) }
+
+spec fn sessions_in_groups(groups: Map<Step, List<Flow>>) -> Int {
+  groups.entry_list().sum(entry => sessions_in(entry.value))
+}
