@@ -8,11 +8,13 @@ import server/http
 import server/saved_state
 import server/saved_state_disk
 import ./access { Credentials }
+import ./paths
 import ./state { database }
 import ./views
 
 fn add_routes(edit router: http.Router<Text>) {
   views.add_routes(edit router)
+  paths.add_routes(edit router)
   router.health("/healthz", () => true)
 }
 

@@ -45,6 +45,8 @@ pub fn Session.record(edit self, view: View) -> Recording {
   :added
 }
 
+pub fn Session.screens(self) -> Set<Screen> { Set.of(@views.map(view => view.screen)) }
+
 // Returns whether this session has the version and all of the views of `earlier`.
 pub fn Session.extends(self, earlier: Session) -> Bool {
   @version == earlier.version and earlier.views.all(view => {
