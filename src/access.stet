@@ -6,23 +6,36 @@ import server/http
 import server/verbs
 
 const analyst_role = 1
+pub const admin_role = 2
 
-// An analyst or a product manager, who may read every report.
+// An analyst, a product manager or an administrator, who may read every report.
 pub type Analyst = verbs.HasRole<Text, analyst_role>
 
-pub type Credentials { apps: config.Tokens, analysts: config.Tokens }
+// Main sets the server's staff role to `admin_role`.
+pub type Admin = http.Staff<Text>
+
+pub type Credentials { apps: config.Tokens, analysts: config.Tokens, admins: config.Tokens }
 
 pub fn Credentials.from_env() -> Credentials {
   apps = config.tokens_from_env("APP_TOKENS")
   analysts = config.tokens_from_env("ANALYST_TOKENS")
+  admins = config.tokens_from_env("ADMIN_TOKENS")
   if analysts.overlaps(apps) {
     fail settings.invalid("ANALYST_TOKENS", "has a token of the app's")
   }
 
-  Credentials { apps, analysts }
+  if admins.overlaps(apps) or admins.overlaps(analysts) {
+    fail settings.invalid("ADMIN_TOKENS", "has a token of the app's or an analyst's")
+  }
+
+  Credentials { apps, analysts, admins }
 }
 
 pub fn Credentials.sign_in(self, request: http.SignInRequest) -> auth.SignIn<Text> {
+  if auth.verify_token(request.bearer(), @admins) is some(proof) {
+    return auth.by_proof(proof, admin_role)
+  }
+
   if auth.verify_token(request.bearer(), @analysts) is some(proof) {
     return auth.by_proof(proof, analyst_role)
   }

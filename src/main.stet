@@ -8,6 +8,7 @@ import server/http
 import server/saved_state
 import server/saved_state_disk
 import ./access { Credentials }
+import ./names
 import ./paths
 import ./state { database }
 import ./views
@@ -15,6 +16,7 @@ import ./views
 fn add_routes(edit router: http.Router<Text>) {
   views.add_routes(edit router)
   paths.add_routes(edit router)
+  names.add_routes(edit router)
   router.health("/healthz", () => true)
 }
 
@@ -23,7 +25,7 @@ fn main() {
   host = settings.host("HOST") else "127.0.0.1"
   port = settings.port("PORT") else 8080
   credentials = Credentials.from_env()
-  http_config = http.Config { max_body: 65_536 }
+  http_config = http.Config { max_body: 65_536, staff_role: access.admin_role }
 
   // Check the settings first, since opening the data may upgrade it, and that can't be undone.
   http_config.validate(host)

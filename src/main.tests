@@ -6,7 +6,10 @@ import server/scenarios { Reply, TestClient, anonymous, as_user, kill, start }
 with scenarios
 
 fn with_server(scenario: fn()) {
-  settings = ["APP_TOKENS=app:app-token-for-tests", "ANALYST_TOKENS=ann:analyst-token-for-tests"]
+  settings = [
+    "APP_TOKENS=app:app-token-for-tests", "ANALYST_TOKENS=ann:analyst-token-for-tests",
+    "ADMIN_TOKENS=bo:admin-token-for-tests",
+  ]
   scenarios.run(main, settings: settings, scenario)
 }
 
@@ -167,5 +170,85 @@ test "only staff read reports" {
   with_server(() => {
     expect anonymous().get("/paths?screen=help&direction=after").status() == 401
     expect client("app").get("/paths?screen=help&direction=after").status() == 401
+  })
+}
+
+fn map_name(screen: Str, common_name: Str, by: Str = "admin") -> Reply {
+  body = json.object().put("common_name", common_name).finish()
+  client(by).put("/names?screen={screen.percent_encode()}", body)
+}
+
+test "a renamed screen is merged with its common name, until the mapping is removed" {
+  with_server(() => {
+    _ = post("a", "../Start HelpVC", version: "1.0")
+    _ = post("b", "home help", version: "2.0")
+    expect map_name("HelpVC", "help").status() == 200
+    expect map_name("../Start", "home").status() == 200
+    kill()
+    start([])
+    for screen in ["help", "HelpVC"] {
+      merged = paths("screen={screen}&direction=before")
+      expect merged.text_at("screen") == "help" and merged.int_at("tree.branches.0.sessions") == 2
+    }
+
+    expect client("admin").delete("/names?screen=HelpVC").status() == 204
+    expect client("admin").delete("/names?screen=HelpVC").status() == 404
+    expect main_path("screen=HelpVC&direction=before") == "HelpVC home"
+    expect paths("screen=help&direction=before").int_at("tree.sessions") == 1
+    expect client("analyst").get("/names").body
+      == `{"names":[{"screen":"../Start","common_name":"home"}]}`
+  })
+}
+
+test "a session that showed a screen under two names counts once" {
+  with_server(() => {
+    _ = post("s", "support home help")
+    _ = map_name("support", "help")
+    expect paths("screen=help&direction=after").int_at("tree.sessions") == 1
+    expect main_path("screen=help&direction=after") == "help home help"
+  })
+}
+
+test "mappings never form a chain" {
+  with_server(() => {
+    expect map_name("a", "a").status() == 409
+    expect map_name("a", "b").status() == 200
+    expect map_name("b", "c").status() == 409
+    expect map_name("c", "a").status() == 409
+    expect map_name("a", "c").status() == 200
+    expect map_name("b", "c").status() == 200
+  })
+}
+
+test "two mappings that race don't form a chain" {
+  with_server(() => {
+    names = ["a", "b", "c"]
+    statuses =
+      simulate(only: [], () => tasks.map_index(2, i => map_name(names[i], names[i + 1]).status()))
+    expect statuses.sorted() == [200, 409]
+  })
+}
+
+test "an analyst or the app can't change a mapping" {
+  with_server(() => {
+    _ = map_name("a", "b")
+    for (name, status) in [("analyst", 403), ("app", 401), ("stranger", 401)] {
+      expect map_name("a", "c", by: name).status() == status
+      expect client(name).delete("/names?screen=a").status() == status
+    }
+  })
+}
+
+test "the server won't start if a token has two roles" {
+  (analyst, admin) = each(("app", "admin"), ("analyst", "app"), ("analyst", "analyst"))
+  settings = [
+    "APP_TOKENS=app:app-token-for-tests",
+    "ANALYST_TOKENS=ann:{analyst}-token-for-tests",
+    "ADMIN_TOKENS=bo:{admin}-token-for-tests",
+  ]
+
+  scenarios.run(main, autostart: false, settings: settings, () => {
+    ended = scenarios.run_command("")
+    expect ended.exit_code == 2 and ended.stderr.contains("has a token of")
   })
 }

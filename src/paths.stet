@@ -27,7 +27,8 @@ data Paths is Json { screen: Text, direction: Direction, min_sessions: Int, tree
 
 fn show_paths(_: Analyst, request: Request, wanted: Wanted) -> Response {
   body = database.read(request, state => {
-    Wanted { screen, direction, visit, depth, .. } = wanted
+    Wanted { direction, visit, depth, .. } = wanted
+    screen = state.common_name(wanted.screen)
     routes =
       selection.count_routes(state, Selection { screen, direction, visit, depth }, wanted.version)
     flows = tree.flows_of(routes)

@@ -7,35 +7,54 @@ import ./trail { Direction }
 // Which view a route starts from, in a session that showed the screen more than once.
 pub type Visit = first | last
 
+// `screen` is a common name.
 pub data Selection { screen: Screen, direction: Direction, visit: Visit, depth: Size }
 
 // Returns how many sessions took each route, in one version or else in all of them.
 pub fn count_routes(state: State, selection: Selection, version: Version?) -> Map<Route, Size> {
-  by_screen = state.sessions.all_by(it => it.screens)
-  rows = match version {
-    some(wanted) => by_screen.under((selection.screen, wanted))
-    none => by_screen.under(selection.screen)
-  }
-
+  common_names = state.common_names.all().to_map()
   var routes = Map<Route, Size>()
-  for row in rows {
-    session = row.value()
-    start = find_start(session, selection) else panic("an indexed session has the screen")
-    routes.get_or_insert(route_from(session, start, selection), 0) += 1
+  for name in state.names_of(selection.screen) {
+    by_screen = state.sessions.all_by(it => it.screens)
+    rows = match version {
+      some(wanted) => by_screen.under((name, wanted))
+      none => by_screen.under(name)
+    }
+
+    for row in rows {
+      session = row.value()
+      start =
+        find_start(session, selection, common_names) else panic("an indexed session has the screen")
+
+      // A session that showed the screen under two names is found twice, and only counts once.
+      if session.views[start].screen != name { continue }
+      routes.get_or_insert(route_from(session, start, selection, common_names), 0) += 1
+    }
   }
 
   routes
 }
 
-fn find_start(session: Session, selection: Selection) -> Size? {
+fn find_start(session: Session, selection: Selection, common_names: Map<Screen, Screen>) -> Size? {
+  views = session.views
   match selection.visit {
-    :first => session.views.find_where(view => view.screen == selection.screen)
-    :last => session.views.find_last_where(view => view.screen == selection.screen)
+    :first => views.find_where(view => shown_name(view.screen, common_names) == selection.screen)
+    :last =>
+      views.find_last_where(view => shown_name(view.screen, common_names) == selection.screen)
   }
 }
 
-fn route_from(session: Session, start: Size, selection: Selection) -> Route {
+fn route_from(
+  session: Session,
+  start: Size,
+  selection: Selection,
+  common_names: Map<Screen, Screen>,
+) -> Route {
   views = trail.walk(session, start, selection.direction)
-  stops = views[1..].map(stop => stop.map(view => "{view.screen}"))
+  stops = views[1..].map(stop => stop.map(view => copy shown_name(view.screen, common_names)))
   folding.fold(stops, selection.depth)
+}
+
+fn shown_name(screen: Str, common_names: Map<Screen, Screen>) -> Str {
+  common_names.get(screen) else screen
 }

@@ -24,3 +24,10 @@ test "a stored view is never lost or changed" {
   expect not is_allowed(before, state => put_session(edit state, "2.0", [(2, "help")]))
   expect not is_allowed(before, state => state.sessions.remove("s"))
 }
+
+test "only an administrator maps names" {
+  var before = State {}
+  before.common_names.put("support", "help")
+  expect not is_allowed(before, state => state.common_names.put("faq", "help"))
+  expect not is_allowed(before, state => state.common_names.remove("support"))
+}
