@@ -10,11 +10,13 @@ import server/saved_state_disk
 import ./access { Credentials }
 import ./names
 import ./paths
+import ./screens
 import ./state { database }
 import ./views
 
 fn add_routes(edit router: http.Router<Text>) {
   views.add_routes(edit router)
+  screens.add_routes(edit router)
   paths.add_routes(edit router)
   names.add_routes(edit router)
   router.health("/healthz", () => true)

@@ -168,8 +168,12 @@ test "a malformed question is refused" {
 
 test "only staff read reports" {
   with_server(() => {
-    expect anonymous().get("/paths?screen=help&direction=after").status() == 401
-    expect client("app").get("/paths?screen=help&direction=after").status() == 401
+    for path in ["/screens", "/names", "/paths?screen=help&direction=after"] {
+      expect anonymous().get(path).status() == 401
+      expect client("app").get(path).status() == 401
+      expect client("analyst").get(path).status() == 200
+      expect client("admin").get(path).status() == 200
+    }
   })
 }
 
@@ -250,5 +254,22 @@ test "the server won't start if a token has two roles" {
   scenarios.run(main, autostart: false, settings: settings, () => {
     ended = scenarios.run_command("")
     expect ended.exit_code == 2 and ended.stderr.contains("has a token of")
+  })
+}
+
+test "screens are listed by name and version, a page at a time" {
+  with_server(() => {
+    _ = post("a", "support")
+    _ = post("a", "support home support")
+    _ = post("b", "home")
+    _ = post("c", "home", version: "2.0")
+    _ = map_name("support", "help")
+    first = client("analyst").get("/screens?limit=2")
+    expect first.json_at("screens")
+      == `[{"screen":"home","version":"1.0","common_name":"home","sessions":2},`
+        + `{"screen":"home","version":"2.0","common_name":"home","sessions":1}]`
+    expect client("analyst").get("/screens?cursor={first.text_at("next")}").body
+      == `{"screens":[{"screen":"support","version":"1.0","common_name":"help","sessions":1}],`
+        + `"next":null}`
   })
 }

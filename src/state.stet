@@ -6,7 +6,11 @@ import ./session { Screen, Session, SessionId, Version }
 
 pub type State {
   // Sessions keep coming, so they're on disk.
-  pub sessions: store.Table<SessionId, Session, store.OnDisk, SessionIndexes> = store.Table(),
+  pub readonly sessions: store.Table<SessionId, Session, store.OnDisk, SessionIndexes> =
+    store.Table(),
+
+  // How many sessions of each version showed each screen. `save_session` keeps it up to date.
+  pub readonly screen_counts: store.Table<(Screen, Version), Int, store.OnDisk> = store.Table(),
 
   // The common name of each renamed screen.
   pub common_names: store.Table<Screen, Screen, store.InMemory, NameIndexes> = store.Table(),
@@ -30,6 +34,16 @@ NameIndexes is store.Indexes<Screen, Screen> {
   fn add_keys(edit self, _screen: Screen, common_name: Screen) { @common_name.add(common_name) }
 }
 
+pub fn State.save_session(edit self, id: SessionId, take session: Session) {
+  counted = @sessions.get(id)?.screens() else Set<Screen>()
+  for screen in session.screens().difference(counted) {
+    key = (screen, session.version)
+    @screen_counts.put(key, (@screen_counts.get(key) else 0) + 1)
+  }
+
+  @sessions.put(id, session)
+}
+
 // A screen that isn't mapped is its own common name.
 pub fn State.common_name(self, screen: Screen) -> Screen { @common_names.get(screen) else screen }
 
@@ -44,7 +58,7 @@ pub State is saved_state.Stored {
   // This runs after every change, whichever route made it. If a rule is broken, nothing is saved.
   fn rules(before: State, after: State, edit tx: Tx) {
     // A new table won't compile until it's listed here. Give it a rule, or write `name: _`.
-    State { sessions, common_names } = after
+    State { sessions, screen_counts: _, common_names } = after
 
     views_kept = sessions.all_changes(before.sessions, (_, old_session, new_session) => {
       earlier = old_session else return true

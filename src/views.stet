@@ -45,6 +45,6 @@ fn record(edit state: State, batch: Batch) -> Receipt {
     }
   }
 
-  if receipt.added > 0 { state.sessions.put(batch.session, session) }
+  if receipt.added > 0 { state.save_session(batch.session, session) }
   receipt
 }
