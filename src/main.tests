@@ -273,3 +273,17 @@ test "screens are listed by name and version, a page at a time" {
         + `"next":null}`
   })
 }
+
+test "a loop that's hidden in rare branches is still reported" {
+  with_server(() => {
+    _ = post("a", "pay error pay error cards help")
+    _ = post("b", "error pay error pay loans help")
+    _ = post("c", "home home help")
+    report = paths("screen=help&direction=before&min_percent=50")
+    expect report.int_at("tree.other") == 3
+    expect report.int_at("looping") == 3 and report.int_at("backtracking") == 2
+    expect report.json_at("loops") == `[{"screens":["error","pay"],"sessions":2}]`
+    expect report.json_at("backtracks")
+      == `[{"screen":"error","via":"pay","sessions":2},{"screen":"pay","via":"error","sessions":2}]`
+  })
+}

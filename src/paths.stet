@@ -1,8 +1,10 @@
 // The route where analysts get the tree of paths before or after a screen.
+import format
 import json { Json }
 import server/http { Request, Response }
 import server/verbs { Verbs }
 import ./access { Analyst }
+import ./circling { Backtrack, Loop }
 import ./selection { Selection, Visit }
 import ./session { Screen, Version }
 import ./share { MinPercent }
@@ -23,7 +25,18 @@ data Wanted is http.Query {
   min_percent: MinPercent = 1,
 }
 
-data Paths is Json { screen: Text, direction: Direction, min_sessions: Int, tree: Node }
+data Counted<T> { what: format.Flat<T>, sessions: Int }
+
+data Paths is Json {
+  screen: Text,
+  direction: Direction,
+  min_sessions: Int,
+  tree: Node,
+  looping: Int,
+  backtracking: Int,
+  loops: List<Counted<Loop>>,
+  backtracks: List<Counted<Backtrack>>,
+}
 
 fn show_paths(_: Analyst, request: Request, wanted: Wanted) -> Response {
   body = database.read(request, state => {
@@ -33,15 +46,31 @@ fn show_paths(_: Analyst, request: Request, wanted: Wanted) -> Response {
       selection.count_routes(state, Selection { screen, direction, visit, depth }, wanted.version)
     flows = tree.flows_of(routes)
     min_sessions = share.min_sessions(tree.total(flows), wanted.min_percent)
+    circles = circling.count(screen, flows, direction)
     paths = Paths {
       screen,
       direction,
       min_sessions,
       tree: tree.grow(:screen(screen), none, flows, direction, min_sessions),
+      looping: circles.looping,
+      backtracking: circles.backtracking,
+      loops: most_common(circles.loops, min_sessions),
+      backtracks: most_common(circles.backtracks, min_sessions),
     }
 
     json.encode_deep(paths) catch _ { panic("a tree has at most 21 levels") }
   })
 
   http.json(200, body)
+}
+
+// Leaves out what's rare, and puts the most common first.
+fn most_common<T: Key + Ordered + Copy>(
+  counts: Map<T, Size>,
+  min_sessions: Int,
+) -> List<Counted<T>> {
+  counts.entry_list()
+    .filter(entry => entry.value >= min_sessions)
+    .sorted_by(entry => (-entry.value, entry.key))
+    .map(entry => Counted { what: format.Flat(entry.key), sessions: entry.value })
 }
