@@ -168,7 +168,9 @@ test "a malformed question is refused" {
 
 test "only staff read reports" {
   with_server(() => {
-    for path in ["/screens", "/names", "/paths?screen=help&direction=after"] {
+    _ = post("s", "help")
+    query = "screen=help&direction=after"
+    for path in ["/screens", "/names", "/paths?{query}", "/compare?{query}&base=1.0&target=1.0"] {
       expect anonymous().get(path).status() == 401
       expect client("app").get(path).status() == 401
       expect client("analyst").get(path).status() == 200
@@ -285,5 +287,48 @@ test "a loop that's hidden in rare branches is still reported" {
     expect report.json_at("loops") == `[{"screens":["error","pay"],"sessions":2}]`
     expect report.json_at("backtracks")
       == `[{"screen":"error","via":"pay","sessions":2},{"screen":"pay","via":"error","sessions":2}]`
+  })
+}
+
+fn compare(query: Str) -> Reply { client("analyst").get("/compare?{query}") }
+
+test "two versions are compared under their common names" {
+  with_server(() => {
+    _ = post("a", "pay home pay HelpVC")
+    _ = post("b", "cards HelpVC")
+    _ = post("c", "pay help", version: "2.0")
+    _ = map_name("HelpVC", "help")
+    report = compare("screen=help&direction=before&base=1.0&target=2.0")
+    expect report.int_at("base_sessions") == 2 and report.int_at("target_sessions") == 1
+    expect report.json_at("backtracking")
+      == `{"base":{"sessions":1,"percent":50.0},"target":{"sessions":0,"percent":0.0},"change":-50.0}`
+    expect report.text_at("backtracks.0.via") == "home"
+    expect report.int_at("routes.size") == 4
+    expect report.json_at("routes.1")
+      == `{"steps":[{"kind":"screen","screens":["pay"]}],"base":{"sessions":1,"percent":50.0},`
+        + `"target":{"sessions":1,"percent":100.0},"change":50.0}`
+  })
+}
+
+test "a comparison keeps what's rare in just one version, with the largest change first" {
+  with_server(() => {
+    for i, route in ["help a", "help a", "help b b", "help c"] { _ = post("old{i}", route) }
+    _ = post("new", "help b b", version: "2.0")
+    report = compare("screen=help&direction=after&base=1.0&target=2.0&min_percent=50")
+    expect report.int_at("routes.size") == 2
+    expect report.json_at("routes.0.change") == "75.0"
+      and report.json_at("routes.1.change") == "-50.0"
+    expect report.int_at("loops.0.base.sessions") == 1
+      and report.json_at("looping.change") == "75.0"
+  })
+}
+
+test "a version with no sessions can't be compared" {
+  with_server(() => {
+    _ = post("s", "help")
+    expect compare("screen=help&direction=after&base=1.0&target=2.0").text_at("error")
+      == "no_sessions"
+    expect compare("screen=help&direction=after&base=2.0&target=1.0").status() == 404
+    expect compare("screen=help&direction=after&base=1.0").status() == 400
   })
 }

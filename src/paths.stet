@@ -1,30 +1,45 @@
-// The route where analysts get the tree of paths before or after a screen.
+// The routes that report on the paths before or after a screen.
+import error
 import format
 import json { Json }
 import server/http { Request, Response }
 import server/verbs { Verbs }
 import ./access { Analyst }
 import ./circling { Backtrack, Loop }
+import ./comparison { Comparison }
 import ./selection { Selection, Visit }
 import ./session { Screen, Version }
 import ./share { MinPercent }
-import ./state { database }
+import ./state { database, State }
 import ./trail { Direction }
 import ./tree { Node }
 
-pub fn add_routes(edit router: http.Router<Text>) { router.read("GET /paths", show_paths) }
+pub fn add_routes(edit router: http.Router<Text>) {
+  router.read("GET /paths", show_paths)
+  router.read("GET /compare", compare)
+}
 
-pub type Depth = Int where 1 <= it <= 20
+type Depth = Int where 1 <= it <= 20
 
+// The part of the query that both routes take.
 data Wanted is http.Query {
   screen: Screen,
   direction: Direction,
-  version: Version?,
   visit: Visit = :first,
   depth: Depth = 5,
   min_percent: MinPercent = 1,
 }
 
+fn Wanted.selection(self, state: State) -> Selection {
+  Selection {
+    screen: state.common_name(@screen),
+    direction: @direction,
+    visit: @visit,
+    depth: @depth,
+  }
+}
+
+data OneVersion is http.Query { version: Version? }
 data Counted<T> { what: format.Flat<T>, sessions: Int }
 
 data Paths is Json {
@@ -38,12 +53,11 @@ data Paths is Json {
   backtracks: List<Counted<Backtrack>>,
 }
 
-fn show_paths(_: Analyst, request: Request, wanted: Wanted) -> Response {
+fn show_paths(_: Analyst, request: Request, wanted: Wanted, only: OneVersion) -> Response {
   body = database.read(request, state => {
-    Wanted { direction, visit, depth, .. } = wanted
-    screen = state.common_name(wanted.screen)
-    routes =
-      selection.count_routes(state, Selection { screen, direction, visit, depth }, wanted.version)
+    selected = wanted.selection(state)
+    Selection { screen, direction, .. } = selected
+    routes = selection.count_routes(state, selected, only.version)
     flows = tree.flows_of(routes)
     min_sessions = share.min_sessions(tree.total(flows), wanted.min_percent)
     circles = circling.count(screen, flows, direction)
@@ -73,4 +87,16 @@ fn most_common<T: Key + Ordered + Copy>(
     .filter(entry => entry.value >= min_sessions)
     .sorted_by(entry => (-entry.value, entry.key))
     .map(entry => Counted { what: format.Flat(entry.key), sessions: entry.value })
+}
+
+data TwoVersions is http.Query { base: Version, target: Version }
+
+fn compare(_: Analyst, request: Request, wanted: Wanted, versions: TwoVersions) -> Comparison {
+  database.read(request, state => {
+    selected = wanted.selection(state)
+    base = selection.count_routes(state, selected, versions.base)
+    target = selection.count_routes(state, selected, versions.target)
+    comparison.compare(selected, tree.flows_of(base), tree.flows_of(target), wanted.min_percent)
+      else fail error.new(404, "One of the versions never showed that screen.", code: "no_sessions")
+  })
 }

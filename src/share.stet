@@ -1,7 +1,9 @@
-// Decides what's rare.
+// Shares of a number of sessions, and which of them are rare.
+
+pub type Percent = Decimal(1)
 
 // The floor keeps a report small, since no level of a tree can have over 1,000 branches.
-pub type MinPercent = Decimal(1) where 0.1 <= it <= 100
+pub type MinPercent = Percent where 0.1 <= it <= 100
 
 // Returns the fewest of `total` sessions that aren't rare.
 pub fn min_sessions(total: Size, min_percent: MinPercent) -> Int {
@@ -11,6 +13,21 @@ pub fn min_sessions(total: Size, min_percent: MinPercent) -> Int {
   }
 
   max((total * min_percent.units).ceil_div(1000), 1)
+}
+
+// Rounds to the nearest tenth of a percent, and a half up.
+pub fn percent(part: Size, total: Size) -> Percent {
+  require total > 0
+
+  Percent.units((part * 2000 + total) / (total * 2))
+}
+
+test percent {
+  0, 3    => 0
+  1, 3    => 33.3
+  2, 3    => 66.7
+  1, 2000 => 0.1
+  3, 3    => 100
 }
 
 test min_sessions {
