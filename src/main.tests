@@ -161,6 +161,8 @@ test "a malformed question is refused" {
     "screen=help&direction=after&depth=0",
     "screen=help&direction=after&depth=21",
     "screen=help&direction=after&min_percent=0",
+    "screen=help&direction=after&first_day=2027-02-30",
+    "screen=help&direction=after&first_day=2027-03-02&last_day=2027-03-01",
   )
 
   with_server(() => { expect paths(query).status() == 400 })
@@ -330,5 +332,27 @@ test "a version with no sessions can't be compared" {
       == "no_sessions"
     expect compare("screen=help&direction=after&base=2.0&target=1.0").status() == 404
     expect compare("screen=help&direction=after&base=1.0").status() == 400
+  })
+}
+
+// The simulated clock starts on 2027-03-01.
+test "a report can be narrowed to the days on which sessions first arrived" {
+  with_server(() => {
+    for session in ["a", "b", "c"] {
+      _ = post(session, "home help")
+      scenarios.move_clock(24h)
+    }
+
+    _ = post("a", "_ _ cards")
+    for (days, sessions) in [
+      ("first_day=2027-03-02", 2),
+      ("last_day=2027-03-01", 1),
+      ("first_day=2027-03-02&last_day=2027-03-02", 1),
+      ("first_day=2027-03-04", 0),
+    ] {
+      expect paths("screen=help&direction=after&{days}").int_at("tree.sessions") == sessions
+    }
+
+    expect main_path("screen=help&direction=after&last_day=2027-03-01") == "help cards"
   })
 }

@@ -2,6 +2,7 @@
 import error
 import format
 import json { Json }
+import time { Date }
 import server/http { Request, Response }
 import server/verbs { Verbs }
 import ./access { Analyst }
@@ -28,14 +29,22 @@ data Wanted is http.Query {
   visit: Visit = :first,
   depth: Depth = 5,
   min_percent: MinPercent = 1,
+  first_day: Date?,
+  last_day: Date?,
 }
 
 fn Wanted.selection(self, state: State) -> Selection {
+  if @first_day is some(first) and @last_day is some(last) {
+    error.check(first <= last, "first_day is after last_day")
+  }
+
   Selection {
     screen: state.common_name(@screen),
     direction: @direction,
     visit: @visit,
     depth: @depth,
+    first_day: @first_day,
+    last_day: @last_day,
   }
 }
 

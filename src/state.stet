@@ -1,4 +1,5 @@
 // The stored data, and the rules that it follows.
+import time { Date }
 import server/saved_state { Tx }
 import server/store
 import ./access { admin_role }
@@ -20,11 +21,11 @@ pub State is store.Tables
 
 pub const database = saved_state.Database<State>.new()
 
-pub data SessionIndexes { pub screens: store.Index<(Screen, Version)> }
+pub data SessionIndexes { pub screens: store.Index<(Screen, Version, Date)> }
 
 SessionIndexes is store.Indexes<SessionId, Session> {
   fn add_keys(edit self, _id: SessionId, session: Session) {
-    for screen in session.screens() { @screens.add((screen, session.version)) }
+    for screen in session.screens() { @screens.add((screen, session.version, session.day)) }
   }
 }
 
@@ -42,6 +43,10 @@ pub fn State.save_session(edit self, id: SessionId, take session: Session) {
   }
 
   @sessions.put(id, session)
+}
+
+pub fn State.versions_with(self, screen: Screen) -> List<Version> {
+  @screen_counts.all().under(screen).map(row => row.key().1)
 }
 
 // A screen that isn't mapped is its own common name.

@@ -10,7 +10,7 @@ fn is_allowed(before: State, make_edit: fn(edit State)) -> Bool {
 }
 
 fn put_session(edit state: State, version: Version, views: [(Sequence, Screen)]) {
-  var session = Session(version)
+  var session = Session(version, time.date(Moment.epoch()))
   for (sequence, screen) in views { _ = session.record(View { sequence, screen }) }
   state.sessions.put("s", session)
 }

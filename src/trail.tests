@@ -1,8 +1,9 @@
+import time
 import ./session { Sequence }
 
 // Walks a session that has these numbers, and writes a gap as "?".
 fn walked(numbers: [Sequence], start: Size, direction: Direction) -> Text {
-  var session = Session("1.0")
+  var session = Session("1.0", time.date(Moment.epoch()))
   for sequence in numbers { _ = session.record(View { sequence, screen: "home" }) }
   walk(session, start, direction)
     .map(stop => stop.map(view => "{view.sequence}") else "?")

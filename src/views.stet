@@ -1,6 +1,7 @@
 // The route where the app posts its screen views.
 import error
 import json { Json }
+import time { Date }
 import server/http { Request, Response, SignedIn }
 import server/rules
 import server/verbs { Verbs }
@@ -21,12 +22,14 @@ fn post_views(caller: SignedIn<Text>, request: Request, batch: Batch) -> Respons
   // A view's number already makes a retry harmless. Every phone is the same caller, so their
   // idempotency keys could only collide.
   app = rules.caller(caller).ignore_idempotency_key()
-  database.write(request, app, (state, _) => http.json_of(200, record(edit state, batch)))
+  database.write(request, app, (state, tx) => {
+    http.json_of(200, record(edit state, batch, time.date(tx.now)))
+  })
 }
 
 // Saves all of the batch, or fails and saves none of it.
-fn record(edit state: State, batch: Batch) -> Receipt {
-  var session = state.sessions.get(batch.session) else Session(batch.version)
+fn record(edit state: State, batch: Batch, today: Date) -> Receipt {
+  var session = state.sessions.get(batch.session) else Session(batch.version, today)
   if session.version != batch.version {
     fail error.conflict("This session belongs to another version.", code: "version_conflict")
   }
