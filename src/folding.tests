@@ -1,3 +1,5 @@
+import ./model { Question }
+
 // Each letter is a screen, and a "?" is a gap.
 fn folded(letters: Str, depth: Size = 99) -> Text {
   stops = letters.char_list().map(letter => if letter == '?' { none } else { some("{letter}") })
@@ -33,4 +35,22 @@ test "a loop has up to 20 screens" {
   twenty = "abcdefghijklmnopqrst"
   expect folded(twenty.repeat(2)) == "({twenty})2"
   expect not folded((twenty + "u").repeat(2)).contains("(")
+}
+
+test "every word of up to eight stops folds as it does in the plain model" {
+  question = Question { screen: "h", is_before: false, is_last: false, depth: 4, min_percent: 1 }
+  var words: List<Text> = [""]
+  for _ in 0..8 {
+    words = words.flat_map(word => [word + "a", word + "b", word + "?"])
+    words.retain(word => not word.ends_with("??"))
+    for word in words {
+      if word.ends_with("?") { continue }
+      plain = model.route_of("h" + word.replace("?", "_"), question) else panic("it starts with h")
+      legs = List.filled_by(plain.steps.size, at => {
+        if plain.laps[at] > 1 { "{plain.steps[at]}{plain.laps[at]}" } else { copy plain.steps[at] }
+      })
+
+      expect folded(word, depth: 4) == legs.join(" ") + if plain.goes_on { "..." } else { "" }
+    }
+  }
 }

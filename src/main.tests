@@ -1,7 +1,10 @@
 // These tests run the real server on a simulated network, disk and clock.
 import json
 import tasks
+import server/access_test { Customer }
+import server/request_search
 import server/scenarios { Reply, TestClient, anonymous, as_user, kill, start }
+import ./model { ModelRoute, Question }
 
 with scenarios
 
@@ -354,5 +357,140 @@ test "a report can be narrowed to the days on which sessions first arrived" {
     }
 
     expect main_path("screen=help&direction=after&last_day=2027-03-01") == "help cards"
+  })
+}
+
+// With so few screens, generated sessions often share routes and go round loops.
+type Slot = a | b | c | d | missing
+type Run { slots: List<Slot>, times: Int } where slots.size <= 4 and 1 <= times <= 4
+type Drawn { runs: List<Run>, is_new: Bool, split: Int } where runs.size <= 4 and 0 <= split <= 9
+type DrawnSessions = List<Drawn> where it.size <= 12
+type SmallDepth = Int where 1 <= it <= 6
+type WholePercent = Int where 1 <= it <= 60
+
+fn Drawn.word(self) -> Text {
+  letters = @runs.map(run => {
+    run.slots.map(slot => if slot is :missing { "_" } else { slot.name }).join("").repeat(run.times)
+  })
+
+  letters.join("")
+}
+
+// Posts the later views first, and then all of them.
+fn post_drawn(id: Str, drawn: Drawn) {
+  letters = drawn.word().char_list().map(letter => "{letter}")
+  later = List.filled_by(letters.size, at => if at < drawn.split { "_" } else { "{letters[at]}" })
+  for batch in [later, letters] {
+    if batch.all(letter => letter == "_") { continue }
+    expect post(id, batch.join(" "), if drawn.is_new { "2.0" } else { "1.0" }).status() == 200
+  }
+}
+
+fn step_text(node: json.Node) -> Text {
+  screens = node.at("screens").decode<List<Text>>().join("")
+  match node.at("kind").text() {
+    "gap" => "?"
+    "loop" => "({screens})"
+    else => screens
+  }
+}
+
+fn add_tree_lines(edit lines: List<Text>, parent: Str, node: json.Node) {
+  path = "{parent}{step_text(node)}"
+  counts = ["continuing", "ending", "other"].map(name => "{node.at(name).int()}")
+  lines.push("{path}: {node.at("sessions").int()} = {counts.join(" + ")}")
+  if path.ends_with(")") {
+    for row in node.at("laps").items() {
+      lines.push("{path}: {row.at("sessions").int()} went round {row.at("laps").int()} times")
+    }
+  }
+
+  for branch in node.at("branches").items() { add_tree_lines(edit lines, path, branch) }
+}
+
+fn expect_model_tree(query: Str, routes: [ModelRoute], question: Question) {
+  report = paths(query)
+  doc = json.parse(report.body)
+  var lines = List<Text>()
+  add_tree_lines(edit lines, "", doc.at("tree"))
+  expect lines.sorted() == model.tree_lines(routes, question)
+  expect report.int_at("looping") == routes.count(model.has_loop)
+  expect report.int_at("backtracking") == routes.count(model.has_backtrack)
+}
+
+fn expect_model_comparison(
+  query: Str,
+  base: [ModelRoute],
+  target: [ModelRoute],
+  question: Question,
+) {
+  report = compare("{query}&base=1.0&target=2.0")
+  expect (report.status() == 404) == (base.is_empty() or target.is_empty())
+  if report.status() == 404 { return }
+
+  doc = json.parse(report.body)
+  var lines = List<Text>(), expected = List<Text>()
+  for row in doc.at("routes").items() {
+    var path = ""
+    for step in row.at("steps").items() { path.add(step_text(step)) }
+    lines.push(
+      "{path} {row.at("base").at("sessions").int()} {row.at("target").at("sessions").int()}"
+    )
+  }
+
+  for steps in model.starts_of(copy base + target) {
+    (in_base, in_target) =
+      (model.starting_with(base, steps).size, model.starting_with(target, steps).size)
+    if model.is_common(in_base, base.size, question)
+        or model.is_common(in_target, target.size, question) {
+      expected.push("{steps.join("")} {in_base} {in_target}")
+    }
+  }
+
+  expect lines.sorted() == expected.sorted()
+  for (side, routes) in [("base", base), ("target", target)] {
+    expect report.int_at("looping.{side}.sessions") == routes.count(model.has_loop)
+    expect report.int_at("backtracking.{side}.sessions") == routes.count(model.has_backtrack)
+  }
+}
+
+test "the reports agree with a plain model" (
+  sessions: DrawnSessions,
+  renames_d: Bool,
+  depth: SmallDepth,
+  min_percent: WholePercent,
+) {
+  set_time_limit(5m)
+  with_server(() => {
+    for at, drawn in sessions { post_drawn("s{at}", drawn) }
+    if renames_d { _ = map_name("d", "a") }
+
+    for screen in ["a", "b"] {
+      for (is_before, is_last) in [(false, false), (false, true), (true, false), (true, true)] {
+        question = Question { screen, is_before, is_last, depth, min_percent }
+        query = "screen={screen}&direction={if is_before { "before" } else { "after" }}"
+          + "&visit={if is_last { "last" } else { "first" }}&depth={depth}&min_percent={min_percent}"
+        [base, target] = [false, true].map(is_new => {
+          sessions.filter(drawn => drawn.is_new == is_new).filter_map(drawn => {
+            model.route_of(drawn.word().replace("d", if renames_d { "a" } else { "d" }), question)
+          })
+        }) else panic("there are two versions")
+
+        expect_model_tree(query, copy base + target, question)
+        expect_model_tree("{query}&version=2.0", target, question)
+        expect_model_comparison(query, base, target, question)
+      }
+    }
+  })
+}
+
+// This sends generated requests, and fails if one breaks a rule in state.stet, panics or gets
+// a 500.
+test "no sequence of requests breaks a rule" (seed: request_search.Seed) {
+  request_search.run(with_server, seed, name => {
+    _ = post(name, "home pay home pay _ support")
+    _ = map_name("support", "help")
+    _ = compare("screen=help&direction=before&base=1.0&target=1.0")
+    Customer { people: [client("admin"), client("analyst"), client("app")] }
   })
 }

@@ -1,0 +1,110 @@
+// A slow, plain version of the reports, written from README.md. It calls none of the real code.
+// A session is a word with a letter for each screen, and a "_" for each view that never arrived.
+
+pub data Question { screen: Text, is_before: Bool, is_last: Bool, depth: Int, min_percent: Int }
+
+// A step is a letter, a "?" for a gap, or a loop's letters in parentheses. `seen` is the letters
+// that the steps cover, after the chosen screen's.
+pub data ModelRoute { steps: List<Text>, laps: List<Int>, seen: Text, goes_on: Bool }
+
+fn backward(word: Str) -> Text {
+  word.char_list().reversed().map(letter => "{letter}").join("")
+}
+
+pub fn route_of(word: Str, question: Question) -> ModelRoute? {
+  var session = word
+  while session.strip_suffix("_") is some(shorter) { session = shorter }
+  (earlier, later) = if question.is_last {
+    session.cut_last(question.screen[0])
+  } else {
+    session.cut(question.screen[0])
+  }
+
+  if later is none { return none }
+  var rest = if question.is_before { backward(earlier) } else { "{later else ""}" }
+  while rest.contains("__") { rest = rest.replace("__", "_") }
+  rest = rest.replace("_", "?")
+
+  var route = ModelRoute { steps: [], laps: [], seen: question.screen, goes_on: false }
+  while not rest.is_empty() and route.steps.size < question.depth {
+    var body = "{rest[..1]}", laps = 1
+    for size in 1..=min(rest.size, 20) {
+      for times in 2..=rest.size / size {
+        repeats = rest.starts_with(rest[..size].repeat(times)) and not rest[..size].contains("?")
+        if repeats and size * times > body.size * laps {
+          body = "{rest[..size]}"
+          laps = times
+        }
+      }
+    }
+
+    in_order = if question.is_before { backward(body) } else { copy body }
+    route.steps.push(if laps > 1 { "({in_order})" } else { in_order })
+    route.laps.push(laps)
+    route.seen.add(body.repeat(laps))
+    rest = "{rest[body.size * laps..]}"
+  }
+
+  route.goes_on = not rest.is_empty()
+  route
+}
+
+pub fn is_common(sessions: Int, total: Int, question: Question) -> Bool {
+  sessions > 0 and sessions * 100 >= total * question.min_percent
+}
+
+pub fn starting_with(routes: [ModelRoute], steps: [Text]) -> List<ModelRoute> {
+  routes.filter(route => route.steps.first_items(steps.size) == steps)
+}
+
+// Every list of steps that some route starts with.
+pub fn starts_of(routes: [ModelRoute]) -> List<List<Text>> {
+  var starts = List<List<Text>>()
+  for route in routes {
+    for size in 1..=route.steps.size { _ = starts.push_unique(copy route.steps[..size]) }
+  }
+
+  starts
+}
+
+// Returns a line for each node of the tree, and one for each of a loop's numbers of laps.
+pub fn tree_lines(routes: [ModelRoute], question: Question) -> List<Text> {
+  shown = starts_of(routes)
+    .filter(steps => is_common(starting_with(routes, steps).size, routes.size, question))
+  var lines = List<Text>(), nodes = copy shown
+  nodes.push([])
+  for steps in nodes {
+    arrived = starting_with(routes, steps)
+    var continuing = 0, ending = 0, other = 0
+    for route in arrived {
+      if route.steps == steps and not route.goes_on {
+        ending += 1
+      } else if route.steps != steps and shown.has(copy route.steps[..steps.size + 1]) {
+        continuing += 1
+      } else {
+        other += 1
+      }
+    }
+
+    path = question.screen + steps.join("")
+    lines.push("{path}: {arrived.size} = {continuing} + {ending} + {other}")
+    if path.ends_with(")") {
+      for laps, group in arrived.group_by(route => route.laps[steps.size - 1]) {
+        lines.push("{path}: {group.size} went round {laps} times")
+      }
+    }
+  }
+
+  lines.sorted()
+}
+
+pub fn has_loop(route: ModelRoute) -> Bool { route.laps.any(laps => laps > 1) }
+
+pub fn has_backtrack(route: ModelRoute) -> Bool {
+  letters = ["a", "b", "c", "d"]
+  letters.any(screen => letters.any(via => {
+    via != screen and any times in 1..=route.seen.size {
+      route.seen.contains("{screen}{via.repeat(times)}{screen}")
+    }
+  }))
+}
