@@ -16,8 +16,11 @@ import ./trail { Direction }
 import ./tree { Node }
 
 pub fn add_routes(edit router: http.Router<Text>) {
-  router.read("GET /paths", show_paths)
-  router.read("GET /compare", compare)
+  // A report holds each distinct route in memory.
+  router.with(http.Options { memory: 2 << 30, time_limit: 120s }, group => {
+    group.read("GET /paths", show_paths)
+    group.read("GET /compare", compare)
+  })
 }
 
 type Depth = Int where 1 <= it <= 20
