@@ -95,6 +95,8 @@ fn add_routes(
     start = Start { steps: copy steps + [tree.label_of(next, direction)] }
     counts = scale.pair(tree.total(in_base), tree.total(in_target))
     rows.push(Row { what: format.Flat(start), counts: format.Flat(counts) })
+
+    // allow(may-not-terminate): each call takes a leg off every flow, and a route has at most 20
     add_routes(edit rows, start.steps, in_base, in_target, scale, direction)
   }
 }

@@ -59,11 +59,13 @@ fn first_leg(stops: [Stop]) -> (Leg, Size) {
 // Returns how many times in a row the first `size` stops come, and where the last of those ends.
 fn count_laps(stops: [Stop], size: Size) -> (Size, Size) {
   require 1 <= size <= stops.size
-  claim result.1 <= stops.size and stops[..result.1] == repeated(stops[..size], result.0)
+  claim size <= result.1 <= stops.size and stops[..result.1] == repeated(stops[..size], result.0)
 
   var laps = 1, end = size
   while end + size <= stops.size and stops[end..end + size] == stops[..size] {
-    invariant 1 <= laps <= end <= stops.size and stops[..end] == repeated(stops[..size], laps)
+    invariant 1 <= laps <= end
+      and size <= end <= stops.size
+      and stops[..end] == repeated(stops[..size], laps)
 
     laps += 1
     end += size

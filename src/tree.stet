@@ -104,6 +104,8 @@ pub fn grow(
     }
 
     next_laps = if next is :circle(_) { some(count_laps(group)) } else { none }
+
+    // allow(may-not-terminate): each call takes a leg off every flow, and a route has at most 20
     branches.push(grow(next, next_laps, advanced(group), direction, min_sessions))
   }
 
