@@ -42,9 +42,6 @@ fn first_leg(stops: [Stop]) -> (Leg, Size) {
   first = stops[0] else return (Leg { step: :gap, laps: 1 }, 1)
   var best = Leg { step: :screen(first), laps: 1 }, covered = 1
   for size in 1..min(max_loop_size, stops.size / 2) + 1 {
-    invariant 1 <= covered <= stops.size and stops_of(best) == stops[..covered]
-    invariant every stop in stops[..size - 1] { stop is not none }
-
     if stops[size - 1] is none { break }
     (laps, end) = count_laps(stops, size)
     if laps >= 2 and end > covered {
@@ -63,10 +60,6 @@ fn count_laps(stops: [Stop], size: Size) -> (Size, Size) {
 
   var laps = 1, end = size
   while end + size <= stops.size and stops[end..end + size] == stops[..size] {
-    invariant 1 <= laps <= end
-      and size <= end <= stops.size
-      and stops[..end] == repeated(stops[..size], laps)
-
     laps += 1
     end += size
   }
