@@ -8,6 +8,7 @@ SPEC.md is a short brief. These are the answers that the service gives until the
 - **What is backtracking?** Going from a screen to another one, and straight back.
 - **Can one name mean different screens in different versions?** It's taken not to, so a mapping applies to every version.
 - **How long are sessions kept?** For ever. Nothing deletes them.
+- **What stops made-up views?** Only the app's token, which anyone can take out of the app. It can't read anything, but it can skew the reports or fill the disk. Every phone shares it, so there's no quota, and limiting each phone is left to the bank's gateway.
 
 ## Rules that must always hold
 1. At every branch, the sessions that continue, end or are grouped as other add up to the sessions that arrived.
@@ -17,3 +18,16 @@ SPEC.md is a short brief. These are the answers that the service gives until the
 5. A view that the service has acknowledged is never lost or changed, not even by mapping its screen to another name.
 6. A renamed screen and its common name are one screen in every report.
 7. Only the app posts views, only staff read reports, and only an administrator maps names.
+
+## Other rules
+- A screen's name, a version and a session ID are compared exactly, so "Help" isn't "help".
+- No report shows a session ID.
+- Views that are missing from the end of a session can't be noticed, so that session counts as ending.
+- A name can't be both a common name and mapped to one (409). If a screen is renamed again, map each of its names to the one that you want to see, starting with those that are already mapped.
+- Two screens in a row that have the same common name are a loop of one screen.
+- The chosen view is the tree's root and is never part of a loop, so a loop through that screen needs two whole laps beyond it. A backtrack can include it.
+- Loops are folded from the chosen screen outward. Of those that start at one view, the one that covers most views wins, and then the one with fewest screens. An unfinished lap is shown as plain steps.
+- In the tree, a loop that's entered by another of its screens is another branch. In `loops` it's the same one.
+- Showing a screen twice running isn't a backtrack, and doesn't interrupt one. Going A, B, A, B is a backtrack each way.
+- A screen that nobody saw has a tree of 0 sessions. A comparison gets 404 if either version has none, since there's no percentage to give.
+- A token has one role. The server doesn't start if one is in two of its lists.
