@@ -5,6 +5,7 @@ import server/access_test { Customer }
 import server/request_search
 import server/scenarios { Reply, TestClient, anonymous, as_user, kill, start }
 import ./model { ModelRoute, Question }
+import ./share { Percent }
 
 with scenarios
 
@@ -405,7 +406,35 @@ fn add_tree_lines(edit lines: List<Text>, parent: Str, node: json.Node) {
     }
   }
 
-  for branch in node.at("branches").items() { add_tree_lines(edit lines, path, branch) }
+  var counts_below = List<Int>()
+  for branch in node.at("branches").items() {
+    add_tree_lines(edit lines, path, branch)
+    counts_below.push(branch.at("sessions").int())
+  }
+
+  expect counts_below.reversed().is_sorted()
+}
+
+fn loop_text(row: json.Node) -> Text { row.at("screens").decode<List<Text>>().join("") }
+
+fn backtrack_text(row: json.Node) -> Text { "{row.at("screen").text()}{row.at("via").text()}" }
+
+fn route_text(row: json.Node) -> Text {
+  var path = ""
+  for step in row.at("steps").items() { path.add(step_text(step)) }
+  path
+}
+
+// Returns a line for each row of a list in /paths, which has to have the most common first.
+fn counted_lines(rows: json.Node, name_of: fn(json.Node) -> Text fails json.Error) -> List<Text> {
+  var lines = List<Text>(), counts = List<Int>()
+  for row in rows.items() {
+    lines.push("{name_of(row)} {row.at("sessions").int()}")
+    counts.push(row.at("sessions").int())
+  }
+
+  expect counts.reversed().is_sorted()
+  lines.sorted()
 }
 
 fn expect_model_tree(query: Str, routes: [ModelRoute], question: Question) {
@@ -414,8 +443,35 @@ fn expect_model_tree(query: Str, routes: [ModelRoute], question: Question) {
   var lines = List<Text>()
   add_tree_lines(edit lines, "", doc.at("tree"))
   expect lines.sorted() == model.tree_lines(routes, question)
-  expect report.int_at("looping") == routes.count(model.has_loop)
-  expect report.int_at("backtracking") == routes.count(model.has_backtrack)
+  expect report.int_at("looping") == routes.count(route => not model.loops_of(route).is_empty())
+  expect report.int_at("backtracking")
+    == routes.count(route => not model.backtracks_of(route).is_empty())
+  expect counted_lines(doc.at("loops"), loop_text)
+    == model.counted_lines(routes, question, model.loops_of)
+  expect counted_lines(doc.at("backtracks"), backtrack_text)
+    == model.counted_lines(routes, question, model.backtracks_of)
+}
+
+fn tenths(percent: json.Node) -> Int { percent.decode<Percent>().units }
+
+fn pair_line(pair: json.Node) -> Text {
+  sides = ["base", "target"].map(side => {
+    "{pair.at(side).at("sessions").int()} ({tenths(pair.at(side).at("percent"))})"
+  })
+
+  "{sides.join(" to ")} is {tenths(pair.at("change"))}"
+}
+
+// Returns a line for each row of a list in /compare, which has to have the largest change first.
+fn compared_lines(rows: json.Node, name_of: fn(json.Node) -> Text fails json.Error) -> List<Text> {
+  var lines = List<Text>(), changes = List<Int>()
+  for row in rows.items() {
+    lines.push("{name_of(row)} {pair_line(row)}")
+    changes.push(tenths(row.at("change")).abs())
+  }
+
+  expect changes.reversed().is_sorted()
+  lines.sorted()
 }
 
 fn expect_model_comparison(
@@ -429,29 +485,16 @@ fn expect_model_comparison(
   if report.status() == 404 { return }
 
   doc = json.parse(report.body)
-  var lines = List<Text>(), expected = List<Text>()
-  for row in doc.at("routes").items() {
-    var path = ""
-    for step in row.at("steps").items() { path.add(step_text(step)) }
-    lines.push(
-      "{path} {row.at("base").at("sessions").int()} {row.at("target").at("sessions").int()}"
-    )
-  }
-
-  for steps in model.starts_of(copy base + target) {
-    (in_base, in_target) =
-      (model.starting_with(base, steps).size, model.starting_with(target, steps).size)
-    if model.is_common(in_base, base.size, question)
-        or model.is_common(in_target, target.size, question) {
-      expected.push("{steps.join("")} {in_base} {in_target}")
-    }
-  }
-
-  expect lines.sorted() == expected.sorted()
-  for (side, routes) in [("base", base), ("target", target)] {
-    expect report.int_at("looping.{side}.sessions") == routes.count(model.has_loop)
-    expect report.int_at("backtracking.{side}.sessions") == routes.count(model.has_backtrack)
-  }
+  expect report.int_at("base_sessions") == base.size
+  expect report.int_at("target_sessions") == target.size
+  expect compared_lines(doc.at("routes"), route_text)
+    == model.compared_lines(base, target, question, model.beginnings_of)
+  expect compared_lines(doc.at("loops"), loop_text)
+    == model.compared_lines(base, target, question, model.loops_of)
+  expect compared_lines(doc.at("backtracks"), backtrack_text)
+    == model.compared_lines(base, target, question, model.backtracks_of)
+  expect pair_line(doc.at("looping")) == model.total_line(base, target, model.loops_of)
+  expect pair_line(doc.at("backtracking")) == model.total_line(base, target, model.backtracks_of)
 }
 
 test "the reports agree with a plain model" (

@@ -49,16 +49,16 @@ pub fn route_of(word: Str, question: Question) -> ModelRoute? {
   route
 }
 
-pub fn is_common(sessions: Int, total: Int, question: Question) -> Bool {
+fn is_common(sessions: Int, total: Int, question: Question) -> Bool {
   sessions > 0 and sessions * 100 >= total * question.min_percent
 }
 
-pub fn starting_with(routes: [ModelRoute], steps: [Text]) -> List<ModelRoute> {
+fn starting_with(routes: [ModelRoute], steps: [Text]) -> List<ModelRoute> {
   routes.filter(route => route.steps.first_items(steps.size) == steps)
 }
 
 // Every list of steps that some route starts with.
-pub fn starts_of(routes: [ModelRoute]) -> List<List<Text>> {
+fn starts_of(routes: [ModelRoute]) -> List<List<Text>> {
   var starts = List<List<Text>>()
   for route in routes {
     for size in 1..=route.steps.size { _ = starts.push_unique(copy route.steps[..size]) }
@@ -98,13 +98,95 @@ pub fn tree_lines(routes: [ModelRoute], question: Question) -> List<Text> {
   lines.sorted()
 }
 
-pub fn has_loop(route: ModelRoute) -> Bool { route.laps.any(laps => laps > 1) }
+// Each loop on the route, once, from the letter that makes it sort first.
+pub fn loops_of(route: ModelRoute) -> List<Text> {
+  var loops = List<Text>()
+  for step in route.steps {
+    if not step.starts_with("(") { continue }
+    letters = step[1..step.size - 1]
+    twice = letters.repeat(2)
+    ways_in = List.filled_by(letters.size, at => "{twice[at..at + letters.size]}")
+    _ = loops.push_unique(ways_in.sorted()[0])
+  }
 
-pub fn has_backtrack(route: ModelRoute) -> Bool {
+  loops
+}
+
+// Each backtrack on the route, once, as its screen and then the one that it went to.
+pub fn backtracks_of(route: ModelRoute) -> List<Text> {
   letters = ["a", "b", "c", "d"]
-  letters.any(screen => letters.any(via => {
-    via != screen and any times in 1..=route.seen.size {
-      route.seen.contains("{screen}{via.repeat(times)}{screen}")
+  var backtracks = List<Text>()
+  for screen in letters {
+    for via in letters {
+      came_back = any times in 1..=route.seen.size {
+        route.seen.contains("{screen}{via.repeat(times)}{screen}")
+      }
+
+      if via != screen and came_back { backtracks.push("{screen}{via}") }
     }
-  }))
+  }
+
+  backtracks
+}
+
+// The route's first step, its first two, and so on.
+pub fn beginnings_of(route: ModelRoute) -> List<Text> {
+  List.filled_by(route.steps.size, at => route.steps[..at + 1].join(""))
+}
+
+// Returns a line for each thing that `finds` finds on enough of the routes.
+pub fn counted_lines(
+  routes: [ModelRoute],
+  question: Question,
+  finds: fn(ModelRoute) -> List<Text>,
+) -> List<Text> {
+  found = routes.flat_map(finds)
+  Set.of(found)
+    .keys()
+    .filter(thing => is_common(found.count(other => other == thing), routes.size, question))
+    .map(thing => "{thing} {found.count(other => other == thing)}")
+    .sorted()
+}
+
+// Returns a line for each thing that `finds` finds on enough of either version's routes.
+pub fn compared_lines(
+  base: [ModelRoute],
+  target: [ModelRoute],
+  question: Question,
+  finds: fn(ModelRoute) -> List<Text>,
+) -> List<Text> {
+  (in_base, in_target) = (base.flat_map(finds), target.flat_map(finds))
+  var lines = List<Text>()
+  for thing in Set.of(copy in_base + in_target) {
+    before = in_base.count(other => other == thing)
+    after = in_target.count(other => other == thing)
+    if is_common(before, base.size, question) or is_common(after, target.size, question) {
+      lines.push("{thing} {pair_line(before, base.size, after, target.size)}")
+    }
+  }
+
+  lines.sorted()
+}
+
+// Compares the routes on which `finds` finds anything.
+pub fn total_line(
+  base: [ModelRoute],
+  target: [ModelRoute],
+  finds: fn(ModelRoute) -> List<Text>,
+) -> Text {
+  before = base.count(route => not finds(route).is_empty())
+  after = target.count(route => not finds(route).is_empty())
+  pair_line(before, base.size, after, target.size)
+}
+
+// The percentages and their change are in tenths.
+fn pair_line(base: Int, base_total: Int, target: Int, target_total: Int) -> Text {
+  (before, after) = (tenths(base, base_total), tenths(target, target_total))
+  "{base} ({before}) to {target} ({after}) is {after - before}"
+}
+
+// Divides as on paper, and rounds by the next digit.
+fn tenths(part: Int, total: Int) -> Int {
+  hundredths = part * 10_000 / total
+  hundredths / 10 + if hundredths % 10 >= 5 { 1 } else { 0 }
 }
