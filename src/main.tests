@@ -1,5 +1,6 @@
 // These tests run the real server on a simulated network, disk and clock.
 import json
+import random
 import tasks
 import server/access_test { Customer }
 import server/request_search
@@ -361,13 +362,45 @@ test "a report can be narrowed to the days on which sessions first arrived" {
   })
 }
 
+// Reports find sessions by a key's first parts, which mustn't match a longer name or another case.
+test "names and versions that start alike are kept apart" {
+  names = ["a", "A", "ab", "a\u{0}", "a\u{0}b", "a\u{1}", "a/", "é"]
+  with_server(() => {
+    for i, screen in names {
+      for j, version in names {
+        view = json.object().put("sequence", 1).put("screen", screen).finish()
+        body = "\{\"session\":\"{i} {j}\",\"version\":{json.quote(version)},\"views\":[{view}]}"
+        expect client("app").post("/views", body).status() == 200
+      }
+    }
+
+    for name in names {
+      query =
+        "screen={name.percent_encode()}&direction=after&first_day=0001-01-01&last_day=9999-12-31"
+      expect paths(query).int_at("tree.sessions") == names.size
+      expect paths("{query}&version={name.percent_encode()}").int_at("tree.sessions") == 1
+    }
+  })
+}
+
 // With so few screens, generated sessions often share routes and go round loops.
 type Slot = a | b | c | d | missing
 type Run { slots: List<Slot>, times: Int } where slots.size <= 4 and 1 <= times <= 4
-type Drawn { runs: List<Run>, is_new: Bool, split: Int } where runs.size <= 4 and 0 <= split <= 9
+type Day = Int where 1 <= it <= 3  // of March 2027
+
+type Drawn { runs: List<Run>, is_new: Bool, day: Day, split: Int }
+  where runs.size <= 4 and 0 <= split <= 9
+
 type DrawnSessions = List<Drawn> where it.size <= 12
 type SmallDepth = Int where 1 <= it <= 6
 type WholePercent = Int where 1 <= it <= 60
+
+// The app never sends "e", so it's only ever a common name. With none, the mapping is removed.
+type Name = a | b | c | d | e
+data Renaming { screen: Name, common_name: Name?, day: Day }
+type Renamings = List<Renaming> where it.size <= 6
+
+data Asked { depth: SmallDepth, min_percent: WholePercent, first_day: Day?, last_day: Day? }
 
 fn Drawn.word(self) -> Text {
   letters = @runs.map(run => {
@@ -377,14 +410,37 @@ fn Drawn.word(self) -> Text {
   letters.join("")
 }
 
-// Posts the later views first, and then all of them.
-fn post_drawn(id: Str, drawn: Drawn) {
+// Posts the views from `from` on, or all of them if that would leave none.
+fn post_drawn(id: Str, drawn: Drawn, from: Int) {
   letters = drawn.word().char_list().map(letter => "{letter}")
-  later = List.filled_by(letters.size, at => if at < drawn.split { "_" } else { "{letters[at]}" })
-  for batch in [later, letters] {
-    if batch.all(letter => letter == "_") { continue }
-    expect post(id, batch.join(" "), if drawn.is_new { "2.0" } else { "1.0" }).status() == 200
+  later = List.filled_by(letters.size, at => if at < from { "_" } else { "{letters[at]}" })
+  batch = [later, letters].first_where(views => views.any(letter => letter != "_")) else return
+  expect post(id, batch.join(" "), if drawn.is_new { "2.0" } else { "1.0" }).status() == 200
+}
+
+// Each session's later views arrive on its day, and all of its views arrive after the last day.
+fn play(sessions: [Drawn], renamings: [Renaming]) -> model.Names {
+  var names = model.Names {}
+  for day in 1..=3 {
+    for at, drawn in sessions {
+      if drawn.day == day { post_drawn("s{at}", drawn, from: drawn.split) }
+    }
+
+    for renaming in renamings.filter(renaming => renaming.day == day) {
+      screen = renaming.screen.name
+      reply = match renaming.common_name {
+        some(common_name) => map_name(screen, common_name.name)
+        none => client("admin").delete("/names?screen={screen}")
+      }
+
+      expect reply.status() == names.change(screen, renaming.common_name.map(name => name.name))
+    }
+
+    scenarios.move_clock(24h)
   }
+
+  for at, drawn in sessions { post_drawn("s{at}", drawn, from: 0) }
+  names
 }
 
 fn step_text(node: json.Node) -> Text {
@@ -497,32 +553,70 @@ fn expect_model_comparison(
   expect pair_line(doc.at("backtracking")) == model.total_line(base, target, model.backtracks_of)
 }
 
+fn expect_model_reports(sessions: [Drawn], names: model.Names, asked: Asked) {
+  Asked { depth, min_percent, first_day, last_day } = asked
+  var options = "depth={depth}&min_percent={min_percent}"
+  if first_day is some(day) { options.add("&first_day=2027-03-0{day}") }
+  if last_day is some(day) { options.add("&last_day=2027-03-0{day}") }
+  if (first_day else 1) > (last_day else 3) {
+    expect paths("screen=a&direction=after&{options}").status() == 400
+    return
+  }
+
+  covered = sessions.filter(drawn => (first_day else 1) <= drawn.day <= (last_day else 3))
+  for screen in ["a", "b"] {
+    for (is_before, is_last) in [(false, false), (false, true), (true, false), (true, true)] {
+      question = Question { screen: names.renamed(screen), is_before, is_last, depth, min_percent }
+      query = "screen={screen}&direction={if is_before { "before" } else { "after" }}"
+        + "&visit={if is_last { "last" } else { "first" }}&{options}"
+      [base, target] = [false, true].map(is_new => {
+        covered
+          .filter(drawn => drawn.is_new == is_new)
+          .filter_map(drawn => model.route_of(names.renamed(drawn.word()), question))
+      }) else panic("there are two versions")
+
+      expect_model_tree(query, copy base + target, question)
+      expect_model_tree("{query}&version=2.0", target, question)
+      expect_model_comparison(query, base, target, question)
+    }
+  }
+}
+
 test "the reports agree with a plain model" (
   sessions: DrawnSessions,
-  renames_d: Bool,
-  depth: SmallDepth,
-  min_percent: WholePercent,
+  renamings: Renamings,
+  asked: Asked,
 ) {
   set_time_limit(5m)
   with_server(() => {
-    for at, drawn in sessions { post_drawn("s{at}", drawn) }
-    if renames_d { _ = map_name("d", "a") }
+    names = play(sessions, renamings)
+    expect_model_reports(sessions, names, Asked { ..asked, first_day: none, last_day: none })
+    expect_model_reports(sessions, names, asked)
+  })
+}
 
-    for screen in ["a", "b"] {
-      for (is_before, is_last) in [(false, false), (false, true), (true, false), (true, true)] {
-        question = Question { screen, is_before, is_last, depth, min_percent }
-        query = "screen={screen}&direction={if is_before { "before" } else { "after" }}"
-          + "&visit={if is_last { "last" } else { "first" }}&depth={depth}&min_percent={min_percent}"
-        [base, target] = [false, true].map(is_new => {
-          sessions.filter(drawn => drawn.is_new == is_new).filter_map(drawn => {
-            model.route_of(drawn.word().replace("d", if renames_d { "a" } else { "d" }), question)
-          })
-        }) else panic("there are two versions")
+fn random_session(edit rng: random.Rng) -> Drawn {
+  var runs = List<Run>()
+  for _ in 0..rng.between(1, 4) {
+    slots = List.filled_by(rng.between(1, 3), _ => Slot.all[rng.below(Slot.all.size)])
+    runs.push(Run { slots, times: rng.between(1, 3) })
+  }
 
-        expect_model_tree(query, copy base + target, question)
-        expect_model_tree("{query}&version=2.0", target, question)
-        expect_model_comparison(query, base, target, question)
-      }
+  Drawn { runs, is_new: rng.chance(0.4), day: rng.between(1, 3), split: rng.below(10) }
+}
+
+// Generated sessions are often too few to give long lists and percentages that need rounding.
+test "so do the reports on 60 sessions, under several mappings and for each range of days" {
+  set_time_limit(5m)
+  mappings: List<(Name, Name)> = each([], [(:a, :e), (:c, :e)], [(:c, :a), (:d, :b)])
+  renamings = mappings.map(((screen, common_name)) => Renaming { screen, common_name, day: 2 })
+  var rng = random.new(1)
+  sessions = List.filled_by(60, _ => random_session(edit rng))
+  ranges: List<(Day?, Day?)> = [(none, none), (2, none), (none, 2), (2, 2)]
+  with_server(() => {
+    names = play(sessions, renamings)
+    for (first_day, last_day) in ranges {
+      expect_model_reports(sessions, names, Asked { depth: 3, min_percent: 5, first_day, last_day })
     }
   })
 }

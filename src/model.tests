@@ -7,6 +7,23 @@ pub data Question { screen: Text, is_before: Bool, is_last: Bool, depth: Int, mi
 // that the steps cover, after the chosen screen's.
 pub data ModelRoute { steps: List<Text>, laps: List<Int>, seen: Text, goes_on: Bool }
 
+// The common name of each letter that has been mapped.
+pub data Names { common: Map<Text, Text> = Map() }
+
+// Maps a letter, or removes its mapping if there's no `common_name`. Returns the reply's status.
+pub fn Names.change(edit self, screen: Text, common_name: Text?) -> Int {
+  name = common_name else return if @common.swap_remove(screen) is none { 404 } else { 204 }
+  var changed = copy @common
+  changed[screen] = name
+  if changed.values().any(value => changed.has(value)) { return 409 }
+  @common = changed
+  200
+}
+
+pub fn Names.renamed(self, word: Str) -> Text {
+  word.char_list().map(letter => @common.get("{letter}") else "{letter}").join("")
+}
+
 fn backward(word: Str) -> Text {
   word.char_list().reversed().map(letter => "{letter}").join("")
 }
@@ -114,7 +131,7 @@ pub fn loops_of(route: ModelRoute) -> List<Text> {
 
 // Each backtrack on the route, once, as its screen and then the one that it went to.
 pub fn backtracks_of(route: ModelRoute) -> List<Text> {
-  letters = ["a", "b", "c", "d"]
+  letters = ["a", "b", "c", "d", "e"]
   var backtracks = List<Text>()
   for screen in letters {
     for via in letters {
