@@ -53,6 +53,15 @@ test "a batch that contradicts what's stored is refused whole" {
   })
 }
 
+test "a batch may repeat one of its own views, but not contradict it" {
+  with_server(() => {
+    first = `{"session":"s","version":"1.0","views":[{"sequence":1,"screen":"home"},`
+    expect client("app").post("/views", first + `{"sequence":1,"screen":"help"}]}`).status() == 409
+    expect client("app").post("/views", first + `{"sequence":1,"screen":"home"}]}`).body
+      == `{"added":1,"repeated":1}`
+  })
+}
+
 test "a malformed batch is refused" {
   views = each(
     `[]`,

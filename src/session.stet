@@ -54,8 +54,48 @@ pub fn Session.screens(self) -> Set<Screen> { Set.of(@views.map(view => view.scr
 
 // Returns whether this session has the version, the day and all of the views of `earlier`.
 pub fn Session.extends(self, earlier: Session) -> Bool {
+  claim result
+    == (@version == earlier.version
+      and @day == earlier.day
+      and every view in earlier.views { @views.has(view) })
+
   @version == earlier.version and @day == earlier.day and earlier.views.all(view => {
     at = @views.partition_point(seen => seen.sequence < view.sequence)
     @views.get(at) == some(view)
   })
 }
+
+// Sessions that were sent the same views hold them in the same order, however those arrived.
+pub proof fn arrival_order_is_forgotten(a: Session, b: Session) {
+  require every view in a.views { b.views.has(view) }
+  require every view in b.views { a.views.has(view) }
+  claim a.views == b.views
+
+  all_in_order(a)
+  all_in_order(b)
+  same_first_views(a.views, b.views, min(a.views.size, b.views.size))
+  if a.views.size < b.views.size { prove not a.views.has(b.views[a.views.size]) }
+  if b.views.size < a.views.size { prove not b.views.has(a.views[b.views.size]) }
+}
+
+proof fn same_first_views(a: [View], b: [View], count: Int) {
+  require is_in_order(a), is_in_order(b), 0 <= count <= min(a.size, b.size)
+  require every view in a { b.has(view) }
+  require every view in b { a.has(view) }
+  claim every i in 0..count { a[i] == b[i] }
+
+  if count > 0 {
+    same_first_views(a, b, count - 1)
+    prove b.has(a[count - 1]) and a.has(b[count - 1])
+    prove a[count - 1].sequence >= b[count - 1].sequence
+    prove b[count - 1].sequence >= a[count - 1].sequence
+  }
+}
+
+pub spec fn is_in_order(views: [View]) -> Bool {
+  every i in 0..views.size {
+    every j in 0..i { views[j].sequence < views[i].sequence }
+  }
+}
+
+pub proof fn all_in_order(session: Session) { claim is_in_order(session.views) }

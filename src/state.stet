@@ -36,6 +36,8 @@ NameIndexes is store.Indexes<Screen, Screen> {
 }
 
 pub fn State.save_session(edit self, id: SessionId, take session: Session) {
+  claim @sessions.row(id) == some(session) and @sessions.differs_only_at(old @sessions, id)
+
   counted = @sessions.get(id)?.screens() else Set<Screen>()
   for screen in session.screens().difference(counted) {
     key = (screen, session.version)
@@ -70,7 +72,8 @@ pub State is saved_state.Stored {
       new_session is some(session) and session.extends(earlier)
     })
 
-    tx.guard_rule("a stored view is never lost or changed", views_kept)
+    kept_views = tx.keeps_rule("a stored view is never lost or changed", views_kept)
+    proved require kept_views
 
     by_admin = common_names.all_changes(before.common_names, (_, _, _) => tx.role >= admin_role)
     tx.guard_rule("only an administrator maps names", by_admin)

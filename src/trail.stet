@@ -1,5 +1,5 @@
 // Walks a session outward from one of its views, and marks where numbers are missing.
-import ./session { Session, View }
+import ./session { Session, View, all_in_order }
 
 // `step` is how the sequence number changes from one view to the next.
 pub table Direction | step: Int {
@@ -69,10 +69,4 @@ spec fn has_only_real_gaps(stops: [View?], session: Session, direction: Directio
 
 spec fn is_missing(session: Session, sequence: Int) -> Bool {
   sequence >= 1 and every view in session.views { view.sequence != sequence }
-}
-
-proof fn all_in_order(session: Session) {
-  claim every i in 0..session.views.size {
-    every j in 0..i { session.views[j].sequence < session.views[i].sequence }
-  }
 }

@@ -29,13 +29,45 @@ fn post_views(caller: SignedIn<Text>, request: Request, batch: Batch) -> Respons
 
 // Saves all of the batch, or fails and saves none of it.
 fn record(edit state: State, batch: Batch, today: Date) -> Receipt {
+  // Only a contradiction is refused.
+  claim succeeds
+    == ((old state.sessions.row(batch.session) is not some(stored)
+        or stored.version == batch.version)
+      and agree(batch.views, batch.views)
+      and agree(batch.views, stored_views(old state, batch.session)))
+
+  // The session then has the views that it had and those of the batch, and no others.
+  claim if succeeds {
+    every view: View {
+      stored_views(state, batch.session).has(view)
+        == (stored_views(old state, batch.session).has(view) or batch.views.has(view))
+    }
+  }
+
+  // It keeps the day of its first batch, and no other session changes.
+  claim if succeeds {
+    state.sessions.row(batch.session) is some(session)
+      and session.version == batch.version
+      and session.day == (old state.sessions.row(batch.session)?.day else today)
+  }
+
+  claim state.sessions.differs_only_at(old state.sessions, batch.session)
+
   var session = state.sessions.get(batch.session) else Session(batch.version, today)
   if session.version != batch.version {
     fail error.conflict("This session belongs to another version.", code: "version_conflict")
   }
 
   var receipt = Receipt { added: 0, repeated: 0 }
-  for view in batch.views {
+  spec earlier = session
+  for at, view in batch.views {
+    invariant session.version == earlier.version and session.day == earlier.day
+    invariant every seen: View {
+      session.views.has(seen) == (earlier.views.has(seen) or batch.views[..at].has(seen))
+    }
+
+    invariant receipt.added >= 0 and if receipt.added == 0 { session.views == earlier.views }
+
     match session.record(view) {
       :added => receipt.added += 1
       :repeated => receipt.repeated += 1
@@ -50,4 +82,15 @@ fn record(edit state: State, batch: Batch, today: Date) -> Receipt {
 
   if receipt.added > 0 { state.save_session(batch.session, session) }
   receipt
+}
+
+spec fn stored_views(state: State, id: SessionId) -> [View] {
+  if state.sessions.row(id) is some(session) { session.views } else { [] }
+}
+
+// No number has one screen in `these` and another in `those`.
+spec fn agree(these: [View], those: [View]) -> Bool {
+  every this in these {
+    every that in those { this.sequence != that.sequence or this.screen == that.screen }
+  }
 }
