@@ -50,7 +50,13 @@ pub fn Session.record(edit self, view: View) -> Recording {
   :added
 }
 
-pub fn Session.screens(self) -> Set<Screen> { Set.of(@views.map(view => view.screen)) }
+pub fn Session.screens(self) -> Set<Screen> {
+  claim every screen: Screen {
+    result.has(screen) == any view in @views { view.screen == screen }
+  }
+
+  Set.of(@views.map(view => view.screen))
+}
 
 // Returns whether this session has the version, the day and all of the views of `earlier`.
 pub fn Session.extends(self, earlier: Session) -> Bool {

@@ -3,7 +3,7 @@ import time { Date }
 import server/saved_state { Tx }
 import server/store
 import ./access { admin_role }
-import ./session { Screen, Session, SessionId, Version }
+import ./session { Screen, Session, SessionId, Version, View }
 
 pub type State {
   // Sessions keep coming, so they're on disk.
@@ -25,7 +25,18 @@ pub data SessionIndexes { pub screens: store.Index<(Screen, Version, Date)> }
 
 SessionIndexes is store.Indexes<SessionId, Session> {
   fn add_keys(edit self, _id: SessionId, session: Session) {
-    for screen in session.screens() { @screens.add((screen, session.version, session.day)) }
+    // A report can find the session by each screen that it showed.
+    claim every view in session.views { @screens.has((view.screen, session.version, session.day)) }
+
+    spec var done = 0
+    for screen in session.screens() {
+      invariant every added in session.screens().keys()[..done] {
+        @screens.has((added, session.version, session.day))
+      }
+
+      @screens.add((screen, session.version, session.day))
+      spec done += 1
+    }
   }
 }
 
@@ -37,9 +48,23 @@ NameIndexes is store.Indexes<Screen, Screen> {
 
 pub fn State.save_session(edit self, id: SessionId, take session: Session) {
   claim @sessions.row(id) == some(session) and @sessions.differs_only_at(old @sessions, id)
+  claim identical(@common_names, old @common_names)
+  claim if (old self).has_true_counts()
+      and (old @sessions.row(id) is not some(earlier) or session.extends(earlier)) {
+    @has_true_counts()
+  }
 
   counted = @sessions.get(id)?.screens() else Set<Screen>()
-  for screen in session.screens().difference(counted) {
+  added = session.screens().difference(counted)
+  for screen in added {
+    invariant every other: Screen {
+      every version: Version {
+        @count_of(other, version)
+          == (old self).count_of(other, version)
+            + Int(version == session.version and added.has(other) and not _rest.has(other))
+      }
+    }
+
     key = (screen, session.version)
     @screen_counts.put(key, (@screen_counts.get(key) else 0) + 1)
   }
@@ -47,8 +72,34 @@ pub fn State.save_session(edit self, id: SessionId, take session: Session) {
   @sessions.put(id, session)
 }
 
+// Each count is the number of stored sessions of that version that showed that screen.
+pub spec fn State.has_true_counts(self) -> Bool {
+  every screen: Screen {
+    every version: Version {
+      @count_of(screen, version)
+        == @sessions.sum(session => Int(counts_for(session, screen, version)))
+    }
+  }
+}
+
+spec fn counts_for(session: Session, screen: Screen, version: Version) -> Bool {
+  session.version == version and any view in session.views { view.screen == screen }
+}
+
+spec fn State.count_of(self, screen: Screen, version: Version) -> Int {
+  @screen_counts.row((screen, version)) else 0
+}
+
+pub proof fn new_state_is_valid() { claim State {}.has_true_counts() }
+
 pub fn State.versions_with(self, screen: Screen) -> List<Version> {
-  @screen_counts.all().under(screen).map(row => row.key().1)
+  claim every version: Version {
+    result.has(version) == (@screen_counts.row((screen, version)) is not none)
+  }
+
+  claim result.all_distinct(version => version)
+
+  @screen_counts.all().under(screen).keys().map(key => key.1)
 }
 
 // A screen that isn't mapped is its own common name.
@@ -75,6 +126,9 @@ pub State is saved_state.Stored {
     kept_views = tx.keeps_rule("a stored view is never lost or changed", views_kept)
     proved require kept_views
 
+    // Reports find a screen's versions in its counts, so they'd miss a session that wasn't counted.
+    tx.guard_rule("the screen counts follow the sessions", counts_follow_sessions(before, after))
+
     by_admin = common_names.all_changes(before.common_names, (_, _, _) => tx.role >= admin_role)
     tx.guard_rule("only an administrator maps names", by_admin)
 
@@ -89,5 +143,38 @@ pub State is saved_state.Stored {
       no_chains,
       message: "A name can't be both a common name and mapped to one.",
     )
+
+    if not tx.skips_proof {
+      proved require if before.has_true_counts() { after.has_true_counts() }
+    }
+  }
+}
+
+// Returns whether each count moved by as much as the number of sessions that it stands for.
+fn counts_follow_sessions(before: State, after: State) -> Bool {
+  var moves = Map<(Screen, Version), Int>()
+  _ = after.sessions.all_changes(before.sessions, (_, old_session, new_session) => {
+    if old_session is some(session) { add_moves(edit moves, session, -1) }
+    if new_session is some(session) { add_moves(edit moves, session, 1) }
+    true
+  })
+
+  _ = after.screen_counts.all_changes(before.screen_counts, (key, old_count, new_count) => {
+    moves.get_or_insert(key, 0) -= (new_count else 0) - (old_count else 0)
+    true
+  })
+
+  moves.all((_, unmatched) => unmatched == 0)
+}
+
+fn add_moves(edit moves: Map<(Screen, Version), Int>, session: Session, move: Int) {
+  for screen in session.screens() { moves.get_or_insert((screen, session.version), 0) += move }
+}
+
+// A report looks in every version in which a stored session showed its screen.
+pub proof fn no_version_is_missed(state: State, id: SessionId, view: View) {
+  require state.has_true_counts()
+  claim if state.sessions.row(id) is some(session) and session.views.has(view) {
+    state.screen_counts.row((view.screen, session.version)) is not none
   }
 }
