@@ -10,20 +10,19 @@ pub type Step = screen(Text) | gap | circle(List<Text>)
 
 // `laps` is how many times in a row the step was taken, which is 1 unless it's a loop.
 pub data Leg { step: Step, laps: Size }
+  where if step is :circle(names) { 1 <= names.size <= 20 and laps >= 2 } else { laps == 1 }
 
 // `goes_on` says that there were more stops than the legs cover.
 pub data Route { legs: List<Leg>, goes_on: Bool }
 
 // Folds the stops from the first one on, until there are `depth` legs.
 pub fn fold(stops: [Stop], depth: Size) -> Route {
-  // Folding hides nothing, and invents nothing.
-  claim unfolded(result.legs).is_prefix_of(stops)
-  claim result.goes_on == (unfolded(result.legs).size < stops.size)
-  claim if result.goes_on { result.legs.size == depth } else { result.legs.size <= depth }
+  claim is_fold_of(result, stops, depth)
 
   var legs = List<Leg>(), at = 0
   while at < stops.size and legs.size < depth {
     invariant 0 <= at <= stops.size and legs.size <= depth and unfolded(legs) == stops[..at]
+    invariant finds_every_loop(legs, stops)
 
     (leg, size) = first_leg(stops[at..])
     legs.push(leg)
@@ -38,10 +37,16 @@ pub fn fold(stops: [Stop], depth: Size) -> Route {
 fn first_leg(stops: [Stop]) -> (Leg, Size) {
   require not stops.is_empty()
   claim 1 <= result.1 <= stops.size and stops_of(result.0) == stops[..result.1]
+  claim every size in 1..21 { is_as_good_as_loops(result.0, stops, size) }
 
   first = stops[0] else return (Leg { step: :gap, laps: 1 }, 1)
   var best = Leg { step: :screen(first), laps: 1 }, covered = 1
   for size in 1..min(max_loop_size, stops.size / 2) + 1 {
+    invariant 1 <= covered <= stops.size and stops_of(best) == stops[..covered]
+    invariant every stop in stops[..size - 1] { stop is not none }
+    invariant if best.step is :circle(names) { names.size < size } else { covered == 1 }
+    invariant every tried in 1..size { is_as_good_as_loops(best, stops, tried) }
+
     if stops[size - 1] is none { break }
     (laps, end) = count_laps(stops, size)
     if laps >= 2 and end > covered {
@@ -57,11 +62,22 @@ fn first_leg(stops: [Stop]) -> (Leg, Size) {
 fn count_laps(stops: [Stop], size: Size) -> (Size, Size) {
   require 1 <= size <= stops.size
   claim size <= result.1 <= stops.size and stops[..result.1] == repeated(stops[..size], result.0)
+  claim result.0 >= 1 and result.1 == size * result.0
+  claim every laps in result.0 + 1..stops.size + 1 {
+    not repeated(stops[..size], laps).is_prefix_of(stops)
+  }
 
   var laps = 1, end = size
   while end + size <= stops.size and stops[end..end + size] == stops[..size] {
     laps += 1
     end += size
+  }
+
+  prove not repeated(stops[..size], laps + 1).is_prefix_of(stops)
+  prove every more in laps + 1..stops.size + 1 {
+    repeated(stops[..size], laps + 1).is_prefix_of(repeated(stops[..size], more))
+  } by {
+    more_laps_go_further(stops[..size], laps + 1, more)
   }
 
   (laps, end)
@@ -71,6 +87,42 @@ fn names_of(stops: [Stop]) -> List<Text> {
   claim result.map(name => some(name)) == stops
 
   stops.map(stop => stop else panic("a loop has no gap"))
+}
+
+pub spec fn is_fold_of(route: Route, stops: [Stop], depth: Int) -> Bool {
+  // Folding hides nothing, and invents nothing.
+  unfolded(route.legs).is_prefix_of(stops)
+    and route.goes_on == (unfolded(route.legs).size < stops.size)
+    and (if route.goes_on { route.legs.size == depth } else { route.legs.size <= depth })
+    and finds_every_loop(route.legs, stops)
+}
+
+// No leg starts where a better loop does. The limit of 20 screens is README.md's, and is written
+// out so that it doesn't follow a change to the code's.
+spec fn finds_every_loop(legs: [Leg], stops: [Stop]) -> Bool {
+  every at in 0..legs.size {
+    done = unfolded(legs[..at]).size
+    done <= stops.size
+      and every size in 1..21 { is_as_good_as_loops(legs[at], stops[done..], size) }
+  }
+}
+
+// If the stops begin with a loop of `size` screens, then the leg is a loop too, and it covers more
+// of them, or as many with no more screens.
+spec fn is_as_good_as_loops(leg: Leg, stops: [Stop], size: Int) -> Bool {
+  every laps in 2..stops.size + 1 {
+    if begins_with_loop(stops, size, laps) {
+      covered = stops_of(leg).size
+      leg.step is :circle(names)
+        and (covered > size * laps or (covered == size * laps and names.size <= size))
+    }
+  }
+}
+
+spec fn begins_with_loop(stops: [Stop], size: Int, laps: Int) -> Bool {
+  1 <= size <= stops.size
+    and not stops[..size].has(none)
+    and repeated(stops[..size], laps).is_prefix_of(stops)
 }
 
 // The stops that some legs stand for.
@@ -85,5 +137,12 @@ spec fn stops_of(leg: Leg) -> [Stop] {
 }
 
 spec fn repeated(stops: [Stop], times: Int) -> [Stop] {
+  claim result.size == stops.size * max(times, 0)
+
   if times <= 0 { [] } else { repeated(stops, times - 1) + stops }
+}
+
+proof fn more_laps_go_further(stops: [Stop], fewer: Int, more: Int) {
+  require fewer <= more
+  claim repeated(stops, fewer).is_prefix_of(repeated(stops, more))
 }
