@@ -1,8 +1,8 @@
 // Finds the sessions that showed a screen, and the route that each took from there.
 import time { Date }
 import ./folding { Route }
-import ./session { Screen, Session, Version }
-import ./state { State }
+import ./session { Screen, Session, Version, View }
+import ./state { Mappings, State }
 import ./trail { Direction }
 
 // Which view a route starts from, in a session that showed the screen more than once.
@@ -19,7 +19,7 @@ pub data Selection {
 
 // Returns how many sessions took each route, in one version or else in all of them.
 pub fn count_routes(state: State, selection: Selection, only: Version?) -> Map<Route, Size> {
-  common_names = state.common_names.all().to_map()
+  common_names = state.mappings()
   var routes = Map<Route, Size>()
   for name in state.names_of(selection.screen) {
     for version in state.versions_with(name) {
@@ -29,13 +29,8 @@ pub fn count_routes(state: State, selection: Selection, only: Version?) -> Map<R
       if selection.first_day is some(day) { rows = rows.from((name, version, day)) }
       if selection.last_day is some(day) { rows = rows.through((name, version, day)) }
       for row in take rows {
-        session = row.value()
-        start = find_start(session, selection, common_names)
-          else panic("an indexed session has the screen")
-
-        // A session that showed the screen under two names is found twice, and only counts once.
-        if session.views[start].screen != name { continue }
-        routes.get_or_insert(route_from(session, start, selection, common_names), 0) += 1
+        route = route_of(row.value(), name, selection, common_names) else continue
+        routes.get_or_insert(route, 0) += 1
       }
     }
   }
@@ -43,7 +38,28 @@ pub fn count_routes(state: State, selection: Selection, only: Version?) -> Map<R
   routes
 }
 
-fn find_start(session: Session, selection: Selection, common_names: Map<Screen, Screen>) -> Size? {
+// A session that showed the screen under two names is found twice, and has a route for just one.
+fn route_of(
+  session: Session,
+  found_under: Screen,
+  selection: Selection,
+  common_names: Mappings,
+) -> Route? {
+  claim (result is not none) == is_counted_under(found_under, session, selection, common_names)
+
+  start =
+    find_start(session, selection, common_names) else panic("an indexed session has the screen")
+  if session.views[start].screen != found_under { return none }
+  route_from(session, start, selection, common_names)
+}
+
+fn find_start(session: Session, selection: Selection, common_names: Mappings) -> Size? {
+  claim if result is some(start) {
+    is_start(start, session, selection, common_names)
+  } else {
+    not has_screen(session, selection, common_names)
+  }
+
   views = session.views
   match selection.visit {
     :first => views.find_where(view => shown_name(view.screen, common_names) == selection.screen)
@@ -56,13 +72,69 @@ fn route_from(
   session: Session,
   start: Size,
   selection: Selection,
-  common_names: Map<Screen, Screen>,
+  common_names: Mappings,
 ) -> Route {
   views = trail.walk(session, start, selection.direction)
   stops = views[1..].map(stop => stop.map(view => copy shown_name(view.screen, common_names)))
   folding.fold(stops, selection.depth)
 }
 
-fn shown_name(screen: Str, common_names: Map<Screen, Screen>) -> Str {
-  common_names.get(screen) else screen
+fn shown_name(screen: Str, common_names: Mappings) -> Str { common_names.get(screen) else screen }
+
+// A screen that isn't mapped is its own common name.
+pub spec fn name_of(view: View, common_names: Mappings) -> Text {
+  if common_names.get(view.screen) is some(common_name) { common_name } else { view.screen }
+}
+
+spec fn has_screen(session: Session, selection: Selection, common_names: Mappings) -> Bool {
+  any view in session.views { name_of(view, common_names) == selection.screen }
+}
+
+// The view at `start` is the session's first or last of the screen, under any of its names.
+pub spec fn is_start(
+  start: Int,
+  session: Session,
+  selection: Selection,
+  common_names: Mappings,
+) -> Bool {
+  0 <= start < session.views.size
+    and name_of(session.views[start], common_names) == selection.screen
+    and every at, view in session.views {
+      if name_of(view, common_names) == selection.screen {
+        if selection.visit is :first { start <= at } else { at <= start }
+      }
+    }
+}
+
+spec fn is_counted_under(
+  name: Screen,
+  session: Session,
+  selection: Selection,
+  common_names: Mappings,
+) -> Bool {
+  any start, view in session.views {
+    is_start(start, session, selection, common_names) and view.screen == name
+  }
+}
+
+// Of the names that a report looks under, just one counts a session that showed the screen.
+pub proof fn counted_under_one_name(
+  state: State,
+  session: Session,
+  selection: Selection,
+  common_names: Mappings,
+) {
+  require identical(common_names, state.mappings()), has_screen(session, selection, common_names)
+  require not common_names.has(selection.screen)  // `State.rules` refuses a chain.
+  claim state.names_of(selection.screen)
+      .count(name => is_counted_under(name, session, selection, common_names))
+    == 1
+
+  if find_start(session, selection, common_names) is some(start) {
+    count_same(
+      state.names_of(selection.screen),
+      name => is_counted_under(name, session, selection, common_names),
+      name => name == session.views[start].screen,
+    )
+  }
 }

@@ -90,7 +90,7 @@ spec fn State.count_of(self, screen: Screen, version: Version) -> Int {
   @screen_counts.row((screen, version)) else 0
 }
 
-pub proof fn new_state_is_valid() { claim State {}.has_true_counts() }
+pub proof fn new_state_has_true_counts() { claim State {}.has_true_counts() }
 
 pub fn State.versions_with(self, screen: Screen) -> List<Version> {
   claim every version: Version {
@@ -103,10 +103,29 @@ pub fn State.versions_with(self, screen: Screen) -> List<Version> {
 }
 
 // A screen that isn't mapped is its own common name.
-pub fn State.common_name(self, screen: Screen) -> Screen { @common_names.get(screen) else screen }
+pub fn State.common_name(self, screen: Screen) -> Screen {
+  claim result == (@common_names.row(screen) else screen)
+
+  @common_names.get(screen) else screen
+}
+
+// A copy of `common_names`, for a report to look each view up in.
+pub type Mappings = Map<Screen, Screen>
+
+pub fn State.mappings(self) -> Mappings {
+  claim every screen: Screen { result.get(screen) == @common_names.row(screen) }
+
+  @common_names.all().to_map()
+}
 
 // Returns every name that the app may have sent for the screen that has this common name.
 pub fn State.names_of(self, common_name: Screen) -> List<Screen> {
+  claim if @common_names.row(common_name) is none {
+    result.all_distinct(name => name) and every name: Screen {
+      result.has(name) == ((@common_names.row(name) else name) == common_name)
+    }
+  }
+
   var names = @common_names.all_with_key(it => it.common_name, common_name).keys()
   names.push(common_name)
   names
