@@ -128,7 +128,16 @@ spec fn begins_with_loop(stops: [Stop], size: Int, laps: Int) -> Bool {
 // The stops that some legs stand for.
 pub spec fn unfolded(legs: [Leg]) -> [Stop] { legs.flat_map(leg => stops_of(leg)) }
 
-spec fn stops_of(leg: Leg) -> [Stop] {
+// The same, with the screen that the legs start from.
+pub spec fn stops_from(screen: Text, legs: [Leg]) -> [Stop] { [some(screen)] + unfolded(legs) }
+
+// The stops from `from` on begin with these screens, of which there's at least one.
+pub spec fn has_run(stops: [Stop], run: [Text], from: Int) -> Bool {
+  0 <= from < from + run.size <= stops.size
+    and every at, screen in run { stops[from + at] == some(screen) }
+}
+
+pub spec fn stops_of(leg: Leg) -> [Stop] {
   match leg.step {
     :screen(name) => repeated([some(name)], leg.laps)
     :gap => repeated([none], leg.laps)

@@ -1,7 +1,7 @@
 // Finds the sessions that showed a screen, and the route that each took from there.
 import time { Date }
-import ./folding { Route }
-import ./session { Screen, Session, Version, View }
+import ./folding { Route, Stop }
+import ./session { Screen, Session, SessionId, Version, View }
 import ./state { Mappings, State }
 import ./trail { Direction }
 
@@ -19,17 +19,27 @@ pub data Selection {
 
 // Returns how many sessions took each route, in one version or else in all of them.
 pub fn count_routes(state: State, selection: Selection, only: Version?) -> Map<Route, Size> {
+  claim every route, _ in result { was_taken(route, state, selection, state.mappings()) }
+
   common_names = state.mappings()
   var routes = Map<Route, Size>()
   for name in state.names_of(selection.screen) {
+    invariant every route, _ in routes { was_taken(route, state, selection, common_names) }
+
     for version in state.versions_with(name) {
+      invariant every route, _ in routes { was_taken(route, state, selection, common_names) }
+
       if only is some(wanted) and version != wanted { continue }
 
       var rows = state.sessions.all_by(it => it.screens).under((name, version))
       if selection.first_day is some(day) { rows = rows.from((name, version, day)) }
       if selection.last_day is some(day) { rows = rows.through((name, version, day)) }
       for row in take rows {
+        invariant every route, _ in routes { was_taken(route, state, selection, common_names) }
+
+        prove state.sessions.row(row.key()) == some(row.value())
         route = route_of(row.value(), name, selection, common_names) else continue
+        prove was_taken(route, state, selection, common_names)
         routes.get_or_insert(route, 0) += 1
       }
     }
@@ -46,11 +56,16 @@ fn route_of(
   common_names: Mappings,
 ) -> Route? {
   claim (result is not none) == is_counted_under(found_under, session, selection, common_names)
+  claim if result is some(route) { is_route_of(route, session, selection, common_names) }
 
   start =
     find_start(session, selection, common_names) else panic("an indexed session has the screen")
   if session.views[start].screen != found_under { return none }
-  route_from(session, start, selection, common_names)
+
+  views = trail.walk(session, start, selection.direction)
+  stops = views[1..].map(stop => stop.map(view => copy shown_name(view.screen, common_names)))
+  prove stops == named(views[1..], common_names)
+  folding.fold(stops, selection.depth)
 }
 
 fn find_start(session: Session, selection: Selection, common_names: Mappings) -> Size? {
@@ -68,18 +83,38 @@ fn find_start(session: Session, selection: Selection, common_names: Mappings) ->
   }
 }
 
-fn route_from(
-  session: Session,
-  start: Size,
+fn shown_name(screen: Str, common_names: Mappings) -> Str { common_names.get(screen) else screen }
+
+// Some stored session took the route.
+pub spec fn was_taken(
+  route: Route,
+  state: State,
   selection: Selection,
   common_names: Mappings,
-) -> Route {
-  views = trail.walk(session, start, selection.direction)
-  stops = views[1..].map(stop => stop.map(view => copy shown_name(view.screen, common_names)))
-  folding.fold(stops, selection.depth)
+) -> Bool {
+  any id: SessionId {
+    state.sessions.row(id) is some(session) and is_route_of(route, session, selection, common_names)
+  }
 }
 
-fn shown_name(screen: Str, common_names: Mappings) -> Str { common_names.get(screen) else screen }
+// The route is the session's walk from the chosen view, put under common names and then folded.
+pub spec fn is_route_of(
+  route: Route,
+  session: Session,
+  selection: Selection,
+  common_names: Mappings,
+) -> Bool {
+  any start in 0..session.views.size {
+    is_start(start, session, selection, common_names) and any views: List<View?> {
+      trail.is_walk(views, session, start, selection.direction)
+        and folding.is_fold_of(route, named(views[1..], common_names), selection.depth)
+    }
+  }
+}
+
+pub spec fn named(views: [View?], common_names: Mappings) -> [Stop] {
+  views.map(stop => if stop is some(view) { some(name_of(view, common_names)) } else { none })
+}
 
 // A screen that isn't mapped is its own common name.
 pub spec fn name_of(view: View, common_names: Mappings) -> Text {

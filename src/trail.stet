@@ -7,23 +7,16 @@ pub table Direction | step: Int {
   after             | 1
 }
 
+// Puts screens that are listed nearest first in the order that the customer saw them.
+pub spec fn Direction.in_time_order(self, screens: [Text]) -> [Text] {
+  if self is :before { screens.reversed() } else { screens }
+}
+
 // Returns the view at `start` and then those beyond it, nearest first. A none is a gap, which
 // stands for one or more missing numbers. Nothing shows that the end of a session is missing.
 pub fn walk(session: Session, start: Size, direction: Direction) -> List<View?> {
   require start < session.views.size
-
-  // No view is skipped or made up.
-  claim result.size > 0 and result[0] == session.views[start]
-  claim result.filter_map(stop => stop) == match direction {
-    :before => session.views[..start + 1].reversed()
-    :after => session.views[start..]
-  }
-
-  claim joins_only_neighbors(result, direction)
-  claim has_only_real_gaps(result, session, direction)
-
-  // The way back ends at the session's real start, or else in a gap.
-  claim if direction is :before and result[result.size - 1] is some(view) { view.sequence == 1 }
+  claim is_walk(result, session, start, direction)
 
   views = session.views
   proof all_in_order(session)
@@ -47,6 +40,28 @@ pub fn walk(session: Session, start: Size, direction: Direction) -> List<View?> 
 
   if direction is :before and views[0].sequence != 1 { stops.push(none) }
   stops
+}
+
+pub spec fn is_walk(stops: [View?], session: Session, start: Int, direction: Direction) -> Bool {
+  if stops.is_empty() or not 0 <= start < session.views.size { return false }
+
+  // No view is skipped or made up.
+  has_every_view = stops[0] == session.views[start]
+    and stops.filter_map(stop => stop) == match direction {
+      :before => session.views[..start + 1].reversed()
+      :after => session.views[start..]
+    }
+
+  // The way back ends at the session's real start, or else in a gap. The way on ends in a view.
+  ends_well = match stops[stops.size - 1] {
+    some(view) => direction is :after or view.sequence == 1
+    none => direction is :before
+  }
+
+  has_every_view
+    and ends_well
+    and joins_only_neighbors(stops, direction)
+    and has_only_real_gaps(stops, session, direction)
 }
 
 // Two views are side by side only if their numbers are.
