@@ -155,3 +155,26 @@ proof fn more_laps_go_further(stops: [Stop], fewer: Int, more: Int) {
   require fewer <= more
   claim repeated(stops, fewer).is_prefix_of(repeated(stops, more))
 }
+
+pub proof fn leg_is_in_place(screen: Text, legs: [Leg], at: Int) {
+  require 0 <= at < legs.size
+  claim (stops_from(screen, legs[..at]) + stops_of(legs[at])).is_prefix_of(stops_from(screen, legs))
+
+  prove legs == legs[..at] + [legs[at]] + legs[at + 1..]
+  prove unfolded(legs) == unfolded(legs[..at]) + stops_of(legs[at]) + unfolded(legs[at + 1..])
+}
+
+pub proof fn leg_has_its_screens(leg: Leg) {
+  claim match leg.step {
+    :screen(name) => stops_of(leg) == [some(name)]
+    :gap => stops_of(leg) == [none]
+    :circle(names) => has_run(stops_of(leg), names + names, 0)
+      and stops_of(leg).last() == some(some(names[names.size - 1]))
+  }
+
+  if leg.step is :circle(names) {
+    lap = names.map(name => some(name))
+    more_laps_go_further(lap, 2, leg.laps)
+    prove repeated(lap, 2) == lap + lap
+  }
+}

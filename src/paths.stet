@@ -8,6 +8,7 @@ import server/verbs { Verbs }
 import ./access { Analyst }
 import ./circling { Backtrack, Loop }
 import ./comparison { Comparison }
+import ./gaps
 import ./selection { Selection, Visit }
 import ./session { Screen, Version }
 import ./share { MinPercent }
@@ -67,27 +68,43 @@ data Paths is Json {
 
 fn show_paths(_: Analyst, request: Request, wanted: Wanted, only: OneVersion) -> Response {
   body = database.read(request, state => {
-    selected = wanted.selection(state)
-    Selection { screen, direction, .. } = selected
-    routes = selection.count_routes(state, selected, only.version)
-    flows = tree.flows_of(routes)
-    min_sessions = share.min_sessions(tree.total(flows), wanted.min_percent)
-    circles = circling.count(screen, flows, direction)
-    paths = Paths {
-      screen,
-      direction,
-      min_sessions,
-      tree: tree.grow(:screen(screen), none, flows, direction, min_sessions),
-      looping: circles.looping,
-      backtracking: circles.backtracking,
-      loops: most_common(circles.loops, min_sessions),
-      backtracks: most_common(circles.backtracks, min_sessions),
-    }
-
+    paths = find_paths(state, wanted.selection(state), only.version, wanted.min_percent)
     json.encode_deep(paths) catch _ { panic("a tree has at most 21 levels") }
   })
 
   http.json(200, body)
+}
+
+fn find_paths(state: State, selected: Selection, only: Version?, min_percent: MinPercent) -> Paths {
+  // Nothing in the report crosses a gap.
+  claim gaps.tree_was_seen(result.tree, result.direction, state, state.mappings())
+
+  Selection { screen, direction, .. } = selected
+  routes = selection.count_routes(state, selected, only)
+  flows = tree.flows_of(routes)
+  prove gaps.were_taken(flows, state, selected, state.mappings())
+  min_sessions = share.min_sessions(tree.total(flows), min_percent)
+  root = tree.grow(:screen(screen), none, flows, direction, min_sessions)
+  proof gaps.tree_has_only_seen_steps(
+    root,
+    [],
+    flows,
+    min_sessions,
+    state,
+    selected,
+    state.mappings(),
+  )
+  circles = circling.count(screen, flows, direction)
+  Paths {
+    screen,
+    direction,
+    min_sessions,
+    tree: root,
+    looping: circles.looping,
+    backtracking: circles.backtracking,
+    loops: most_common(circles.loops, min_sessions),
+    backtracks: most_common(circles.backtracks, min_sessions),
+  }
 }
 
 // Leaves out what's rare, and puts the most common first.

@@ -10,6 +10,12 @@ part proofs/tree
 pub data Flow { legs: [Leg], goes_on: Bool, sessions: Size }
 
 pub fn flows_of(routes: Map<Route, Size>) -> List<Flow> {
+  claim result.size == routes.size and every at, entry in routes.entry_list() {
+    result[at].legs == entry.key.legs
+      and result[at].goes_on == entry.key.goes_on
+      and result[at].sessions == entry.value
+  }
+
   var flows = List<Flow>()
   for route, sessions in routes {
     flows.push(Flow { legs: route.legs, goes_on: route.goes_on, sessions })

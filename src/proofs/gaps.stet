@@ -1,0 +1,225 @@
+// The lemmas that carry a session's gaps from its route to each part of a report.
+part of gaps
+
+pub proof fn tree_has_only_seen_steps(
+  node: Node,
+  path: [Label],
+  flows: [Flow],
+  min_sessions: Int,
+  state: State,
+  selection: Selection,
+  common_names: Mappings,
+) {
+  require were_taken(flows, state, selection, common_names), min_sessions >= 1
+  require tree.is_tree_of(node, path, flows, selection.direction, min_sessions)
+  require ends_with(path, node.step.value, selection.screen)
+  claim tree_was_seen(node, selection.direction, state, common_names)
+
+  prove every branch in node.branches {
+    step_was_seen(node.step.value, branch.step.value, selection.direction, state, common_names)
+      and tree_was_seen(branch, selection.direction, state, common_names)
+  } by {
+    further = path + [branch.step.value]
+    prove tree.is_tree_of(branch, further, flows, selection.direction, min_sessions)
+      and branch.sessions >= min_sessions
+    prove tree.sessions_on(further, flows, selection.direction) > 0
+    counted_step_was_seen(
+      path, node.step.value, branch.step.value, flows, state, selection, common_names,
+    )
+    tree_has_only_seen_steps(branch, further, flows, min_sessions, state, selection, common_names)
+  }
+}
+
+pub proof fn counted_step_was_seen(
+  path: [Label],
+  near: Label,
+  far: Label,
+  flows: [Flow],
+  state: State,
+  selection: Selection,
+  common_names: Mappings,
+) {
+  require were_taken(flows, state, selection, common_names)
+  require ends_with(path, near, selection.screen)
+  require tree.sessions_on(path + [far], flows, selection.direction) > 0
+  claim step_was_seen(near, far, selection.direction, state, common_names)
+
+  if flows.first_where(flow => tree.follows(flow.legs, path + [far], selection.direction))
+      is some(flow) {
+    prove every route: Route {
+      if route.legs == flow.legs and was_taken(route, state, selection, common_names) {
+        step_was_seen(near, far, selection.direction, state, common_names)
+      }
+    } by {
+      prove (path + [far])[path.size] == far
+      if path.size > 0 { prove (path + [far])[path.size - 1] == near }
+      leg_was_seen(path.size, near, far, route, state, selection, common_names)
+    }
+  }
+}
+
+proof fn leg_was_seen(
+  at: Int,
+  near: Label,
+  far: Label,
+  route: Route,
+  state: State,
+  selection: Selection,
+  common_names: Mappings,
+) {
+  require was_taken(route, state, selection, common_names), 0 <= at < route.legs.size
+  require tree.is_label_of(
+    near,
+    if at == 0 { :screen(selection.screen) } else { route.legs[at - 1].step },
+    selection.direction,
+  )
+  require tree.is_label_of(far, route.legs[at].step, selection.direction)
+  claim step_was_seen(near, far, selection.direction, state, common_names)
+
+  direction = selection.direction
+  (earlier, leg) = (folding.stops_from(selection.screen, route.legs[..at]), route.legs[at])
+  stops = folding.stops_from(selection.screen, route.legs)
+  folding.leg_is_in_place(selection.screen, route.legs, at)
+  folding.leg_has_its_screens(leg)
+  if leg.step is :circle(_) { loop_was_seen(at, route, state, selection, common_names) }
+  if near.kind is not :gap and far.kind is not :gap {
+    (nearer, further) =
+      (direction.in_time_order(near.screens), direction.in_time_order(far.screens))
+    if at > 0 {
+      folding.leg_has_its_screens(route.legs[at - 1])
+      prove route.legs[..at] == route.legs[..at - 1] + [route.legs[at - 1]]
+      prove earlier
+        == folding.stops_from(selection.screen, route.legs[..at - 1])
+          + folding.stops_of(route.legs[at - 1])
+    }
+
+    prove nearer.size > 0 and earlier[earlier.size - 1] == some(nearer[nearer.size - 1])
+    prove further.size > 0 and stops[earlier.size] == some(further[0])
+    (a, b) = (nearer[nearer.size - 1], further[0])
+    runs_were_seen([a, b], earlier.size - 1, route, state, selection, common_names)
+    prove identical(
+      direction.in_time_order([a, b]),
+      if direction is :before { [b, a] } else { [a, b] },
+    )
+  }
+}
+
+pub proof fn loop_was_seen(
+  at: Int,
+  route: Route,
+  state: State,
+  selection: Selection,
+  common_names: Mappings,
+) {
+  require was_taken(route, state, selection, common_names), 0 <= at < route.legs.size
+  claim if route.legs[at].step is :circle(names) {
+    screens = selection.direction.in_time_order(names)
+    was_seen(screens + screens, state, common_names)
+  }
+
+  if route.legs[at].step is :circle(names) {
+    folding.leg_is_in_place(selection.screen, route.legs, at)
+    folding.leg_has_its_screens(route.legs[at])
+    runs_were_seen(
+      names + names,
+      folding.stops_from(selection.screen, route.legs[..at]).size,
+      route,
+      state,
+      selection,
+      common_names,
+    )
+    screens = selection.direction.in_time_order(names)
+    prove identical(selection.direction.in_time_order(names + names), screens + screens)
+  }
+}
+
+// Screens that are side by side on a route were side by side for the customer.
+pub proof fn runs_were_seen(
+  run: [Text],
+  from: Int,
+  route: Route,
+  state: State,
+  selection: Selection,
+  common_names: Mappings,
+) {
+  require was_taken(route, state, selection, common_names)
+  require folding.has_run(folding.stops_from(selection.screen, route.legs), run, from)
+  claim was_seen(selection.direction.in_time_order(run), state, common_names)
+
+  screens = selection.direction.in_time_order(run)
+  prove every id: SessionId {
+    if state.sessions.row(id) is some(session)
+        and is_route_of(route, session, selection, common_names) {
+      any first in session.views { showed_from(first.sequence, screens, session, common_names) }
+    }
+  } by {
+    if state.sessions.row(id) is some(session) {
+      run_is_in_session(run, from, route, session, selection, common_names)
+    }
+  }
+}
+
+proof fn run_is_in_session(
+  run: [Text],
+  from: Int,
+  route: Route,
+  session: Session,
+  selection: Selection,
+  common_names: Mappings,
+) {
+  require is_route_of(route, session, selection, common_names)
+  require folding.has_run(folding.stops_from(selection.screen, route.legs), run, from)
+  claim any first in session.views {
+    showed_from(first.sequence, selection.direction.in_time_order(run), session, common_names)
+  }
+
+  prove every start in 0..session.views.size {
+    every views: List<View?> {
+      if is_start(start, session, selection, common_names)
+          and trail.is_walk(views, session, start, selection.direction)
+          and folding.is_fold_of(route, named(views[1..], common_names), selection.depth) {
+        any first in session.views {
+          showed_from(first.sequence, selection.direction.in_time_order(run), session, common_names)
+        }
+      }
+    }
+  } by {
+    prove folding.stops_from(selection.screen, route.legs).is_prefix_of(named(views, common_names))
+    run_is_in_walk(run, from, views, session, start, selection.direction, common_names)
+  }
+}
+
+proof fn run_is_in_walk(
+  run: [Text],
+  from: Int,
+  views: [View?],
+  session: Session,
+  start: Int,
+  direction: Direction,
+  common_names: Mappings,
+) {
+  require trail.is_walk(views, session, start, direction)
+  require folding.has_run(named(views, common_names), run, from)
+  claim any first in session.views {
+    showed_from(first.sequence, direction.in_time_order(run), session, common_names)
+  }
+
+  prove every stop in views {
+    if stop is some(view) { session.views.has(view) }
+  }
+
+  if views[from] is some(near) and views[from + run.size - 1] is some(far) {
+    prove every at in 0..run.size {
+      views[from + at] is some(view)
+        and view.sequence == near.sequence + at * direction.step
+        and name_of(view, common_names) == run[at]
+        and session.views.has(view)
+    }
+
+    if direction is :after {
+      prove showed_from(near.sequence, run, session, common_names)
+    } else {
+      prove showed_from(far.sequence, run.reversed(), session, common_names)
+    }
+  }
+}
