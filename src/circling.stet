@@ -1,9 +1,11 @@
 // Counts the loops and the backtracking on some routes, wherever they come. The tree can't show
 // that, since one loop may be spread over many rare branches.
 import json { Json }
-import ./folding { Leg }
+import ./folding { Leg, Stop }
 import ./trail { Direction }
 import ./tree { Flow }
+
+part proofs/circling
 
 // The screens of a loop in the order that the customer saw them, starting where they sort first.
 pub data Loop is Json { screens: List<Text> }
@@ -23,55 +25,198 @@ pub data Circling {
 
 // The flows all start at `screen`.
 pub fn count(screen: Str, flows: [Flow], direction: Direction) -> Circling {
+  claim is_count_of(result, screen, flows, direction)
+
   var circling = Circling {}
-  for flow in flows {
+  for at, flow in flows {
+    invariant is_count_of(circling, screen, flows[..at], direction)
+
     loops = loops_in(flow.legs, direction)
     if not loops.is_empty() { circling.looping += flow.sessions }
-    for found in loops { circling.loops.get_or_insert(found, 0) += flow.sessions }
+    add_sessions(edit circling.loops, loops, flow.sessions)
 
     backtracks = backtracks_in(screen, flow.legs)
     if not backtracks.is_empty() { circling.backtracking += flow.sessions }
-    for found in backtracks { circling.backtracks.get_or_insert(found, 0) += flow.sessions }
+    add_sessions(edit circling.backtracks, backtracks, flow.sessions)
   }
 
   circling
 }
 
+fn add_sessions<T: Key + Copy + Owned>(edit counts: Map<T, Size>, found: Set<T>, sessions: Size) {
+  claim every what: T {
+    (counts.get(what) else 0)
+      == ((old counts).get(what) else 0) + if found.has(what) { sessions } else { 0 }
+  }
+
+  for what in found {
+    invariant every other: T {
+      (counts.get(other) else 0)
+        == ((old counts).get(other) else 0)
+          + if found.has(other) and not _rest.has(other) { sessions } else { 0 }
+    }
+
+    counts.get_or_insert(what, 0) += sessions
+  }
+}
+
 fn loops_in(legs: [Leg], direction: Direction) -> Set<Loop> {
+  claim every found: Loop { result.has(found) == has_loop(legs, found, direction) }
+  claim result.is_empty() == not any leg in legs { leg.step is :circle(_) }
+
   var loops = Set<Loop>()
-  for leg in legs {
+  for done, leg in legs {
+    invariant every found: Loop { loops.has(found) == has_loop(legs[..done], found, direction) }
+    invariant loops.is_empty() == not any earlier in legs[..done] { earlier.step is :circle(_) }
+
     if leg.step is not :circle(_) { continue }
 
-    // It's the same loop whichever screen a customer entered it by.
-    screens = tree.label_of(leg.step, direction).screens
-    rotations = List.filled_by(screens.size, at => copy screens[at..] + screens[..at])
-    loops.add(Loop { screens: rotations.min() else panic("a loop has a screen") })
+    loops.add(Loop { screens: first_rotation(tree.label_of(leg.step, direction).screens) })
   }
 
   loops
 }
 
+// It's the same loop whichever screen a customer entered it by.
+fn first_rotation(screens: [Text]) -> List<Text> {
+  claim is_first_rotation(result, screens)
+
+  rotations = List.filled_by(screens.size, at => copy screens[at..] + screens[..at])
+  prove every at in 0..screens.size { rotations[at] == rotated(screens, at) }
+  rotations.min() else panic("a loop has a screen")
+}
+
 // A backtrack reads the same in either direction.
 fn backtracks_in(start: Str, legs: [Leg]) -> Set<Backtrack> {
-  var stops: List<Str?> = [some(start)]
-  for leg in legs {
-    match leg.step {
-      :screen(name) => stops.push(some(name))
-      :gap => stops.push(none)
-      :circle(names) => for _ in 0..leg.laps {
-        for name in names { stops.push(some(name)) }
-      }
-    }
+  claim every found: Backtrack {
+    result.has(found) == has_backtrack(folding.stops_from(start, legs), found)
   }
 
+  var stops = unfold_legs(start, legs)
+  spec all = owned(stops)
   stops.dedup()  // Showing a screen again isn't leaving it.
+  prove owned(stops) == all.deduped()
 
   var backtracks = Set<Backtrack>()
   for at in 2..stops.size {
+    invariant every found: Backtrack {
+      backtracks.has(found) == any end in 2..at { turns_at(all.deduped(), found, end) }
+    }
+
     if stops[at - 2] is some(screen) and stops[at - 1] is some(via) and stops[at] == screen {
       backtracks.add(Backtrack { screen, via })
     }
   }
 
+  prove every found: Backtrack {
+    has_backtrack(all, found)
+      == any end in 2..all.deduped().size { turns_at(all.deduped(), found, end) }
+  } by {
+    repeats_dont_matter(all, found)
+  }
+
   backtracks
+}
+
+fn unfold_legs(start: Str, legs: [Leg]) -> List<Str?> {
+  claim owned(result) == folding.stops_from(start, legs)
+
+  var stops: List<Str?> = [some(start)]
+  for done, leg in legs {
+    invariant owned(stops) == folding.stops_from(start, legs[..done])
+
+    spec before = owned(stops)
+    match leg.step {
+      :screen(name) => stops.push(some(name))
+      :gap => stops.push(none)
+      :circle(names) => for laps in 0..leg.laps {
+        invariant owned(stops) == before + folding.repeated(names.map(name => some(name)), laps)
+
+        spec lap_start = owned(stops)
+        for at, name in names {
+          invariant owned(stops) == lap_start + names[..at].map(added => some(added))
+
+          stops.push(some(name))
+        }
+      }
+    }
+
+    prove owned(stops) == before + folding.stops_of(leg)
+  }
+
+  stops
+}
+
+spec fn owned(stops: [Str?]) -> [Stop] {
+  stops.map(stop => if stop is some(name) { some(copy name) } else { none })
+}
+
+// Each count is of just the sessions that have that loop or backtrack, or any at all.
+pub spec fn is_count_of(
+  circling: Circling,
+  screen: Text,
+  flows: [Flow],
+  direction: Direction,
+) -> Bool {
+  circling.looping == flows.sum(flow => if any leg in flow.legs { leg.step is :circle(_) } {
+    flow.sessions
+  } else {
+    0
+  })
+    and circling.backtracking
+      == flows.sum(flow => if backtracks(screen, flow.legs) { flow.sessions } else { 0 })
+    and every found: Loop {
+      (circling.loops.get(found) else 0) == sessions_with_loop(found, flows, direction)
+    }
+    and every found: Backtrack {
+      (circling.backtracks.get(found) else 0) == sessions_with_backtrack(found, screen, flows)
+    }
+}
+
+spec fn backtracks(screen: Text, legs: [Leg]) -> Bool {
+  any found: Backtrack { has_backtrack(folding.stops_from(screen, legs), found) }
+}
+
+pub spec fn sessions_with_loop(found: Loop, flows: [Flow], direction: Direction) -> Int {
+  flows.sum(flow => if has_loop(flow.legs, found, direction) { flow.sessions } else { 0 })
+}
+
+pub spec fn sessions_with_backtrack(found: Backtrack, screen: Text, flows: [Flow]) -> Int {
+  flows.sum(flow => if has_backtrack(folding.stops_from(screen, flow.legs), found) {
+    flow.sessions
+  } else {
+    0
+  })
+}
+
+pub spec fn has_loop(legs: [Leg], found: Loop, direction: Direction) -> Bool {
+  any leg in legs {
+    leg.step is :circle(names) and is_first_rotation(found.screens, direction.in_time_order(names))
+  }
+}
+
+pub spec fn is_first_rotation(first: [Text], screens: [Text]) -> Bool {
+  (any at in 0..screens.size { first == rotated(screens, at) })
+    and every at in 0..screens.size { not rotated(screens, at) < first }
+}
+
+pub spec fn rotated(screens: [Text], at: Int) -> [Text] {
+  if 0 <= at <= screens.size { screens[at..] + screens[..at] } else { screens }
+}
+
+pub spec fn has_backtrack(stops: [Stop], found: Backtrack) -> Bool {
+  any from in 0..stops.size {
+    any to in from + 2..stops.size { is_backtrack(stops, found, from, to) }
+  }
+}
+
+// The stops at `from` and `to` are its screen, and all of those between are the one that it went
+// to.
+pub spec fn is_backtrack(stops: [Stop], found: Backtrack, from: Int, to: Int) -> Bool {
+  0 <= from
+    and from + 2 <= to < stops.size
+    and found.screen != found.via
+    and stops[from] == some(found.screen)
+    and stops[to] == some(found.screen)
+    and every at in from + 1..to { stops[at] == some(found.via) }
 }

@@ -145,7 +145,7 @@ pub spec fn stops_of(leg: Leg) -> [Stop] {
   }
 }
 
-spec fn repeated(stops: [Stop], times: Int) -> [Stop] {
+pub spec fn repeated(stops: [Stop], times: Int) -> [Stop] {
   claim result.size == stops.size * max(times, 0)
 
   if times <= 0 { [] } else { repeated(stops, times - 1) + stops }
