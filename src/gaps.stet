@@ -1,4 +1,5 @@
 // Proves that nothing in a report crosses a gap. There's no code here that runs.
+import ./circling { Backtrack, Loop }
 import ./folding { Leg, Route, Stop }
 import ./selection { Selection, is_route_of, is_start, name_of, named, was_taken }
 import ./session { Session, SessionId, View }
@@ -8,63 +9,73 @@ import ./tree { Flow, Label, Node }
 
 part proofs/gaps
 
-// Some stored session showed these screens, in views with consecutive numbers.
-pub spec fn was_seen(screens: [Text], state: State, common_names: Mappings) -> Bool {
+// Some stored session showed these screens, by their common names, in views with consecutive
+// numbers.
+pub spec fn was_seen(screens: [Text], state: State) -> Bool {
   any id: SessionId {
-    state.sessions.row(id) is some(session)
-      and any first in session.views { showed_from(first.sequence, screens, session, common_names) }
+    state.sessions.row(id) is some(session) and showed(screens, session, state)
   }
 }
 
-spec fn showed_from(first: Int, screens: [Text], session: Session, common_names: Mappings) -> Bool {
+spec fn showed(screens: [Text], session: Session, state: State) -> Bool {
+  any first in session.views { showed_from(first.sequence, screens, session, state) }
+}
+
+spec fn showed_from(first: Int, screens: [Text], session: Session, state: State) -> Bool {
   every at, screen in screens {
     any view in session.views {
-      view.sequence == first + at and name_of(view, common_names) == screen
+      view.sequence == first + at
+        and (state.common_names.row(view.screen) else view.screen) == screen
     }
   }
 }
 
 // If `far` is a loop, a customer went round it twice with no view missing. Unless one of the two is
 // a gap, a customer went straight from one to the other.
-pub spec fn step_was_seen(
-  near: Label,
-  far: Label,
-  direction: Direction,
-  state: State,
-  common_names: Mappings,
-) -> Bool {
+pub spec fn step_was_seen(near: Label, far: Label, direction: Direction, state: State) -> Bool {
   (earlier, later) = if direction is :before { (far, near) } else { (near, far) }
-  is_real_loop = far.kind is not :circle or was_seen(far.screens + far.screens, state, common_names)
+  is_real_loop = far.kind is not :circle or was_seen(far.screens + far.screens, state)
   is_real_step = near.kind is :gap
     or far.kind is :gap
     or (earlier.screens.last() is some(from)
       and later.screens.first() is some(to)
-      and was_seen([from, to], state, common_names))
+      and was_seen([from, to], state))
 
   is_real_loop and is_real_step
 }
 
-pub spec fn tree_was_seen(
-  node: Node,
-  direction: Direction,
-  state: State,
-  common_names: Mappings,
-) -> Bool {
+pub spec fn tree_was_seen(node: Node, direction: Direction, state: State) -> Bool {
   every branch in node.branches {
-    step_was_seen(node.step.value, branch.step.value, direction, state, common_names)
-      and tree_was_seen(branch, direction, state, common_names)
+    step_was_seen(node.step.value, branch.step.value, direction, state)
+      and tree_was_seen(branch, direction, state)
   }
 }
 
-pub spec fn were_taken(
-  flows: [Flow],
-  state: State,
-  selection: Selection,
-  common_names: Mappings,
-) -> Bool {
+// A customer went round the loop twice, from one of its screens, with no view missing.
+pub spec fn loop_was_seen(found: Loop, state: State) -> Bool {
+  any at in 0..found.screens.size + 1 {
+    lap = circling.rotated(found.screens, at)
+    was_seen(lap + lap, state)
+  }
+}
+
+// A customer saw its screen, then `via` once or more, and then its screen, with no view missing.
+pub spec fn backtrack_was_seen(found: Backtrack, state: State) -> Bool {
+  any stay: Stay {
+    stay.views >= 1 and was_seen(there_and_back(found, stay), state)
+  }
+}
+
+spec data Stay { views: Int }
+
+spec fn there_and_back(found: Backtrack, stay: Stay) -> [Text] {
+  [found.screen] + range_list(0, stay.views).map(_ => found.via) + [found.screen]
+}
+
+pub spec fn were_taken(flows: [Flow], state: State, selection: Selection) -> Bool {
   every flow in flows {
     any route: Route {
-      route.legs == flow.legs and was_taken(route, state, selection, common_names)
+      route.legs == flow.legs and was_taken(route, state, selection)
     }
   }
 }

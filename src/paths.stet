@@ -77,23 +77,18 @@ fn show_paths(_: Analyst, request: Request, wanted: Wanted, only: OneVersion) ->
 
 fn find_paths(state: State, selected: Selection, only: Version?, min_percent: MinPercent) -> Paths {
   // Nothing in the report crosses a gap.
-  claim gaps.tree_was_seen(result.tree, result.direction, state, state.mappings())
+  claim gaps.tree_was_seen(result.tree, result.direction, state)
+  claim every row in result.loops { gaps.loop_was_seen(row.what.value, state) }
+  claim every row in result.backtracks { gaps.backtrack_was_seen(row.what.value, state) }
 
   Selection { screen, direction, .. } = selected
   routes = selection.count_routes(state, selected, only)
   flows = tree.flows_of(routes)
-  prove gaps.were_taken(flows, state, selected, state.mappings())
+  prove gaps.were_taken(flows, state, selected)
   min_sessions = share.min_sessions(tree.total(flows), min_percent)
   root = tree.grow(:screen(screen), none, flows, direction, min_sessions)
-  proof gaps.tree_has_only_seen_steps(
-    root,
-    [],
-    flows,
-    min_sessions,
-    state,
-    selected,
-    state.mappings(),
-  )
+  proof gaps.tree_has_only_seen_steps(root, [], flows, min_sessions, state, selected)
+  proof gaps.counted_circling_was_seen(flows, state, selected)
   circles = circling.count(screen, flows, direction)
   Paths {
     screen,
@@ -112,6 +107,14 @@ fn most_common<T: Key + Ordered + Copy>(
   counts: Map<T, Size>,
   min_sessions: Int,
 ) -> List<Counted<T>> {
+  claim every row in result {
+    counts.get(row.what.value) == row.sessions and row.sessions >= min_sessions
+  }
+
+  claim every what, sessions in counts {
+    sessions < min_sessions or any row in result { row.what.value == what }
+  }
+
   counts.entry_list()
     .filter(entry => entry.value >= min_sessions)
     .sorted_by(entry => (-entry.value, entry.key))

@@ -19,15 +19,15 @@ pub data Selection {
 
 // Returns how many sessions took each route, in one version or else in all of them.
 pub fn count_routes(state: State, selection: Selection, only: Version?) -> Map<Route, Size> {
-  claim every route, _ in result { was_taken(route, state, selection, state.mappings()) }
+  claim every route, _ in result { was_taken(route, state, selection) }
 
   common_names = state.mappings()
   var routes = Map<Route, Size>()
   for name in state.names_of(selection.screen) {
-    invariant every route, _ in routes { was_taken(route, state, selection, common_names) }
+    invariant every route, _ in routes { was_taken(route, state, selection) }
 
     for version in state.versions_with(name) {
-      invariant every route, _ in routes { was_taken(route, state, selection, common_names) }
+      invariant every route, _ in routes { was_taken(route, state, selection) }
 
       if only is some(wanted) and version != wanted { continue }
 
@@ -35,11 +35,11 @@ pub fn count_routes(state: State, selection: Selection, only: Version?) -> Map<R
       if selection.first_day is some(day) { rows = rows.from((name, version, day)) }
       if selection.last_day is some(day) { rows = rows.through((name, version, day)) }
       for row in take rows {
-        invariant every route, _ in routes { was_taken(route, state, selection, common_names) }
+        invariant every route, _ in routes { was_taken(route, state, selection) }
 
         prove state.sessions.row(row.key()) == some(row.value())
         route = route_of(row.value(), name, selection, common_names) else continue
-        prove was_taken(route, state, selection, common_names)
+        prove was_taken(route, state, selection)
         routes.get_or_insert(route, 0) += 1
       }
     }
@@ -86,14 +86,11 @@ fn find_start(session: Session, selection: Selection, common_names: Mappings) ->
 fn shown_name(screen: Str, common_names: Mappings) -> Str { common_names.get(screen) else screen }
 
 // Some stored session took the route.
-pub spec fn was_taken(
-  route: Route,
-  state: State,
-  selection: Selection,
-  common_names: Mappings,
-) -> Bool {
+pub spec fn was_taken(route: Route, state: State, selection: Selection) -> Bool {
   any id: SessionId {
-    state.sessions.row(id) is some(session) and is_route_of(route, session, selection, common_names)
+    state.sessions.row(id) is some(session) and any common_names: Mappings {
+      state.has_mappings(common_names) and is_route_of(route, session, selection, common_names)
+    }
   }
 }
 
@@ -159,7 +156,7 @@ pub proof fn counted_under_one_name(
   selection: Selection,
   common_names: Mappings,
 ) {
-  require identical(common_names, state.mappings()), has_screen(session, selection, common_names)
+  require state.has_mappings(common_names), has_screen(session, selection, common_names)
   require not common_names.has(selection.screen)  // `State.rules` refuses a chain.
   claim state.names_of(selection.screen)
       .count(name => is_counted_under(name, session, selection, common_names))

@@ -113,9 +113,13 @@ pub fn State.common_name(self, screen: Screen) -> Screen {
 pub type Mappings = Map<Screen, Screen>
 
 pub fn State.mappings(self) -> Mappings {
-  claim every screen: Screen { result.get(screen) == @common_names.row(screen) }
+  claim @has_mappings(result)
 
   @common_names.all().to_map()
+}
+
+pub spec fn State.has_mappings(self, mappings: Mappings) -> Bool {
+  every screen: Screen { mappings.get(screen) == @common_names.row(screen) }
 }
 
 // Returns every name that the app may have sent for the screen that has this common name.

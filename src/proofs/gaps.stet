@@ -8,25 +8,22 @@ pub proof fn tree_has_only_seen_steps(
   min_sessions: Int,
   state: State,
   selection: Selection,
-  common_names: Mappings,
 ) {
-  require were_taken(flows, state, selection, common_names), min_sessions >= 1
+  require were_taken(flows, state, selection), min_sessions >= 1
   require tree.is_tree_of(node, path, flows, selection.direction, min_sessions)
   require ends_with(path, node.step.value, selection.screen)
-  claim tree_was_seen(node, selection.direction, state, common_names)
+  claim tree_was_seen(node, selection.direction, state)
 
   prove every branch in node.branches {
-    step_was_seen(node.step.value, branch.step.value, selection.direction, state, common_names)
-      and tree_was_seen(branch, selection.direction, state, common_names)
+    step_was_seen(node.step.value, branch.step.value, selection.direction, state)
+      and tree_was_seen(branch, selection.direction, state)
   } by {
     further = path + [branch.step.value]
     prove tree.is_tree_of(branch, further, flows, selection.direction, min_sessions)
       and branch.sessions >= min_sessions
     prove tree.sessions_on(further, flows, selection.direction) > 0
-    counted_step_was_seen(
-      path, node.step.value, branch.step.value, flows, state, selection, common_names,
-    )
-    tree_has_only_seen_steps(branch, further, flows, min_sessions, state, selection, common_names)
+    counted_step_was_seen(path, node.step.value, branch.step.value, flows, state, selection)
+    tree_has_only_seen_steps(branch, further, flows, min_sessions, state, selection)
   }
 }
 
@@ -37,24 +34,101 @@ pub proof fn counted_step_was_seen(
   flows: [Flow],
   state: State,
   selection: Selection,
-  common_names: Mappings,
 ) {
-  require were_taken(flows, state, selection, common_names)
+  require were_taken(flows, state, selection)
   require ends_with(path, near, selection.screen)
   require tree.sessions_on(path + [far], flows, selection.direction) > 0
-  claim step_was_seen(near, far, selection.direction, state, common_names)
+  claim step_was_seen(near, far, selection.direction, state)
 
   if flows.first_where(flow => tree.follows(flow.legs, path + [far], selection.direction))
       is some(flow) {
     prove every route: Route {
-      if route.legs == flow.legs and was_taken(route, state, selection, common_names) {
-        step_was_seen(near, far, selection.direction, state, common_names)
+      if route.legs == flow.legs and was_taken(route, state, selection) {
+        step_was_seen(near, far, selection.direction, state)
       }
     } by {
       prove (path + [far])[path.size] == far
       if path.size > 0 { prove (path + [far])[path.size - 1] == near }
-      leg_was_seen(path.size, near, far, route, state, selection, common_names)
+      leg_was_seen(path.size, near, far, route, state, selection)
     }
+  }
+}
+
+pub proof fn counted_circling_was_seen(flows: [Flow], state: State, selection: Selection) {
+  require were_taken(flows, state, selection)
+  claim every found: Loop {
+    if circling.sessions_with_loop(found, flows, selection.direction) > 0 {
+      loop_was_seen(found, state)
+    }
+  }
+
+  claim every found: Backtrack {
+    if circling.sessions_with_backtrack(found, selection.screen, flows) > 0 {
+      backtrack_was_seen(found, state)
+    }
+  }
+
+  prove every route: Route {
+    every found: Loop {
+      if was_taken(route, state, selection)
+          and circling.has_loop(route.legs, found, selection.direction) {
+        loop_was_seen(found, state)
+      }
+    }
+  } by {
+    route_has_only_seen_loops(found, route, state, selection)
+  }
+
+  prove every route: Route {
+    every found: Backtrack {
+      if was_taken(route, state, selection)
+          and circling.has_backtrack(folding.stops_from(selection.screen, route.legs), found) {
+        backtrack_was_seen(found, state)
+      }
+    }
+  } by {
+    route_has_only_seen_backtracks(found, route, state, selection)
+  }
+}
+
+proof fn route_has_only_seen_loops(found: Loop, route: Route, state: State, selection: Selection) {
+  require was_taken(route, state, selection),
+    circling.has_loop(route.legs, found, selection.direction)
+  claim loop_was_seen(found, state)
+
+  if route.legs.find_where(
+    leg => leg.step is :circle(names)
+      and circling.is_first_rotation(found.screens, selection.direction.in_time_order(names))
+  ) is some(at) and route.legs[at].step is :circle(names) {
+    laps_were_seen(at, route, state, selection)
+    lap = selection.direction.in_time_order(names)
+    prove every by_screens in 0..lap.size {
+      if found.screens == circling.rotated(lap, by_screens) { loop_was_seen(found, state) }
+    } by {
+      prove identical(circling.rotated(found.screens, lap.size - by_screens), lap)
+    }
+  }
+}
+
+proof fn route_has_only_seen_backtracks(
+  found: Backtrack,
+  route: Route,
+  state: State,
+  selection: Selection,
+) {
+  require was_taken(route, state, selection)
+  require circling.has_backtrack(folding.stops_from(selection.screen, route.legs), found)
+  claim backtrack_was_seen(found, state)
+
+  stops = folding.stops_from(selection.screen, route.legs)
+  prove every from in 0..stops.size {
+    every to in from + 2..stops.size {
+      if circling.is_backtrack(stops, found, from, to) { backtrack_was_seen(found, state) }
+    }
+  } by {
+    run = there_and_back(found, Stay { views: to - from - 1 })
+    runs_were_seen(run, from, route, state, selection)
+    prove identical(selection.direction.in_time_order(run), run)
   }
 }
 
@@ -65,23 +139,22 @@ proof fn leg_was_seen(
   route: Route,
   state: State,
   selection: Selection,
-  common_names: Mappings,
 ) {
-  require was_taken(route, state, selection, common_names), 0 <= at < route.legs.size
+  require was_taken(route, state, selection), 0 <= at < route.legs.size
   require tree.is_label_of(
     near,
     if at == 0 { :screen(selection.screen) } else { route.legs[at - 1].step },
     selection.direction,
   )
   require tree.is_label_of(far, route.legs[at].step, selection.direction)
-  claim step_was_seen(near, far, selection.direction, state, common_names)
+  claim step_was_seen(near, far, selection.direction, state)
 
   direction = selection.direction
   (earlier, leg) = (folding.stops_from(selection.screen, route.legs[..at]), route.legs[at])
   stops = folding.stops_from(selection.screen, route.legs)
   folding.leg_is_in_place(selection.screen, route.legs, at)
   folding.leg_has_its_screens(leg)
-  if leg.step is :circle(_) { loop_was_seen(at, route, state, selection, common_names) }
+  if leg.step is :circle(_) { laps_were_seen(at, route, state, selection) }
   if near.kind is not :gap and far.kind is not :gap {
     (nearer, further) =
       (direction.in_time_order(near.screens), direction.in_time_order(far.screens))
@@ -96,7 +169,7 @@ proof fn leg_was_seen(
     prove nearer.size > 0 and earlier[earlier.size - 1] == some(nearer[nearer.size - 1])
     prove further.size > 0 and stops[earlier.size] == some(further[0])
     (a, b) = (nearer[nearer.size - 1], further[0])
-    runs_were_seen([a, b], earlier.size - 1, route, state, selection, common_names)
+    runs_were_seen([a, b], earlier.size - 1, route, state, selection)
     prove identical(
       direction.in_time_order([a, b]),
       if direction is :before { [b, a] } else { [a, b] },
@@ -104,17 +177,11 @@ proof fn leg_was_seen(
   }
 }
 
-pub proof fn loop_was_seen(
-  at: Int,
-  route: Route,
-  state: State,
-  selection: Selection,
-  common_names: Mappings,
-) {
-  require was_taken(route, state, selection, common_names), 0 <= at < route.legs.size
+proof fn laps_were_seen(at: Int, route: Route, state: State, selection: Selection) {
+  require was_taken(route, state, selection), 0 <= at < route.legs.size
   claim if route.legs[at].step is :circle(names) {
     screens = selection.direction.in_time_order(names)
-    was_seen(screens + screens, state, common_names)
+    was_seen(screens + screens, state)
   }
 
   if route.legs[at].step is :circle(names) {
@@ -126,7 +193,6 @@ pub proof fn loop_was_seen(
       route,
       state,
       selection,
-      common_names,
     )
     screens = selection.direction.in_time_order(names)
     prove identical(selection.direction.in_time_order(names + names), screens + screens)
@@ -134,27 +200,23 @@ pub proof fn loop_was_seen(
 }
 
 // Screens that are side by side on a route were side by side for the customer.
-pub proof fn runs_were_seen(
-  run: [Text],
-  from: Int,
-  route: Route,
-  state: State,
-  selection: Selection,
-  common_names: Mappings,
-) {
-  require was_taken(route, state, selection, common_names)
+proof fn runs_were_seen(run: [Text], from: Int, route: Route, state: State, selection: Selection) {
+  require was_taken(route, state, selection)
   require folding.has_run(folding.stops_from(selection.screen, route.legs), run, from)
-  claim was_seen(selection.direction.in_time_order(run), state, common_names)
+  claim was_seen(selection.direction.in_time_order(run), state)
 
   screens = selection.direction.in_time_order(run)
   prove every id: SessionId {
-    if state.sessions.row(id) is some(session)
-        and is_route_of(route, session, selection, common_names) {
-      any first in session.views { showed_from(first.sequence, screens, session, common_names) }
+    every common_names: Mappings {
+      if state.sessions.row(id) is some(session)
+          and state.has_mappings(common_names)
+          and is_route_of(route, session, selection, common_names) {
+        showed(screens, session, state)
+      }
     }
   } by {
     if state.sessions.row(id) is some(session) {
-      run_is_in_session(run, from, route, session, selection, common_names)
+      run_is_in_session(run, from, route, session, state, selection, common_names)
     }
   }
 }
@@ -164,28 +226,25 @@ proof fn run_is_in_session(
   from: Int,
   route: Route,
   session: Session,
+  state: State,
   selection: Selection,
   common_names: Mappings,
 ) {
-  require is_route_of(route, session, selection, common_names)
+  require state.has_mappings(common_names), is_route_of(route, session, selection, common_names)
   require folding.has_run(folding.stops_from(selection.screen, route.legs), run, from)
-  claim any first in session.views {
-    showed_from(first.sequence, selection.direction.in_time_order(run), session, common_names)
-  }
+  claim showed(selection.direction.in_time_order(run), session, state)
 
   prove every start in 0..session.views.size {
     every views: List<View?> {
       if is_start(start, session, selection, common_names)
           and trail.is_walk(views, session, start, selection.direction)
           and folding.is_fold_of(route, named(views[1..], common_names), selection.depth) {
-        any first in session.views {
-          showed_from(first.sequence, selection.direction.in_time_order(run), session, common_names)
-        }
+        showed(selection.direction.in_time_order(run), session, state)
       }
     }
   } by {
     prove folding.stops_from(selection.screen, route.legs).is_prefix_of(named(views, common_names))
-    run_is_in_walk(run, from, views, session, start, selection.direction, common_names)
+    run_is_in_walk(run, from, views, session, start, selection.direction, state, common_names)
   }
 }
 
@@ -196,13 +255,12 @@ proof fn run_is_in_walk(
   session: Session,
   start: Int,
   direction: Direction,
+  state: State,
   common_names: Mappings,
 ) {
-  require trail.is_walk(views, session, start, direction)
+  require state.has_mappings(common_names), trail.is_walk(views, session, start, direction)
   require folding.has_run(named(views, common_names), run, from)
-  claim any first in session.views {
-    showed_from(first.sequence, direction.in_time_order(run), session, common_names)
-  }
+  claim showed(direction.in_time_order(run), session, state)
 
   prove every stop in views {
     if stop is some(view) { session.views.has(view) }
@@ -217,9 +275,9 @@ proof fn run_is_in_walk(
     }
 
     if direction is :after {
-      prove showed_from(near.sequence, run, session, common_names)
+      prove showed_from(near.sequence, run, session, state)
     } else {
-      prove showed_from(far.sequence, run.reversed(), session, common_names)
+      prove showed_from(far.sequence, run.reversed(), session, state)
     }
   }
 }
