@@ -158,13 +158,8 @@ pub spec fn is_count_of(
   flows: [Flow],
   direction: Direction,
 ) -> Bool {
-  circling.looping == flows.sum(flow => if any leg in flow.legs { leg.step is :circle(_) } {
-    flow.sessions
-  } else {
-    0
-  })
-    and circling.backtracking
-      == flows.sum(flow => if backtracks(screen, flow.legs) { flow.sessions } else { 0 })
+  circling.looping == sessions_looping(flows)
+    and circling.backtracking == sessions_backtracking(screen, flows)
     and every found: Loop {
       (circling.loops.get(found) else 0) == sessions_with_loop(found, flows, direction)
     }
@@ -173,8 +168,15 @@ pub spec fn is_count_of(
     }
 }
 
-spec fn backtracks(screen: Text, legs: [Leg]) -> Bool {
-  any found: Backtrack { has_backtrack(folding.stops_from(screen, legs), found) }
+pub spec fn sessions_looping(flows: [Flow]) -> Int {
+  flows.sum(flow => if any leg in flow.legs { leg.step is :circle(_) } { flow.sessions } else { 0 })
+}
+
+pub spec fn sessions_backtracking(screen: Text, flows: [Flow]) -> Int {
+  flows.sum(flow => {
+    stops = folding.stops_from(screen, flow.legs)
+    if any found: Backtrack { has_backtrack(stops, found) } { flow.sessions } else { 0 }
+  })
 }
 
 pub spec fn sessions_with_loop(found: Loop, flows: [Flow], direction: Direction) -> Int {
