@@ -227,7 +227,8 @@ pub spec fn is_comparison_of(
   min_percent: MinPercent,
 ) -> Bool {
   Selection { screen, direction, .. } = selection
-  compared.direction == direction
+  compared.screen == screen
+    and compared.direction == direction
     and compared.base_sessions == sessions_in(base)
     and compared.target_sessions == sessions_in(target)
     and any scale: Scale {

@@ -1,8 +1,10 @@
 // Proves that nothing in a report crosses a gap. There's no code here that runs.
 import ./circling { Backtrack, Loop }
+import ./comparison { Comparison }
 import ./folding { Leg, Route, Stop }
 import ./selection { Selection, is_route_of, is_start, name_of, named, was_taken }
 import ./session { Session, SessionId, View }
+import ./share { MinPercent }
 import ./state { Mappings, State }
 import ./trail { Direction }
 import ./tree { Flow, Label, Node }
@@ -51,6 +53,20 @@ pub spec fn tree_was_seen(node: Node, direction: Direction, state: State) -> Boo
   }
 }
 
+pub spec fn comparison_was_seen(compared: Comparison, state: State) -> Bool {
+  (every row in compared.routes {
+    path_was_seen(compared.screen, row.what.value.steps, compared.direction, state)
+  })
+    and (every row in compared.loops { loop_was_seen(row.what.value, state) })
+    and every row in compared.backtracks { backtrack_was_seen(row.what.value, state) }
+}
+
+spec fn path_was_seen(screen: Text, path: [Label], direction: Direction, state: State) -> Bool {
+  every at, far in path {
+    step_was_seen(end_of(screen, path[..at]), far, direction, state)
+  }
+}
+
 // A customer went round the loop twice, from one of its screens, with no view missing.
 pub spec fn loop_was_seen(found: Loop, state: State) -> Bool {
   any at in 0..found.screens.size + 1 {
@@ -80,11 +96,7 @@ pub spec fn were_taken(flows: [Flow], state: State, selection: Selection) -> Boo
   }
 }
 
-// The label that a path ends with, which is the chosen screen's if it's empty.
-pub spec fn ends_with(path: [Label], label: Label, screen: Text) -> Bool {
-  if path.last() is some(last) {
-    label == last
-  } else {
-    tree.is_label_of(label, :screen(screen), :after)
-  }
+// The label that a path from the screen ends with.
+pub spec fn end_of(screen: Text, path: [Label]) -> Label {
+  path.last() else Label { kind: :screen, screens: [screen] }
 }

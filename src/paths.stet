@@ -125,10 +125,25 @@ data TwoVersions is http.Query { base: Version, target: Version }
 
 fn compare(_: Analyst, request: Request, wanted: Wanted, versions: TwoVersions) -> Comparison {
   database.read(request, state => {
-    selected = wanted.selection(state)
-    base = selection.count_routes(state, selected, versions.base)
-    target = selection.count_routes(state, selected, versions.target)
-    comparison.compare(selected, tree.flows_of(base), tree.flows_of(target), wanted.min_percent)
+    find_comparison(state, wanted.selection(state), versions, wanted.min_percent)
       else fail error.new(404, "One of the versions never showed that screen.", code: "no_sessions")
   })
+}
+
+fn find_comparison(
+  state: State,
+  selected: Selection,
+  versions: TwoVersions,
+  min_percent: MinPercent,
+) -> Comparison? {
+  // Nothing in the comparison crosses a gap.
+  claim if result is some(compared) { gaps.comparison_was_seen(compared, state) }
+
+  base_routes = selection.count_routes(state, selected, versions.base)
+  target_routes = selection.count_routes(state, selected, versions.target)
+  (base, target) = (tree.flows_of(base_routes), tree.flows_of(target_routes))
+  prove gaps.were_taken(base, state, selected) and gaps.were_taken(target, state, selected)
+  compared = try comparison.compare(selected, base, target, min_percent)
+  proof gaps.comparison_has_only_seen_rows(compared, base, target, min_percent, state, selected)
+  compared
 }

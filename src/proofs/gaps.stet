@@ -11,7 +11,7 @@ pub proof fn tree_has_only_seen_steps(
 ) {
   require were_taken(flows, state, selection), min_sessions >= 1
   require tree.is_tree_of(node, path, flows, selection.direction, min_sessions)
-  require ends_with(path, node.step.value, selection.screen)
+  require node.step.value == end_of(selection.screen, path)
   claim tree_was_seen(node, selection.direction, state)
 
   prove every branch in node.branches {
@@ -27,7 +27,62 @@ pub proof fn tree_has_only_seen_steps(
   }
 }
 
-pub proof fn counted_step_was_seen(
+pub proof fn comparison_has_only_seen_rows(
+  compared: Comparison,
+  base: [Flow],
+  target: [Flow],
+  min_percent: MinPercent,
+  state: State,
+  selection: Selection,
+) {
+  require were_taken(base, state, selection), were_taken(target, state, selection)
+  require comparison.is_comparison_of(compared, selection, base, target, min_percent)
+  claim comparison_was_seen(compared, state)
+
+  counted_circling_was_seen(base, state, selection)
+  counted_circling_was_seen(target, state, selection)
+  prove every row in compared.routes {
+    path_was_seen(selection.screen, row.what.value.steps, selection.direction, state)
+  } by {
+    path = row.what.value.steps
+    prove identical(path[0..], path)
+    prove tree.sessions_on(path, base, selection.direction) > 0
+      or tree.sessions_on(path, target, selection.direction) > 0
+    counted_path_was_seen(
+      path,
+      if tree.sessions_on(path, base, selection.direction) > 0 { base } else { target },
+      state,
+      selection,
+    )
+  }
+}
+
+proof fn counted_path_was_seen(path: [Label], flows: [Flow], state: State, selection: Selection) {
+  require were_taken(flows, state, selection),
+    tree.sessions_on(path, flows, selection.direction) > 0
+  claim path_was_seen(selection.screen, path, selection.direction, state)
+
+  prove every at, far in path {
+    step_was_seen(end_of(selection.screen, path[..at]), far, selection.direction, state)
+  } by {
+    prove every flow in flows {
+      if tree.follows(flow.legs, path, selection.direction) {
+        tree.follows(flow.legs, path[..at] + [far], selection.direction)
+      }
+    }
+
+    counted_step_was_seen(
+      path[..at],
+      end_of(selection.screen, path[..at]),
+      far,
+      flows,
+      state,
+      selection,
+    )
+  }
+}
+
+proof fn counted_step_was_seen(
   path: [Label],
   near: Label,
   far: Label,
@@ -36,7 +91,7 @@ pub proof fn counted_step_was_seen(
   selection: Selection,
 ) {
   require were_taken(flows, state, selection)
-  require ends_with(path, near, selection.screen)
+  require near == end_of(selection.screen, path)
   require tree.sessions_on(path + [far], flows, selection.direction) > 0
   claim step_was_seen(near, far, selection.direction, state)
 
