@@ -6,4 +6,7 @@ limits src/main.stet
   may read $BACKUP_SENT
   // `including` lets an operator link a subfolder to another disk, which they name in MORE_DATA.
   may edit ($DATA or data) including $MORE_DATA
+  // Views are only saved by the app's route.
+  only src/views may use src/state.State.save_session
+  // That would let a change get past the proofs in `State.rules`.
   nobody may use saved_state.Tx.skip_proof

@@ -15,6 +15,15 @@ import ./state { database }
 import ./views
 
 fn add_routes(edit router: http.Router<Text>) {
+  // Only the health check is public, and only an administrator changes anything but views.
+  claim before http.Router.adds(_, route, _) {
+    route.entry is :credential | :staff or route.text == "GET /healthz"
+  }
+
+  claim before http.Router.adds(_, route, _) {
+    not route.writes or route.entry is :staff or route.text == "POST /views"
+  }
+
   views.add_routes(edit router)
   screens.add_routes(edit router)
   paths.add_routes(edit router)

@@ -5,6 +5,7 @@ import tasks
 import server/access_test { Customer }
 import server/request_search
 import server/scenarios { Reply, TestClient, anonymous, as_user, kill, start }
+import server/two_worlds
 import ./model { ModelRoute, Question }
 import ./share { Percent }
 
@@ -83,6 +84,7 @@ test "posting views takes the app's token" {
     expect anonymous().post("/views", body).status() == 401
     expect client("stranger").post("/views", body).status() == 401
     expect client("analyst").post("/views", body).status() == 401
+    expect client("admin").post("/views", body).status() == 401
   })
 }
 
@@ -258,6 +260,50 @@ test "an analyst or the app can't change a mapping" {
       expect map_name("a", "c", by: name).status() == status
       expect client(name).delete("/names?screen=a").status() == status
     }
+  })
+}
+
+// This finds the routes by itself, so it covers any that are added later.
+test "each role is refused by every route but its own" {
+  set_time_limit(5m)
+  access_test.run(
+    with_server,
+    name => {
+      _ = post(name, "home help")
+      _ = map_name("{name} support", "help")
+      _ = paths("screen=help&direction=before")
+      _ = compare("screen=help&direction=before&base=1.0&target=1.0")
+      (admin, analyst, app) = (client("admin"), client("analyst"), client("app"))
+      Customer {
+        people: [admin, analyst, app],
+        refused: [
+          (app, "/* except /views /healthz"),
+          (analyst, "POST PUT PATCH DELETE /*"),
+          (admin, "/views"),
+        ],
+      }
+    },
+    [:shared("/*")],
+  )
+}
+
+test "no reply to staff depends on a session's ID" {
+  two_worlds.run(with_server, worlds => {
+    _ = post("m", "cards help")
+    _ = worlds.secretly_either(
+      owner: client("app"),
+      outsiders: [client("analyst"), client("admin")],
+      () => post("a", "pay error pay error help"),
+      () => post("z", "pay error pay error help"),
+    )
+
+    // The app can tell which it was. This is refused in both worlds, but for different reasons.
+    views = `[{"sequence":1,"screen":"pay"},{"sequence":1,"screen":"help"}]`
+    _ = client("app").post("/views", `{"session":"a","version":"2.0","views":` + views + `}`)
+    worlds.also_get([
+      "/paths?screen=help&direction=before",
+      "/compare?screen=help&direction=before&base=1.0&target=1.0",
+    ])
   })
 }
 
