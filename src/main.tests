@@ -352,6 +352,40 @@ test "a loop that's hidden in rare branches is still reported" {
   })
 }
 
+// The two sessions share their screens, so their batches also race for the same counts.
+test "whatever fails, and however batches race, each session is counted once" {
+  with_server(() => {
+    _ = map_name("support", "help")
+    batches = [("s", "support _ help"), ("s", "_ home help"), ("t", "_ help"), ("t", "home")]
+    _ = simulate(() => tasks.map(batches, ((session, screens)) => post(session, screens)))
+    for (session, screens) in batches { expect post(session, screens).status() == 200 }
+
+    report = paths("screen=help&direction=before&visit=last")
+    expect report.int_at("tree.sessions") == 2 and report.int_at("tree.branches.0.sessions") == 2
+    expect client("analyst").get("/screens").json_at("screens")
+      == `[{"screen":"help","version":"1.0","common_name":"help","sessions":2},`
+        + `{"screen":"home","version":"1.0","common_name":"home","sessions":2},`
+        + `{"screen":"support","version":"1.0","common_name":"help","sessions":1}]`
+  })
+}
+
+// The late view and the mapping each change which name the session is counted under.
+test "a report that races with a batch and a mapping counts the session once" {
+  with_server(() => {
+    _ = post("s", "_ faq help")
+    _ = map_name("support", "help")
+    replies = simulate(only: [], () => tasks.map_index(3, caller => match caller {
+      0 => paths("screen=help&direction=after")
+      1 => post("s", "support")
+      else => map_name("faq", "help")
+    }))
+
+    expect replies.all(reply => reply.status() == 200)
+    expect replies[0].int_at("tree.sessions") == 1
+    expect main_path("screen=help&direction=after") == "help loop(help)"
+  })
+}
+
 fn compare(query: Str) -> Reply { client("analyst").get("/compare?{query}") }
 
 test "two versions are compared under their common names" {
