@@ -67,7 +67,6 @@ fn loops_in(legs: [Leg], direction: Direction) -> Set<Loop> {
   var loops = Set<Loop>()
   for done, leg in legs {
     invariant every found: Loop { loops.has(found) == has_loop(legs[..done], found, direction) }
-    invariant loops.is_empty() == not any earlier in legs[..done] { earlier.step is :circle(_) }
 
     if leg.step is not :circle(_) { continue }
 
@@ -82,7 +81,6 @@ fn first_rotation(screens: [Text]) -> List<Text> {
   claim is_first_rotation(result, screens)
 
   rotations = List.filled_by(screens.size, at => copy screens[at..] + screens[..at])
-  prove every at in 0..screens.size { rotations[at] == rotated(screens, at) }
   rotations.min() else panic("a loop has a screen")
 }
 
@@ -95,7 +93,6 @@ fn backtracks_in(start: Str, legs: [Leg]) -> Set<Backtrack> {
   var stops = unfold_legs(start, legs)
   spec all = owned(stops)
   stops.dedup()  // Showing a screen again isn't leaving it.
-  prove owned(stops) == all.deduped()
 
   var backtracks = Set<Backtrack>()
   for at in 2..stops.size {
@@ -140,8 +137,6 @@ fn unfold_legs(start: Str, legs: [Leg]) -> List<Str?> {
         }
       }
     }
-
-    prove owned(stops) == before + folding.stops_of(leg)
   }
 
   stops

@@ -191,14 +191,6 @@ fn rows_of<T: Key + Ordered + Copy>(
   in_order = Set.of(base.keys() + target.keys()).keys().sorted()
   prove every what: T { in_order.has(what) == (base.has(what) or target.has(what)) }
   for done, what in in_order {
-    invariant every row in rows {
-      scale.is_row(
-        row.counts.value,
-        base.get(row.what.value) else 0,
-        target.get(row.what.value) else 0,
-      )
-    }
-
     invariant every earlier in in_order[..done] {
       not scale.keeps(base.get(earlier) else 0, target.get(earlier) else 0)
         or any row in rows { row.what.value == earlier }

@@ -22,7 +22,6 @@ pub fn fold(stops: [Stop], depth: Size) -> Route {
   var legs = List<Leg>(), at = 0
   while at < stops.size and legs.size < depth {
     invariant 0 <= at <= stops.size and legs.size <= depth and unfolded(legs) == stops[..at]
-    invariant finds_every_loop(legs, stops)
 
     (leg, size) = first_leg(stops[at..])
     legs.push(leg)
@@ -43,7 +42,6 @@ fn first_leg(stops: [Stop]) -> (Leg, Size) {
   var best = Leg { step: :screen(first), laps: 1 }, covered = 1
   for size in 1..min(max_loop_size, stops.size / 2) + 1 {
     invariant 1 <= covered <= stops.size and stops_of(best) == stops[..covered]
-    invariant every stop in stops[..size - 1] { stop is not none }
     invariant if best.step is :circle(names) { names.size < size } else { covered == 1 }
     invariant every tried in 1..size { is_as_good_as_loops(best, stops, tried) }
 
@@ -71,13 +69,6 @@ fn count_laps(stops: [Stop], size: Size) -> (Size, Size) {
   while end + size <= stops.size and stops[end..end + size] == stops[..size] {
     laps += 1
     end += size
-  }
-
-  prove not repeated(stops[..size], laps + 1).is_prefix_of(stops)
-  prove every more in laps + 1..stops.size + 1 {
-    repeated(stops[..size], laps + 1).is_prefix_of(repeated(stops[..size], more))
-  } by {
-    more_laps_go_further(stops[..size], laps + 1, more)
   }
 
   (laps, end)
@@ -159,9 +150,6 @@ proof fn more_laps_go_further(stops: [Stop], fewer: Int, more: Int) {
 pub proof fn leg_is_in_place(screen: Text, legs: [Leg], at: Int) {
   require 0 <= at < legs.size
   claim (stops_from(screen, legs[..at]) + stops_of(legs[at])).is_prefix_of(stops_from(screen, legs))
-
-  prove legs == legs[..at] + [legs[at]] + legs[at + 1..]
-  prove unfolded(legs) == unfolded(legs[..at]) + stops_of(legs[at]) + unfolded(legs[at + 1..])
 }
 
 pub proof fn leg_has_its_screens(leg: Leg) {
@@ -175,6 +163,5 @@ pub proof fn leg_has_its_screens(leg: Leg) {
   if leg.step is :circle(names) {
     lap = names.map(name => some(name))
     more_laps_go_further(lap, 2, leg.laps)
-    prove repeated(lap, 2) == lap + lap
   }
 }

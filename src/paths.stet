@@ -84,7 +84,6 @@ fn find_paths(state: State, selected: Selection, only: Version?, min_percent: Mi
   Selection { screen, direction, .. } = selected
   routes = selection.count_routes(state, selected, only)
   flows = tree.flows_of(routes)
-  prove gaps.were_taken(flows, state, selected)
   min_sessions = share.min_sessions(tree.total(flows), min_percent)
   root = tree.grow(:screen(screen), none, flows, direction, min_sessions)
   proof gaps.tree_has_only_seen_steps(root, [], flows, min_sessions, state, selected)
@@ -142,7 +141,6 @@ fn find_comparison(
   base_routes = selection.count_routes(state, selected, versions.base)
   target_routes = selection.count_routes(state, selected, versions.target)
   (base, target) = (tree.flows_of(base_routes), tree.flows_of(target_routes))
-  prove gaps.were_taken(base, state, selected) and gaps.were_taken(target, state, selected)
   compared = try comparison.compare(selected, base, target, min_percent)
   proof gaps.comparison_has_only_seen_rows(compared, base, target, min_percent, state, selected)
   compared

@@ -27,19 +27,14 @@ pub fn count_routes(state: State, selection: Selection, only: Version?) -> Map<R
     invariant every route, _ in routes { was_taken(route, state, selection) }
 
     for version in state.versions_with(name) {
-      invariant every route, _ in routes { was_taken(route, state, selection) }
-
       if only is some(wanted) and version != wanted { continue }
 
       var rows = state.sessions.all_by(it => it.screens).under((name, version))
       if selection.first_day is some(day) { rows = rows.from((name, version, day)) }
       if selection.last_day is some(day) { rows = rows.through((name, version, day)) }
       for row in take rows {
-        invariant every route, _ in routes { was_taken(route, state, selection) }
-
         prove state.sessions.row(row.key()) == some(row.value())
         route = route_of(row.value(), name, selection, common_names) else continue
-        prove was_taken(route, state, selection)
         routes.get_or_insert(route, 0) += 1
       }
     }

@@ -77,11 +77,7 @@ pub proof fn arrival_order_is_forgotten(a: Session, b: Session) {
   require every view in b.views { a.views.has(view) }
   claim a.views == b.views
 
-  all_in_order(a)
-  all_in_order(b)
   same_first_views(a.views, b.views, min(a.views.size, b.views.size))
-  if a.views.size < b.views.size { prove not a.views.has(b.views[a.views.size]) }
-  if b.views.size < a.views.size { prove not b.views.has(a.views[b.views.size]) }
 }
 
 proof fn same_first_views(a: [View], b: [View], count: Int) {
@@ -90,12 +86,7 @@ proof fn same_first_views(a: [View], b: [View], count: Int) {
   require every view in b { a.has(view) }
   claim every i in 0..count { a[i] == b[i] }
 
-  if count > 0 {
-    same_first_views(a, b, count - 1)
-    prove b.has(a[count - 1]) and a.has(b[count - 1])
-    prove a[count - 1].sequence >= b[count - 1].sequence
-    prove b[count - 1].sequence >= a[count - 1].sequence
-  }
+  if count > 0 { same_first_views(a, b, count - 1) }
 }
 
 pub spec fn is_in_order(views: [View]) -> Bool {

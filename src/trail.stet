@@ -31,7 +31,7 @@ pub fn walk(session: Session, start: Size, direction: Direction) -> List<View?> 
     if ahead[at].sequence != ahead[at - 1].sequence + direction.step {
       prove ahead[at - 1] == views[start + (at - 1) * direction.step]
       prove ahead[at] == views[start + at * direction.step]
-      prove is_missing(session, ahead[at - 1].sequence + direction.step) by { cases direction }
+      prove is_missing(session, ahead[at - 1].sequence + direction.step)
       stops.push(none)
     }
 

@@ -66,8 +66,6 @@ fn record(edit state: State, batch: Batch, today: Date) -> Receipt {
       session.views.has(seen) == (earlier.views.has(seen) or batch.views[..at].has(seen))
     }
 
-    invariant receipt.added >= 0 and if receipt.added == 0 { session.views == earlier.views }
-
     match session.record(view) {
       :added => receipt.added += 1
       :repeated => receipt.repeated += 1

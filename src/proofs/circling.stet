@@ -26,11 +26,6 @@ proof fn left_without_repeats(stops: [Stop], found: Backtrack) {
   if stops.size >= 2 {
     earlier = stops[..stops.size - 1]
     left_without_repeats(earlier, found)
-    prove has_left(stops, found)
-      == (stops[stops.size - 1] == some(found.via)
-        and found.screen != found.via
-        and (stops[stops.size - 2] == some(found.screen) or has_left(earlier, found)))
-    unfold stops.deduped()
   }
 }
 
@@ -44,14 +39,6 @@ proof fn repeats_dont_matter(stops: [Stop], found: Backtrack) {
     repeats_dont_matter(earlier, found)
     left_without_repeats(earlier, found)
     one_more_stop(stops, found)
-    unfold stops.deduped()
-    prove earlier.deduped().is_prefix_of(stops.deduped())
-    prove every end in 2..earlier.deduped().size {
-      turns_at(stops.deduped(), found, end) == turns_at(earlier.deduped(), found, end)
-    }
-
-    prove turns_at(stops.deduped(), found, earlier.deduped().size)
-      == (has_left(earlier, found) and last == some(found.screen))
   }
 }
 
@@ -60,14 +47,4 @@ proof fn one_more_stop(stops: [Stop], found: Backtrack) {
   claim has_backtrack(stops, found)
     == (has_backtrack(stops[..stops.size - 1], found)
       or (has_left(stops[..stops.size - 1], found) and stops[stops.size - 1] == some(found.screen)))
-
-  earlier = stops[..stops.size - 1]
-  prove every from in 0..stops.size {
-    every to in from + 2..earlier.size {
-      is_backtrack(stops, found, from, to) == is_backtrack(earlier, found, from, to)
-    }
-  }
-
-  prove (has_left(earlier, found) and stops[earlier.size] == some(found.screen))
-    == any from in 0..stops.size { is_backtrack(stops, found, from, earlier.size) }
 }

@@ -57,7 +57,6 @@ proof fn rare_step_has_no_routes(
         and sessions_on(path, target, direction) <= sessions_in(in_target)
     }
   } by {
-    prove identical(path, [path[0]] + path[1..])
     tree.counts_carry_over(step, path[0], path[1..], in_base, base, direction)
     tree.counts_carry_over(step, path[0], path[1..], in_target, target, direction)
   }
@@ -146,7 +145,6 @@ proof fn every_step_gives_every_route(
     if flows.first_where(flow => tree.follows(flow.legs, path, direction)) is some(flow) {
       step = flow.legs[0].step
       prove not tree.taking(step, flows).is_empty()
-      prove has_routes_by(step, rows, steps, base, target, scale, direction)
     }
   }
 }

@@ -19,9 +19,6 @@ pub proof fn tree_has_only_seen_steps(
       and tree_was_seen(branch, selection.direction, state)
   } by {
     further = path + [branch.step.value]
-    prove tree.is_tree_of(branch, further, flows, selection.direction, min_sessions)
-      and branch.sessions >= min_sessions
-    prove tree.sessions_on(further, flows, selection.direction) > 0
     counted_step_was_seen(path, node.step.value, branch.step.value, flows, state, selection)
     tree_has_only_seen_steps(branch, further, flows, min_sessions, state, selection)
   }
@@ -45,9 +42,6 @@ pub proof fn comparison_has_only_seen_rows(
     path_was_seen(selection.screen, row.what.value.steps, selection.direction, state)
   } by {
     path = row.what.value.steps
-    prove identical(path[0..], path)
-    prove tree.sessions_on(path, base, selection.direction) > 0
-      or tree.sessions_on(path, target, selection.direction) > 0
     counted_path_was_seen(
       path,
       if tree.sessions_on(path, base, selection.direction) > 0 { base } else { target },
@@ -65,12 +59,6 @@ proof fn counted_path_was_seen(path: [Label], flows: [Flow], state: State, selec
   prove every at, far in path {
     step_was_seen(end_of(selection.screen, path[..at]), far, selection.direction, state)
   } by {
-    prove every flow in flows {
-      if tree.follows(flow.legs, path, selection.direction) {
-        tree.follows(flow.legs, path[..at] + [far], selection.direction)
-      }
-    }
-
     counted_step_was_seen(
       path[..at],
       end_of(selection.screen, path[..at]),
@@ -102,8 +90,6 @@ proof fn counted_step_was_seen(
         step_was_seen(near, far, selection.direction, state)
       }
     } by {
-      prove (path + [far])[path.size] == far
-      if path.size > 0 { prove (path + [far])[path.size - 1] == near }
       leg_was_seen(path.size, near, far, route, state, selection)
     }
   }
@@ -183,7 +169,6 @@ proof fn route_has_only_seen_backtracks(
   } by {
     run = there_and_back(found, Stay { views: to - from - 1 })
     runs_were_seen(run, from, route, state, selection)
-    prove identical(selection.direction.in_time_order(run), run)
   }
 }
 
@@ -206,23 +191,13 @@ proof fn leg_was_seen(
 
   direction = selection.direction
   (earlier, leg) = (folding.stops_from(selection.screen, route.legs[..at]), route.legs[at])
-  stops = folding.stops_from(selection.screen, route.legs)
   folding.leg_is_in_place(selection.screen, route.legs, at)
   folding.leg_has_its_screens(leg)
   if leg.step is :circle(_) { laps_were_seen(at, route, state, selection) }
   if near.kind is not :gap and far.kind is not :gap {
     (nearer, further) =
       (direction.in_time_order(near.screens), direction.in_time_order(far.screens))
-    if at > 0 {
-      folding.leg_has_its_screens(route.legs[at - 1])
-      prove route.legs[..at] == route.legs[..at - 1] + [route.legs[at - 1]]
-      prove earlier
-        == folding.stops_from(selection.screen, route.legs[..at - 1])
-          + folding.stops_of(route.legs[at - 1])
-    }
 
-    prove nearer.size > 0 and earlier[earlier.size - 1] == some(nearer[nearer.size - 1])
-    prove further.size > 0 and stops[earlier.size] == some(further[0])
     (a, b) = (nearer[nearer.size - 1], further[0])
     runs_were_seen([a, b], earlier.size - 1, route, state, selection)
     prove identical(
@@ -249,8 +224,6 @@ proof fn laps_were_seen(at: Int, route: Route, state: State, selection: Selectio
       state,
       selection,
     )
-    screens = selection.direction.in_time_order(names)
-    prove identical(selection.direction.in_time_order(names + names), screens + screens)
   }
 }
 
@@ -298,7 +271,6 @@ proof fn run_is_in_session(
       }
     }
   } by {
-    prove folding.stops_from(selection.screen, route.legs).is_prefix_of(named(views, common_names))
     run_is_in_walk(run, from, views, session, start, selection.direction, state, common_names)
   }
 }

@@ -21,17 +21,10 @@ pub proof fn counts_carry_over(
 
   if flows.last() is some(flow) {
     earlier = flows[..flows.size - 1]
-    if not flow.legs.is_empty() {
-      one_step_has_a_label(label, step, flow.legs[0].step, direction)
-    }
 
     if not flow.legs.is_empty() and flow.legs[0].step == step {
-      prove taking(step, flows) == taking(step, earlier) + [flow]
-      prove follows(beyond[beyond.size - 1].legs, path, direction)
-        == follows(flow.legs, [label] + path, direction)
       counts_carry_over(step, label, path, beyond[..beyond.size - 1], earlier, direction)
     } else {
-      prove not follows(flow.legs, [label] + path, direction)
       counts_carry_over(step, label, path, beyond, earlier, direction)
     }
   }
@@ -57,7 +50,6 @@ proof fn subtree_fits(
       == sessions_on(([label] + path) + [next], flows, direction)
   } by {
     counts_carry_over(step, label, path + [next], beyond, flows, direction)
-    prove identical([label] + (path + [next]), ([label] + path) + [next])
   }
 
   prove every branch in node.branches {
@@ -73,7 +65,6 @@ proof fn subtree_fits(
       direction,
       min_sessions,
     )
-    prove identical([label] + (path + [branch.step.value]), ([label] + path) + [branch.step.value])
   }
 }
 
@@ -91,13 +82,4 @@ pub proof fn common_step_has_flows(label: Label, flows: [Flow], direction: Direc
 pub proof fn first_step_counts(step: Step, label: Label, flows: [Flow], direction: Direction) {
   require is_label_of(label, step, direction)
   claim sessions_on([label], flows, direction) == sessions_in(taking(step, flows))
-
-  prove every flow in flows {
-    follows(flow.legs, [label], direction)
-      == (not flow.legs.is_empty() and flow.legs[0].step == step)
-  } by {
-    if not flow.legs.is_empty() {
-      one_step_has_a_label(label, step, flow.legs[0].step, direction)
-    }
-  }
 }
