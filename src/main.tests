@@ -451,6 +451,18 @@ test "a report can be narrowed to the days on which sessions first arrived" {
   })
 }
 
+test "a day ends at midnight UTC" {
+  with_server(() => {
+    scenarios.move_clock(14h + 58m)  // from just after 09:00
+    _ = post("a", "help")
+    scenarios.move_clock(2m)
+    _ = post("b", "help")
+    for days in ["last_day=2027-03-01", "first_day=2027-03-02"] {
+      expect paths("screen=help&direction=after&{days}").int_at("tree.sessions") == 1
+    }
+  })
+}
+
 // Reports find sessions by a key's first parts, which mustn't match a longer name or another case.
 test "names and versions that start alike are kept apart" {
   names = ["a", "A", "ab", "a\u{0}", "a\u{0}b", "a\u{1}", "a/", "é"]
