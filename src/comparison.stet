@@ -33,7 +33,7 @@ pub data Comparison is Json {
 }
 
 // How many sessions of each version showed the screen, and what counts as rare among them.
-pub data Scale { base: Size, target: Size, min_percent: MinPercent } where base > 0 and target > 0
+data Scale { base: Size, target: Size, min_percent: MinPercent } where base > 0 and target > 0
 
 // What's rare in just one version is kept, since that's often the very change to look for.
 fn Scale.is_rare(self, base: Size, target: Size) -> Bool {
