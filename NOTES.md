@@ -18,6 +18,7 @@ SPEC.md is a short brief. These are the answers that the service gives until the
 5. A view that the service has acknowledged is never lost or changed, not even by mapping its screen to another name.
 6. A renamed screen and its common name are one screen in every report.
 7. Only the app posts views, only staff read reports, and only an administrator maps names.
+8. A screen's count in each version is the number of stored sessions that showed it, so no session drops out of the reports.
 
 ## Other rules
 - A screen's name, a version and a session ID are compared exactly, so "Help" isn't "help".

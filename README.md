@@ -92,25 +92,58 @@ took 1 GB of disk. A tree of all of those took 7 s, or 12 s and 1.2 GB of memory
 
 ## What's proved, and what isn't
 
-Proved, for every input:
-- At every node of a tree, the sessions that continue, end or are other add up to those that arrived,
-  none of those numbers is negative, and the node's branches add up to those that continue.
-- A tree's root has all the sessions that the tree is given, a node's `ending` is just those of its
-  sessions whose route ends there, and no branch has fewer sessions than the threshold that it's given.
-- Walking a session skips no view, puts two views side by side only if their numbers are consecutive,
-  and has a gap only where a number is missing.
-- Unfolding a route's loops gives back exactly the screens and gaps that were folded, as far as its
-  depth.
-- Recording a view in a session keeps the others, and never uses a number twice.
+The numbers are those of the rules in NOTES.md. A proof covers the calls that return, and takes the
+store's word for what its tables do.
 
-Checked at every change to the data, which is refused otherwise:
-- No stored view is lost or changed, only an administrator changes a mapping, and no common name is
-  itself mapped.
+### Proved, for every input
 
-Only tested:
-- Finding the sessions and counting each once, applying common names, passing each walk on to be
-  folded, which loops are found, which branch a session joins and how that's labeled, the counts of
-  loops and backtracks, and the comparison. Trees, compared routes and the totals of looping and
-  backtracking are checked against a plain model on generated sessions, and the rest by examples.
-- Who may call each route, racing writes, and that acknowledged views outlast crashes and disk
-  failures.
+- **Counts add up (1).** At every node of a tree, the sessions that continue, end or are other add up
+  to those that arrived. None is negative, and the branches add up to those that continue.
+- **No report crosses a gap (2).** For each direct step, loop and backtrack in a tree, its lists or a
+  comparison, a stored session showed those screens, in that order, in views with consecutive
+  numbers. A route skips no view, and has a gap only where a number is missing.
+- **Each counted route is a stored session's (2, 4, 6).** It starts at the first or last view of the
+  screen under any of its names, and has every screen under its common name.
+- **Folding (4).** Unfolding a route gives back exactly its screens and gaps, as far as its depth.
+  Wherever a step starts, a loop of up to 20 screens is found if there is one. It's the one that
+  covers most views, and then the one with fewest screens.
+- **The tree is right for the routes that it's given.** Each node has just the sessions whose routes
+  begin that way, and `ending` is just those that end there. A step has one branch if it reaches
+  the threshold that the tree is given, and otherwise none.
+- **So are the counts of loops and backtracks, and a comparison.** Each number is of just the
+  sessions that have that loop, backtrack or route. A comparison has a row for whatever is common in
+  either version and for nothing else, with the right percentages and change, largest change first.
+- **Batches (3, 5).** Recording a batch fails only if it contradicts itself or what's stored.
+  Otherwise the session has just its earlier views and the batch's, keeps its version and day, and
+  no other session changes. The same views make the same list, whatever order they came in. No
+  route loses or changes a stored view.
+- **Where a report looks (3, 6, 8).** From an empty store, every route keeps each screen's count
+  equal to the number of sessions that showed it, so no version is missed. A session is given an
+  index key for each of its screens. A screen's names and versions are each listed once, and just
+  one of its names counts a session, provided that no common name is itself mapped.
+- **Routes (7).** Every route but /healthz needs a token, and every one that writes, apart from
+  POST /views, needs the server's staff role.
+
+### Checked at every change to the data, which is refused otherwise
+
+- No stored view is lost or changed, and the screen counts move with the sessions. Both are also
+  proved.
+- Only an administrator changes a mapping, and no common name is itself mapped.
+
+### Only tested
+
+- **That a report finds every session once, and only those of its versions and days (3).** A proof
+  can't see which rows an index on disk gives, so it stops short of the loop that counts the routes.
+- Passing a query's parameters, those routes and the threshold on to the proved code, and writing its
+  answer as JSON.
+- A loop's `laps` in the tree, the order of branches and of the lists in /paths, and that no list
+  has a row twice.
+- Which token has which role (7), and that no reply to staff depends on a session's ID.
+- A batch's `added` and `repeated`, and the replies of /screens and /names.
+- Races, and that acknowledged views outlast crashes and disk failures (5).
+
+Both reports are compared with a plain model (src/model.tests) on generated sessions, mappings and
+ranges of days. The model leaves out the order of ties.
+
+The claims are at the top of their functions, src/gaps.stet says what rule 2 means, and src/proofs/
+has the longer lemmas. `stet prove --list-claims` prints them all.
