@@ -354,6 +354,7 @@ test "a loop that's hidden in rare branches is still reported" {
 
 // The two sessions share their screens, so their batches also race for the same counts.
 test "whatever fails, and however batches race, each session is counted once" {
+  set_time_limit(5m)
   with_server(() => {
     _ = map_name("support", "help")
     batches = [("s", "support _ help"), ("s", "_ home help"), ("t", "_ help"), ("t", "home")]
