@@ -1,46 +1,11 @@
 // Runs the built server on real sockets and files, with the largest session that it accepts and a
 // few thousand ordinary ones. Tests of behavior, races and failures are in src/main.tests.
 import exec
-import json { Json }
+import json
 import random
-import settings
 import tasks
 import web
-
-data View is Json { sequence: Int, screen: Text }
-data Batch is Json { session: Text, version: Text, views: List<View> }
-data Receipt is Json { added: Int }
-data Node is Json { sessions: Int, continuing: Int, ending: Int, other: Int, branches: List<Node> }
-data Paths is Json { tree: Node, looping: Int }
-data Comparison is Json { base_sessions: Int, target_sessions: Int }
-
-// Starts the server, and waits until it says that it's ready.
-fn start() -> exec.Child {
-  program = settings.program("PROGRAM") else panic("PROGRAM isn't set")
-  tokens: List<exec.EnvVar> = [
-    exec.EnvVar { name: "APP_TOKENS", value: "app:app-token-for-tests" },
-    exec.EnvVar { name: "ANALYST_TOKENS", value: "ann:analyst-token-for-tests" },
-    exec.EnvVar { name: "ADMIN_TOKENS", value: "bo:admin-token-for-tests" },
-  ]
-
-  options = exec.Start {
-    output: :pipe,
-    error: :inherit,
-    settings: tokens,
-    overrides: exec.any_environment(),
-  }
-
-  :started(server) = exec.start(program, options) else panic("the server didn't start")
-  if Exec.stream(server, :output)?.next() is none { panic("the server didn't start") }
-  server
-}
-
-fn client(name: Str) -> web.Client {
-  url = settings.url("URL") else panic("URL isn't set")
-  var api = web.Client { site: web.site(url) }
-  api.auth = web.bearer_from_secret("{name}-token-for-tests", url)
-  api
-}
+import ./built { Batch, Comparison, Paths, Receipt, View, adds_up, client, start }
 
 fn long_name(number: Int) -> Text { "{number}".pad_start(200, 'x') }
 
@@ -68,12 +33,6 @@ fn post_ordinary(app: web.Client, number: Int) {
   views.push(View { sequence: 32 - number % 2, screen: "help" })
   batch = Batch { session: "session{number}", version: "{number % 2}", views }
   _ = app.post_json<Receipt>("/views", json.encode(batch))
-}
-
-fn adds_up(node: Node) -> Bool {
-  node.sessions == node.continuing + node.ending + node.other
-    and node.continuing == node.branches.sum(branch => branch.sessions)
-    and node.branches.all(adds_up)
 }
 
 fn main() {

@@ -1,0 +1,54 @@
+// What the scripts in test/ and slow/ need to start the built server and call it.
+import exec
+import json { Json }
+import settings
+import web
+
+pub data View is Json { sequence: Int, screen: Text }
+pub data Batch is Json { session: Text, version: Text, views: List<View> }
+pub data Receipt is Json { added: Int }
+
+pub data Node is Json {
+  sessions: Int,
+  continuing: Int,
+  ending: Int,
+  other: Int,
+  branches: List<Node>,
+}
+
+pub data Paths is Json { tree: Node, looping: Int }
+pub data Comparison is Json { base_sessions: Int, target_sessions: Int }
+
+// Starts the server, and waits until it says that it's ready.
+pub fn start() -> exec.Child {
+  program = settings.program("PROGRAM") else panic("PROGRAM isn't set")
+  tokens: List<exec.EnvVar> = [
+    exec.EnvVar { name: "APP_TOKENS", value: "app:app-token-for-tests" },
+    exec.EnvVar { name: "ANALYST_TOKENS", value: "ann:analyst-token-for-tests" },
+    exec.EnvVar { name: "ADMIN_TOKENS", value: "bo:admin-token-for-tests" },
+  ]
+
+  options = exec.Start {
+    output: :pipe,
+    error: :inherit,
+    settings: tokens,
+    overrides: exec.any_environment(),
+  }
+
+  :started(server) = exec.start(program, options) else panic("the server didn't start")
+  if Exec.stream(server, :output)?.next() is none { panic("the server didn't start") }
+  server
+}
+
+pub fn client(name: Str) -> web.Client {
+  url = settings.url("URL") else panic("URL isn't set")
+  var api = web.Client { site: web.site(url) }
+  api.auth = web.bearer_from_secret("{name}-token-for-tests", url)
+  api
+}
+
+pub fn adds_up(node: Node) -> Bool {
+  node.sessions == node.continuing + node.ending + node.other
+    and node.continuing == node.branches.sum(branch => branch.sessions)
+    and node.branches.all(adds_up)
+}
