@@ -88,7 +88,11 @@ name 200. A report reads every session that it covers, and may take two minutes 
 needs more, it's refused, so ask for fewer days or less depth.
 
 On four cores, the service stored 4,000 sessions of about 20 views a second, and a million of them
-took 1 GB of disk. A tree of all of those took 7 s, or 12 s and 1.2 GB of memory at depth 20.
+took 1 GB of disk. A tree of all of those took 7 s, or 12 s and 1.2 GB of memory at depth 20. This
+tests that size, and is too slow for the gate:
+
+    stet build && rm -rf tmp/million
+    PROGRAM=tmp/main DATA=tmp/million PORT=8123 URL=http://127.0.0.1:8123 stet run slow/million.stet
 
 ## What's proved, and what isn't
 
