@@ -24,6 +24,14 @@ fn add_routes(edit router: http.Router<Text>) {
     not route.writes or route.entry is :staff or route.text == "POST /views"
   }
 
+  // A large value is freed in one step, which can't be paused, and the server stops a request if a
+  // step outlasts `cpu`. That takes about 2 s for each GB, so allow a second for each 100 MB.
+  claim before http.Router.with(_, options, _) {
+    if options.memory is some(bytes) {
+      options.cpu is some(cpu) and cpu.seconds() >= bytes / 100_000_000
+    }
+  }
+
   views.add_routes(edit router)
   screens.add_routes(edit router)
   paths.add_routes(edit router)
