@@ -17,8 +17,9 @@ import ./trail { Direction }
 import ./tree { Node }
 
 pub fn add_routes(edit router: http.Router<Text>) {
-  // A report holds each distinct route in memory.
-  router.with(http.Options { memory: 2 << 30, time_limit: 120s }, group => {
+  // A report holds each distinct route in memory. With a `time_limit`, `cpu` isn't a total, and
+  // only limits each step that can't be paused.
+  router.with(http.Options { memory: 2 << 30, time_limit: 120s, cpu: 30s }, group => {
     group.read("GET /paths", show_paths)
     group.read("GET /compare", compare)
   })
