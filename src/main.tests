@@ -430,6 +430,17 @@ test "a version with no sessions can't be compared" {
   })
 }
 
+test "a refused comparison doesn't deny the sessions of other days" {
+  with_server(() => {
+    _ = post("s", "help")
+    _ = post("t", "help", version: "2.0")
+    refused = compare("screen=help&direction=after&base=1.0&target=2.0&first_day=2027-03-02")
+    expect refused.status() == 404
+    expect refused.text_at("message")
+      == "One of the versions has no sessions for that screen and range of days."
+  })
+}
+
 // The simulated clock starts on 2027-03-01.
 test "a report can be narrowed to the days on which sessions first arrived" {
   with_server(() => {
