@@ -126,7 +126,11 @@ data TwoVersions is http.Query { base: Version, target: Version }
 fn compare(_: Analyst, request: Request, wanted: Wanted, versions: TwoVersions) -> Comparison {
   database.read(request, state => {
     find_comparison(state, wanted.selection(state), versions, wanted.min_percent)
-      else fail error.new(404, "One of the versions never showed that screen.", code: "no_sessions")
+      else fail error.new(
+        404,
+        "One of the versions has no sessions for that screen and range of days.",
+        code: "no_sessions",
+      )
   })
 }
 
