@@ -8,7 +8,10 @@ SPEC.md is a short brief. These are the answers that the service gives until the
 - **What is backtracking?** Going from a screen to another one, and straight back.
 - **Can one name mean different screens in different versions?** It's taken not to, so a mapping applies to every version.
 - **How long are sessions kept?** For ever. Nothing deletes them.
-- **What stops made-up views?** Only the app's token, which anyone can take out of the app. It can't read anything, but it can skew the reports or fill the disk. Every phone shares it, so there's no quota, and limiting each phone is left to the bank's gateway.
+- **What stops made-up views?** Only the app's token, which anyone can take out of the app. It can't read a report, but it can skew the reports or fill the disk. Every phone shares it, so there's no quota, and limiting each phone is left to the bank's gateway.
+- **Does a session need 10,000 views?** It's allowed them. Each batch rewrites its whole session while other batches wait, so 20 one-view batches a second to the largest sessions leave room for about 40 others a second, down from 4,000. A gateway's limit on requests or bytes would hardly notice that. The alternatives are a lower limit, or storing a session in pieces, which needs the data converted.
+- **May the app learn that a batch repeats or contradicts what's stored?** It may. So someone with the app's token and a session's ID can test guesses at its version and screens, without changing it, and only IDs that can't be guessed keep sessions private. The alternative is one reply for every batch, which would hide the app's numbering mistakes.
+- **Should `loops` have every loop that a session went round?** It has only those that the tree folds. So after `pay`, a session of pay, error, pay, error isn't looping, since the chosen view is in no loop. After `home`, one of home, pay, pay, error, pay, error has the loop of pay, but not that of pay and error. The alternative is to search each route apart from its folding, and then `loops` could list what no branch shows.
 
 ## Rules that must always hold
 1. At every branch, the sessions that continue, end or are grouped as other add up to the sessions that arrived.
