@@ -14,8 +14,11 @@ Each of those settings is a comma-separated list of `name:token`, so use long ra
 own. Callers send theirs as a bearer token. The service listens on `HOST` and `PORT`
 (127.0.0.1:8080), and keeps its data in the folder `DATA` (data).
 
+Have the app make each session ID at random, as a UUID. Anyone who has the app's token and can guess
+an ID can add to that session, and work out its screens from the replies.
+
     curl 127.0.0.1:8080/views -H 'Authorization: Bearer example-app-token' --json '{
-      "session": "7f3a", "version": "4.1", "views": [
+      "session": "7f3a9c1e-52d4-4b8a-9e06-d1c7a40b83f5", "version": "4.1", "views": [
         {"sequence": 1, "screen": "home"},
         {"sequence": 3, "screen": "pay"}, {"sequence": 4, "screen": "error"},
         {"sequence": 5, "screen": "pay"}, {"sequence": 6, "screen": "error"},
@@ -76,7 +79,8 @@ take these parameters:
   order that the customer saw them. Sessions share a loop's node however many `laps` they did.
 - **A backtrack** is going from `screen` to `via`, and straight back.
 - `looping`, `backtracking`, `loops` and `backtracks` count sessions, anywhere within `depth`, so
-  they include what the tree has put under `other`.
+  they include what the tree has put under `other`. A loop counts only where it's folded, so one
+  that needs the chosen view, or overlaps a nearer loop, can be missed (see NOTES.md).
 - **A comparison** gives those four, and `routes`, as sessions and a percentage for each version,
   with the `change` in points. `routes` has each path that's in either version's tree. The lists
   start with the largest change.
@@ -84,12 +88,16 @@ take these parameters:
 ## Sizes
 
 A session has up to 10,000 views. A session ID takes up to 128 bytes, a version 64 and a screen's
-name 200. A report reads every session that it covers, and may take two minutes and 2 GiB. If one
-needs more, it's refused, so ask for fewer days or less depth.
+name 200. Each batch rewrites its whole session while other batches wait, which takes 50 ms for the
+largest.
+
+A report reads every session that it covers, and may take two minutes and 2 GiB. If one needs more,
+it's refused, so ask for fewer days or less depth. One that takes over 10 s can also get 503 if the
+store compacts its files meanwhile, as it does about a minute after a start, so ask again.
 
 On four cores, the service stored 4,000 sessions of about 20 views a second, and a million of them
-took 1 GB of disk. A tree of all of those took 7 s, or 12 s and 1.2 GB of memory at depth 20. This
-tests that size, and is too slow for the gate:
+took 1 GB of disk. A tree of all of those took 7 to 13 s, by how varied they were, or 12 to 18 s and
+up to 1.8 GB of memory at depth 20. This tests that size, and is too slow for the gate:
 
     stet build && rm -rf tmp/million
     PROGRAM=tmp/main DATA=tmp/million PORT=8123 URL=http://127.0.0.1:8123 stet run slow/million.stet
@@ -110,23 +118,27 @@ store's word for what its tables do.
   screen under any of its names, and has every screen under its common name.
 - **Folding (4).** Unfolding a route gives back exactly its screens and gaps, as far as its depth.
   Wherever a step starts, a loop of up to 20 screens is found if there is one. It's the one that
-  covers most views, and then the one with fewest screens.
+  covers most views, and then the one with fewest screens. No loop is looked for at the chosen view,
+  or inside a loop that's been folded.
 - **The tree is right for the routes that it's given.** Each node has just the sessions whose routes
   begin that way, and `ending` is just those that end there. A step has one branch if it reaches
   the threshold that the tree is given, and otherwise none.
 - **So are the counts of loops and backtracks, and a comparison.** Each number is of just the
-  sessions that have that loop, backtrack or route. A comparison has a row for whatever is common in
-  either version and for nothing else, with the right percentages and change, largest change first.
-- **Batches (3, 5).** Recording a batch fails only if it contradicts itself or what's stored.
-  Otherwise the session has just its earlier views and the batch's, keeps its version and day, and
-  no other session changes. The same views make the same list, whatever order they came in. No
-  route loses or changes a stored view.
-- **Where a report looks (3, 6, 8).** From an empty store, every route keeps each screen's count
+  sessions whose routes have that folded loop, that backtrack or those first steps. A comparison has
+  a row for whatever is common in either version and for nothing else, with the right percentages
+  and change, largest change first.
+- **Batches (3, 5).** Recording a well-formed batch fails only if it contradicts itself or what's
+  stored. Otherwise the session has just its earlier views and the batch's, keeps its version and
+  day, and no other session changes. The same views make the same list, whatever order they came in.
+  No request loses or changes a stored view.
+- **Where a report looks (3, 6, 8).** From an empty store, every request keeps each screen's count
   equal to the number of sessions that showed it, so no version is missed. A session is given an
   index key for each of its screens. A screen's names and versions are each listed once, and just
   one of its names counts a session, provided that no common name is itself mapped.
-- **Routes (7).** Every route but /healthz needs a token, and every one that writes, apart from
-  POST /views, needs the server's staff role.
+- **Access (7).** Every request but GET /healthz needs a token, and every one that writes, apart
+  from POST /views, needs the server's staff role.
+- **Limits.** A request that may use extra memory is allowed a second of CPU time to free each
+  100 MB of it.
 
 ### Checked at every change to the data, which is refused otherwise
 
@@ -138,13 +150,15 @@ store's word for what its tables do.
 
 - **That a report finds every session once, and only those of its versions and days (3).** A proof
   can't see which rows an index on disk gives, so it stops short of the loop that counts the routes.
-- Passing a query's parameters, those routes and the threshold on to the proved code, and writing its
-  answer as JSON.
+- Passing a query's parameters, those routes and the threshold on to the proved code, and putting
+  each of its answers in the right field of the reply.
 - A loop's `laps` in the tree, the order of branches and of the lists in /paths, and that no list
   has a row twice.
-- Which token has which role (7), and that no reply to staff depends on a session's ID.
+- Which token has which role, and that the app's can't read a report (7).
+- That no reply to staff depends on a session's ID.
 - A batch's `added` and `repeated`, and the replies of /screens and /names.
 - Races, and that acknowledged views outlast crashes and disk failures (5).
+- That a report on a million sessions finishes within its limits.
 
 Both reports are compared with a plain model (src/model.tests) on generated sessions, mappings and
 ranges of days. The model leaves out the order of ties.
