@@ -1,16 +1,6 @@
 # Notes
 
 ## Open questions
-SPEC.md is a short brief. These are the answers that the service gives until the owner says otherwise.
-
-- **Does the app number a session's views from 1?** It's taken to. A session whose first stored view is number 3 begins with a gap, and number 0 is refused.
-- **Which visit counts when a session shows the chosen screen twice?** The first, unless the analyst asks for the last. A session is never counted twice.
-- **What is backtracking?** Going from a screen to another one, and straight back.
-- **Can one name mean different screens in different versions?** It's taken not to, so a mapping applies to every version.
-- **How long are sessions kept?** For ever. Nothing deletes them.
-- **What stops made-up views?** Only the app's token, which anyone can take out of the app. It can't read a report, but it can skew the reports or fill the disk. Every phone shares it, so there's no quota, and limiting each phone is left to the bank's gateway.
-- **Does a session need 10,000 views?** It's allowed them. Each batch rewrites its whole session while other batches wait, so 20 one-view batches a second to the largest sessions leave room for about 40 others a second, down from 4,000. A gateway's limit on requests or bytes would hardly notice that. The alternatives are a lower limit, or storing a session in pieces, which needs the data converted.
-- **May the app learn that a batch repeats or contradicts what's stored?** It may. So someone with the app's token and a session's ID can test guesses at its version and screens, without changing it, and only IDs that can't be guessed keep sessions private. The alternative is one reply for every batch, which would hide the app's numbering mistakes.
 - **Should `loops` have every loop that a session went round?** It has only those that the tree folds. So after `pay`, a session of pay, error, pay, error isn't looping, since the chosen view is in no loop. After `home`, one of home, pay, pay, error, pay, error has the loop of pay, but not that of pay and error. The alternative is to search each route apart from its folding, and then `loops` could list what no branch shows.
 
 ## Rules that must always hold
@@ -24,6 +14,14 @@ SPEC.md is a short brief. These are the answers that the service gives until the
 8. A screen's count in each version is the number of stored sessions that showed it, so no session drops out of the reports.
 
 ## Other rules
+- The app numbers a session's views from 1. A session whose first stored view is number 3 begins with a gap, and a batch that has number 0 is refused.
+- If a session shows the chosen screen twice, its first visit counts, unless the analyst asks for the last.
+- Backtracking is going from a screen to another one, and straight back.
+- A name means the same screen in every version, so a mapping applies to them all.
+- Sessions are kept for ever. Nothing deletes them.
+- Only the app's token stops made-up views, and anyone can take it out of the app. It can't read a report, but it can skew the reports or fill the disk. Every phone shares it, so there's no quota. Holding back a phone that floods the service is the job of the bank's gateway.
+- A session may have 10,000 views. Each batch rewrites its whole session while other batches wait, so 20 one-view batches a second to the largest sessions leave room for about 40 others a second, down from 4,000.
+- The app is told when a batch repeats or contradicts what's stored. So someone with the app's token and a session's ID can test guesses at its version and screens, without changing it, and only IDs that can't be guessed keep sessions private.
 - A screen's name, a version and a session ID are compared exactly, so "Help" isn't "help".
 - No report shows a session ID.
 - Views that are missing from the end of a session can't be noticed, so that session counts as ending.
