@@ -352,6 +352,66 @@ test "a loop that's hidden in rare branches is still reported" {
   })
 }
 
+// Returns a report's `looping`, and then each of its loops with its sessions.
+fn loops(query: Str) -> Text {
+  doc = json.parse(paths(query).body)
+  var line = "{doc.at("looping").int()} looping"
+  for row in doc.at("loops").items() {
+    screens = row.at("screens").decode<List<Text>>().join(" ")
+    line.add(", {row.at("sessions").int()} of ({screens})")
+  }
+
+  line
+}
+
+test "a loop may include the chosen view, if both laps are within the depth" {
+  with_server(() => {
+    _ = post("s", "pay error pay error")
+    expect loops("screen=pay&direction=after") == "1 looping, 1 of (error pay)"
+    expect main_path("screen=pay&direction=after") == "pay error pay error"
+    expect loops("screen=pay&direction=after&depth=2") == "0 looping"
+    expect paths("screen=pay&direction=after&depth=2").int_at("backtracking") == 1
+  })
+}
+
+test "a loop may overlap another" {
+  with_server(() => {
+    _ = post("s", "home pay pay error pay error")
+    expect loops("screen=home&direction=after") == "1 looping, 1 of (error pay), 1 of (pay)"
+  })
+}
+
+test "laps on either side of a gap aren't a loop" {
+  with_server(() => {
+    _ = post("s", "pay error _ pay error")
+    expect loops("screen=pay&direction=after") == "0 looping"
+  })
+}
+
+test "a loop counts only on the chosen side of the chosen view" {
+  with_server(() => {
+    _ = post("s", "help help")
+    expect loops("screen=help&direction=before&visit=last") == "1 looping, 1 of (help)"
+    expect loops("screen=help&direction=before&visit=first") == "0 looping"
+  })
+}
+
+test "a loop may lie inside another, and is given only in its shortest form" {
+  with_server(() => {
+    _ = post("s", "home a b a b a b a b")
+    _ = post("t", "home a a b a a b")
+    expect loops("screen=home&direction=after") == "2 looping, 1 of (a), 1 of (a a b), 1 of (a b)"
+  })
+}
+
+test "a loop that ends at the chosen view is written in the order that the customer saw it" {
+  with_server(() => {
+    _ = post("s", "error amount review error amount review")
+    expect loops("screen=review&direction=before&visit=last")
+      == "1 looping, 1 of (amount review error)"
+  })
+}
+
 // The two sessions share their screens, so their batches also race for the same counts.
 test "whatever fails, and however batches race, each session is counted once" {
   set_time_limit(5m)
@@ -417,6 +477,21 @@ test "a comparison keeps what's rare in just one version, with the largest chang
       and report.json_at("routes.1.change") == "-50.0"
     expect report.int_at("loops.0.base.sessions") == 1
       and report.json_at("looping.change") == "75.0"
+  })
+}
+
+test "a comparison counts the loops that include the chosen view" {
+  with_server(() => {
+    _ = post("a", "pay error pay error", version: "1")
+    _ = post("b", "pay done", version: "1")
+    _ = post("c", "pay error pay error pay error", version: "2")
+    _ = post("d", "PayVC error pay error", version: "2")
+    _ = map_name("PayVC", "pay")
+    report = compare("screen=pay&direction=after&base=1&target=2")
+    counts = `"base":{"sessions":1,"percent":50.0},"target":{"sessions":2,"percent":100.0},`
+      + `"change":50.0`
+    expect report.json_at("looping") == `{` + counts + `}`
+    expect report.json_at("loops") == `[{"screens":["error","pay"],` + counts + `}]`
   })
 }
 
