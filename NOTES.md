@@ -1,7 +1,7 @@
 # Notes
 
 ## Open questions
-- **Should `loops` have every loop that a session went round?** It has only those that the tree folds. So after `pay`, a session of pay, error, pay, error isn't looping, since the chosen view is in no loop. After `home`, one of home, pay, pay, error, pay, error has the loop of pay, but not that of pay and error. The alternative is to search each route apart from its folding, and then `loops` could list what no branch shows.
+None.
 
 ## Rules that must always hold
 1. At every branch, the sessions that continue, end or are grouped as other add up to the sessions that arrived.
@@ -12,6 +12,8 @@
 6. A renamed screen and its common name are one screen in every report.
 7. Only the app posts views, only staff read reports, and only an administrator maps names.
 8. A screen's count in each version is the number of stored sessions that showed it, so no session drops out of the reports.
+9. If a customer went round a loop twice in the stretch that I asked about, that session is counted for it, once, however the tree draws its route.
+10. I'm never shown a loop that no customer went round, or one across a gap.
 
 ## Other rules
 - The app numbers a session's views from 1. A session whose first stored view is number 3 begins with a gap, and a batch that has number 0 is refused.
@@ -27,9 +29,9 @@
 - Views that are missing from the end of a session can't be noticed, so that session counts as ending.
 - A name can't be both a common name and mapped to one (409). If a screen is renamed again, map each of its names to the one that you want to see, starting with those that are already mapped.
 - Two screens in a row that have the same common name are a loop of one screen.
-- The chosen view is the tree's root and is never part of a loop, so a loop through that screen needs two whole laps beyond it. A backtrack can include it.
+- The chosen view is the tree's root and is never folded, so the tree draws a loop through that screen only if there are two whole laps beyond it.
 - Loops are folded from the chosen screen outward. Of those that start at one view, the one that covers most views wins, and then the one with fewest screens. An unfinished lap is shown as plain steps.
-- In the tree, a loop that's entered by another of its screens is another branch. In `loops` it's the same one.
+- In the tree, a loop that's entered by another of its screens is another branch. In `loops` it's the same one, written from the screen that makes it sort first.
 - Showing a screen twice running isn't a backtrack, and doesn't interrupt one. Going A, B, A, B is a backtrack each way.
 - A screen that nobody saw has a tree of 0 sessions. A comparison gets 404 if either version has none, since there's no percentage to give.
 - A token has one role. The server doesn't start if one is in two of its lists.

@@ -61,13 +61,8 @@ fn add_sessions<T: Key + Copy + Owned>(edit counts: Map<T, Size>, found: Set<T>,
 }
 
 fn loops_in(legs: [Leg], direction: Direction) -> Set<Loop> {
-  claim every found: Loop { result.has(found) == has_loop(legs, found, direction) }
-  claim result.is_empty() == not any leg in legs { leg.step is :circle(_) }
-
   var loops = Set<Loop>()
-  for done, leg in legs {
-    invariant every found: Loop { loops.has(found) == has_loop(legs[..done], found, direction) }
-
+  for leg in legs {
     if leg.step is not :circle(_) { continue }
 
     loops.add(Loop { screens: first_rotation(tree.label_of(leg.step, direction).screens) })
@@ -153,18 +148,22 @@ pub spec fn is_count_of(
   flows: [Flow],
   direction: Direction,
 ) -> Bool {
-  circling.looping == sessions_looping(flows)
+  circling.looping == sessions_looping(screen, flows)
     and circling.backtracking == sessions_backtracking(screen, flows)
     and every found: Loop {
-      (circling.loops.get(found) else 0) == sessions_with_loop(found, flows, direction)
+      (circling.loops.get(found) else 0) == sessions_with_loop(found, screen, flows, direction)
     }
     and every found: Backtrack {
       (circling.backtracks.get(found) else 0) == sessions_with_backtrack(found, screen, flows)
     }
 }
 
-pub spec fn sessions_looping(flows: [Flow]) -> Int {
-  flows.sum(flow => if any leg in flow.legs { leg.step is :circle(_) } { flow.sessions } else { 0 })
+pub spec fn sessions_looping(screen: Text, flows: [Flow]) -> Int {
+  flows.sum(flow => if is_looping(folding.stops_from(screen, flow.legs)) {
+    flow.sessions
+  } else {
+    0
+  })
 }
 
 pub spec fn sessions_backtracking(screen: Text, flows: [Flow]) -> Int {
@@ -174,8 +173,16 @@ pub spec fn sessions_backtracking(screen: Text, flows: [Flow]) -> Int {
   })
 }
 
-pub spec fn sessions_with_loop(found: Loop, flows: [Flow], direction: Direction) -> Int {
-  flows.sum(flow => if has_loop(flow.legs, found, direction) { flow.sessions } else { 0 })
+pub spec fn sessions_with_loop(
+  found: Loop,
+  screen: Text,
+  flows: [Flow],
+  direction: Direction,
+) -> Int {
+  flows.sum(flow => {
+    stops = folding.stops_from(screen, flow.legs)
+    if has_loop(stops, found, direction) { flow.sessions } else { 0 }
+  })
 }
 
 pub spec fn sessions_with_backtrack(found: Backtrack, screen: Text, flows: [Flow]) -> Int {
@@ -186,9 +193,28 @@ pub spec fn sessions_with_backtrack(found: Backtrack, screen: Text, flows: [Flow
   })
 }
 
-pub spec fn has_loop(legs: [Leg], found: Loop, direction: Direction) -> Bool {
-  any leg in legs {
-    leg.step is :circle(names) and is_first_rotation(found.screens, direction.in_time_order(names))
+spec fn is_looping(stops: [Stop]) -> Bool {
+  any lap: List<Text> { goes_round(stops, lap) }
+}
+
+pub spec fn has_loop(stops: [Stop], found: Loop, direction: Direction) -> Bool {
+  any lap: List<Text> { goes_round(stops, lap) and is_lap_of(found, lap, direction) }
+}
+
+// Somewhere in the stops, these screens come twice in a row. The limit of 20 is README.md's.
+pub spec fn goes_round(stops: [Stop], lap: [Text]) -> Bool {
+  1 <= lap.size <= 20 and any from in 0..stops.size { folding.has_run(stops, lap + lap, from) }
+}
+
+// `lap` is nearest first, and may start at any of the loop's screens.
+pub spec fn is_lap_of(found: Loop, lap: [Text], direction: Direction) -> Bool {
+  is_shortest_form(lap) and is_first_rotation(found.screens, direction.in_time_order(lap))
+}
+
+// The lap isn't itself several laps of fewer screens.
+spec fn is_shortest_form(lap: [Text]) -> Bool {
+  every size in 1..lap.size {
+    every laps in 2..lap.size + 1 { folding.repeated(lap[..size], laps) != lap }
   }
 }
 

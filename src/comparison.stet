@@ -229,8 +229,8 @@ pub spec fn is_comparison_of(
         and scale.min_percent == min_percent
         and scale.is_pair(
           compared.looping,
-          circling.sessions_looping(base),
-          circling.sessions_looping(target),
+          circling.sessions_looping(screen, base),
+          circling.sessions_looping(screen, target),
         )
         and scale.is_pair(
           compared.backtracking,
@@ -240,8 +240,8 @@ pub spec fn is_comparison_of(
         and has_routes(compared.routes, [], base, target, scale, direction)
         and scale.has_rows(
           compared.loops,
-          found => circling.sessions_with_loop(found, base, direction),
-          found => circling.sessions_with_loop(found, target, direction),
+          found => circling.sessions_with_loop(found, screen, base, direction),
+          found => circling.sessions_with_loop(found, screen, target, direction),
         )
         and scale.has_rows(
           compared.backtracks,

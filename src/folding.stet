@@ -136,10 +136,10 @@ pub spec fn stops_of(leg: Leg) -> [Stop] {
   }
 }
 
-pub spec fn repeated(stops: [Stop], times: Int) -> [Stop] {
-  claim result.size == stops.size * max(times, 0)
+pub spec fn repeated<T: Exact>(lap: [T], times: Int) -> [T] {
+  claim result.size == lap.size * max(times, 0)
 
-  if times <= 0 { [] } else { repeated(stops, times - 1) + stops }
+  if times <= 0 { [] } else { repeated(lap, times - 1) + lap }
 }
 
 proof fn more_laps_go_further(stops: [Stop], fewer: Int, more: Int) {

@@ -3,8 +3,8 @@
 
 pub data Question { screen: Text, is_before: Bool, is_last: Bool, depth: Int, min_percent: Int }
 
-// A step is a letter, a "?" for a gap, or a loop's letters in parentheses. `seen` is the letters
-// that the steps cover, after the chosen screen's.
+// A step is a letter, a "?" for a gap, or a loop's letters in parentheses. `seen` is the chosen
+// screen and the letters that the steps cover, in the order that the customer saw them.
 pub data ModelRoute { steps: List<Text>, laps: List<Int>, seen: Text, goes_on: Bool }
 
 // The common name of each letter that has been mapped.
@@ -24,7 +24,7 @@ pub fn Names.renamed(self, word: Str) -> Text {
   word.char_list().map(letter => @common.get("{letter}") else "{letter}").join("")
 }
 
-fn backward(word: Str) -> Text {
+pub fn backward(word: Str) -> Text {
   word.char_list().reversed().map(letter => "{letter}").join("")
 }
 
@@ -62,6 +62,7 @@ pub fn route_of(word: Str, question: Question) -> ModelRoute? {
     rest = "{rest[body.size * laps..]}"
   }
 
+  if question.is_before { route.seen = backward(route.seen) }
   route.goes_on = not rest.is_empty()
   route
 }
@@ -115,15 +116,19 @@ pub fn tree_lines(routes: [ModelRoute], question: Question) -> List<Text> {
   lines.sorted()
 }
 
-// Each loop on the route, once, from the letter that makes it sort first.
+// Each loop in what was seen, once, from the letter that makes it sort first.
 pub fn loops_of(route: ModelRoute) -> List<Text> {
   var loops = List<Text>()
-  for step in route.steps {
-    if not step.starts_with("(") { continue }
-    letters = step[1..step.size - 1]
-    twice = letters.repeat(2)
-    ways_in = List.filled_by(letters.size, at => "{twice[at..at + letters.size]}")
-    _ = loops.push_unique(ways_in.sorted()[0])
+  for from in 0..route.seen.size {
+    for size in 1..=min(route.seen.size - from, 20) {
+      letters = route.seen[from..from + size]
+      twice = letters.repeat(2)
+      if letters.contains("?") or not route.seen.contains(twice) { continue }
+      if any fewer in 1..size { letters[..fewer].repeat(size / fewer) == letters } { continue }
+
+      ways_in = List.filled_by(size, at => "{twice[at..at + size]}")
+      _ = loops.push_unique(ways_in.sorted()[0])
+    }
   }
 
   loops

@@ -98,7 +98,7 @@ proof fn counted_step_was_seen(
 pub proof fn counted_circling_was_seen(flows: [Flow], state: State, selection: Selection) {
   require were_taken(flows, state, selection)
   claim every found: Loop {
-    if circling.sessions_with_loop(found, flows, selection.direction) > 0 {
+    if circling.sessions_with_loop(found, selection.screen, flows, selection.direction) > 0 {
       loop_was_seen(found, state)
     }
   }
@@ -112,7 +112,11 @@ pub proof fn counted_circling_was_seen(flows: [Flow], state: State, selection: S
   prove every route: Route {
     every found: Loop {
       if was_taken(route, state, selection)
-          and circling.has_loop(route.legs, found, selection.direction) {
+          and circling.has_loop(
+            folding.stops_from(selection.screen, route.legs),
+            found,
+            selection.direction,
+          ) {
         loop_was_seen(found, state)
       }
     }
@@ -134,19 +138,25 @@ pub proof fn counted_circling_was_seen(flows: [Flow], state: State, selection: S
 
 proof fn route_has_only_seen_loops(found: Loop, route: Route, state: State, selection: Selection) {
   require was_taken(route, state, selection),
-    circling.has_loop(route.legs, found, selection.direction)
+    circling.has_loop(folding.stops_from(selection.screen, route.legs), found, selection.direction)
   claim loop_was_seen(found, state)
 
-  if route.legs.find_where(
-    leg => leg.step is :circle(names)
-      and circling.is_first_rotation(found.screens, selection.direction.in_time_order(names))
-  ) is some(at) and route.legs[at].step is :circle(names) {
-    laps_were_seen(at, route, state, selection)
-    lap = selection.direction.in_time_order(names)
-    prove every by_screens in 0..lap.size {
-      if found.screens == circling.rotated(lap, by_screens) { loop_was_seen(found, state) }
+  stops = folding.stops_from(selection.screen, route.legs)
+  prove every lap: List<Text> {
+    every from in 0..stops.size {
+      if folding.has_run(stops, lap + lap, from)
+          and circling.is_lap_of(found, lap, selection.direction) {
+        loop_was_seen(found, state)
+      }
+    }
+  } by {
+    runs_were_seen(lap + lap, from, route, state, selection)
+    screens = selection.direction.in_time_order(lap)
+    prove identical(selection.direction.in_time_order(lap + lap), screens + screens)
+    prove every by_screens in 0..screens.size {
+      if found.screens == circling.rotated(screens, by_screens) { loop_was_seen(found, state) }
     } by {
-      prove identical(circling.rotated(found.screens, lap.size - by_screens), lap)
+      prove identical(circling.rotated(found.screens, screens.size - by_screens), screens)
     }
   }
 }
