@@ -75,12 +75,15 @@ take these parameters:
   `continuing` are in its `branches`, those `ending` have nothing further in that direction, and
   `other` went on by a rare step or past `depth`.
 - **A gap** is one or more missing sequence numbers. The route goes on beyond it.
-- **A loop** is 1 to 20 screens that came at least twice in a row, with no gap. They're listed in the
-  order that the customer saw them. Sessions share a loop's node however many `laps` they did.
+- **A loop** is 1 to 20 screens that came at least twice in a row, whole and with no gap. They're
+  listed in the order that the customer saw them, and only in their shortest form, so four laps of
+  a, b aren't also a loop of a, b, a, b. Sessions share a loop's node however many `laps` they did.
 - **A backtrack** is going from `screen` to `via`, and straight back.
-- `looping`, `backtracking`, `loops` and `backtracks` count sessions, anywhere within `depth`, so
-  they include what the tree has put under `other`. A loop counts only where it's folded, so one
-  that needs the chosen view, or overlaps a nearer loop, can be missed (see NOTES.md).
+- `looping`, `backtracking`, `loops` and `backtracks` count each session once, wherever it has one
+  in its **stretch**: the chosen view, and the views within `depth` steps of it in the chosen
+  direction. So they include what the tree has put under `other`.
+- **`loops` may list a loop that no branch shows.** It counts one that includes the chosen view,
+  overlaps another loop or lies inside one, and the tree doesn't fold those.
 - **A comparison** gives those four, and `routes`, as sessions and a percentage for each version,
   with the `change` in points. `routes` has each path that's in either version's tree. The lists
   start with the largest change.

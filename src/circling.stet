@@ -31,11 +31,12 @@ pub fn count(screen: Str, flows: [Flow], direction: Direction) -> Circling {
   for at, flow in flows {
     invariant is_count_of(circling, screen, flows[..at], direction)
 
-    loops = loops_in(flow.legs, direction)
+    stretch = unfold_legs(screen, flow.legs)
+    loops = loops_in(stretch, direction)
     if not loops.is_empty() { circling.looping += flow.sessions }
     add_sessions(edit circling.loops, loops, flow.sessions)
 
-    backtracks = backtracks_in(screen, flow.legs)
+    backtracks = backtracks_in(stretch)
     if not backtracks.is_empty() { circling.backtracking += flow.sessions }
     add_sessions(edit circling.backtracks, backtracks, flow.sessions)
   }
@@ -60,15 +61,36 @@ fn add_sessions<T: Key + Copy + Owned>(edit counts: Map<T, Size>, found: Set<T>,
   }
 }
 
-fn loops_in(legs: [Leg], direction: Direction) -> Set<Loop> {
+fn loops_in(stops: [Str?], direction: Direction) -> Set<Loop> {
   var loops = Set<Loop>()
-  for leg in legs {
-    if leg.step is not :circle(_) { continue }
-
-    loops.add(Loop { screens: first_rotation(tree.label_of(leg.step, direction).screens) })
+  for size in 1..min(folding.max_loop_size, stops.size / 2) + 1 {
+    add_loops(edit loops, stops, size, direction)
   }
 
   loops
+}
+
+// Adds the loops that have `size` screens.
+fn add_loops(edit loops: Set<Loop>, stops: [Str?], size: Size, direction: Direction) {
+  var repeats = 0  // how many stops in a row have shown the screen of a lap earlier
+  for at in size..stops.size {
+    repeats = if stops[at] is not none and stops[at] == stops[at - size] { repeats + 1 } else { 0 }
+
+    // Only a second lap can be news. Going on round gives the same loop, from another screen.
+    if repeats != size { continue }
+
+    lap = stops[at + 1 - size..at + 1].map(stop => copy (stop else panic("a loop has no gap")))
+    if has_shorter_form(lap) { continue }
+
+    loops.add(Loop { screens: first_rotation(tree.label_of(:circle(lap), direction).screens) })
+  }
+}
+
+// Only several laps of fewer screens read the same from another of their screens.
+fn has_shorter_form(lap: [Text]) -> Bool {
+  any at in 1..lap.size {
+    lap[at..] == lap[..lap.size - at] and lap[..at] == lap[lap.size - at..]
+  }
 }
 
 // It's the same loop whichever screen a customer entered it by.
@@ -80,12 +102,9 @@ fn first_rotation(screens: [Text]) -> List<Text> {
 }
 
 // A backtrack reads the same in either direction.
-fn backtracks_in(start: Str, legs: [Leg]) -> Set<Backtrack> {
-  claim every found: Backtrack {
-    result.has(found) == has_backtrack(folding.stops_from(start, legs), found)
-  }
+fn backtracks_in(take stops: List<Str?>) -> Set<Backtrack> {
+  claim every found: Backtrack { result.has(found) == has_backtrack(owned(old stops), found) }
 
-  var stops = unfold_legs(start, legs)
   spec all = owned(stops)
   stops.dedup()  // Showing a screen again isn't leaving it.
 
