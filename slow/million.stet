@@ -1,51 +1,67 @@
-// Runs the built server with a million sessions, the size that README.md gives times for, and asks
-// for the reports that need most memory. It takes about five minutes, and README.md has its
-// command.
+// Runs the built server with a million sessions of each of two kinds, the size that README.md gives
+// times for, and asks for the reports that need most memory. It takes about ten minutes, and
+// README.md has its command.
 import exec
 import json
 import random
 import tasks
-import web
 import ../test/built { Batch, Comparison, Paths, Receipt, View, adds_up, client, start }
 
 const sessions = 1_000_000
 const phones = 64
 
 // Hardly any two of these take the same route, so a deep report has to hold them all.
-fn post_session(app: web.Client, number: Int) {
-  var rng = random.new(u64(number))
-  var views = List.filled_by(20, at => {
-    View { sequence: at + 1, screen: "SomeViewController{rng.below(rng.between(1, 30))}" }
-  })
+fn wandering_to_help(edit rng: random.Rng) -> List<Text> {
+  List.filled_by(20, _ => "SomeViewController{rng.below(rng.between(1, 30))}") + ["help"]
+}
 
-  views.push(View { sequence: 21, screen: "help" })
-  batch = Batch { session: "session{number}", version: "{number % 2}", views }
-  _ = app.post_json<Receipt>("/views", json.encode(batch))
+// Nor do these, and each also has a loop of its own, which the tree doesn't fold.
+fn circling_through_pay(edit rng: random.Rng) -> List<Text> {
+  lap = List.filled_by(9, _ => "SomeViewController{rng.below(30)}") + ["pay"]
+  copy lap + lap
+}
+
+fn post_sessions(name: Str, screens_of: fn(edit random.Rng) -> List<Text>) {
+  app = client("app")
+  _ = tasks.map_index(
+    phones,
+    phone => for number in phone..sessions by phones {
+      var rng = random.new(u64(number))
+      screens = screens_of(edit rng)
+      views = List.filled_by(screens.size, at => View { sequence: at + 1, screen: screens[at] })
+      batch = Batch { session: "{name}{number}", version: "{number % 2}", views }
+      _ = app.post_json<Receipt>("/views", json.encode(batch))
+    },
+  )
+}
+
+// Asks for both reports, and returns how many sessions are looping.
+fn check_reports(screen: Str, depth: Int) -> Int {
+  var analyst = client("analyst")
+  analyst.timeout = 3m
+  paths =
+    analyst.get_json<Paths>("/paths?screen={screen}&direction=before&visit=last&depth={depth}")
+  if paths.tree.sessions != sessions or not adds_up(paths.tree) { panic("the tree is wrong") }
+
+  compared = analyst.get_json<Comparison>(
+    "/compare?screen={screen}&direction=before&visit=last&depth={depth}&base=0&target=1"
+  )
+  if compared != Comparison { base_sessions: sessions / 2, target_sessions: sessions / 2 } {
+    panic("the comparison is wrong")
+  }
+
+  paths.looping
 }
 
 fn main() {
   server = start()
-  app = client("app")
-  _ = tasks.map_index(
-    phones,
-    phone => for number in phone..sessions by phones { post_session(app, number) },
-  )
-
-  var analyst = client("analyst")
-  analyst.timeout = 3m
+  post_sessions("wandering", wandering_to_help)
 
   // A shallow report comes last, since it can be made to pay for the memory that a deep one freed.
-  for depth in [20, 5] {
-    paths = analyst.get_json<Paths>("/paths?screen=help&direction=before&depth={depth}")
-    if paths.tree.sessions != sessions or not adds_up(paths.tree) { panic("the tree is wrong") }
+  for depth in [20, 5] { _ = check_reports("help", depth) }
 
-    compared = analyst.get_json<Comparison>(
-      "/compare?screen=help&direction=before&depth={depth}&base=0&target=1"
-    )
-    if compared != Comparison { base_sessions: sessions / 2, target_sessions: sessions / 2 } {
-      panic("the comparison is wrong")
-    }
-  }
+  post_sessions("circling", circling_through_pay)
+  if check_reports("pay", 20) != sessions { panic("a loop was missed") }
 
   if exec.stop(server, :term, 10s) is not :exited(0) { panic("the server didn't stop cleanly") }
 }

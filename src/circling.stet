@@ -8,8 +8,20 @@ import ./tree { Flow }
 part proofs/circling
 
 // The screens of a loop in the order that the customer saw them, starting where they sort first.
-pub data Loop is Json { screens: List<Text> }
+pub data Loop is Json { screens: List<Frozen<Text>> }
 pub Loop is Ordered
+
+pub spec fn Loop.names(self) -> [Text] { @screens.map(name => name.value) }
+
+// Nearly every session may have a loop of its own, so loops share one copy of each screen's name.
+type SharedNames { by_name: Map<Text, Frozen<Text>> = Map() }
+  claim every name, shared in @by_name { shared.value == name }
+
+fn SharedNames.get(edit self, name: Text) -> Frozen<Text> {
+  claim result.value == name
+
+  @by_name.get_or_insert_by(name, () => Frozen.of(name))
+}
 
 // Going from `screen` to `via`, and straight back.
 pub data Backtrack is Json { screen: Text, via: Text }
@@ -27,12 +39,12 @@ pub data Circling {
 pub fn count(screen: Str, flows: [Flow], direction: Direction) -> Circling {
   claim is_count_of(result, screen, flows, direction)
 
-  var circling = Circling {}
+  var circling = Circling {}, names = SharedNames {}
   for at, flow in flows {
     invariant is_count_of(circling, screen, flows[..at], direction)
 
     stretch = unfold_legs(screen, flow.legs)
-    loops = loops_in(stretch, direction)
+    loops = loops_in(stretch, direction, edit names)
     if not loops.is_empty() { circling.looping += flow.sessions }
     add_sessions(edit circling.loops, loops, flow.sessions)
 
@@ -61,17 +73,23 @@ fn add_sessions<T: Key + Copy + Owned>(edit counts: Map<T, Size>, found: Set<T>,
   }
 }
 
-fn loops_in(stops: [Str?], direction: Direction) -> Set<Loop> {
+fn loops_in(stops: [Str?], direction: Direction, edit names: SharedNames) -> Set<Loop> {
   var loops = Set<Loop>()
   for size in 1..min(folding.max_loop_size, stops.size / 2) + 1 {
-    add_loops(edit loops, stops, size, direction)
+    add_loops(edit loops, stops, size, direction, edit names)
   }
 
   loops
 }
 
 // Adds the loops that have `size` screens.
-fn add_loops(edit loops: Set<Loop>, stops: [Str?], size: Size, direction: Direction) {
+fn add_loops(
+  edit loops: Set<Loop>,
+  stops: [Str?],
+  size: Size,
+  direction: Direction,
+  edit names: SharedNames,
+) {
   var repeats = 0  // how many stops in a row have shown the screen of a lap earlier
   for at in size..stops.size {
     repeats = if stops[at] is not none and stops[at] == stops[at - size] { repeats + 1 } else { 0 }
@@ -82,7 +100,8 @@ fn add_loops(edit loops: Set<Loop>, stops: [Str?], size: Size, direction: Direct
     lap = stops[at + 1 - size..at + 1].map(stop => copy (stop else panic("a loop has no gap")))
     if has_shorter_form(lap) { continue }
 
-    loops.add(Loop { screens: first_rotation(tree.label_of(:circle(lap), direction).screens) })
+    screens = first_rotation(if direction is :before { lap.reversed() } else { lap })
+    loops.add(Loop { screens: screens.map(name => names.get(name)) })
   }
 }
 
@@ -97,8 +116,9 @@ fn has_shorter_form(lap: [Text]) -> Bool {
 fn first_rotation(screens: [Text]) -> List<Text> {
   claim is_first_rotation(result, screens)
 
-  rotations = List.filled_by(screens.size, at => copy screens[at..] + screens[..at])
-  rotations.min() else panic("a loop has a screen")
+  twice = copy screens + screens
+  rotations = List.filled_by(screens.size, at => twice[at..at + screens.size])
+  copy (rotations.min() else panic("a loop has a screen"))
 }
 
 // A backtrack reads the same in either direction.
@@ -227,7 +247,7 @@ pub spec fn goes_round(stops: [Stop], lap: [Text]) -> Bool {
 
 // `lap` is nearest first, and may start at any of the loop's screens.
 pub spec fn is_lap_of(found: Loop, lap: [Text], direction: Direction) -> Bool {
-  is_shortest_form(lap) and is_first_rotation(found.screens, direction.in_time_order(lap))
+  is_shortest_form(lap) and is_first_rotation(found.names(), direction.in_time_order(lap))
 }
 
 // The lap isn't itself several laps of fewer screens.

@@ -27,7 +27,7 @@ test backtracks {
 
 fn loops(letters: Str, direction: Direction) -> Text {
   circling_of(letters, direction).loops
-    .map((found, sessions) => "{found.screens.join("")}{sessions}")
+    .map((found, sessions) => "{found.screens.map(name => name.value).join("")}{sessions}")
     .sorted()
     .join(" ")
 }

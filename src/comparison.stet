@@ -187,17 +187,22 @@ fn rows_of<T: Key + Ordered + Copy>(
 ) -> List<Row<T>> {
   claim scale.has_rows(result, what => base.get(what) else 0, what => target.get(what) else 0)
 
+  // Nearly every session may have a loop of its own, so don't copy the rare ones.
+  common_in_base = base.filter((_, sessions) => not scale.is_rare(sessions, 0))
+  common_in_target = target.filter((_, sessions) => not scale.is_rare(0, sessions))
+
   var rows = List<Row<T>>()
-  in_order = Set.of(base.keys() + target.keys()).keys().sorted()
-  prove every what: T { in_order.has(what) == (base.has(what) or target.has(what)) }
+  in_order = Set.of(common_in_base.keys() + common_in_target.keys()).keys().sorted()
+  prove every what: T {
+    in_order.has(what) == scale.keeps(base.get(what) else 0, target.get(what) else 0)
+  }
+
   for done, what in in_order {
     invariant every earlier in in_order[..done] {
-      not scale.keeps(base.get(earlier) else 0, target.get(earlier) else 0)
-        or any row in rows { row.what.value == earlier }
+      any row in rows { row.what.value == earlier }
     }
 
     (in_base, in_target) = (base.get(what) else 0, target.get(what) else 0)
-    if scale.is_rare(in_base, in_target) { continue }
     rows.push(Row { what: format.Flat(what), counts: format.Flat(scale.pair(in_base, in_target)) })
   }
 

@@ -70,7 +70,7 @@ spec fn path_was_seen(screen: Text, path: [Label], direction: Direction, state: 
 // A customer went round the loop twice, from one of its screens, with no view missing.
 pub spec fn loop_was_seen(found: Loop, state: State) -> Bool {
   any at in 0..found.screens.size + 1 {
-    lap = circling.rotated(found.screens, at)
+    lap = circling.rotated(found.names(), at)
     was_seen(lap + lap, state)
   }
 }

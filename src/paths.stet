@@ -115,8 +115,10 @@ fn most_common<T: Key + Ordered + Copy>(
     sessions < min_sessions or any row in result { row.what.value == what }
   }
 
-  counts.entry_list()
-    .filter(entry => entry.value >= min_sessions)
+  // Nearly every session may have a loop of its own, so don't copy the rare ones.
+  counts
+    .filter((_, sessions) => sessions >= min_sessions)
+    .entry_list()
     .sorted_by(entry => (-entry.value, entry.key))
     .map(entry => Counted { what: format.Flat(entry.key), sessions: entry.value })
 }

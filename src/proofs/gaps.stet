@@ -154,9 +154,9 @@ proof fn route_has_only_seen_loops(found: Loop, route: Route, state: State, sele
     screens = selection.direction.in_time_order(lap)
     prove identical(selection.direction.in_time_order(lap + lap), screens + screens)
     prove every by_screens in 0..screens.size {
-      if found.screens == circling.rotated(screens, by_screens) { loop_was_seen(found, state) }
+      if found.names() == circling.rotated(screens, by_screens) { loop_was_seen(found, state) }
     } by {
-      prove identical(circling.rotated(found.screens, screens.size - by_screens), screens)
+      prove identical(circling.rotated(found.names(), screens.size - by_screens), screens)
     }
   }
 }
