@@ -74,9 +74,31 @@ fn add_sessions<T: Key + Copy + Owned>(edit counts: Map<T, Size>, found: Set<T>,
 }
 
 fn loops_in(stops: [Str?], direction: Direction, edit names: SharedNames) -> Set<Loop> {
+  claim every found: Loop {
+    result.has(found) == has_loop(owned(stops), found, direction)
+  }
+
+  claim result.is_empty() == not is_looping(owned(stops))
+
   var loops = Set<Loop>()
   for size in 1..min(folding.max_loop_size, stops.size / 2) + 1 {
+    invariant every found: Loop {
+      loops.has(found) == any tried in 1..size {
+        has_loop_by(owned(stops), found, tried, stops.size, direction)
+      }
+    }
+
     add_loops(edit loops, stops, size, direction, edit names)
+  }
+
+  prove every found: Loop { loops.has(found) == has_loop(owned(stops), found, direction) } by {
+    every_size_gives_every_loop(owned(stops), found, direction)
+  }
+
+  prove every lap: List<Text> {
+    if goes_round(owned(stops), lap) { not loops.is_empty() }
+  } by {
+    any_lap_gives_a_loop(owned(stops), lap, direction)
   }
 
   loops
@@ -90,26 +112,60 @@ fn add_loops(
   direction: Direction,
   edit names: SharedNames,
 ) {
+  require 1 <= size <= stops.size
+  claim every found: Loop {
+    loops.has(found)
+      == ((old loops).has(found) or has_loop_by(owned(stops), found, size, stops.size, direction))
+  }
+
+  spec all = owned(stops)
   var repeats = 0  // how many stops in a row have shown the screen of a lap earlier
   for at in size..stops.size {
+    invariant 0 <= repeats <= at - size and repeats_over(all, size, at - repeats, at)
+    invariant not is_repeat(all, size, at - repeats - 1)
+    invariant every found: Loop {
+      loops.has(found) == ((old loops).has(found) or has_loop_by(all, found, size, at, direction))
+    }
+
+    prove is_repeat(all, size, at) == (stops[at] is not none and stops[at] == stops[at - size])
     repeats = if stops[at] is not none and stops[at] == stops[at - size] { repeats + 1 } else { 0 }
+
+    prove ends_two_laps(all, size, at + 1) == (repeats >= size)
+    proof one_more_end(all, size, at, direction)
 
     // Only a second lap can be news. Going on round gives the same loop, from another screen.
     if repeats != size { continue }
 
     lap = stops[at + 1 - size..at + 1].map(stop => copy (stop else panic("a loop has no gap")))
+    prove lap == lap_before(all, size, at + 1)
     if has_shorter_form(lap) { continue }
 
     screens = first_rotation(if direction is :before { lap.reversed() } else { lap })
-    loops.add(Loop { screens: screens.map(name => names.get(name)) })
+    added = Loop { screens: screens.map(name => names.get(name)) }
+    prove added.names() == screens
+    prove every found: Loop { is_lap_of(found, lap, direction) == (found == added) } by {
+      lap_has_one_loop(found, added, lap, direction)
+    }
+
+    loops.add(added)
   }
 }
 
 // Only several laps of fewer screens read the same from another of their screens.
 fn has_shorter_form(lap: [Text]) -> Bool {
-  any at in 1..lap.size {
-    lap[at..] == lap[..lap.size - at] and lap[..at] == lap[lap.size - at..]
+  claim result == not is_shortest_form(lap)
+
+  proof shorter_form_turns(lap)
+  for at in 1..lap.size {
+    invariant every tried in 1..at { rotated(lap, tried) != lap }
+
+    if lap[at..] == lap[..lap.size - at] and lap[..at] == lap[lap.size - at..] {
+      prove rotated(lap, at) == lap
+      return true
+    }
   }
+
+  false
 }
 
 // It's the same loop whichever screen a customer entered it by.
@@ -252,6 +308,7 @@ pub spec fn is_lap_of(found: Loop, lap: [Text], direction: Direction) -> Bool {
 
 // The lap isn't itself several laps of fewer screens.
 spec fn is_shortest_form(lap: [Text]) -> Bool {
+  opaque
   every size in 1..lap.size {
     every laps in 2..lap.size + 1 { folding.repeated(lap[..size], laps) != lap }
   }

@@ -191,8 +191,20 @@ fn rows_of<T: Key + Ordered + Copy>(
   common_in_base = base.filter((_, sessions) => not scale.is_rare(sessions, 0))
   common_in_target = target.filter((_, sessions) => not scale.is_rare(0, sessions))
 
+  prove every what: T {
+    common_in_base.has(what) == scale.keeps(base.get(what) else 0, 0)
+  }
+
+  prove every what: T {
+    common_in_target.has(what) == scale.keeps(0, target.get(what) else 0)
+  }
+
   var rows = List<Row<T>>()
   in_order = Set.of(common_in_base.keys() + common_in_target.keys()).keys().sorted()
+  prove every what: T {
+    in_order.has(what) == (common_in_base.has(what) or common_in_target.has(what))
+  }
+
   prove every what: T {
     in_order.has(what) == scale.keeps(base.get(what) else 0, target.get(what) else 0)
   }
