@@ -1,5 +1,5 @@
 // Counts the loops and the backtracking on some routes, wherever they come. The tree can't show
-// that, since one loop may be spread over many rare branches.
+// that, since one loop may be spread over many rare branches, or not be folded at all.
 import json { Json }
 import ./folding { Leg, Stop }
 import ./trail { Direction }
@@ -127,13 +127,10 @@ fn add_loops(
       loops.has(found) == ((old loops).has(found) or has_loop_by(all, found, size, at, direction))
     }
 
-    prove is_repeat(all, size, at) == (stops[at] is not none and stops[at] == stops[at - size])
     repeats = if stops[at] is not none and stops[at] == stops[at - size] { repeats + 1 } else { 0 }
-
-    prove ends_two_laps(all, size, at + 1) == (repeats >= size)
     proof one_more_end(all, size, at, direction)
 
-    // Only a second lap can be news. Going on round gives the same loop, from another screen.
+    // Look only where a second lap has just ended. Going on round gives the same loop again.
     if repeats != size { continue }
 
     lap = stops[at + 1 - size..at + 1].map(stop => copy (stop else panic("a loop has no gap")))
@@ -155,14 +152,11 @@ fn add_loops(
 fn has_shorter_form(lap: [Text]) -> Bool {
   claim result == not is_shortest_form(lap)
 
-  proof shorter_form_turns(lap)
+  proof shorter_form_by_rotation(lap)
   for at in 1..lap.size {
     invariant every tried in 1..at { rotated(lap, tried) != lap }
 
-    if lap[at..] == lap[..lap.size - at] and lap[..at] == lap[lap.size - at..] {
-      prove rotated(lap, at) == lap
-      return true
-    }
+    if lap[at..] == lap[..lap.size - at] and lap[..at] == lap[lap.size - at..] { return true }
   }
 
   false

@@ -44,7 +44,8 @@ proof fn one_more_end(stops: [Stop], size: Int, at: Int, direction: Direction) {
 
   if ends_two_laps(stops, size, at) and ends_two_laps(stops, size, at + 1) {
     lap = lap_before(stops, size, at)
-    prove is_repeat(stops, size, at)
+
+    // The new lap is the last one, entered a screen later.
     prove identical(lap_before(stops, size, at + 1), rotated(lap, 1))
     prove every found: Loop {
       is_lap_of(found, rotated(lap, 1), direction) == is_lap_of(found, lap, direction)
@@ -59,27 +60,14 @@ proof fn next_screen_enters_same_loop(found: Loop, lap: [Text], direction: Direc
   claim is_lap_of(found, rotated(lap, 1), direction) == is_lap_of(found, lap, direction)
 
   next = rotated(lap, 1)
-  shorter_form_turns(lap)
-  shorter_form_turns(next)
+  shorter_form_by_rotation(lap)
+  shorter_form_by_rotation(next)
   prove every at in 1..lap.size { (rotated(next, at) == next) == (rotated(lap, at) == lap) } by {
     rotations_add(lap, at)
-    prove (rotated(rotated(lap, at), 1) == rotated(lap, 1)) == (rotated(lap, at) == lap) by {
-      rotation_undoes(rotated(lap, at))
-      rotation_undoes(lap)
-    }
   }
 
-  if direction is :before {
-    prove identical(rotated(next.reversed(), 1), lap.reversed())
-    same_first_rotation(found.names(), next.reversed())
-  } else {
-    same_first_rotation(found.names(), lap)
-  }
-}
-
-proof fn rotation_undoes(lap: [Text]) {
-  require lap.size >= 1
-  claim identical(rotated(rotated(lap, 1), lap.size - 1), lap)
+  // Read backward, it's `lap` that starts a screen after `next`.
+  same_first_rotation(found.names(), if direction is :before { next.reversed() } else { lap })
 }
 
 proof fn rotations_add(lap: [Text], at: Int) {
@@ -93,23 +81,18 @@ proof fn same_first_rotation(first: [Text], lap: [Text]) {
   claim is_first_rotation(first, rotated(lap, 1)) == is_first_rotation(first, lap)
 
   next = rotated(lap, 1)
-  prove every at in 0..lap.size { identical(rotated(next, at), rotated(lap, at + 1)) } by {
-    rotations_add(lap, at)
-  }
+  prove every at in 0..lap.size { identical(rotated(next, at), rotated(lap, at + 1)) }
 
-  prove every at in 1..lap.size { identical(rotated(lap, at), rotated(next, at - 1)) }
   prove identical(rotated(lap, lap.size), rotated(lap, 0))
-  prove identical(rotated(lap, 0), rotated(next, lap.size - 1))
 }
 
 proof fn lap_has_one_loop(found: Loop, known: Loop, lap: [Text], direction: Direction) {
   require is_lap_of(known, lap, direction)
   claim is_lap_of(found, lap, direction) == (found == known)
-
-  if is_lap_of(found, lap, direction) { prove found.names() == known.names() }
 }
 
-proof fn shorter_form_turns(lap: [Text]) {
+// A lap has a shorter form just if it reads the same from another of its screens.
+proof fn shorter_form_by_rotation(lap: [Text]) {
   claim is_shortest_form(lap) == every at in 1..lap.size { rotated(lap, at) != lap }
 
   prove every size in 1..lap.size {
@@ -125,10 +108,8 @@ proof fn shorter_form_turns(lap: [Text]) {
   } by {
     root = common_root(lap[..at], lap[at..])
     laps_add(root.lap, root.first, root.second)
-    prove identical(lap[..at] + lap[at..], lap)
     laps_add(root.lap, 1, root.first + root.second - 1)
     prove identical(lap[..root.lap.size], root.lap)
-    prove folding.repeated(lap[..root.lap.size], root.first + root.second) == lap
   }
 }
 
@@ -204,15 +185,9 @@ proof fn any_lap_gives_a_loop(stops: [Stop], lap: [Text], direction: Direction) 
   claim any found: Loop { has_loop(stops, found, direction) }
   decreases lap.size
 
-  shorter_form_turns(lap)
+  shorter_form_by_rotation(lap)
   if range_list(1, lap.size).first_where(at => rotated(lap, at) == lap) is some(size) {
-    shorter = lap[..size]
-    prove (shorter + shorter).is_prefix_of(lap + lap)
-    prove every from in 0..stops.size {
-      if folding.has_run(stops, lap + lap, from) { folding.has_run(stops, shorter + shorter, from) }
-    }
-
-    any_lap_gives_a_loop(stops, shorter, direction)
+    any_lap_gives_a_loop(stops, lap[..size], direction)
   } else {
     screens = direction.in_time_order(lap)
     first = rotated(screens, first_start(screens, screens.size))
@@ -221,10 +196,6 @@ proof fn any_lap_gives_a_loop(stops: [Stop], lap: [Text], direction: Direction) 
     prove every at in 1..lap.size {
       range_list(1, lap.size)[at - 1] == at and rotated(lap, at) != lap
     }
-
-    prove is_shortest_form(lap)
-    prove is_lap_of(found, lap, direction)
-    prove has_loop(stops, found, direction)
   }
 }
 

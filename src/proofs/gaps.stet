@@ -152,7 +152,6 @@ proof fn route_has_only_seen_loops(found: Loop, route: Route, state: State, sele
   } by {
     runs_were_seen(lap + lap, from, route, state, selection)
     screens = selection.direction.in_time_order(lap)
-    prove identical(selection.direction.in_time_order(lap + lap), screens + screens)
     prove every by_screens in 0..screens.size {
       if found.names() == circling.rotated(screens, by_screens) { loop_was_seen(found, state) }
     } by {
@@ -210,10 +209,6 @@ proof fn leg_was_seen(
 
     (a, b) = (nearer[nearer.size - 1], further[0])
     runs_were_seen([a, b], earlier.size - 1, route, state, selection)
-    prove identical(
-      direction.in_time_order([a, b]),
-      if direction is :before { [b, a] } else { [a, b] },
-    )
   }
 }
 
