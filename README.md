@@ -100,7 +100,8 @@ store compacts its files meanwhile, as it does about a minute after a start, so 
 
 On four cores, the service stored 4,000 sessions of about 20 views a second, and a million of them
 took 1 GB of disk. A tree of all of those took 7 to 13 s, by how varied they were, or 12 to 18 s and
-up to 1.8 GB of memory at depth 20. This tests that size, and is too slow for the gate:
+up to 1.8 GB of memory at depth 20. This tests that size, also with a different loop in nearly every
+session, and is too slow for the gate:
 
     stet build && rm -rf tmp/million
     PROGRAM=tmp/main DATA=tmp/million PORT=8123 URL=http://127.0.0.1:8123 stet run slow/million.stet
@@ -114,22 +115,27 @@ store's word for what its tables do.
 
 - **Counts add up (1).** At every node of a tree, the sessions that continue, end or are other add up
   to those that arrived. None is negative, and the branches add up to those that continue.
-- **No report crosses a gap (2).** For each direct step, loop and backtrack in a tree, its lists or a
-  comparison, a stored session showed those screens, in that order, in views with consecutive
-  numbers. A route skips no view, and has a gap only where a number is missing.
+- **No report crosses a gap or makes up a loop (2, 10).** For each direct step, loop and backtrack
+  in a tree, its lists or a comparison, a stored session showed those screens, in that order, in
+  views with consecutive numbers. For a loop, that's two whole laps. A route skips no view, and has
+  a gap only where a number is missing.
 - **Each counted route is a stored session's (2, 4, 6).** It starts at the first or last view of the
   screen under any of its names, and has every screen under its common name.
 - **Folding (4).** Unfolding a route gives back exactly its screens and gaps, as far as its depth.
   Wherever a step starts, a loop of up to 20 screens is found if there is one. It's the one that
-  covers most views, and then the one with fewest screens. No loop is looked for at the chosen view,
-  or inside a loop that's been folded.
+  covers most views, and then the one with fewest screens. The tree folds no loop at the chosen
+  view, or inside another loop.
 - **The tree is right for the routes that it's given.** Each node has just the sessions whose routes
   begin that way, and `ending` is just those that end there. A step has one branch if it reaches
   the threshold that the tree is given, and otherwise none.
-- **So are the counts of loops and backtracks, and a comparison.** Each number is of just the
-  sessions whose routes have that folded loop, that backtrack or those first steps. A comparison has
-  a row for whatever is common in either version and for nothing else, with the right percentages
-  and change, largest change first.
+- **Every loop on those routes is counted, however it's folded (9).** A loop's number is of just the
+  sessions that went round it twice anywhere in their stretch, each once, whichever screen they
+  entered it by. Only its shortest form is counted. `looping` is just the sessions in whose stretch
+  any 1 to 20 screens came twice in a row.
+- **The counts of backtracks, and a comparison, are right for those routes too.** Each number is of
+  just the sessions whose routes have that loop, that backtrack or those first steps. A comparison
+  has a row for whatever is common in either version and for nothing else, with the right
+  percentages and change, largest change first.
 - **Batches (3, 5).** Recording a well-formed batch fails only if it contradicts itself or what's
   stored. Otherwise the session has just its earlier views and the batch's, keeps its version and
   day, and no other session changes. The same views make the same list, whatever order they came in.
@@ -151,8 +157,9 @@ store's word for what its tables do.
 
 ### Only tested
 
-- **That a report finds every session once, and only those of its versions and days (3).** A proof
-  can't see which rows an index on disk gives, so it stops short of the loop that counts the routes.
+- **That a report finds every session once, and only those of its versions and days (3, 9).** A
+  proof can't see which rows an index on disk gives, so it stops short of the code that counts the
+  routes.
 - Passing a query's parameters, those routes and the threshold on to the proved code, and putting
   each of its answers in the right field of the reply.
 - A loop's `laps` in the tree, the order of branches and of the lists in /paths, and that no list

@@ -1,5 +1,5 @@
 // Runs the built server with a million sessions of each of two kinds, the size that README.md gives
-// times for, and asks for the reports that need most memory. It takes about ten minutes, and
+// times for, and asks for the reports that need most memory. It takes about five minutes, and
 // README.md has its command.
 import exec
 import json
