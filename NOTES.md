@@ -6,14 +6,16 @@ None.
 ## Rules that must always hold
 1. At every branch, the sessions that continue, end or are grouped as other add up to the sessions that arrived.
 2. A missing sequence number appears as a gap, and I'm never shown a direct step, a loop or a backtrack across it.
-3. Each session that showed my screen is counted once, however its views were batched, ordered or retried.
+3. Each session that showed my screen is counted once, as matched, left out or unsure, however its views were batched, ordered or retried.
 4. Folding a loop hides nothing: unfold it, and I get the screens that the customer saw.
 5. A view that the service has acknowledged is never lost or changed, not even by mapping its screen to another name.
 6. A renamed screen and its common name are one screen in every report.
 7. Only the app posts views, only staff read reports, and only an administrator maps names.
 8. A screen's count in each version is the number of stored sessions that showed it, so no session drops out of the reports.
-9. If a customer went round a loop twice in the stretch that I asked about, that session is counted for it, once, however the tree draws its route.
+9. If a matched session went round a loop twice in the stretch that I asked about, that session is counted for it, once, however the tree draws its route.
 10. I'm never shown a loop that no customer went round, or one across a gap.
+11. Matched, left out and unsure add up to the sessions that my report would cover with no conditions, and `beyond` adds up to those matched.
+12. A gap is never taken as evidence that a customer did or didn't see a screen.
 
 ## Other rules
 - The app numbers a session's views from 1. A session whose first stored view is number 3 begins with a gap, and a batch that has number 0 is refused.
@@ -26,12 +28,15 @@ None.
 - The app is told when a batch repeats or contradicts what's stored. So someone with the app's token and a session's ID can test guesses at its version and screens, without changing it, and only IDs that can't be guessed keep sessions private.
 - A screen's name, a version and a session ID are compared exactly, so "Help" isn't "help".
 - No report shows a session ID.
-- Views that are missing from the end of a session can't be noticed, so that session counts as ending.
+- Views that are missing from the end of a session can't be noticed, so that session counts as ending, and `later` and `follow` can be false of it.
 - A name can't be both a common name and mapped to one (409). If a screen is renamed again, map each of its names to the one that you want to see, starting with those that are already mapped.
 - Two screens in a row that have the same common name are a loop of one screen.
 - The chosen view is the tree's root and is never folded, so the tree draws a loop through that screen only if there are two whole laps beyond it.
 - Loops are folded from the chosen screen outward. Of those that start at one view, the one that covers most views wins, and then the one with fewest screens. An unfinished lap is shown as plain steps.
 - In the tree, a loop that's entered by another of its screens is another branch. In `loops` it's the same one, written from the screen that makes it sort first.
 - Showing a screen twice running isn't a backtrack, and doesn't interrupt one. Going A, B, A, B is a backtrack each way.
-- A screen that nobody saw has a tree of 0 sessions. A comparison gets 404 if either version has none, since there's no percentage to give.
+- A screen that nobody saw has a tree of 0 sessions. A comparison gets 404 if either version has none matched, since there's no percentage to give.
+- Each condition is judged by itself. So with a gap before the chosen view, `earlier=pay&not_earlier=pay` is unsure unless a stored view shows pay. So is `earlier` of the chosen screen at its first visit.
+- A condition that's repeated with the same screen counts toward the 20 each time.
+- A parameter of the other report is unknown, so /compare refuses `version`, and /paths refuses `base` and `target`. A parameter with no `=` is empty. The first that's unknown or empty is named, ahead of anything else that's wrong with the query.
 - A token has one role. The server doesn't start if one is in two of its lists.
