@@ -571,6 +571,44 @@ test "names and versions that start alike are kept apart" {
   })
 }
 
+// Returns the parameter that a 400 names.
+fn blamed(reply: Reply) -> Text {
+  expect reply.status() == 400
+  expect reply.text_at("message").starts_with("{reply.text_at("field")}: ")
+  reply.text_at("field")
+}
+
+test "a report refuses an unknown or empty parameter, and names it" {
+  with_server(() => {
+    _ = post("s", "help")
+    one = "screen=help&direction=before"
+    two = "{one}&base=1.0&target=1.0"
+    for (extra, name) in [
+      ("earlyer=pay", "earlyer"),
+      ("follow=", "follow"),
+      ("verison=1", "verison"),
+      ("version=", "version"),
+      ("first_day=", "first_day"),
+      ("last_day", "last_day"),
+      ("Depth=2", "Depth"),
+      ("depth%5B%5D=2", "depth[]"),
+    ] {
+      expect blamed(paths("{one}&{extra}")) == name
+      expect blamed(compare("{extra}&{two}")) == name
+    }
+
+    expect blamed(paths(two)) == "base"
+    expect blamed(compare("{two}&version=1.0")) == "version"
+    expect blamed(paths("sceen=help&direction=before")) == "sceen"
+    expect blamed(compare("{one}&base=1.0&targt=1.0")) == "targt"
+    expect paths("{one}&=pay").status() == 400
+
+    // An escaped name is known, a stray & is no parameter, and other routes are as lenient as ever.
+    expect paths("{one}&&%64epth=2&").status() == 200
+    expect client("analyst").get("/screens?cursor=&earlyer=pay").status() == 200
+  })
+}
+
 // With so few screens, generated sessions often share routes and go round loops.
 type Slot = a | b | c | d | missing
 type Run { slots: List<Slot>, times: Int } where slots.size <= 4 and 1 <= times <= 4

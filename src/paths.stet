@@ -3,7 +3,8 @@ import error
 import format
 import json { Json }
 import time { Date }
-import server/http { Request, Response }
+import url
+import server/http { Later, Request, Response }
 import server/verbs { Verbs }
 import ./access { Analyst }
 import ./circling { Backtrack, Loop }
@@ -38,6 +39,26 @@ data Wanted is http.Query {
   last_day: Date?,
 }
 
+const shared_parameters: List<Text> = [
+  "screen", "direction", "visit", "depth", "min_percent", "first_day", "last_day",
+]
+
+// The library ignores an unknown parameter and takes an empty one as left out, so a slip would
+// quietly widen a report. Call this before reading the query, so that a mistyped name is blamed
+// and not the one that it leaves missing.
+fn check_parameters(request: Request, own_parameters: [Str]) {
+  query = request.target().cut('?').1 else return
+  for parameter in url.parse_query(query) {
+    if not shared_parameters.has(parameter.name) and not own_parameters.has(parameter.name) {
+      fail error.with_field(error.bad_request("it isn't a parameter of this route"), parameter.name)
+    }
+
+    if parameter.value.is_empty() {
+      fail error.with_field(error.bad_request("it can't be empty"), parameter.name)
+    }
+  }
+}
+
 fn Wanted.selection(self, state: State) -> Selection {
   if @first_day is some(first) and @last_day is some(last) {
     error.check(first <= last, "first_day is after last_day")
@@ -67,7 +88,14 @@ data Paths is Json {
   backtracks: List<Counted<Backtrack>>,
 }
 
-fn show_paths(_: Analyst, request: Request, wanted: Wanted, only: OneVersion) -> Response {
+fn show_paths(
+  _: Analyst,
+  request: Request,
+  query: Later<Wanted>,
+  versions: Later<OneVersion>,
+) -> Response {
+  check_parameters(request, ["version"])
+  (wanted, only) = (query.read(), versions.read())
   body = database.read(request, state => {
     paths = find_paths(state, wanted.selection(state), only.version, wanted.min_percent)
     json.encode_deep(paths) catch _ { panic("a tree has at most 21 levels") }
@@ -125,14 +153,20 @@ fn most_common<T: Key + Ordered + Copy>(
 
 data TwoVersions is http.Query { base: Version, target: Version }
 
-fn compare(_: Analyst, request: Request, wanted: Wanted, versions: TwoVersions) -> Comparison {
+fn compare(
+  _: Analyst,
+  request: Request,
+  query: Later<Wanted>,
+  versions: Later<TwoVersions>,
+) -> Comparison {
+  check_parameters(request, ["base", "target"])
+  (wanted, both) = (query.read(), versions.read())
   database.read(request, state => {
-    find_comparison(state, wanted.selection(state), versions, wanted.min_percent)
-      else fail error.new(
-        404,
-        "One of the versions has no sessions for that screen and range of days.",
-        code: "no_sessions",
-      )
+    find_comparison(state, wanted.selection(state), both, wanted.min_percent) else fail error.new(
+      404,
+      "One of the versions has no sessions for that screen and range of days.",
+      code: "no_sessions",
+    )
   })
 }
 
