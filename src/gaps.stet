@@ -2,10 +2,10 @@
 import ./circling { Backtrack, Loop }
 import ./comparison { Comparison }
 import ./folding { Leg, Route, Stop }
-import ./selection { Selection, is_route_of, is_start, name_of, named, was_taken }
+import ./selection { Selection, is_route_of, is_start, named, was_taken }
 import ./session { Session, SessionId, View }
 import ./share { MinPercent }
-import ./state { Mappings, State }
+import ./state { Mappings, State, name_of }
 import ./trail { Direction }
 import ./tree { Flow, Label, Node }
 

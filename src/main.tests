@@ -269,10 +269,10 @@ test "each role is refused by every route but its own" {
   access_test.run(
     with_server,
     name => {
-      _ = post(name, "home help")
+      _ = post(name, "home help cards")
       _ = map_name("{name} support", "help")
       _ = paths("screen=help&direction=before")
-      _ = compare("screen=help&direction=before&base=1.0&target=1.0")
+      _ = compare("screen=help&direction=before&base=1.0&target=1.0&earlier=home&later=cards")
       (admin, analyst, app) = (client("admin"), client("analyst"), client("app"))
       Customer {
         people: [admin, analyst, app],
@@ -606,6 +606,84 @@ test "a report refuses an unknown or empty parameter, and names it" {
     // An escaped name is known, a stray & is no parameter, and other routes are as lenient as ever.
     expect paths("{one}&&%64epth=2&").status() == 200
     expect client("analyst").get("/screens?cursor=&earlyer=pay").status() == 200
+  })
+}
+
+fn post_each(sessions: [Str], version: Str = "1.0") {
+  for at, screens in sessions {
+    expect post("{version} {at}", screens, version).status() == 200
+  }
+}
+
+// Returns a report's `matched`, `left_out` and `unsure`, as in "2/2/1".
+fn verdicts(query: Str) -> Text {
+  report = paths(query)
+  expect report.int_at("tree.sessions") == report.int_at("matched")
+  ["matched", "left_out", "unsure"].map(name => "{report.int_at(name)}").join("/")
+}
+
+const before_help = "screen=help&direction=before"
+const after_pay = "screen=pay&direction=after"
+
+fn post_ways_to_help() {
+  post_each([
+    "home pay error help",
+    "home pay error pay error help",
+    "home cards help",
+    "help",
+    "home _ help",
+  ])
+}
+
+fn post_ways_from_pay() {
+  post_each(["pay _ done", "pay _ home", "pay home", "_ pay home"])
+}
+
+test "a report can be narrowed to the sessions that showed a screen earlier, or didn't" {
+  with_server(() => {
+    post_ways_to_help()
+    expect verdicts(before_help) == "5/0/0"
+    expect verdicts("{before_help}&earlier=pay") == "2/2/1"
+    expect paths("{before_help}&earlier=pay").int_at("looping") == 1
+    expect verdicts("{before_help}&not_earlier=pay") == "2/2/1"
+    expect paths("{before_help}&not_earlier=pay").int_at("looping") == 0
+    expect verdicts("{before_help}&earlier=pay&not_earlier=pay") == "0/4/1"
+    expect verdicts("{before_help}&earlier=home&earlier=cards&depth=1") == "1/3/1"
+  })
+}
+
+test "a gap makes a condition unsure, unless a stored view or another condition settles it" {
+  with_server(() => {
+    post_ways_from_pay()
+    expect verdicts("{after_pay}&later=done") == "1/2/1"
+    expect verdicts("{after_pay}&not_later=done") == "2/1/1"
+    expect verdicts("{after_pay}&earlier=cards") == "0/3/1"
+    expect verdicts("{after_pay}&earlier=cards&later=done") == "0/4/0"
+  })
+}
+
+test "a late view settles an unsure session" {
+  (late, settled) = each(("_ error", "1/0/0"), ("_ cards", "0/1/0"))
+  with_server(() => {
+    _ = post("s", "home _ help")
+    expect verdicts("{before_help}&earlier=error") == "0/0/1"
+    _ = post("s", late)
+    expect verdicts("{before_help}&earlier=error") == settled
+  })
+}
+
+test "a condition takes any of a screen's names, and is judged from the chosen view alone" {
+  with_server(() => {
+    _ = post("s", "help pay HelpVC")
+    _ = map_name("HelpVC", "help")
+    after_help = "screen=help&direction=after"
+    expect verdicts("{after_help}&later=HelpVC") == "1/0/0"
+    expect verdicts("{after_help}&later=help") == "1/0/0"
+    expect verdicts("{after_help}&not_later=HelpVC") == "0/1/0"
+    expect verdicts("{after_help}&earlier=help") == "0/1/0"
+    expect verdicts("{after_help}&visit=last&later=help") == "0/1/0"
+    expect verdicts("{after_help}&visit=last&earlier=HelpVC") == "1/0/0"
+    expect verdicts("{after_help}&visit=last&not_earlier=HelpVC") == "0/1/0"
   })
 }
 

@@ -9,6 +9,7 @@ import server/verbs { Verbs }
 import ./access { Analyst }
 import ./circling { Backtrack, Loop }
 import ./comparison { Comparison }
+import ./conditions { Conditions }
 import ./gaps
 import ./selection { Selection, Visit }
 import ./session { Screen, Version }
@@ -28,7 +29,9 @@ pub fn add_routes(edit router: http.Router<Text>) {
 
 type Depth = Int where 1 <= it <= 20
 
-// The part of the query that both routes take.
+const max_conditions = 20
+
+// The part of the query that both routes take, along with the conditions.
 data Wanted is http.Query {
   screen: Screen,
   direction: Direction,
@@ -40,7 +43,8 @@ data Wanted is http.Query {
 }
 
 const shared_parameters: List<Text> = [
-  "screen", "direction", "visit", "depth", "min_percent", "first_day", "last_day",
+  "screen", "direction", "visit", "depth", "min_percent", "first_day", "last_day", "earlier",
+  "later", "not_earlier", "not_later",
 ]
 
 // The library ignores an unknown parameter and takes an empty one as left out, so a slip would
@@ -59,10 +63,15 @@ fn check_parameters(request: Request, own_parameters: [Str]) {
   }
 }
 
-fn Wanted.selection(self, state: State) -> Selection {
+fn Wanted.selection(self, conditions: Conditions, state: State) -> Selection {
   if @first_day is some(first) and @last_day is some(last) {
     error.check(first <= last, "first_day is after last_day")
   }
+
+  error.check(
+    conditions.size() <= max_conditions,
+    "a report takes at most {max_conditions} condition values",
+  )
 
   Selection {
     screen: state.common_name(@screen),
@@ -71,6 +80,7 @@ fn Wanted.selection(self, state: State) -> Selection {
     depth: @depth,
     first_day: @first_day,
     last_day: @last_day,
+    conditions: conditions.renamed(screen => state.common_name(screen)),
   }
 }
 
@@ -80,6 +90,9 @@ data Counted<T> { what: format.Flat<T>, sessions: Int }
 data Paths is Json {
   screen: Text,
   direction: Direction,
+  matched: Int,
+  left_out: Int,
+  unsure: Int,
   min_sessions: Int,
   tree: Node,
   looping: Int,
@@ -92,12 +105,13 @@ fn show_paths(
   _: Analyst,
   request: Request,
   query: Later<Wanted>,
+  narrowing: Later<Conditions>,
   versions: Later<OneVersion>,
 ) -> Response {
   check_parameters(request, ["version"])
-  (wanted, only) = (query.read(), versions.read())
+  (wanted, conditions, only) = (query.read(), narrowing.read(), versions.read())
   body = database.read(request, state => {
-    paths = find_paths(state, wanted.selection(state), only.version, wanted.min_percent)
+    paths = find_paths(state, wanted.selection(conditions, state), only.version, wanted.min_percent)
     json.encode_deep(paths) catch _ { panic("a tree has at most 21 levels") }
   })
 
@@ -111,8 +125,8 @@ fn find_paths(state: State, selected: Selection, only: Version?, min_percent: Mi
   claim every row in result.backtracks { gaps.backtrack_was_seen(row.what.value, state) }
 
   Selection { screen, direction, .. } = selected
-  routes = selection.count_routes(state, selected, only)
-  flows = tree.flows_of(routes)
+  tally = selection.count_sessions(state, selected, only)
+  flows = tree.flows_of(tally.routes)
   min_sessions = share.min_sessions(tree.total(flows), min_percent)
   root = tree.grow(:screen(screen), none, flows, direction, min_sessions)
   proof gaps.tree_has_only_seen_steps(root, [], flows, min_sessions, state, selected)
@@ -121,6 +135,9 @@ fn find_paths(state: State, selected: Selection, only: Version?, min_percent: Mi
   Paths {
     screen,
     direction,
+    matched: root.sessions,
+    left_out: tally.unmatched.left_out,
+    unsure: tally.unmatched.unsure,
     min_sessions,
     tree: root,
     looping: circles.looping,
@@ -157,17 +174,25 @@ fn compare(
   _: Analyst,
   request: Request,
   query: Later<Wanted>,
+  narrowing: Later<Conditions>,
   versions: Later<TwoVersions>,
 ) -> Comparison {
   check_parameters(request, ["base", "target"])
-  (wanted, both) = (query.read(), versions.read())
+  (wanted, conditions, both) = (query.read(), narrowing.read(), versions.read())
   database.read(request, state => {
-    find_comparison(state, wanted.selection(state), both, wanted.min_percent) else fail error.new(
-      404,
-      "One of the versions has no sessions for that screen and range of days.",
-      code: "no_sessions",
-    )
+    find_comparison(state, wanted.selection(conditions, state), both, wanted.min_percent)
+      else fail no_sessions(conditions)
   })
+}
+
+fn no_sessions(conditions: Conditions) -> error.Error {
+  message: error.Sentence = if conditions.size() == 0 {
+    "One of the versions has no sessions for that screen and range of days."
+  } else {
+    "One of the versions has no sessions for that screen and range of days that match the conditions."
+  }
+
+  error.new(404, message, code: "no_sessions")
 }
 
 fn find_comparison(
@@ -179,9 +204,9 @@ fn find_comparison(
   // Nothing in the comparison crosses a gap.
   claim if result is some(compared) { gaps.comparison_was_seen(compared, state) }
 
-  base_routes = selection.count_routes(state, selected, versions.base)
-  target_routes = selection.count_routes(state, selected, versions.target)
-  (base, target) = (tree.flows_of(base_routes), tree.flows_of(target_routes))
+  in_base = selection.count_sessions(state, selected, versions.base)
+  in_target = selection.count_sessions(state, selected, versions.target)
+  (base, target) = (tree.flows_of(in_base.routes), tree.flows_of(in_target.routes))
   compared = try comparison.compare(selected, base, target, min_percent)
   proof gaps.comparison_has_only_seen_rows(compared, base, target, min_percent, state, selected)
   compared

@@ -1,8 +1,9 @@
 // Finds the sessions that showed a screen, and the route that each took from there.
 import time { Date }
+import ./conditions { Conditions }
 import ./folding { Route, Stop }
 import ./session { Screen, Session, SessionId, Version, View }
-import ./state { Mappings, State }
+import ./state { Mappings, State, name_of, shown_name }
 import ./trail { Direction }
 
 // Which view a route starts from, in a session that showed the screen more than once.
@@ -15,14 +16,23 @@ pub data Selection {
   depth: Size,
   first_day: Date?,
   last_day: Date?,
+  conditions: Conditions,  // under common names
 }
 
-// Returns how many sessions took each route, in one version or else in all of them.
-pub fn count_routes(state: State, selection: Selection, only: Version?) -> Map<Route, Size> {
-  claim every route, _ in result { was_taken(route, state, selection) }
+// The sessions that a report would cover, but for its conditions.
+pub data Unmatched { left_out: Size = 0, unsure: Size = 0 }
+
+pub data Tally {
+  routes: Map<Route, Size>,  // how many of the matched sessions took each
+  unmatched: Unmatched,
+}
+
+// Counts the sessions of one version, or else of all of them.
+pub fn count_sessions(state: State, selection: Selection, only: Version?) -> Tally {
+  claim every route, _ in result.routes { was_taken(route, state, selection) }
 
   common_names = state.mappings()
-  var routes = Map<Route, Size>()
+  var routes = Map<Route, Size>(), unmatched = Unmatched {}
   for name in state.names_of(selection.screen) {
     invariant every route, _ in routes { was_taken(route, state, selection) }
 
@@ -34,28 +44,39 @@ pub fn count_routes(state: State, selection: Selection, only: Version?) -> Map<R
       if selection.last_day is some(day) { rows = rows.through((name, version, day)) }
       for row in take rows {
         prove state.sessions.row(row.key()) == some(row.value())
-        route = route_of(row.value(), name, selection, common_names) else continue
-        routes.get_or_insert(route, 0) += 1
+        session = row.value()
+        start = start_under(name, session, selection, common_names) else continue
+        match selection.conditions.judge(session, start, common_names) {
+          :left_out => unmatched.left_out += 1
+          :unsure => unmatched.unsure += 1
+          :matched =>
+            routes.get_or_insert(route_of(session, start, selection, common_names), 0) += 1
+        }
       }
     }
   }
 
-  routes
+  Tally { routes, unmatched }
 }
 
-// A session that showed the screen under two names is found twice, and has a route for just one.
-fn route_of(
-  session: Session,
+// A session that showed the screen under two names is found twice, and has a start for just one.
+fn start_under(
   found_under: Screen,
+  session: Session,
   selection: Selection,
   common_names: Mappings,
-) -> Route? {
+) -> Size? {
   claim (result is not none) == is_counted_under(found_under, session, selection, common_names)
-  claim if result is some(route) { is_route_of(route, session, selection, common_names) }
+  claim if result is some(start) { is_start(start, session, selection, common_names) }
 
   start =
     find_start(session, selection, common_names) else panic("an indexed session has the screen")
-  if session.views[start].screen != found_under { return none }
+  if session.views[start].screen == found_under { start } else { none }
+}
+
+fn route_of(session: Session, start: Size, selection: Selection, common_names: Mappings) -> Route {
+  proved require is_start(start, session, selection, common_names)
+  claim is_route_of(result, session, selection, common_names)
 
   views = trail.walk(session, start, selection.direction)
   stops = views[1..].map(stop => stop.map(view => copy shown_name(view.screen, common_names)))
@@ -77,8 +98,6 @@ fn find_start(session: Session, selection: Selection, common_names: Mappings) ->
       views.find_last_where(view => shown_name(view.screen, common_names) == selection.screen)
   }
 }
-
-fn shown_name(screen: Str, common_names: Mappings) -> Str { common_names.get(screen) else screen }
 
 // Some stored session took the route.
 pub spec fn was_taken(route: Route, state: State, selection: Selection) -> Bool {
@@ -106,11 +125,6 @@ pub spec fn is_route_of(
 
 pub spec fn named(views: [View?], common_names: Mappings) -> [Stop] {
   views.map(stop => if stop is some(view) { some(name_of(view, common_names)) } else { none })
-}
-
-// A screen that isn't mapped is its own common name.
-pub spec fn name_of(view: View, common_names: Mappings) -> Text {
-  if common_names.get(view.screen) is some(common_name) { common_name } else { view.screen }
 }
 
 spec fn has_screen(session: Session, selection: Selection, common_names: Mappings) -> Bool {

@@ -122,6 +122,15 @@ pub spec fn State.has_mappings(self, mappings: Mappings) -> Bool {
   every screen: Screen { mappings.get(screen) == @common_names.row(screen) }
 }
 
+pub fn shown_name(screen: Str, common_names: Mappings) -> Str {
+  common_names.get(screen) else screen
+}
+
+// A screen that isn't mapped is its own common name.
+pub spec fn name_of(view: View, common_names: Mappings) -> Text {
+  if common_names.get(view.screen) is some(common_name) { common_name } else { view.screen }
+}
+
 // Returns every name that the app may have sent for the screen that has this common name.
 pub fn State.names_of(self, common_name: Screen) -> List<Screen> {
   claim if @common_names.row(common_name) is none {

@@ -42,6 +42,19 @@ pub fn walk(session: Session, start: Size, direction: Direction) -> List<View?> 
   stops
 }
 
+// Returns whether a number is missing anywhere on that side of the view at `start`.
+pub fn has_gap(session: Session, start: Size, side: Direction) -> Bool {
+  require start < session.views.size
+
+  // No number is used twice, so one is missing if there are more numbers than views.
+  views = session.views
+  last = views.size - 1
+  match side {
+    :before => views[start].sequence - 1 > start
+    :after => views[last].sequence - views[start].sequence > last - start
+  }
+}
+
 pub spec fn is_walk(stops: [View?], session: Session, start: Int, direction: Direction) -> Bool {
   if stops.is_empty() or not 0 <= start < session.views.size { return false }
 

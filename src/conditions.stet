@@ -1,0 +1,71 @@
+// Judges whether a session is one of those that a report was narrowed to.
+import server/http
+import ./session { Screen, Session }
+import ./state { Mappings, shown_name }
+import ./trail { Direction }
+
+pub data Conditions is http.Query {
+  earlier: List<Screen> = [],
+  later: List<Screen> = [],
+  not_earlier: List<Screen> = [],
+  not_later: List<Screen> = [],
+}
+
+pub fn Conditions.size(self) -> Int {
+  @earlier.size + @later.size + @not_earlier.size + @not_later.size
+}
+
+pub fn Conditions.renamed(self, rename: fn(Screen) -> Screen) -> Conditions {
+  Conditions {
+    earlier: @earlier.map(rename),
+    later: @later.map(rename),
+    not_earlier: @not_earlier.map(rename),
+    not_later: @not_later.map(rename),
+  }
+}
+
+// What some conditions make of a session: all are true, one is false, or a gap hides the answer.
+pub type Verdict = matched | left_out | unsure
+
+// `start` is the chosen view. The conditions have to be under common names.
+pub fn Conditions.judge(self, session: Session, start: Size, common_names: Mappings) -> Verdict {
+  require start < session.views.size
+
+  verdicts = [
+    judge_side(@earlier, @not_earlier, session, start, :before, common_names),
+    judge_side(@later, @not_later, session, start, :after, common_names),
+  ]
+
+  if verdicts.has(:left_out) {
+    :left_out
+  } else if verdicts.has(:unsure) {
+    :unsure
+  } else {
+    :matched
+  }
+}
+
+// Judges the screens that one side of the chosen view has to show, and those that it mustn't.
+fn judge_side(
+  wanted: [Screen],
+  unwanted: [Screen],
+  session: Session,
+  start: Size,
+  side: Direction,
+  common_names: Mappings,
+) -> Verdict {
+  require start < session.views.size
+
+  if wanted.is_empty() and unwanted.is_empty() { return :matched }
+
+  views = if side is :before { session.views[..start] } else { session.views[start + 1..] }
+  shown = views.map(view => shown_name(view.screen, common_names))
+  if unwanted.any(screen => shown.has(screen)) { return :left_out }
+
+  has_wanted = wanted.all(screen => shown.has(screen))
+  if trail.has_gap(session, start, side) {
+    if has_wanted and unwanted.is_empty() { :matched } else { :unsure }
+  } else {
+    if has_wanted { :matched } else { :left_out }
+  }
+}
