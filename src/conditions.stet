@@ -9,10 +9,11 @@ pub data Conditions is http.Query {
   later: List<Screen> = [],
   not_earlier: List<Screen> = [],
   not_later: List<Screen> = [],
+  follow: List<Screen> = [],  // nearest first
 }
 
 pub fn Conditions.size(self) -> Int {
-  @earlier.size + @later.size + @not_earlier.size + @not_later.size
+  @earlier.size + @later.size + @not_earlier.size + @not_later.size + @follow.size
 }
 
 pub fn Conditions.renamed(self, rename: fn(Screen) -> Screen) -> Conditions {
@@ -21,6 +22,7 @@ pub fn Conditions.renamed(self, rename: fn(Screen) -> Screen) -> Conditions {
     later: @later.map(rename),
     not_earlier: @not_earlier.map(rename),
     not_later: @not_later.map(rename),
+    follow: @follow.map(rename),
   }
 }
 
@@ -28,12 +30,19 @@ pub fn Conditions.renamed(self, rename: fn(Screen) -> Screen) -> Conditions {
 pub type Verdict = matched | left_out | unsure
 
 // `start` is the chosen view. The conditions have to be under common names.
-pub fn Conditions.judge(self, session: Session, start: Size, common_names: Mappings) -> Verdict {
+pub fn Conditions.judge(
+  self,
+  session: Session,
+  start: Size,
+  direction: Direction,
+  common_names: Mappings,
+) -> Verdict {
   require start < session.views.size
 
   verdicts = [
     judge_side(@earlier, @not_earlier, session, start, :before, common_names),
     judge_side(@later, @not_later, session, start, :after, common_names),
+    judge_follow(@follow, session, start, direction, common_names),
   ]
 
   if verdicts.has(:left_out) {
@@ -68,4 +77,37 @@ fn judge_side(
   } else {
     if has_wanted { :matched } else { :left_out }
   }
+}
+
+fn judge_follow(
+  follow: [Screen],
+  session: Session,
+  start: Size,
+  direction: Direction,
+  common_names: Mappings,
+) -> Verdict {
+  require start < session.views.size
+
+  chosen = session.views[start].sequence
+  for at, screen in follow {
+    match look_at(chosen + (at + 1) * direction.step, session, common_names) {
+      :screen(name) => if name != screen { return :left_out }
+      :ending => return :left_out
+      :gap => return :unsure
+    }
+  }
+
+  :matched
+}
+
+// What a session has at some number: a screen's common name, a missing view, or nothing, since the
+// number is past its start or its end.
+pub type Sight = screen(Text) | gap | ending
+
+fn look_at(sequence: Int, session: Session, common_names: Mappings) -> Sight {
+  if sequence < 1 { return :ending }
+
+  at = session.views.partition_point(view => view.sequence < sequence)
+  view = session.views.get(at) else return :ending
+  if view.sequence == sequence { :screen(shown_name(view.screen, common_names)) } else { :gap }
 }

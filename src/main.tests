@@ -8,6 +8,7 @@ import server/scenarios { Reply, TestClient, anonymous, as_user, kill, start }
 import server/two_worlds
 import ./model { ModelRoute, Question }
 import ./share { Percent }
+import ./tree
 
 with scenarios
 
@@ -269,10 +270,13 @@ test "each role is refused by every route but its own" {
   access_test.run(
     with_server,
     name => {
-      _ = post(name, "home help cards")
+      _ = post(name, "login home help cards")
       _ = map_name("{name} support", "help")
       _ = paths("screen=help&direction=before")
-      _ = compare("screen=help&direction=before&base=1.0&target=1.0&earlier=home&later=cards")
+      _ = compare(
+        "screen=help&direction=before&base=1.0&target=1.0"
+          + "&earlier=home&earlier=login&later=cards&later=cards&follow=home&follow=login"
+      )
       (admin, analyst, app) = (client("admin"), client("analyst"), client("app"))
       Customer {
         people: [admin, analyst, app],
@@ -659,6 +663,7 @@ test "a gap makes a condition unsure, unless a stored view or another condition 
     expect verdicts("{after_pay}&not_later=done") == "2/1/1"
     expect verdicts("{after_pay}&earlier=cards") == "0/3/1"
     expect verdicts("{after_pay}&earlier=cards&later=done") == "0/4/0"
+    expect verdicts("{after_pay}&later=done&follow=home") == "0/2/2"
   })
 }
 
@@ -684,6 +689,64 @@ test "a condition takes any of a screen's names, and is judged from the chosen v
     expect verdicts("{after_help}&visit=last&later=help") == "0/1/0"
     expect verdicts("{after_help}&visit=last&earlier=HelpVC") == "1/0/0"
     expect verdicts("{after_help}&visit=last&not_earlier=HelpVC") == "0/1/0"
+    expect verdicts("{after_pay}&follow=HelpVC") == "1/0/0"
+  })
+}
+
+test "`follow` goes a view at a time, whatever the tree folds and however deep it is" {
+  with_server(() => {
+    post_ways_to_help()
+    expect verdicts("{before_help}&follow=error") == "2/2/1"
+    report = paths("{before_help}&follow=error")
+    branches = json.parse(report.body).at("tree").at("branches").decode<List<tree.Label>>()
+    expect branches == [
+      tree.Label { kind: :screen, screens: ["error"] },
+      tree.Label { kind: :circle, screens: ["pay", "error"] },
+    ]
+    expect report.int_at("tree.branches.0.sessions") == 1
+    expect report.int_at("tree.branches.1.sessions") == 1
+
+    expect verdicts("{before_help}&follow=error&follow=pay&depth=1") == "2/2/1"
+    expect verdicts("{before_help}&follow=pay&follow=error") == "0/4/1"
+    expect verdicts("{before_help}&follow=error&follow=pay&follow=error") == "1/3/1"
+  })
+}
+
+test "`follow` stops at the first gap, difference or end" {
+  with_server(() => {
+    _ = post("s", "_ home pay _ done")
+    expect verdicts("{after_pay}&follow=error&follow=cards") == "0/0/1"
+    expect verdicts("screen=home&direction=after&follow=error&follow=cards") == "0/1/0"
+    expect verdicts("screen=done&direction=after&follow=home") == "0/1/0"
+    expect verdicts("screen=home&direction=before&follow=login&follow=splash") == "0/0/1"
+  })
+}
+
+test "following a rare screen opens it up" {
+  with_server(() => {
+    post_each(List.filled(198, "home a"[..]) + ["home b c", "home b d"])
+    query = "screen=home&direction=after&min_percent=5"
+    expect paths(query).int_at("tree.other") == 2
+
+    expect verdicts("{query}&follow=b") == "2/198/0"
+    report = paths("{query}&follow=b")
+    expect report.int_at("min_sessions") == 1
+    expect main_path("{query}&follow=b") == "home b c"
+    expect report.json_at("tree.branches.0.branches.1.screens") == `["d"]`
+  })
+}
+
+test "a report takes 20 condition values in all" {
+  extra = each("earlier", "later", "not_earlier", "not_later", "follow")
+  with_server(() => {
+    _ = post("s", "home" + " a".repeat(10))
+    query = "screen=home&direction=after" + "&follow=a&later=a".repeat(10)
+    expect verdicts(query) == "1/0/0"
+    expect compare("{query}&base=1.0&target=1.0").status() == 200
+    for reply in [paths("{query}&{extra}=a"), compare("{query}&{extra}=a&base=1.0&target=1.0")] {
+      expect reply.status() == 400
+      expect reply.text_at("message") == "a report takes at most 20 condition values"
+    }
   })
 }
 

@@ -44,7 +44,7 @@ data Wanted is http.Query {
 
 const shared_parameters: List<Text> = [
   "screen", "direction", "visit", "depth", "min_percent", "first_day", "last_day", "earlier",
-  "later", "not_earlier", "not_later",
+  "later", "not_earlier", "not_later", "follow",
 ]
 
 // The library ignores an unknown parameter and takes an empty one as left out, so a slip would

@@ -46,7 +46,7 @@ pub fn count_sessions(state: State, selection: Selection, only: Version?) -> Tal
         prove state.sessions.row(row.key()) == some(row.value())
         session = row.value()
         start = start_under(name, session, selection, common_names) else continue
-        match selection.conditions.judge(session, start, common_names) {
+        match selection.conditions.judge(session, start, selection.direction, common_names) {
           :left_out => unmatched.left_out += 1
           :unsure => unmatched.unsure += 1
           :matched =>
