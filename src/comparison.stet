@@ -3,7 +3,7 @@ import format
 import json { Json }
 import ./circling { Backtrack, Loop }
 import ./folding { Step }
-import ./selection { Selection }
+import ./selection { Selection, Unmatched }
 import ./share { MinPercent, Percent }
 import ./trail { Direction }
 import ./tree { Flow, Label, sessions_in, sessions_on }
@@ -23,6 +23,9 @@ pub data Start is Json { steps: List<Label> }
 pub data Comparison is Json {
   screen: Text,
   direction: Direction,
+  matched: Pair,
+  left_out: Pair,
+  unsure: Pair,
   base_sessions: Int,
   target_sessions: Int,
   looping: Pair,
@@ -32,7 +35,7 @@ pub data Comparison is Json {
   backtracks: List<Row<Backtrack>>,
 }
 
-// How many sessions of each version showed the screen, and what counts as rare among them.
+// How many sessions of each version a percentage is of, and what counts as rare among them.
 data Scale { base: Size, target: Size, min_percent: MinPercent } where base > 0 and target > 0
 
 // What's rare in just one version is kept, since that's often the very change to look for.
@@ -54,11 +57,13 @@ fn Scale.pair(self, base: Size, target: Size) -> Pair {
   }
 }
 
-// Returns none if either version has no sessions.
+// The flows are those of the matched sessions. Returns none if either version has none.
 pub fn compare(
   selection: Selection,
   base: [Flow],
   target: [Flow],
+  unmatched_base: Unmatched,
+  unmatched_target: Unmatched,
   min_percent: MinPercent,
 ) -> Comparison? {
   claim (result is none) == (sessions_in(base) == 0 or sessions_in(target) == 0)
@@ -69,6 +74,11 @@ pub fn compare(
   Selection { screen, direction, .. } = selection
   if tree.total(base) == 0 or tree.total(target) == 0 { return none }
   scale = Scale { base: tree.total(base), target: tree.total(target), min_percent }
+  covered = Scale {
+    base: scale.base + unmatched_base.left_out + unmatched_base.unsure,
+    target: scale.target + unmatched_target.left_out + unmatched_target.unsure,
+    min_percent,
+  }
 
   var routes = List<Row<Start>>()
   add_routes(edit routes, [], base, target, scale, direction)
@@ -78,6 +88,9 @@ pub fn compare(
   Comparison {
     screen,
     direction,
+    matched: covered.pair(scale.base, scale.target),
+    left_out: covered.pair(unmatched_base.left_out, unmatched_target.left_out),
+    unsure: covered.pair(unmatched_base.unsure, unmatched_target.unsure),
     base_sessions: scale.base,
     target_sessions: scale.target,
     looping: scale.pair(in_base.looping, in_target.looping),

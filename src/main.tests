@@ -270,12 +270,12 @@ test "each role is refused by every route but its own" {
   access_test.run(
     with_server,
     name => {
-      _ = post(name, "login home help cards")
+      _ = post(name, "home home help cards")
       _ = map_name("{name} support", "help")
       _ = paths("screen=help&direction=before")
       _ = compare(
         "screen=help&direction=before&base=1.0&target=1.0"
-          + "&earlier=home&earlier=login&later=cards&later=cards&follow=home&follow=login"
+          + "&earlier=home&later=cards&follow=home&follow=home"
       )
       (admin, analyst, app) = (client("admin"), client("analyst"), client("app"))
       Customer {
@@ -747,6 +747,25 @@ test "a report takes 20 condition values in all" {
       expect reply.status() == 400
       expect reply.text_at("message") == "a report takes at most 20 condition values"
     }
+  })
+}
+
+test "a comparison gives each verdict as a share of the version, and the rest of those matched" {
+  with_server(() => {
+    post_each(["error help", "error done", "error done", "error _ done"], version: "1")
+    post_each(["error pay error pay help", "error done"], version: "2")
+    query = "screen=error&direction=after&base=1&target=2"
+    report = compare("{query}&later=help")
+    doc = json.parse(report.body)
+    expect pair_line(doc.at("matched")) == "1 (250) to 1 (500) is 250"  // in tenths of a percent
+    expect pair_line(doc.at("left_out")) == "2 (500) to 1 (500) is 0"
+    expect pair_line(doc.at("unsure")) == "1 (250) to 0 (0) is -250"
+    expect report.int_at("base_sessions") == 1 and report.int_at("target_sessions") == 1
+    expect pair_line(doc.at("looping")) == "0 (0) to 1 (1000) is 1000"
+
+    refused = compare("{query}&later=pay")
+    expect refused.status() == 404 and refused.text_at("error") == "no_sessions"
+    expect refused.text_at("message").ends_with("that match the conditions.")
   })
 }
 

@@ -207,7 +207,9 @@ fn find_comparison(
   in_base = selection.count_sessions(state, selected, versions.base)
   in_target = selection.count_sessions(state, selected, versions.target)
   (base, target) = (tree.flows_of(in_base.routes), tree.flows_of(in_target.routes))
-  compared = try comparison.compare(selected, base, target, min_percent)
+  compared = try comparison.compare(
+    selected, base, target, in_base.unmatched, in_target.unmatched, min_percent,
+  )
   proof gaps.comparison_has_only_seen_rows(compared, base, target, min_percent, state, selected)
   compared
 }
