@@ -100,6 +100,23 @@ fn judge_follow(
   :matched
 }
 
+// Returns what's one view past the last `follow` screen, or past the chosen view if there's none.
+pub fn Conditions.look_beyond(
+  self,
+  session: Session,
+  start: Size,
+  direction: Direction,
+  common_names: Mappings,
+) -> Sight {
+  require start < session.views.size
+
+  look_at(
+    session.views[start].sequence + (@follow.size + 1) * direction.step,
+    session,
+    common_names,
+  )
+}
+
 // What a session has at some number: a screen's common name, a missing view, or nothing, since the
 // number is past its start or its end.
 pub type Sight = screen(Text) | gap | ending

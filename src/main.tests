@@ -626,6 +626,22 @@ fn verdicts(query: Str) -> Text {
   ["matched", "left_out", "unsure"].map(name => "{report.int_at(name)}").join("/")
 }
 
+// Returns the rows of a report's `beyond`, and then those of its other counts that aren't 0.
+fn beyond(query: Str) -> Text {
+  doc = json.parse(paths(query).body)
+  found = doc.at("beyond")
+  var parts = List<Text>()
+  for row in found.at("screens").items() {
+    parts.push("{row.at("screen").text()} {row.at("sessions").int()}")
+  }
+
+  for name in ["other", "gap", "ending"] {
+    if found.at(name).int() != 0 { parts.push("{name} {found.at(name).int()}") }
+  }
+
+  parts.join(", ")
+}
+
 const before_help = "screen=help&direction=before"
 const after_pay = "screen=pay&direction=after"
 
@@ -651,6 +667,7 @@ test "a report can be narrowed to the sessions that showed a screen earlier, or 
     expect paths("{before_help}&earlier=pay").int_at("looping") == 1
     expect verdicts("{before_help}&not_earlier=pay") == "2/2/1"
     expect paths("{before_help}&not_earlier=pay").int_at("looping") == 0
+    expect beyond("{before_help}&not_earlier=pay") == "cards 1, ending 1"
     expect verdicts("{before_help}&earlier=pay&not_earlier=pay") == "0/4/1"
     expect verdicts("{before_help}&earlier=home&earlier=cards&depth=1") == "1/3/1"
   })
@@ -660,6 +677,7 @@ test "a gap makes a condition unsure, unless a stored view or another condition 
   with_server(() => {
     post_ways_from_pay()
     expect verdicts("{after_pay}&later=done") == "1/2/1"
+    expect beyond("{after_pay}&later=done") == "gap 1"
     expect verdicts("{after_pay}&not_later=done") == "2/1/1"
     expect verdicts("{after_pay}&earlier=cards") == "0/3/1"
     expect verdicts("{after_pay}&earlier=cards&later=done") == "0/4/0"
@@ -690,6 +708,7 @@ test "a condition takes any of a screen's names, and is judged from the chosen v
     expect verdicts("{after_help}&visit=last&earlier=HelpVC") == "1/0/0"
     expect verdicts("{after_help}&visit=last&not_earlier=HelpVC") == "0/1/0"
     expect verdicts("{after_pay}&follow=HelpVC") == "1/0/0"
+    expect beyond(after_pay) == "help 1"
   })
 }
 
@@ -727,6 +746,7 @@ test "following a rare screen opens it up" {
     post_each(List.filled(198, "home a"[..]) + ["home b c", "home b d"])
     query = "screen=home&direction=after&min_percent=5"
     expect paths(query).int_at("tree.other") == 2
+    expect beyond(query) == "a 198, b 2"
 
     expect verdicts("{query}&follow=b") == "2/198/0"
     report = paths("{query}&follow=b")
@@ -766,6 +786,40 @@ test "a comparison gives each verdict as a share of the version, and the rest of
     refused = compare("{query}&later=pay")
     expect refused.status() == 404 and refused.text_at("error") == "no_sessions"
     expect refused.text_at("message").ends_with("that match the conditions.")
+  })
+}
+
+test "`beyond` shows what's one view past those followed, however the tree folds it" {
+  with_server(() => {
+    post_ways_to_help()
+    expect paths(before_help).json_at("beyond")
+      == `{"screens":[{"screen":"error","sessions":2},{"screen":"cards","sessions":1}],`
+        + `"other":0,"gap":1,"ending":1}`
+    expect beyond("{before_help}&follow=error") == "pay 2"
+    expect beyond("{before_help}&follow=error&follow=pay&depth=1") == "error 1, home 1"
+    expect beyond("{before_help}&follow=cards&follow=home") == "ending 1"
+    expect beyond("{before_help}&follow=loans") == ""
+  })
+}
+
+test "`beyond` lists the 50 most common screens" {
+  with_server(() => {
+    for number in reverse 10..62 { _ = post("{number}", "home s{number}") }
+    _ = post("again", "home s61")
+    once = List.filled_by(49, at => "s{at + 10} 1").join(", ")
+    expect beyond("screen=home&direction=after") == "s61 2, {once}, other 2"
+  })
+}
+
+test "`beyond` breaks ties in the order of /screens" {
+  names = ["é", "b", "a/", "a\u{1}", "a\u{0}b", "a\u{0}", "a", "B", "9", "10", "😀", "\u{ff5e}"]
+  with_server(() => {
+    for at, name in names { expect post("{at}", "! {name}").status() == 200 }
+    doc = json.parse(client("analyst").get("/screens").body)
+    var listed = List<Text>()
+    for row in doc.at("screens").items() { listed.push("{row.at("screen").text()} 1") }
+    expect listed.size == names.size + 1
+    expect beyond("screen=!&direction=after") == listed[1..].join(", ")
   })
 }
 

@@ -7,6 +7,7 @@ import url
 import server/http { Later, Request, Response }
 import server/verbs { Verbs }
 import ./access { Analyst }
+import ./beyond { Beyond }
 import ./circling { Backtrack, Loop }
 import ./comparison { Comparison }
 import ./conditions { Conditions }
@@ -95,6 +96,7 @@ data Paths is Json {
   unsure: Int,
   min_sessions: Int,
   tree: Node,
+  beyond: Beyond,
   looping: Int,
   backtracking: Int,
   loops: List<Counted<Loop>>,
@@ -140,6 +142,7 @@ fn find_paths(state: State, selected: Selection, only: Version?, min_percent: Mi
     unsure: tally.unmatched.unsure,
     min_sessions,
     tree: root,
+    beyond: tally.beyond,
     looping: circles.looping,
     backtracking: circles.backtracking,
     loops: most_common(circles.loops, min_sessions),

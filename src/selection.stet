@@ -1,5 +1,6 @@
 // Finds the sessions that showed a screen, and the route that each took from there.
 import time { Date }
+import ./beyond { Beyond, Sightings }
 import ./conditions { Conditions }
 import ./folding { Route, Stop }
 import ./session { Screen, Session, SessionId, Version, View }
@@ -24,6 +25,7 @@ pub data Unmatched { left_out: Size = 0, unsure: Size = 0 }
 
 pub data Tally {
   routes: Map<Route, Size>,  // how many of the matched sessions took each
+  beyond: Beyond,
   unmatched: Unmatched,
 }
 
@@ -31,8 +33,9 @@ pub data Tally {
 pub fn count_sessions(state: State, selection: Selection, only: Version?) -> Tally {
   claim every route, _ in result.routes { was_taken(route, state, selection) }
 
+  Selection { conditions, direction, .. } = selection
   common_names = state.mappings()
-  var routes = Map<Route, Size>(), unmatched = Unmatched {}
+  var routes = Map<Route, Size>(), sightings = Sightings {}, unmatched = Unmatched {}
   for name in state.names_of(selection.screen) {
     invariant every route, _ in routes { was_taken(route, state, selection) }
 
@@ -46,17 +49,19 @@ pub fn count_sessions(state: State, selection: Selection, only: Version?) -> Tal
         prove state.sessions.row(row.key()) == some(row.value())
         session = row.value()
         start = start_under(name, session, selection, common_names) else continue
-        match selection.conditions.judge(session, start, selection.direction, common_names) {
+        match conditions.judge(session, start, direction, common_names) {
           :left_out => unmatched.left_out += 1
           :unsure => unmatched.unsure += 1
-          :matched =>
+          :matched => {
             routes.get_or_insert(route_of(session, start, selection, common_names), 0) += 1
+            sightings.add(conditions.look_beyond(session, start, direction, common_names))
+          }
         }
       }
     }
   }
 
-  Tally { routes, unmatched }
+  Tally { routes, beyond: sightings.summary(), unmatched }
 }
 
 // A session that showed the screen under two names is found twice, and has a start for just one.
