@@ -6,7 +6,7 @@ import server/access_test { Customer }
 import server/request_search
 import server/scenarios { Reply, TestClient, anonymous, as_user, kill, start }
 import server/two_worlds
-import ./model { ModelRoute, Question }
+import ./model { Question }
 import ./share { Percent }
 import ./tree
 
@@ -626,10 +626,10 @@ fn verdicts(query: Str) -> Text {
   ["matched", "left_out", "unsure"].map(name => "{report.int_at(name)}").join("/")
 }
 
+fn beyond(query: Str) -> Text { beyond_line(json.parse(paths(query).body).at("beyond")) }
+
 // Returns the rows of a report's `beyond`, and then those of its other counts that aren't 0.
-fn beyond(query: Str) -> Text {
-  doc = json.parse(paths(query).body)
-  found = doc.at("beyond")
+fn beyond_line(found: json.Node) -> Text {
   var parts = List<Text>()
   for row in found.at("screens").items() {
     parts.push("{row.at("screen").text()} {row.at("sessions").int()}")
@@ -840,7 +840,16 @@ type Name = a | b | c | d | e
 data Renaming { screen: Name, common_name: Name?, day: Day }
 type Renamings = List<Renaming> where it.size <= 6
 
-data Asked { depth: SmallDepth, min_percent: WholePercent, first_day: Day?, last_day: Day? }
+data Condition { parameter: model.Parameter, screen: Name }
+type Conditions = List<Condition> where it.size <= 4
+
+data Asked {
+  depth: SmallDepth,
+  min_percent: WholePercent,
+  first_day: Day? = none,
+  last_day: Day? = none,
+  conditions: Conditions = [],
+}
 
 fn Drawn.word(self) -> Text {
   letters = @runs.map(run => {
@@ -933,9 +942,17 @@ fn counted_lines(rows: json.Node, name_of: fn(json.Node) -> Text fails json.Erro
   lines.sorted()
 }
 
-fn expect_model_tree(query: Str, routes: [ModelRoute], question: Question) {
+fn expect_model_tree(query: Str, words: [Text], question: Question) {
   report = paths(query)
   doc = json.parse(report.body)
+  for verdict in ["matched", "left_out", "unsure"] {
+    expect report.int_at(verdict)
+      == words.count(word => model.verdict_of(word, question) == verdict)
+  }
+
+  expect beyond_line(doc.at("beyond")) == model.beyond_line(words, question)
+
+  routes = model.routes_of(words, question)
   var lines = List<Text>()
   add_tree_lines(edit lines, "", doc.at("tree"))
   expect lines.sorted() == model.tree_lines(routes, question)
@@ -972,15 +989,21 @@ fn compared_lines(rows: json.Node, name_of: fn(json.Node) -> Text fails json.Err
 
 fn expect_model_comparison(
   query: Str,
-  base: [ModelRoute],
-  target: [ModelRoute],
+  base_words: [Text],
+  target_words: [Text],
   question: Question,
 ) {
+  (base, target) = (model.routes_of(base_words, question), model.routes_of(target_words, question))
   report = compare("{query}&base=1.0&target=2.0")
   expect (report.status() == 404) == (base.is_empty() or target.is_empty())
   if report.status() == 404 { return }
 
   doc = json.parse(report.body)
+  for verdict in ["matched", "left_out", "unsure"] {
+    expect pair_line(doc.at(verdict))
+      == model.verdict_line(base_words, target_words, question, verdict)
+  }
+
   expect report.int_at("base_sessions") == base.size
   expect report.int_at("target_sessions") == target.size
   expect compared_lines(doc.at("routes"), route_text)
@@ -994,26 +1017,39 @@ fn expect_model_comparison(
 }
 
 fn expect_model_reports(sessions: [Drawn], names: model.Names, asked: Asked) {
-  Asked { depth, min_percent, first_day, last_day } = asked
+  Asked { depth, min_percent, first_day, last_day, conditions } = asked
   var options = "depth={depth}&min_percent={min_percent}"
   if first_day is some(day) { options.add("&first_day=2027-03-0{day}") }
   if last_day is some(day) { options.add("&last_day=2027-03-0{day}") }
+  for it in conditions { options.add("&{it.parameter.name}={it.screen.name}") }
   if (first_day else 1) > (last_day else 3) {
     expect paths("screen=a&direction=after&{options}").status() == 400
     return
   }
 
   covered = sessions.filter(drawn => (first_day else 1) <= drawn.day <= (last_day else 3))
+  [base, target] = [false, true].map(is_new => {
+    covered.filter(drawn => drawn.is_new == is_new).map(drawn => names.renamed(drawn.word()))
+  }) else panic("there are two versions")
+
+  renamed = conditions.map(it => model.Condition {
+    parameter: it.parameter,
+    screen: names.renamed(it.screen.name),
+  })
+
   for screen in ["a", "b"] {
     for (is_before, is_last) in [(false, false), (false, true), (true, false), (true, true)] {
-      question = Question { screen: names.renamed(screen), is_before, is_last, depth, min_percent }
+      question = Question {
+        screen: names.renamed(screen),
+        is_before,
+        is_last,
+        depth,
+        min_percent,
+        conditions: renamed,
+      }
+
       query = "screen={screen}&direction={if is_before { "before" } else { "after" }}"
         + "&visit={if is_last { "last" } else { "first" }}&{options}"
-      [base, target] = [false, true].map(is_new => {
-        covered
-          .filter(drawn => drawn.is_new == is_new)
-          .filter_map(drawn => model.route_of(names.renamed(drawn.word()), question))
-      }) else panic("there are two versions")
 
       expect_model_tree(query, copy base + target, question)
       expect_model_tree("{query}&version=2.0", target, question)
@@ -1030,7 +1066,12 @@ test "the reports agree with a plain model" (
   set_time_limit(5m)
   with_server(() => {
     names = play(sessions, renamings)
-    expect_model_reports(sessions, names, Asked { ..asked, first_day: none, last_day: none })
+    expect_model_reports(sessions, names, Asked {
+      depth: asked.depth,
+      min_percent: asked.min_percent,
+    })
+
+    expect_model_reports(sessions, names, Asked { ..asked, conditions: [] })
     expect_model_reports(sessions, names, asked)
   })
 }
@@ -1057,6 +1098,25 @@ test "so do the reports on 60 sessions, under several mappings and for each rang
     names = play(sessions, renamings)
     for (first_day, last_day) in ranges {
       expect_model_reports(sessions, names, Asked { depth: 3, min_percent: 5, first_day, last_day })
+    }
+  })
+}
+
+// Generated conditions often match none of a few generated sessions.
+test "so do the reports on 60 sessions, for each pair of conditions" {
+  set_time_limit(5m)
+  first = each(model.Parameter.all)
+  var rng = random.new(2)
+  sessions = List.filled_by(60, _ => random_session(edit rng))
+  with_server(() => {
+    names = play(sessions, [Renaming { screen: :d, common_name: :c, day: 2 }])
+    for second in model.Parameter.all {
+      conditions: Conditions = [
+        Condition { parameter: first, screen: :d },
+        Condition { parameter: second, screen: [Name.a, Name.b, Name.c][rng.below(3)] },
+      ]
+
+      expect_model_reports(sessions, names, Asked { depth: 2, min_percent: 5, conditions })
     }
   })
 }

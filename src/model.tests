@@ -1,7 +1,17 @@
 // A slow, plain version of the reports, written from README.md. It calls none of the real code.
 // A session is a word with a letter for each screen, and a "_" for each view that never arrived.
 
-pub data Question { screen: Text, is_before: Bool, is_last: Bool, depth: Int, min_percent: Int }
+pub type Parameter = earlier | later | not_earlier | not_later | follow
+pub data Condition { parameter: Parameter, screen: Text }
+
+pub data Question {
+  screen: Text,
+  is_before: Bool,
+  is_last: Bool,
+  depth: Int,
+  min_percent: Int,
+  conditions: List<Condition> = [],
+}
 
 // A step is a letter, a "?" for a gap, or a loop's letters in parentheses. `seen` is the chosen
 // screen and the letters that the steps cover, in the order that the customer saw them.
@@ -28,7 +38,10 @@ pub fn backward(word: Str) -> Text {
   word.char_list().reversed().map(letter => "{letter}").join("")
 }
 
-pub fn route_of(word: Str, question: Question) -> ModelRoute? {
+// The letters on each side of the chosen view, nearest first.
+data Sides { earlier: Text, later: Text }
+
+fn sides_of(word: Str, question: Question) -> Sides? {
   var session = word
   while session.strip_suffix("_") is some(shorter) { session = shorter }
   (earlier, later) = if question.is_last {
@@ -37,8 +50,68 @@ pub fn route_of(word: Str, question: Question) -> ModelRoute? {
     session.cut(question.screen[0])
   }
 
-  if later is none { return none }
-  var rest = if question.is_before { backward(earlier) } else { "{later else ""}" }
+  Sides { earlier: backward(earlier), later: try later }
+}
+
+fn Sides.ahead(self, question: Question) -> Text {
+  if question.is_before { @earlier } else { @later }
+}
+
+fn followed(question: Question) -> List<Text> {
+  question.conditions.filter(it => it.parameter is :follow).map(it => it.screen)
+}
+
+// An answer of none is unsure.
+fn shows(side: Str, screen: Str) -> Bool? {
+  if side.contains(screen) { true } else if side.contains("_") { none } else { false }
+}
+
+fn follows(ahead: Str, screens: [Text]) -> Bool? {
+  if screens.is_empty() { return true }
+  if ahead.starts_with("_") { return none }
+  follows(ahead.strip_prefix(screens[0]) else return false, screens[1..])
+}
+
+// Returns the name of the count that the session is in, if it showed the screen.
+pub fn verdict_of(word: Str, question: Question) -> Text? {
+  sides = try sides_of(word, question)
+  answers = question.conditions.map(it => match it.parameter {
+    :earlier => shows(sides.earlier, it.screen)
+    :later => shows(sides.later, it.screen)
+    :not_earlier => shows(sides.earlier, it.screen).map(answer => not answer)
+    :not_later => shows(sides.later, it.screen).map(answer => not answer)
+    :follow => follows(sides.ahead(question), followed(question))
+  })
+
+  if answers.has(false) { "left_out" } else if answers.has(none) { "unsure" } else { "matched" }
+}
+
+// Writes `beyond` as in "b 2, a 1, gap 1". There are too few letters for it to have any `other`.
+pub fn beyond_line(words: [Text], question: Question) -> Text {
+  next = words
+    .filter(word => verdict_of(word, question) == "matched")
+    .filter_map(word => sides_of(word, question))
+    .map(sides => "{sides.ahead(question)[followed(question).size..].first_bytes(1)}")
+  rows = ["a", "b", "c", "d", "e"].map(letter => ("{letter}", next.count(it => it == letter)))
+  rest: List<(Text, Int)> = [
+    ("gap", next.count(it => it == "_")),
+    ("ending", next.count(it => it == "")),
+  ]
+  (rows.sorted_by(row => -row.1) + rest)
+    .filter(row => row.1 > 0)
+    .map(row => "{row.0} {row.1}")
+    .join(", ")
+}
+
+// Returns the routes of the matched sessions.
+pub fn routes_of(words: [Text], question: Question) -> List<ModelRoute> {
+  words
+    .filter(word => verdict_of(word, question) == "matched")
+    .filter_map(word => route_of(word, question))
+}
+
+pub fn route_of(word: Str, question: Question) -> ModelRoute? {
+  var rest = (try sides_of(word, question)).ahead(question)
   while rest.contains("__") { rest = rest.replace("__", "_") }
   rest = rest.replace("_", "?")
 
@@ -199,6 +272,15 @@ pub fn total_line(
   before = base.count(route => not finds(route).is_empty())
   after = target.count(route => not finds(route).is_empty())
   pair_line(before, base.size, after, target.size)
+}
+
+// Compares the sessions that have this verdict, out of all that have one.
+pub fn verdict_line(base: [Text], target: [Text], question: Question, verdict: Str) -> Text {
+  in_base = base.filter_map(word => verdict_of(word, question))
+  in_target = target.filter_map(word => verdict_of(word, question))
+  before = in_base.count(it => it == verdict)
+  after = in_target.count(it => it == verdict)
+  pair_line(before, in_base.size, after, in_target.size)
 }
 
 // The percentages and their change are in tenths.
