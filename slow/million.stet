@@ -5,7 +5,9 @@ import exec
 import json
 import random
 import tasks
-import ../test/built { Batch, Comparison, Paths, Receipt, View, adds_up, client, start }
+import ../test/built {
+  Batch, Comparison, Paths, Receipt, View, accounts_for, adds_up, client, start,
+}
 
 const sessions = 1_000_000
 const phones = 64
@@ -53,15 +55,50 @@ fn check_reports(screen: Str, depth: Int) -> Int {
   paths.looping
 }
 
+// Adds 19 conditions that every session meets, but only once each of its views has been looked at.
+fn with_unseen(take query: Url) -> Url {
+  for number in 30..49 {
+    query = query.add_query_param("not_earlier", "SomeViewController{number}")
+  }
+
+  query
+}
+
+// Asks for both reports with 20 conditions, and then follows the busiest screen.
+fn check_narrowed(screen: Str) {
+  var analyst = client("analyst")
+  analyst.timeout = 3m
+  query = with_unseen("/paths?screen={screen}&direction=before&visit=last&depth=20")
+  paths = analyst.get_json<Paths>(query.add_query_param("not_later", screen))
+  if paths.matched != sessions or not accounts_for(paths, sessions) { panic("a session is lost") }
+
+  compared = analyst.get_json<Comparison>(
+    with_unseen(
+      "/compare?screen={screen}&direction=before&visit=last&depth=20&base=0&target=1&not_later={screen}"
+    )
+  )
+  if compared != Comparison { base_sessions: sessions / 2, target_sessions: sessions / 2 } {
+    panic("the narrowed comparison is wrong")
+  }
+
+  busiest = paths.beyond.screens[0]
+  branch = analyst.get_json<Paths>(query.add_query_param("follow", busiest.screen))
+  if branch.matched != busiest.sessions or not accounts_for(branch, sessions) {
+    panic("the branch is wrong")
+  }
+}
+
 fn main() {
   server = start()
   post_sessions("wandering", wandering_to_help)
+  check_narrowed("help")
 
   // A shallow report comes last, since it can be made to pay for the memory that a deep one freed.
   for depth in [20, 5] { _ = check_reports("help", depth) }
 
   post_sessions("circling", circling_through_pay)
   if check_reports("pay", 20) != sessions { panic("a loop was missed") }
+  check_narrowed("pay")
 
   if exec.stop(server, :term, 10s) is not :exited(0) { panic("the server didn't stop cleanly") }
 }

@@ -16,7 +16,18 @@ pub data Node is Json {
   branches: List<Node>,
 }
 
-pub data Paths is Json { tree: Node, looping: Int }
+pub data Listed is Json { screen: Text, sessions: Int }
+pub data Beyond is Json { screens: List<Listed>, other: Int, gap: Int, ending: Int }
+
+pub data Paths is Json {
+  matched: Int,
+  left_out: Int,
+  unsure: Int,
+  tree: Node,
+  beyond: Beyond,
+  looping: Int,
+}
+
 pub data Comparison is Json { base_sessions: Int, target_sessions: Int }
 
 // Starts the server, and waits until it says that it's ready.
@@ -51,4 +62,13 @@ pub fn adds_up(node: Node) -> Bool {
   node.sessions == node.continuing + node.ending + node.other
     and node.continuing == node.branches.sum(branch => branch.sessions)
     and node.branches.all(adds_up)
+}
+
+// `sessions` is how many the report would cover with no conditions.
+pub fn accounts_for(paths: Paths, sessions: Int) -> Bool {
+  Beyond { screens, other, gap, ending } = paths.beyond
+  paths.matched + paths.left_out + paths.unsure == sessions
+    and screens.sum(row => row.sessions) + other + gap + ending == paths.matched
+    and paths.tree.sessions == paths.matched
+    and adds_up(paths.tree)
 }

@@ -5,7 +5,7 @@ import json
 import random
 import tasks
 import web
-import ./built { Batch, Comparison, Paths, Receipt, View, adds_up, client, start }
+import ./built { Batch, Comparison, Paths, Receipt, View, accounts_for, adds_up, client, start }
 
 fn long_name(number: Int) -> Text { "{number}".pad_start(200, 'x') }
 
@@ -48,6 +48,16 @@ fn main() {
   analyst = client("analyst")
   longest = analyst.get_json<Paths>("/paths?screen={long_name(1)}&direction=after&depth=20")
   if longest.tree.sessions != 3 or longest.looping != 2 { panic("the long sessions are wrong") }
+
+  // These are the most conditions, with the longest names, and one is met by a session's last view.
+  var query: Url = "/paths?screen={long_name(1)}&direction=after&depth=20&later={long_name(0)}"
+  for number in 2..=20 { query = query.add_query_param("follow", long_name(number)) }
+  narrowed = analyst.get_json<Paths>(query)
+  if narrowed.matched != 1
+      or not accounts_for(narrowed, 3)
+      or narrowed.beyond.screens[0].screen != long_name(21) {
+    panic("the narrowed report is wrong")
+  }
 
   widest = analyst.get_json<Paths>("/paths?screen=help&direction=before&depth=20&min_percent=0.1")
   if widest.tree.sessions != 4_000 or not adds_up(widest.tree) { panic("the tree is wrong") }
