@@ -1,8 +1,10 @@
 // Judges whether a session is one of those that a report was narrowed to.
 import server/http
-import ./session { Screen, Session }
-import ./state { Mappings, shown_name }
-import ./trail { Direction }
+import ./session { Screen, Session, all_in_order }
+import ./state { Mappings, name_of, shown_name }
+import ./trail { Direction, has_gap_on, is_gap, is_on }
+
+part proofs/conditions
 
 pub data Conditions is http.Query {
   earlier: List<Screen> = [],
@@ -38,6 +40,7 @@ pub fn Conditions.judge(
   common_names: Mappings,
 ) -> Verdict {
   require start < session.views.size
+  claim result == @verdict(session, session.views[start].sequence, direction, common_names)
 
   verdicts = [
     judge_side(@earlier, @not_earlier, session, start, :before, common_names),
@@ -64,11 +67,22 @@ fn judge_side(
   common_names: Mappings,
 ) -> Verdict {
   require start < session.views.size
+  spec chosen = session.views[start].sequence
+  claim (result is :left_out)
+    == side_has(:left_out, wanted, unwanted, session, chosen, side, common_names)
+  claim result is :left_out
+    or (result is :unsure)
+      == side_has(:unsure, wanted, unwanted, session, chosen, side, common_names)
 
   if wanted.is_empty() and unwanted.is_empty() { return :matched }
 
   views = if side is :before { session.views[..start] } else { session.views[start + 1..] }
   shown = views.map(view => shown_name(view.screen, common_names))
+  proof all_in_order(session)
+  prove every screen: Text {
+    shown.has(screen) == is_stored_on(side, screen, session, chosen, common_names)
+  }
+
   if unwanted.any(screen => shown.has(screen)) { return :left_out }
 
   has_wanted = wanted.all(screen => shown.has(screen))
@@ -87,9 +101,13 @@ fn judge_follow(
   common_names: Mappings,
 ) -> Verdict {
   require start < session.views.size
+  claim result == followed(follow, session, session.views[start].sequence, direction, common_names)
 
   chosen = session.views[start].sequence
+  proof all_in_order(session)
   for at, screen in follow {
+    invariant goes_by(follow, at, session, chosen, direction, common_names)
+
     match look_at(chosen + (at + 1) * direction.step, session, common_names) {
       :screen(name) => if name != screen { return :left_out }
       :ending => return :left_out
@@ -109,6 +127,12 @@ pub fn Conditions.look_beyond(
   common_names: Mappings,
 ) -> Sight {
   require start < session.views.size
+  claim is_sight(
+    result,
+    outward(session.views[start].sequence, @follow.size, direction),
+    session,
+    common_names,
+  )
 
   look_at(
     session.views[start].sequence + (@follow.size + 1) * direction.step,
@@ -122,9 +146,165 @@ pub fn Conditions.look_beyond(
 pub type Sight = screen(Text) | gap | ending
 
 fn look_at(sequence: Int, session: Session, common_names: Mappings) -> Sight {
+  claim is_sight(result, sequence, session, common_names)
+
   if sequence < 1 { return :ending }
 
+  proof all_in_order(session)
   at = session.views.partition_point(view => view.sequence < sequence)
   view = session.views.get(at) else return :ending
   if view.sequence == sequence { :screen(shown_name(view.screen, common_names)) } else { :gap }
+}
+
+// The rule, a condition at a time. `chosen` is the chosen view's number.
+pub spec fn Conditions.verdict(
+  self,
+  session: Session,
+  chosen: Int,
+  direction: Direction,
+  common_names: Mappings,
+) -> Verdict {
+  if @has(:left_out, session, chosen, direction, common_names) { return :left_out }
+  if @has(:unsure, session, chosen, direction, common_names) { :unsure } else { :matched }
+}
+
+// Some condition, by itself, gives this verdict.
+spec fn Conditions.has(
+  self,
+  verdict: Verdict,
+  session: Session,
+  chosen: Int,
+  direction: Direction,
+  common_names: Mappings,
+) -> Bool {
+  side_has(verdict, @earlier, @not_earlier, session, chosen, :before, common_names)
+    or side_has(verdict, @later, @not_later, session, chosen, :after, common_names)
+    or followed(@follow, session, chosen, direction, common_names) == verdict
+}
+
+spec fn side_has(
+  verdict: Verdict,
+  wanted: [Screen],
+  unwanted: [Screen],
+  session: Session,
+  chosen: Int,
+  side: Direction,
+  common_names: Mappings,
+) -> Bool {
+  (any screen in wanted {
+    showed(screen, session, chosen, side, common_names) == verdict
+  })
+    or any screen in unwanted {
+      negated(showed(screen, session, chosen, side, common_names)) == verdict
+    }
+}
+
+spec fn showed(
+  screen: Text,
+  session: Session,
+  chosen: Int,
+  side: Direction,
+  common_names: Mappings,
+) -> Verdict {
+  if is_stored_on(side, screen, session, chosen, common_names) { return :matched }
+  if has_gap_on(side, chosen, session) { :unsure } else { :left_out }
+}
+
+spec fn is_stored_on(
+  side: Direction,
+  screen: Text,
+  session: Session,
+  chosen: Int,
+  common_names: Mappings,
+) -> Bool {
+  any view in session.views {
+    is_on(side, chosen, view.sequence) and name_of(view, common_names) == screen
+  }
+}
+
+spec fn negated(verdict: Verdict) -> Verdict {
+  match verdict {
+    :matched => :left_out
+    :left_out => :matched
+    :unsure => :unsure
+  }
+}
+
+spec fn followed(
+  follow: [Screen],
+  session: Session,
+  chosen: Int,
+  direction: Direction,
+  common_names: Mappings,
+) -> Verdict {
+  if goes_by(follow, follow.size, session, chosen, direction, common_names) { return :matched }
+  meets_gap = any at in 0..follow.size {
+    goes_by(follow, at, session, chosen, direction, common_names)
+      and is_gap(session, outward(chosen, at, direction))
+  }
+
+  if meets_gap { :unsure } else { :left_out }
+}
+
+// The very next views show the first `count` of the screens.
+spec fn goes_by(
+  follow: [Screen],
+  count: Int,
+  session: Session,
+  chosen: Int,
+  direction: Direction,
+  common_names: Mappings,
+) -> Bool {
+  every at, screen in follow {
+    at >= count or shows(screen, outward(chosen, at, direction), session, common_names)
+  }
+}
+
+// The number that comes after `passed` others, going outward from the chosen view.
+spec fn outward(chosen: Int, passed: Int, direction: Direction) -> Int {
+  if direction is :before { chosen - passed - 1 } else { chosen + passed + 1 }
+}
+
+spec fn shows(screen: Text, sequence: Int, session: Session, common_names: Mappings) -> Bool {
+  any view in session.views {
+    view.sequence == sequence and name_of(view, common_names) == screen
+  }
+}
+
+spec fn is_sight(sight: Sight, sequence: Int, session: Session, common_names: Mappings) -> Bool {
+  match sight {
+    :screen(name) => shows(name, sequence, session, common_names)
+    :gap => is_gap(session, sequence)
+    :ending => sequence < 1 or every view in session.views { view.sequence < sequence }
+  }
+}
+
+// A gap is never evidence. Whatever the missing views turn out to have shown, a session that was
+// matched or left out still is, when it's judged from the same view.
+pub proof fn missing_views_change_no_verdict(
+  conditions: Conditions,
+  stored: Session,
+  start: Size,
+  fuller: Session,
+  same_start: Size,
+  direction: Direction,
+  common_names: Mappings,
+) {
+  require start < stored.views.size, same_start < fuller.views.size
+  require stored.views[start] == fuller.views[same_start]
+  require every view in stored.views { fuller.views.has(view) }
+  require every view in fuller.views {
+    view.sequence <= stored.views[stored.views.size - 1].sequence
+  }
+
+  claim conditions.judge(stored, start, direction, common_names) is :unsure
+    or conditions.judge(stored, start, direction, common_names)
+      == conditions.judge(fuller, same_start, direction, common_names)
+
+  all_in_order(stored)
+  all_in_order(fuller)
+  chosen = stored.views[start].sequence
+  prove only_fills_gaps(fuller, stored)
+  sides_are_settled(stored, fuller, chosen, common_names)
+  follow_is_settled(conditions.follow, 0, stored, fuller, chosen, direction, common_names)
 }

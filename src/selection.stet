@@ -81,6 +81,7 @@ fn start_under(
 
 fn route_of(session: Session, start: Size, selection: Selection, common_names: Mappings) -> Route {
   proved require is_start(start, session, selection, common_names)
+  proved require is_matched(start, session, selection, common_names)
   claim is_route_of(result, session, selection, common_names)
 
   views = trail.walk(session, start, selection.direction)
@@ -104,7 +105,7 @@ fn find_start(session: Session, selection: Selection, common_names: Mappings) ->
   }
 }
 
-// Some stored session took the route.
+// Some stored session that meets the conditions took the route.
 pub spec fn was_taken(route: Route, state: State, selection: Selection) -> Bool {
   any id: SessionId {
     state.sessions.row(id) is some(session) and any common_names: Mappings {
@@ -113,7 +114,8 @@ pub spec fn was_taken(route: Route, state: State, selection: Selection) -> Bool 
   }
 }
 
-// The route is the session's walk from the chosen view, put under common names and then folded.
+// The session is matched, and the route is its walk from the chosen view, put under common names
+// and then folded.
 pub spec fn is_route_of(
   route: Route,
   session: Session,
@@ -121,11 +123,25 @@ pub spec fn is_route_of(
   common_names: Mappings,
 ) -> Bool {
   any start in 0..session.views.size {
-    is_start(start, session, selection, common_names) and any views: List<View?> {
-      trail.is_walk(views, session, start, selection.direction)
-        and folding.is_fold_of(route, named(views[1..], common_names), selection.depth)
-    }
+    is_start(start, session, selection, common_names)
+      and is_matched(start, session, selection, common_names)
+      and any views: List<View?> {
+        trail.is_walk(views, session, start, selection.direction)
+          and folding.is_fold_of(route, named(views[1..], common_names), selection.depth)
+      }
   }
+}
+
+spec fn is_matched(
+  start: Int,
+  session: Session,
+  selection: Selection,
+  common_names: Mappings,
+) -> Bool {
+  opaque
+  session.views.get(start) is some(chosen)
+    and selection.conditions.verdict(session, chosen.sequence, selection.direction, common_names)
+      is :matched
 }
 
 pub spec fn named(views: [View?], common_names: Mappings) -> [Stop] {

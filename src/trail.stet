@@ -45,10 +45,15 @@ pub fn walk(session: Session, start: Size, direction: Direction) -> List<View?> 
 // Returns whether a number is missing anywhere on that side of the view at `start`.
 pub fn has_gap(session: Session, start: Size, side: Direction) -> Bool {
   require start < session.views.size
+  claim result == has_gap_on(side, session.views[start].sequence, session)
 
   // No number is used twice, so one is missing if there are more numbers than views.
   views = session.views
   last = views.size - 1
+  proof all_in_order(session)
+  proof spare_numbers_are_missing(session, 0, start)
+  proof spare_numbers_are_missing(session, start, last)
+  prove views[0].sequence == 1 or is_gap(session, 1)
   match side {
     :before => views[start].sequence - 1 > start
     :after => views[last].sequence - views[start].sequence > last - start
@@ -97,4 +102,34 @@ spec fn has_only_real_gaps(stops: [View?], session: Session, direction: Directio
 
 spec fn is_missing(session: Session, sequence: Int) -> Bool {
   sequence >= 1 and every view in session.views { view.sequence != sequence }
+}
+
+// The number is missing, and a later view shows that it is.
+pub spec fn is_gap(session: Session, sequence: Int) -> Bool {
+  is_missing(session, sequence) and any view in session.views { view.sequence > sequence }
+}
+
+pub spec fn is_on(side: Direction, chosen: Int, sequence: Int) -> Bool {
+  if side is :before { sequence < chosen } else { sequence > chosen }
+}
+
+pub spec fn has_gap_on(side: Direction, chosen: Int, session: Session) -> Bool {
+  any sequence: Int { is_on(side, chosen, sequence) and is_gap(session, sequence) }
+}
+
+proof fn spare_numbers_are_missing(session: Session, from: Int, to: Int) {
+  require 0 <= from <= to < session.views.size
+
+  spec low = session.views[from].sequence
+  spec high = session.views[to].sequence
+  claim high - low >= to - from
+  claim (high - low > to - from)
+    == any sequence: Int { low < sequence < high and is_gap(session, sequence) }
+
+  all_in_order(session)
+  if from < to {
+    spare_numbers_are_missing(session, from, to - 1)
+    next = session.views[to - 1].sequence + 1
+    prove next == high or is_gap(session, next)
+  }
 }
