@@ -71,6 +71,10 @@ pub fn compare(
     is_comparison_of(compared, selection, base, target, min_percent)
   }
 
+  claim if result is some(compared) {
+    has_verdicts(compared, sessions_in(base), sessions_in(target), unmatched_base, unmatched_target)
+  }
+
   Selection { screen, direction, .. } = selection
   if tree.total(base) == 0 or tree.total(target) == 0 { return none }
   scale = Scale { base: tree.total(base), target: tree.total(target), min_percent }
@@ -282,6 +286,23 @@ pub spec fn is_comparison_of(
     and starts_with_largest_change(compared.routes)
     and starts_with_largest_change(compared.loops)
     and starts_with_largest_change(compared.backtracks)
+}
+
+// Each verdict is a share of all three together in its version.
+spec fn has_verdicts(
+  compared: Comparison,
+  base: Int,
+  target: Int,
+  unmatched_base: Unmatched,
+  unmatched_target: Unmatched,
+) -> Bool {
+  any covered: Scale {
+    covered.base == base + unmatched_base.left_out + unmatched_base.unsure
+      and covered.target == target + unmatched_target.left_out + unmatched_target.unsure
+      and covered.is_pair(compared.matched, base, target)
+      and covered.is_pair(compared.left_out, unmatched_base.left_out, unmatched_target.left_out)
+      and covered.is_pair(compared.unsure, unmatched_base.unsure, unmatched_target.unsure)
+  }
 }
 
 // A row is kept if it's common in either version.

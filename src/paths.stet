@@ -126,6 +126,9 @@ fn find_paths(state: State, selected: Selection, only: Version?, min_percent: Mi
   claim every row in result.loops { gaps.loop_was_seen(row.what.value, state) }
   claim every row in result.backtracks { gaps.backtrack_was_seen(row.what.value, state) }
 
+  // The tree and `beyond` each add up to the matched sessions.
+  claim result.tree.sessions == result.matched and result.beyond.total() == result.matched
+
   Selection { screen, direction, .. } = selected
   tally = selection.count_sessions(state, selected, only)
   flows = tree.flows_of(tally.routes)

@@ -32,12 +32,14 @@ pub data Tally {
 // Counts the sessions of one version, or else of all of them.
 pub fn count_sessions(state: State, selection: Selection, only: Version?) -> Tally {
   claim every route, _ in result.routes { was_taken(route, state, selection) }
+  claim result.beyond.total() == result.routes.values().sum()
 
   Selection { conditions, direction, .. } = selection
   common_names = state.mappings()
   var routes = Map<Route, Size>(), sightings = Sightings {}, unmatched = Unmatched {}
   for name in state.names_of(selection.screen) {
     invariant every route, _ in routes { was_taken(route, state, selection) }
+    invariant sightings.total() == routes.values().sum()
 
     for version in state.versions_with(name) {
       if only is some(wanted) and version != wanted { continue }
