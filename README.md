@@ -2,7 +2,8 @@
 
 An HTTP service that merges a mobile app's sessions into a tree of the paths before or after any
 screen. It folds repeated screens into loops, gathers rare branches as "other", shows missing views
-as gaps, and compares routes and backtracking between versions.
+as gaps, and compares routes and backtracking between versions. A report can be narrowed to the
+sessions that did or didn't show other screens.
 
 ## Running it
 
@@ -31,13 +32,15 @@ an ID can add to that session, and work out its screens from the replies.
       -H 'Authorization: Bearer example-analyst-token'
 
 ```json
-{"screen": "help", "direction": "before", "min_sessions": 1,
+{"screen": "help", "direction": "before",
+ "matched": 1, "left_out": 0, "unsure": 0, "min_sessions": 1,
  "tree": {"kind": "screen", "screens": ["help"],
           "sessions": 1, "continuing": 1, "ending": 0, "other": 0, "branches": [
    {"kind": "loop", "screens": ["pay", "error"], "laps": [{"laps": 2, "sessions": 1}],
     "sessions": 1, "continuing": 1, "ending": 0, "other": 0, "branches": [
      {"kind": "gap", "screens": [],
       "sessions": 1, "continuing": 0, "ending": 0, "other": 1, "branches": []}]}]},
+ "beyond": {"screens": [{"screen": "error", "sessions": 1}], "other": 0, "gap": 0, "ending": 0},
  "looping": 1, "backtracking": 1,
  "loops": [{"screens": ["error", "pay"], "sessions": 1}],
  "backtracks": [{"screen": "error", "via": "pay", "sessions": 1},
@@ -50,7 +53,7 @@ an ID can add to that session, and work out its screens from the replies.
 |-|-|-|
 | `POST /views` | The app | Stores up to 1,000 views of one session, in any order. A retry is harmless. A batch that contradicts a stored view or version gets 409, and none of it is stored |
 | `GET /screens` | Staff | Lists each screen in each version, with its common name and its sessions. Pass `next` as `cursor` for another page |
-| `GET /paths` | Staff | The tree, with its loops and backtracks. Pass `version` to see just one |
+| `GET /paths` | Staff | The tree, with its loops, its backtracks and what could be followed next. Pass `version` to see just one |
 | `GET /compare` | Staff | Compares the versions `base` and `target` |
 | `GET /names` | Staff | Lists the mappings |
 | `PUT /names?screen=…` | An administrator | Maps a screen to a common name, in old sessions too |
@@ -66,8 +69,14 @@ take these parameters:
 | `direction` | `before` or `after`. Required |
 | `visit` | Whether a session's route starts at its `first` (the default) or `last` view of the screen |
 | `depth` | How many steps to follow, from 1 to 20. The default is 5. A loop or a gap is one step |
-| `min_percent` | What has under this percentage of the report's sessions is rare. From 0.1 to 100, and 1 by default |
+| `min_percent` | What has under this percentage of the matched sessions is rare. From 0.1 to 100, and 1 by default |
 | `first_day`, `last_day` | Only the sessions that first arrived on these days or between them, in UTC, as in 2027-01-31 |
+| `earlier`, `later` | Only the sessions that showed this screen anywhere before, or after, the chosen view |
+| `not_earlier`, `not_later` | Only those that didn't |
+| `follow` | Only those whose very next views, going outward in `direction`, showed these screens in the order given |
+
+The last five are conditions. Each takes any of a screen's names and may be repeated, up to 20 values
+in all. An unknown parameter, or one with an empty value, gets a 400 that names it.
 
 ## Reading a report
 
@@ -84,9 +93,57 @@ take these parameters:
   direction. So they include what the tree has put under `other`.
 - **`loops` may list a loop that no branch shows.** It counts one that includes the chosen view,
   overlaps another loop or lies inside one, and the tree doesn't fold those.
-- **A comparison** gives those four, and `routes`, as sessions and a percentage for each version,
-  with the `change` in points. `routes` has each path that's in either version's tree. The lists
-  start with the largest change.
+- **`beyond`** counts the matched sessions by what's one view past the last `follow` screen, or past
+  the chosen view if there's no `follow`. It lists the 50 most common `screens`, with ties in the
+  order of /screens, and the rest are `other`. `gap` is those with a missing view there, and `ending`
+  those with nothing further. Folding, `depth` and `min_percent` don't affect it.
+- **A comparison** gives `looping`, `backtracking`, `loops`, `backtracks` and `routes` as sessions
+  and a percentage of those matched in each version, with the `change` in points. `routes` has each
+  path that's in either version's tree. The lists start with the largest change. `matched`,
+  `left_out` and `unsure` have the same form, but are percentages of all three together.
+
+## Narrowing a report
+
+Say that five sessions are stored, where _ is a missing view:
+
+    home pay error help
+    home pay error pay error help
+    home cards help
+    help
+    home _ help
+
+What came just before help? The tree splits the answer between a screen and a loop, so read `beyond`:
+
+    curl '127.0.0.1:8080/paths?screen=help&direction=before' \
+      -H 'Authorization: Bearer example-analyst-token'
+
+```json
+{"screens": [{"screen": "error", "sessions": 2}, {"screen": "cards", "sessions": 1}],
+ "other": 0, "gap": 1, "ending": 1}
+```
+
+Pick one of those screens and add it as `follow`, and go on the same way until one branch is left:
+
+| Added to the query | `matched` | `left_out` | `unsure` | `beyond` |
+|-|-|-|-|-|
+| `&follow=error` | 2 | 2 | 1 | pay 2 |
+| `&follow=error&follow=pay` | 2 | 2 | 1 | error 1, home 1 |
+| `&follow=error&follow=pay&follow=home` | 1 | 3 | 1 | `ending` 1 |
+
+The report is the one that it would be if only the matched sessions were stored. Its tree still
+starts at help, and following a rare screen opens up what was under `other`. To ask about customers
+who hit an error and never paid, use `screen=error&direction=after&not_later=done`.
+
+Conditions are judged from the view that `visit` picks, which is neither earlier nor later than
+itself, and `depth` doesn't limit them. A missing view could have shown anything, so:
+
+- `earlier` and `later` are true if a stored view on that side shows the screen, even beyond a gap.
+  Otherwise they're unsure if that side has a gap, and false if it hasn't. The `not_` forms swap true
+  and false.
+- `follow` is read a view at a time, however the tree folds it. It's false once a screen differs or
+  the session has nothing further, and unsure if it meets a gap first.
+- A session is `left_out` if any condition is false, otherwise `unsure` if any is unsure, and
+  otherwise `matched`.
 
 ## Sizes
 
@@ -94,14 +151,16 @@ A session has up to 10,000 views. A session ID takes up to 128 bytes, a version 
 name 200. Each batch rewrites its whole session while other batches wait, which takes 50 ms for the
 largest.
 
-A report reads every session that it covers, and may take two minutes and 2 GiB. If one needs more,
-it's refused, so ask for fewer days or less depth. One that takes over 10 s can also get 503 if the
+A report reads every session that showed its screen in its versions and days, matched or not, and
+may take two minutes and 2 GiB. If one needs more, it's refused, so ask for fewer days or less depth.
+One that takes over 10 s can also get 503 if the
 store compacts its files meanwhile, as it does about a minute after a start, so ask again.
 
 On four cores, the service stored 4,000 sessions of about 20 views a second, and a million of them
 took 1 GB of disk. A tree of all of those took 7 to 13 s, by how varied they were, or 12 to 18 s and
-up to 1.8 GB of memory at depth 20. This tests that size, also with a different loop in nearly every
-session, and is too slow for the gate:
+up to 1.8 GB of memory at depth 20. With 20 conditions that every session met, that took 19 s in
+the same memory. This tests that size, also with a different loop in nearly every session, and is too
+slow for the gate:
 
     stet build && rm -rf tmp/million
     PROGRAM=tmp/main DATA=tmp/million PORT=8123 URL=http://127.0.0.1:8123 stet run slow/million.stet
@@ -119,8 +178,16 @@ store's word for what its tables do.
   in a tree, its lists or a comparison, a stored session showed those screens, in that order, in
   views with consecutive numbers. For a loop, that's two whole laps. A route skips no view, and has
   a gap only where a number is missing.
-- **Each counted route is a stored session's (2, 4, 6).** It starts at the first or last view of the
-  screen under any of its names, and has every screen under its common name.
+- **Each counted route is a stored, matched session's (2, 4, 6).** It starts at the first or last
+  view of the screen under any of its names, and has every screen under its common name.
+- **A session's verdict follows the rules under "Narrowing a report",** for conditions that are under
+  common names.
+- **A gap is never evidence (12).** If a session is matched or left out, it still is when any of its
+  gaps are filled with any screens, so long as it's judged from the same view. A late view of the
+  chosen screen can change which view that is, and views that are missing from the end aren't a gap.
+- **`beyond` adds up to `matched` (11),** and so does the tree's root. What's found for a session is
+  what it has one view past those followed. Of the screens that were counted, the 50 most common are
+  listed, with their sessions, by number and then by name.
 - **Folding (4).** Unfolding a route gives back exactly its screens and gaps, as far as its depth.
   Wherever a step starts, a loop of up to 20 screens is found if there is one. It's the one that
   covers most views, and then the one with fewest screens. The tree folds no loop at the chosen
@@ -135,7 +202,8 @@ store's word for what its tables do.
 - **The counts of backtracks, and a comparison, are right for those routes too.** Each number is of
   just the sessions whose routes have that loop, that backtrack or those first steps. A comparison
   has a row for whatever is common in either version and for nothing else, with the right
-  percentages and change, largest change first.
+  percentages and change, largest change first. Given the numbers left out and unsure, those and the
+  matched are each the right percentage of all three together.
 - **Batches (3, 5).** Recording a well-formed batch fails only if it contradicts itself or what's
   stored. Otherwise the session has just its earlier views and the batch's, keeps its version and
   day, and no other session changes. The same views make the same list, whatever order they came in.
@@ -160,8 +228,13 @@ store's word for what its tables do.
 - **That a report finds every session once, and only those of its versions and days (3, 9).** A
   proof can't see which rows an index on disk gives, so it stops short of the code that counts the
   routes.
+- **That each of those sessions is added to the count for its verdict, so that matched, left out and
+  unsure add up (11),** and that a matched one is added to the right part of `beyond`.
 - Passing a query's parameters, those routes and the threshold on to the proved code, and putting
-  each of its answers in the right field of the reply.
+  each of its answers in the right field of the reply. That includes putting the conditions under
+  common names.
+- Refusing unknown and empty parameters, and over 20 conditions.
+- That /screens orders names as `beyond` does.
 - A loop's `laps` in the tree, the order of branches and of the lists in /paths, and that no list
   has a row twice.
 - Which token has which role, and that the app's can't read a report (7).
@@ -170,8 +243,9 @@ store's word for what its tables do.
 - Races, and that acknowledged views outlast crashes and disk failures (5).
 - That a report on a million sessions finishes within its limits.
 
-Both reports are compared with a plain model (src/model.tests) on generated sessions, mappings and
-ranges of days. The model leaves out the order of ties.
+Both reports are compared with a plain model (src/model.tests) on generated sessions, mappings,
+conditions and ranges of days. The model leaves out the order of ties, except in `beyond`.
 
-The claims are at the top of their functions, src/gaps.stet says what rule 2 means, and src/proofs/
-has the longer lemmas. `stet prove --list-claims` prints them all.
+The claims are at the top of their functions, src/gaps.stet says what rule 2 means,
+src/conditions.stet does that for rule 12, and src/proofs/ has the longer lemmas.
+`stet prove --list-claims` prints them all.

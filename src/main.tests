@@ -797,6 +797,8 @@ test "`beyond` shows what's one view past those followed, however the tree folds
         + `"other":0,"gap":1,"ending":1}`
     expect beyond("{before_help}&follow=error") == "pay 2"
     expect beyond("{before_help}&follow=error&follow=pay&depth=1") == "error 1, home 1"
+    expect verdicts("{before_help}&follow=error&follow=pay&follow=home") == "1/3/1"
+    expect beyond("{before_help}&follow=error&follow=pay&follow=home") == "ending 1"
     expect beyond("{before_help}&follow=cards&follow=home") == "ending 1"
     expect beyond("{before_help}&follow=loans") == ""
   })
