@@ -150,7 +150,6 @@ fn look_at(sequence: Int, session: Session, common_names: Mappings) -> Sight {
 
   if sequence < 1 { return :ending }
 
-  proof all_in_order(session)
   at = session.views.partition_point(view => view.sequence < sequence)
   view = session.views.get(at) else return :ending
   if view.sequence == sequence { :screen(shown_name(view.screen, common_names)) } else { :gap }

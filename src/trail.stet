@@ -50,7 +50,6 @@ pub fn has_gap(session: Session, start: Size, side: Direction) -> Bool {
   // No number is used twice, so one is missing if there are more numbers than views.
   views = session.views
   last = views.size - 1
-  proof all_in_order(session)
   proof spare_numbers_are_missing(session, 0, start)
   proof spare_numbers_are_missing(session, start, last)
   prove views[0].sequence == 1 or is_gap(session, 1)
@@ -126,7 +125,6 @@ proof fn spare_numbers_are_missing(session: Session, from: Int, to: Int) {
   claim (high - low > to - from)
     == any sequence: Int { low < sequence < high and is_gap(session, sequence) }
 
-  all_in_order(session)
   if from < to {
     spare_numbers_are_missing(session, from, to - 1)
     next = session.views[to - 1].sequence + 1

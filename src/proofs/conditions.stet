@@ -32,16 +32,8 @@ proof fn follow_is_settled(
   spec verdict = followed(follow, stored, chosen, direction, common_names)
   claim verdict is :unsure or verdict == followed(follow, fuller, chosen, direction, common_names)
 
-  if done == follow.size {
-    prove goes_by(follow, done, fuller, chosen, direction, common_names)
-  } else {
-    next = outward(chosen, done, direction)
-    if shows(follow[done], next, stored, common_names) {
-      follow_is_settled(follow, done + 1, stored, fuller, chosen, direction, common_names)
-    } else if not is_gap(stored, next) {
-      prove not shows(follow[done], next, fuller, common_names)
-      prove every at in 0..done + 1 { not is_gap(fuller, outward(chosen, at, direction)) }
-      prove followed(follow, fuller, chosen, direction, common_names) is :left_out
-    }
+  if done < follow.size
+      and shows(follow[done], outward(chosen, done, direction), stored, common_names) {
+    follow_is_settled(follow, done + 1, stored, fuller, chosen, direction, common_names)
   }
 }
