@@ -75,8 +75,8 @@ take these parameters:
 | `not_earlier`, `not_later` | Only those that didn't |
 | `follow` | Only those whose very next views, going outward in `direction`, showed these screens in the order given |
 
-The last five are conditions. Each takes any of a screen's names and may be repeated, up to 20 values
-in all. An unknown parameter, or one with an empty value, gets a 400 that names it.
+The last five are conditions. Each takes any of a screen's names and may be repeated, up to 20
+values in all. An unknown parameter, or one with an empty value, gets a 400 that names it.
 
 ## Reading a report
 
@@ -152,14 +152,14 @@ name 200. Each batch rewrites its whole session while other batches wait, which 
 largest.
 
 A report reads every session that showed its screen in its versions and days, matched or not, and
-may take two minutes and 2 GiB. If one needs more, it's refused, so ask for fewer days or less depth.
-One that takes over 10 s can also get 503 if the
-store compacts its files meanwhile, as it does about a minute after a start, so ask again.
+may take two minutes and 2 GiB. If one needs more, it's refused, so ask for fewer days or less
+depth. One that takes over 10 s can also get 503 if the store compacts its files meanwhile, as it
+does about a minute after a start, so ask again.
 
 On four cores, the service stored 4,000 sessions of about 20 views a second, and a million of them
 took 1 GB of disk. A tree of all of those took 7 to 13 s, by how varied they were, or 12 to 18 s and
-up to 1.8 GB of memory at depth 20. With 20 conditions that every session met, that took 19 s in
-the same memory. This tests that size, also with a different loop in nearly every session, and is too
+up to 1.8 GB of memory at depth 20. With 20 conditions that every session met, that took 19 s in the
+same memory. This tests that size, also with a different loop in nearly every session, and is too
 slow for the gate:
 
     stet build && rm -rf tmp/million
@@ -247,5 +247,5 @@ Both reports are compared with a plain model (src/model.tests) on generated sess
 conditions and ranges of days. The model leaves out the order of ties, except in `beyond`.
 
 The claims are at the top of their functions, src/gaps.stet says what rule 2 means,
-src/conditions.stet does that for rule 12, and src/proofs/ has the longer lemmas.
-`stet prove --list-claims` prints them all.
+src/conditions.stet does that for rule 12, and src/proofs/ has the longer lemmas. `stet prove
+--list-claims` prints them all.

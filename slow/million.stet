@@ -1,6 +1,6 @@
 // Runs the built server with a million sessions of each of two kinds, the size that README.md gives
-// times for, and asks for the reports that need most memory. It takes about five minutes, and
-// README.md has its command.
+// times for, and asks for the reports that need most memory. It takes up to a quarter of an hour,
+// and README.md has its command.
 import exec
 import json
 import random
