@@ -7,15 +7,17 @@ None.
 1. At every branch, the sessions that continue, end or are grouped as other add up to the sessions that arrived.
 2. A missing sequence number appears as a gap, and I'm never shown a direct step, a loop or a backtrack across it.
 3. Each session that showed my screen is counted once, as matched, left out or unsure, however its views were batched, ordered or retried.
-4. Folding a loop hides nothing: unfold it, and I get the screens that the customer saw.
+4. Folding a loop hides nothing: unfold it, and I get the screens that the customer saw, less those that I asked to hide.
 5. A view that the service has acknowledged is never lost or changed, not even by mapping its screen to another name.
 6. A renamed screen and its common name are one screen in every report.
 7. Only the app posts views, only staff read reports, and only an administrator maps names.
 8. A screen's count in each version is the number of stored sessions that showed it, so no session drops out of the reports.
 9. If a matched session went round a loop twice in the stretch that I asked about, that session is counted for it, once, however the tree draws its route.
-10. I'm never shown a loop that no customer went round, or one across a gap.
+10. I'm never shown a loop that no customer went round, or one across a gap. Screens that I hid may have come in between.
 11. Matched, left out and unsure add up to the sessions that my report would cover with no conditions, and `beyond` adds up to those matched.
 12. A gap is never taken as evidence that a customer did or didn't see a screen.
+13. A screen that I hid appears nowhere in my report but `hidden`.
+14. Hiding never drops a session: matched, left out and unsure add up to the same number with it as without.
 
 ## Other rules
 - The app numbers a session's views from 1. A session whose first stored view is number 3 begins with a gap, and a batch that has number 0 is refused.
@@ -38,5 +40,8 @@ None.
 - A screen that nobody saw has a tree of 0 sessions. A comparison gets 404 if either version has none matched, since there's no percentage to give.
 - Each condition is judged by itself. So with a gap before the chosen view, `earlier=pay&not_earlier=pay` is unsure unless a stored view shows pay. So is `earlier` of the chosen screen at its first visit.
 - A condition that's repeated with the same screen counts toward the 20 each time.
+- Hiding a screen never hides a gap (2, 12), even where only a hidden view shows that there is one. So after review, the session review, _, spinner still goes to a gap when spinner is hidden, and `later=done` is still unsure, although review, _ alone would count as ending.
+- Gaps with only hidden views between them are one gap, and one step.
+- A missing view is never assumed to be a hidden screen, so review, _, done isn't a step from review to done, whatever is hidden.
 - A parameter of the other report is unknown, so /compare refuses `version`, and /paths refuses `base` and `target`. A parameter with no `=` is empty. The first that's unknown or empty is named, ahead of anything else that's wrong with the query.
 - A token has one role. The server doesn't start if one is in two of its lists.
