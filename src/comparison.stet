@@ -4,6 +4,7 @@ import json { Json }
 import ./circling { Backtrack, Loop }
 import ./folding { Step }
 import ./selection { Selection, Unmatched }
+import ./session { Screen }
 import ./share { MinPercent, Percent }
 import ./trail { Direction }
 import ./tree { Flow, Label, sessions_in, sessions_on }
@@ -23,6 +24,7 @@ pub data Start is Json { steps: List<Label> }
 pub data Comparison is Json {
   screen: Text,
   direction: Direction,
+  hidden: List<Screen>,
   matched: Pair,
   left_out: Pair,
   unsure: Pair,
@@ -92,6 +94,7 @@ pub fn compare(
   Comparison {
     screen,
     direction,
+    hidden: selection.hidden,
     matched: covered.pair(scale.base, scale.target),
     left_out: covered.pair(unmatched_base.left_out, unmatched_target.left_out),
     unsure: covered.pair(unmatched_base.unsure, unmatched_target.unsure),
@@ -255,6 +258,7 @@ pub spec fn is_comparison_of(
   Selection { screen, direction, .. } = selection
   compared.screen == screen
     and compared.direction == direction
+    and compared.hidden == selection.hidden
     and compared.base_sessions == sessions_in(base)
     and compared.target_sessions == sessions_in(target)
     and any scale: Scale {

@@ -3,7 +3,7 @@ import ./circling { Backtrack, Loop }
 import ./comparison { Comparison }
 import ./folding { Leg, Route, Stop }
 import ./selection { Selection, is_route_of, is_start, named, was_taken }
-import ./session { Session, SessionId, View }
+import ./session { Screen, Session, SessionId, View }
 import ./share { MinPercent }
 import ./state { Mappings, State, name_of }
 import ./trail { Direction }

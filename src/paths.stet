@@ -41,11 +41,12 @@ data Wanted is http.Query {
   min_percent: MinPercent = 1,
   first_day: Date?,
   last_day: Date?,
+  hide: List<Screen> = [],
 }
 
 const shared_parameters: List<Text> = [
   "screen", "direction", "visit", "depth", "min_percent", "first_day", "last_day", "earlier",
-  "later", "not_earlier", "not_later", "follow",
+  "later", "not_earlier", "not_later", "follow", "hide",
 ]
 
 // The library ignores an unknown parameter and takes an empty one as left out, so a slip would
@@ -82,7 +83,13 @@ fn Wanted.selection(self, conditions: Conditions, state: State) -> Selection {
     first_day: @first_day,
     last_day: @last_day,
     conditions: conditions.renamed(screen => state.common_name(screen)),
+    hidden: common_names_of(@hide, state),
   }
+}
+
+// Gives each common name once, in the order of /screens.
+fn common_names_of(screens: [Screen], state: State) -> List<Screen> {
+  Set.of(screens.map(screen => state.common_name(screen))).keys().sorted()
 }
 
 data OneVersion is http.Query { version: Version? }
@@ -91,6 +98,7 @@ data Counted<T> { what: format.Flat<T>, sessions: Int }
 data Paths is Json {
   screen: Text,
   direction: Direction,
+  hidden: List<Screen>,
   matched: Int,
   left_out: Int,
   unsure: Int,
@@ -140,6 +148,7 @@ fn find_paths(state: State, selected: Selection, only: Version?, min_percent: Mi
   Paths {
     screen,
     direction,
+    hidden: selected.hidden,
     matched: root.sessions,
     left_out: tally.unmatched.left_out,
     unsure: tally.unmatched.unsure,

@@ -18,6 +18,7 @@ pub data Selection {
   first_day: Date?,
   last_day: Date?,
   conditions: Conditions,  // under common names
+  hidden: List<Screen>,    // common names
 }
 
 // The sessions that a report would cover, but for its conditions.
@@ -86,7 +87,7 @@ fn route_of(session: Session, start: Size, selection: Selection, common_names: M
   proved require is_matched(start, session, selection, common_names)
   claim is_route_of(result, session, selection, common_names)
 
-  views = trail.walk(session, start, selection.direction)
+  views = trail.walk(session, start, selection.direction, selection.hidden, common_names)
   stops = views[1..].map(stop => stop.map(view => copy shown_name(view.screen, common_names)))
   prove stops == named(views[1..], common_names)
   folding.fold(stops, selection.depth)
@@ -128,7 +129,7 @@ pub spec fn is_route_of(
     is_start(start, session, selection, common_names)
       and is_matched(start, session, selection, common_names)
       and any views: List<View?> {
-        trail.is_walk(views, session, start, selection.direction)
+        trail.is_walk(views, session, start, selection.direction, selection.hidden, common_names)
           and folding.is_fold_of(route, named(views[1..], common_names), selection.depth)
       }
   }

@@ -1,5 +1,7 @@
-// Walks a session outward from one of its views, and marks where numbers are missing.
-import ./session { Session, View, all_in_order }
+// Walks a session outward from one of its views, passes over the hidden ones, and marks where
+// numbers are missing.
+import ./session { Screen, Session, View, all_in_order }
+import ./state { Mappings, name_of, shown_name }
 
 // `step` is how the sequence number changes from one view to the next.
 pub table Direction | step: Int {
@@ -14,32 +16,51 @@ pub spec fn Direction.in_time_order(self, screens: [Text]) -> [Text] {
 
 // Returns the view at `start` and then those beyond it, nearest first. A none is a gap, which
 // stands for one or more missing numbers. Nothing shows that the end of a session is missing.
-pub fn walk(session: Session, start: Size, direction: Direction) -> List<View?> {
+// `hidden` has the common names of the screens to leave out.
+pub fn walk(
+  session: Session,
+  start: Size,
+  direction: Direction,
+  hidden: [Screen],
+  common_names: Mappings,
+) -> List<View?> {
   require start < session.views.size
-  claim is_walk(result, session, start, direction)
+  claim is_walk(result, session, start, direction, hidden, common_names)
 
   views = session.views
   proof all_in_order(session)
   ahead = if direction is :before { views[..start + 1].reversed() } else { copy views[start..] }
   var stops: List<View?> = [some(ahead[0])]
   for at in 1..ahead.size {
-    invariant stops.size > 0 and stops[0] == ahead[0] and stops[stops.size - 1] == ahead[at - 1]
-    invariant stops.filter_map(stop => stop) == ahead[..at]
-    invariant joins_only_neighbors(stops, direction)
-    invariant has_only_real_gaps(stops, session, direction)
+    invariant stops.size > 0 and stops[0] == ahead[0]
+    invariant stops.filter_map(stop => stop)
+      == [ahead[0]] + shown(ahead[1..at], hidden, common_names)
+    invariant joins_only_neighbors(stops, session, direction, hidden, common_names)
+    invariant has_only_real_gaps(stops, session, direction, hidden, common_names)
 
+    // A hidden view's number counts here like any other, so hiding neither makes nor hides a gap.
     if ahead[at].sequence != ahead[at - 1].sequence + direction.step {
       prove ahead[at - 1] == views[start + (at - 1) * direction.step]
       prove ahead[at] == views[start + at * direction.step]
       prove is_missing(session, ahead[at - 1].sequence + direction.step)
-      stops.push(none)
+      add_gap(edit stops)
     }
 
-    stops.push(some(ahead[at]))
+    if not is_hidden(ahead[at], hidden, common_names) { stops.push(some(ahead[at])) }
   }
 
-  if direction is :before and views[0].sequence != 1 { stops.push(none) }
+  if direction is :before and views[0].sequence != 1 { add_gap(edit stops) }
   stops
+}
+
+// Gaps that have only hidden views between them are one gap.
+fn add_gap(edit stops: List<View?>) {
+  if stops[stops.size - 1] is not none { stops.push(none) }
+}
+
+fn is_hidden(view: View, hidden: [Screen], common_names: Mappings) -> Bool {
+  // Most reports hide nothing, and needn't look the name up.
+  not hidden.is_empty() and hidden.has(shown_name(view.screen, common_names))
 }
 
 // Returns whether a number is missing anywhere on that side of the view at `start`.
@@ -59,42 +80,91 @@ pub fn has_gap(session: Session, start: Size, side: Direction) -> Bool {
   }
 }
 
-pub spec fn is_walk(stops: [View?], session: Session, start: Int, direction: Direction) -> Bool {
+pub spec fn is_walk(
+  stops: [View?],
+  session: Session,
+  start: Int,
+  direction: Direction,
+  hidden: [Screen],
+  common_names: Mappings,
+) -> Bool {
   if stops.is_empty() or not 0 <= start < session.views.size { return false }
 
-  // No view is skipped or made up.
-  has_every_view = stops[0] == session.views[start]
-    and stops.filter_map(stop => stop) == match direction {
-      :before => session.views[..start + 1].reversed()
-      :after => session.views[start..]
-    }
-
-  // The way back ends at the session's real start, or else in a gap. The way on ends in a view.
-  ends_well = match stops[stops.size - 1] {
-    some(view) => direction is :after or view.sequence == 1
-    none => direction is :before
+  // Just the hidden views are skipped, and none is made up.
+  further = match direction {
+    :before => session.views[..start].reversed()
+    :after => session.views[start + 1..]
   }
+
+  has_every_view = stops[0] == session.views[start]
+    and stops.filter_map(stop => stop)
+      == [session.views[start]] + shown(further, hidden, common_names)
+
+  // The walk ends in a view only if the session has nothing past it but hidden views.
+  ends_well = stops[stops.size - 1] is not some(last)
+    or is_outside(session, next_shown(last.sequence, session, direction, hidden, common_names))
 
   has_every_view
     and ends_well
-    and joins_only_neighbors(stops, direction)
-    and has_only_real_gaps(stops, session, direction)
+    and joins_only_neighbors(stops, session, direction, hidden, common_names)
+    and has_only_real_gaps(stops, session, direction, hidden, common_names)
 }
 
-// Two views are side by side only if their numbers are.
-pub spec fn joins_only_neighbors(stops: [View?], direction: Direction) -> Bool {
+spec fn shown(views: [View], hidden: [Screen], common_names: Mappings) -> [View] {
+  views.filter(view => not hidden.has(name_of(view, common_names)))
+}
+
+// The next number outward that isn't a stored view of a hidden screen.
+pub spec fn next_shown(
+  from: Int,
+  session: Session,
+  direction: Direction,
+  hidden: [Screen],
+  common_names: Mappings,
+) -> Int {
+  next = from + direction.step
+  if not is_hidden_at(next, session, hidden, common_names) { return next }
+  next_shown(next, session, direction, hidden, common_names)
+}
+
+pub spec fn is_hidden_at(
+  sequence: Int,
+  session: Session,
+  hidden: [Screen],
+  common_names: Mappings,
+) -> Bool {
+  any view in session.views {
+    view.sequence == sequence and hidden.has(name_of(view, common_names))
+  }
+}
+
+// Two views are side by side only if each number between them is a stored, hidden view's.
+pub spec fn joins_only_neighbors(
+  stops: [View?],
+  session: Session,
+  direction: Direction,
+  hidden: [Screen],
+  common_names: Mappings,
+) -> Bool {
   every i in 1..stops.size {
     if stops[i - 1] is some(near) and stops[i] is some(far) {
-      far.sequence == near.sequence + direction.step
+      far.sequence == next_shown(near.sequence, session, direction, hidden, common_names)
     }
   }
 }
 
-// A gap comes only after a view whose next number is missing.
-spec fn has_only_real_gaps(stops: [View?], session: Session, direction: Direction) -> Bool {
+// A gap comes only after a view whose next number, past any hidden views, is missing.
+spec fn has_only_real_gaps(
+  stops: [View?],
+  session: Session,
+  direction: Direction,
+  hidden: [Screen],
+  common_names: Mappings,
+) -> Bool {
   every i in 1..stops.size {
     if stops[i] is none {
-      stops[i - 1] is some(near) and is_missing(session, near.sequence + direction.step)
+      stops[i - 1] is some(near)
+        and is_gap(session, next_shown(near.sequence, session, direction, hidden, common_names))
     }
   }
 }
@@ -106,6 +176,11 @@ spec fn is_missing(session: Session, sequence: Int) -> Bool {
 // The number is missing, and a later view shows that it is.
 pub spec fn is_gap(session: Session, sequence: Int) -> Bool {
   is_missing(session, sequence) and any view in session.views { view.sequence > sequence }
+}
+
+// The number is past the session's start or its end.
+pub spec fn is_outside(session: Session, sequence: Int) -> Bool {
+  sequence < 1 or every view in session.views { view.sequence < sequence }
 }
 
 pub spec fn is_on(side: Direction, chosen: Int, sequence: Int) -> Bool {

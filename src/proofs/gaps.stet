@@ -270,13 +270,17 @@ proof fn run_is_in_session(
   prove every start in 0..session.views.size {
     every views: List<View?> {
       if is_start(start, session, selection, common_names)
-          and trail.is_walk(views, session, start, selection.direction)
+          and trail.is_walk(
+            views, session, start, selection.direction, selection.hidden, common_names,
+          )
           and folding.is_fold_of(route, named(views[1..], common_names), selection.depth) {
         showed(selection.direction.in_time_order(run), session, state)
       }
     }
   } by {
-    run_is_in_walk(run, from, views, session, start, selection.direction, state, common_names)
+    run_is_in_walk(
+      run, from, views, session, start, selection.direction, selection.hidden, state, common_names,
+    )
   }
 }
 
@@ -287,10 +291,12 @@ proof fn run_is_in_walk(
   session: Session,
   start: Int,
   direction: Direction,
+  hidden: [Screen],
   state: State,
   common_names: Mappings,
 ) {
-  require state.has_mappings(common_names), trail.is_walk(views, session, start, direction)
+  require state.has_mappings(common_names),
+    trail.is_walk(views, session, start, direction, hidden, common_names)
   require folding.has_run(named(views, common_names), run, from)
   claim showed(direction.in_time_order(run), session, state)
 
