@@ -2,7 +2,7 @@
 import server/http
 import ./session { Screen, Session, all_in_order }
 import ./state { Mappings, name_of, shown_name }
-import ./trail { Direction, has_gap_on, is_gap, is_on }
+import ./trail { Direction, has_gap_on, is_gap, is_on, is_outside, next_shown }
 
 part proofs/conditions
 
@@ -31,21 +31,22 @@ pub fn Conditions.renamed(self, rename: fn(Screen) -> Screen) -> Conditions {
 // What some conditions make of a session: all are true, one is false, or a gap hides the answer.
 pub type Verdict = matched | left_out | unsure
 
-// `start` is the chosen view. The conditions have to be under common names.
+// `start` is the chosen view. The conditions and `hidden` have to be under common names.
 pub fn Conditions.judge(
   self,
   session: Session,
   start: Size,
   direction: Direction,
+  hidden: [Screen],
   common_names: Mappings,
 ) -> Verdict {
   require start < session.views.size
-  claim result == @verdict(session, session.views[start].sequence, direction, common_names)
+  claim result == @verdict(session, session.views[start].sequence, direction, hidden, common_names)
 
   verdicts = [
     judge_side(@earlier, @not_earlier, session, start, :before, common_names),
     judge_side(@later, @not_later, session, start, :after, common_names),
-    judge_follow(@follow, session, start, direction, common_names),
+    judge_follow(@follow, session, start, direction, hidden, common_names),
   ]
 
   if verdicts.has(:left_out) {
@@ -98,17 +99,21 @@ fn judge_follow(
   session: Session,
   start: Size,
   direction: Direction,
+  hidden: [Screen],
   common_names: Mappings,
 ) -> Verdict {
   require start < session.views.size
-  claim result == followed(follow, session, session.views[start].sequence, direction, common_names)
+  claim result
+    == followed(follow, session, session.views[start].sequence, direction, hidden, common_names)
 
   chosen = session.views[start].sequence
+  var sequence: Int = chosen
   proof all_in_order(session)
   for at, screen in follow {
-    invariant goes_by(follow, at, session, chosen, direction, common_names)
+    invariant sequence == outward(chosen, at, session, direction, hidden, common_names)
+    invariant goes_by(follow, at, session, chosen, direction, hidden, common_names)
 
-    match look_at(chosen + (at + 1) * direction.step, session, common_names) {
+    match move_on(edit sequence, session, direction, hidden, common_names) {
       :screen(name) => if name != screen { return :left_out }
       :ending => return :left_out
       :gap => return :unsure
@@ -124,26 +129,53 @@ pub fn Conditions.look_beyond(
   session: Session,
   start: Size,
   direction: Direction,
+  hidden: [Screen],
   common_names: Mappings,
 ) -> Sight {
   require start < session.views.size
   claim is_sight(
     result,
-    outward(session.views[start].sequence, @follow.size, direction),
+    outward(
+      session.views[start].sequence,
+      @follow.size + 1,
+      session,
+      direction,
+      hidden,
+      common_names,
+    ),
     session,
     common_names,
   )
 
-  look_at(
-    session.views[start].sequence + (@follow.size + 1) * direction.step,
-    session,
-    common_names,
-  )
+  var sequence: Int = session.views[start].sequence
+  for _ in @follow {
+    _ = move_on(edit sequence, session, direction, hidden, common_names)
+  }
+
+  move_on(edit sequence, session, direction, hidden, common_names)
 }
 
 // What a session has at some number: a screen's common name, a missing view, or nothing, since the
 // number is past its start or its end.
 pub type Sight = screen(Text) | gap | ending
+
+// Moves outward to the next number that isn't a hidden view's, and returns what's there.
+fn move_on(
+  edit sequence: Int,
+  session: Session,
+  direction: Direction,
+  hidden: [Screen],
+  common_names: Mappings,
+) -> Sight {
+  claim sequence == next_shown(old sequence, session, direction, hidden, common_names)
+  claim is_sight(result, sequence, session, common_names)
+
+  loop {
+    sequence += direction.step
+    sight = look_at(sequence, session, common_names)
+    if not (sight is :screen(name) and hidden.has(name)) { return sight }
+  }
+}
 
 fn look_at(sequence: Int, session: Session, common_names: Mappings) -> Sight {
   claim is_sight(result, sequence, session, common_names)
@@ -161,10 +193,11 @@ pub spec fn Conditions.verdict(
   session: Session,
   chosen: Int,
   direction: Direction,
+  hidden: [Screen],
   common_names: Mappings,
 ) -> Verdict {
-  if @has(:left_out, session, chosen, direction, common_names) { return :left_out }
-  if @has(:unsure, session, chosen, direction, common_names) { :unsure } else { :matched }
+  if @has(:left_out, session, chosen, direction, hidden, common_names) { return :left_out }
+  if @has(:unsure, session, chosen, direction, hidden, common_names) { :unsure } else { :matched }
 }
 
 // Some condition, by itself, gives this verdict.
@@ -174,11 +207,12 @@ spec fn Conditions.has(
   session: Session,
   chosen: Int,
   direction: Direction,
+  hidden: [Screen],
   common_names: Mappings,
 ) -> Bool {
   side_has(verdict, @earlier, @not_earlier, session, chosen, :before, common_names)
     or side_has(verdict, @later, @not_later, session, chosen, :after, common_names)
-    or followed(@follow, session, chosen, direction, common_names) == verdict
+    or followed(@follow, session, chosen, direction, hidden, common_names) == verdict
 }
 
 spec fn side_has(
@@ -234,34 +268,54 @@ spec fn followed(
   session: Session,
   chosen: Int,
   direction: Direction,
+  hidden: [Screen],
   common_names: Mappings,
 ) -> Verdict {
-  if goes_by(follow, follow.size, session, chosen, direction, common_names) { return :matched }
+  if goes_by(follow, follow.size, session, chosen, direction, hidden, common_names) {
+    return :matched
+  }
+
   meets_gap = any at in 0..follow.size {
-    goes_by(follow, at, session, chosen, direction, common_names)
-      and is_gap(session, outward(chosen, at, direction))
+    goes_by(follow, at, session, chosen, direction, hidden, common_names)
+      and is_gap(session, outward(chosen, at + 1, session, direction, hidden, common_names))
   }
 
   if meets_gap { :unsure } else { :left_out }
 }
 
-// The very next views show the first `count` of the screens.
+// The very next views that aren't hidden show the first `count` of the screens.
 spec fn goes_by(
   follow: [Screen],
   count: Int,
   session: Session,
   chosen: Int,
   direction: Direction,
+  hidden: [Screen],
   common_names: Mappings,
 ) -> Bool {
   every at, screen in follow {
-    at >= count or shows(screen, outward(chosen, at, direction), session, common_names)
+    at >= count
+      or shows(
+        screen,
+        outward(chosen, at + 1, session, direction, hidden, common_names),
+        session,
+        common_names,
+      )
   }
 }
 
-// The number that comes after `passed` others, going outward from the chosen view.
-spec fn outward(chosen: Int, passed: Int, direction: Direction) -> Int {
-  if direction is :before { chosen - passed - 1 } else { chosen + passed + 1 }
+// The number that's `count` further out than the chosen view's, not counting hidden views.
+spec fn outward(
+  chosen: Int,
+  count: Int,
+  session: Session,
+  direction: Direction,
+  hidden: [Screen],
+  common_names: Mappings,
+) -> Int {
+  if count <= 0 { return chosen }
+  nearer = outward(chosen, count - 1, session, direction, hidden, common_names)
+  next_shown(nearer, session, direction, hidden, common_names)
 }
 
 spec fn shows(screen: Text, sequence: Int, session: Session, common_names: Mappings) -> Bool {
@@ -274,7 +328,7 @@ spec fn is_sight(sight: Sight, sequence: Int, session: Session, common_names: Ma
   match sight {
     :screen(name) => shows(name, sequence, session, common_names)
     :gap => is_gap(session, sequence)
-    :ending => sequence < 1 or every view in session.views { view.sequence < sequence }
+    :ending => is_outside(session, sequence)
   }
 }
 
@@ -287,6 +341,7 @@ pub proof fn missing_views_change_no_verdict(
   fuller: Session,
   same_start: Size,
   direction: Direction,
+  hidden: [Screen],
   common_names: Mappings,
 ) {
   require start < stored.views.size, same_start < fuller.views.size
@@ -296,14 +351,14 @@ pub proof fn missing_views_change_no_verdict(
     view.sequence <= stored.views[stored.views.size - 1].sequence
   }
 
-  claim conditions.judge(stored, start, direction, common_names) is :unsure
-    or conditions.judge(stored, start, direction, common_names)
-      == conditions.judge(fuller, same_start, direction, common_names)
+  claim conditions.judge(stored, start, direction, hidden, common_names) is :unsure
+    or conditions.judge(stored, start, direction, hidden, common_names)
+      == conditions.judge(fuller, same_start, direction, hidden, common_names)
 
   all_in_order(stored)
   all_in_order(fuller)
   chosen = stored.views[start].sequence
   prove only_fills_gaps(fuller, stored)
   sides_are_settled(stored, fuller, chosen, common_names)
-  follow_is_settled(conditions.follow, 0, stored, fuller, chosen, direction, common_names)
+  follow_is_settled(conditions.follow, 0, stored, fuller, chosen, direction, hidden, common_names)
 }

@@ -900,6 +900,7 @@ test "a session that has only hidden views further on ends" {
   with_server(() => {
     _ = post("s", "splash home spinner")
     expect tree_lines(query) == ["home: 1 = 0 + 1 + 0"]
+    expect beyond(query) == "ending 1"
   })
 }
 
@@ -916,6 +917,26 @@ test "hiding a screen never hides a gap, and gaps that it brings together are on
     _ = post("s", screens)
     expect main_path("{after_review}&hide=spinner") == route
     expect verdicts("{after_review}&hide=spinner&not_later=help") == "0/0/1"
+  })
+}
+
+test "`follow` and `beyond` pass over hidden views" {
+  with_server(() => {
+    post_ways_from_review()
+    expect beyond("{after_review}&hide=spinner") == "done 3"
+    expect verdicts("{after_review}&hide=spinner&follow=done") == "3/0/0"
+    expect beyond("{after_review}&hide=spinner&follow=done") == "ending 3"
+    expect verdicts("{after_review}&follow=done") == "1/2/0"
+    expect beyond("screen=done&direction=before&hide=spinner") == "review 3"
+  })
+}
+
+test "`follow` and `beyond` stop at a gap on either side of a hidden view" {
+  screens = each("review spinner _ done", "review _ spinner done", "review _ spinner")
+  with_server(() => {
+    _ = post("s", screens)
+    expect verdicts("{after_review}&hide=spinner&follow=done") == "0/0/1"
+    expect beyond("{after_review}&hide=spinner") == "gap 1"
   })
 }
 

@@ -35,7 +35,7 @@ pub fn count_sessions(state: State, selection: Selection, only: Version?) -> Tal
   claim every route, _ in result.routes { was_taken(route, state, selection) }
   claim result.beyond.total() == result.routes.values().sum()
 
-  Selection { conditions, direction, .. } = selection
+  Selection { conditions, direction, hidden, .. } = selection
   common_names = state.mappings()
   var routes = Map<Route, Size>(), sightings = Sightings {}, unmatched = Unmatched {}
   for name in state.names_of(selection.screen) {
@@ -52,12 +52,12 @@ pub fn count_sessions(state: State, selection: Selection, only: Version?) -> Tal
         prove state.sessions.row(row.key()) == some(row.value())
         session = row.value()
         start = start_under(name, session, selection, common_names) else continue
-        match conditions.judge(session, start, direction, common_names) {
+        match conditions.judge(session, start, direction, hidden, common_names) {
           :left_out => unmatched.left_out += 1
           :unsure => unmatched.unsure += 1
           :matched => {
             routes.get_or_insert(route_of(session, start, selection, common_names), 0) += 1
-            sightings.add(conditions.look_beyond(session, start, direction, common_names))
+            sightings.add(conditions.look_beyond(session, start, direction, hidden, common_names))
           }
         }
       }
@@ -143,8 +143,9 @@ spec fn is_matched(
 ) -> Bool {
   opaque
   session.views.get(start) is some(chosen)
-    and selection.conditions.verdict(session, chosen.sequence, selection.direction, common_names)
-      is :matched
+    and selection.conditions.verdict(
+      session, chosen.sequence, selection.direction, selection.hidden, common_names,
+    ) is :matched
 }
 
 pub spec fn named(views: [View?], common_names: Mappings) -> [Stop] {

@@ -24,16 +24,23 @@ proof fn follow_is_settled(
   fuller: Session,
   chosen: Int,
   direction: Direction,
+  hidden: [Screen],
   common_names: Mappings,
 ) {
   require only_fills_gaps(fuller, stored), 0 <= done <= follow.size
-  require goes_by(follow, done, stored, chosen, direction, common_names)
+  require goes_by(follow, done, stored, chosen, direction, hidden, common_names)
 
-  spec verdict = followed(follow, stored, chosen, direction, common_names)
-  claim verdict is :unsure or verdict == followed(follow, fuller, chosen, direction, common_names)
+  spec verdict = followed(follow, stored, chosen, direction, hidden, common_names)
+  claim verdict is :unsure
+    or verdict == followed(follow, fuller, chosen, direction, hidden, common_names)
 
   if done < follow.size
-      and shows(follow[done], outward(chosen, done, direction), stored, common_names) {
-    follow_is_settled(follow, done + 1, stored, fuller, chosen, direction, common_names)
+      and shows(
+        follow[done],
+        outward(chosen, done + 1, stored, direction, hidden, common_names),
+        stored,
+        common_names,
+      ) {
+    follow_is_settled(follow, done + 1, stored, fuller, chosen, direction, hidden, common_names)
   }
 }
