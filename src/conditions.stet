@@ -18,6 +18,14 @@ pub fn Conditions.size(self) -> Int {
   @earlier.size + @later.size + @not_earlier.size + @not_later.size + @follow.size
 }
 
+pub fn Conditions.names(self, screen: Screen) -> Bool {
+  @earlier.has(screen)
+    or @later.has(screen)
+    or @not_earlier.has(screen)
+    or @not_later.has(screen)
+    or @follow.has(screen)
+}
+
 pub fn Conditions.renamed(self, rename: fn(Screen) -> Screen) -> Conditions {
   Conditions {
     earlier: @earlier.map(rename),

@@ -959,6 +959,57 @@ test "a screen is hidden under all of its names, whichever is given" {
   })
 }
 
+// Asks both routes about the data of `post_renamed_spinner`.
+fn both_reports(query: Str) -> List<Reply> { [paths(query), compare("{query}&base=1&target=2")] }
+
+test "the chosen screen can't be hidden, nor one that a condition names, under any of its names" {
+  with_server(() => {
+    post_renamed_spinner()
+    for reply in both_reports("{after_review}&hide=review") { expect blamed(reply) == "hide" }
+    for name in ["spinner", "LoadingVC"] {
+      for other in ["spinner", "LoadingVC"] {
+        hide = "hide=alert&hide={name}&hide=toast"
+        for reply in both_reports("screen={other}&direction=after&{hide}") {
+          expect blamed(reply) == "hide"
+        }
+
+        for condition in model.Parameter.all {
+          for reply in both_reports("{after_review}&{hide}&{condition.name}={other}") {
+            expect blamed(reply) == "hide"
+          }
+        }
+      }
+    }
+  })
+}
+
+test "a report takes 10 `hide` values, apart from its 20 condition values" {
+  with_server(() => {
+    post_renamed_spinner()
+    query = after_review + "&hide=spinner".repeat(10) + "&later=done".repeat(20)
+    for reply in both_reports(query) { expect reply.json_at("hidden") == `["spinner"]` }
+    for hide in [
+      "&hide=spinner".repeat(11),
+      "&hide=",
+      "&hide=toast&hide",
+      "&hide={"x".repeat(201)}",
+    ] {
+      for reply in both_reports("{after_review}{hide}") { expect blamed(reply) == "hide" }
+    }
+  })
+}
+
+test "hiding a screen that nobody saw changes only `hidden`" {
+  with_server(() => {
+    post_renamed_spinner()
+    plain = both_reports(after_review)
+    for at, reply in both_reports("{after_review}&hide=nobody") {
+      expect reply.json_at("hidden") == `["nobody"]`
+      expect reply.body == plain[at].body.replace(`"hidden":[]`, `"hidden":["nobody"]`)
+    }
+  })
+}
+
 test "`hidden` is in the order of /screens" {
   names = ["é", "b", "a/", "a\u{1}", "a\u{0}", "a", "B", "10", "😀", "\u{ff5e}"]
   with_server(() => {

@@ -31,6 +31,7 @@ pub fn add_routes(edit router: http.Router<Text>) {
 type Depth = Int where 1 <= it <= 20
 
 const max_conditions = 20
+const max_hidden = 10
 
 // The part of the query that both routes take, along with the conditions.
 data Wanted is http.Query {
@@ -56,13 +57,15 @@ fn check_parameters(request: Request, own_parameters: [Str]) {
   query = request.target().cut('?').1 else return
   for parameter in url.parse_query(query) {
     if not shared_parameters.has(parameter.name) and not own_parameters.has(parameter.name) {
-      fail error.with_field(error.bad_request("it isn't a parameter of this route"), parameter.name)
+      fail bad_parameter(parameter.name, "it isn't a parameter of this route")
     }
 
-    if parameter.value.is_empty() {
-      fail error.with_field(error.bad_request("it can't be empty"), parameter.name)
-    }
+    if parameter.value.is_empty() { fail bad_parameter(parameter.name, "it can't be empty") }
   }
+}
+
+fn bad_parameter(name: Str, reason: error.Sentence) -> error.Error {
+  error.with_field(error.bad_request(reason), name)
 }
 
 fn Wanted.selection(self, conditions: Conditions, state: State) -> Selection {
@@ -75,15 +78,27 @@ fn Wanted.selection(self, conditions: Conditions, state: State) -> Selection {
     "a report takes at most {max_conditions} condition values",
   )
 
+  if @hide.size > max_hidden {
+    fail bad_parameter("hide", "a report takes at most {max_hidden} of these")
+  }
+
+  screen = state.common_name(@screen)
+  renamed = conditions.renamed(name => state.common_name(name))
+  hidden = common_names_of(@hide, state)
+  if hidden.has(screen) { fail bad_parameter("hide", "it can't be the chosen screen") }
+  if hidden.any(name => renamed.names(name)) {
+    fail bad_parameter("hide", "it can't be a screen that a condition names")
+  }
+
   Selection {
-    screen: state.common_name(@screen),
+    screen,
     direction: @direction,
     visit: @visit,
     depth: @depth,
     first_day: @first_day,
     last_day: @last_day,
-    conditions: conditions.renamed(screen => state.common_name(screen)),
-    hidden: common_names_of(@hide, state),
+    conditions: renamed,
+    hidden,
   }
 }
 

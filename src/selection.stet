@@ -19,7 +19,7 @@ pub data Selection {
   last_day: Date?,
   conditions: Conditions,  // under common names
   hidden: List<Screen>,    // common names
-}
+} where not hidden.has(screen)
 
 // The sessions that a report would cover, but for its conditions.
 pub data Unmatched { left_out: Size = 0, unsure: Size = 0 }
