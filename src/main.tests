@@ -1042,6 +1042,7 @@ type Renamings = List<Renaming> where it.size <= 6
 
 data Condition { parameter: model.Parameter, screen: Name }
 type Conditions = List<Condition> where it.size <= 4
+type Hide = List<Name> where it.size <= 3
 
 data Asked {
   depth: SmallDepth,
@@ -1049,6 +1050,7 @@ data Asked {
   first_day: Day? = none,
   last_day: Day? = none,
   conditions: Conditions = [],
+  hide: Hide = [],
 }
 
 fn Drawn.word(self) -> Text {
@@ -1145,6 +1147,12 @@ fn counted_lines(rows: json.Node, name_of: fn(json.Node) -> Text fails json.Erro
 fn expect_model_tree(query: Str, words: [Text], question: Question) {
   report = paths(query)
   doc = json.parse(report.body)
+  expect doc.at("hidden").decode<List<Text>>() == model.hidden_list(question)
+
+  // Whatever is hidden or asked for, each session that showed the screen is counted.
+  expect report.int_at("matched") + report.int_at("left_out") + report.int_at("unsure")
+    == words.count(word => word.contains(question.screen))
+
   for verdict in ["matched", "left_out", "unsure"] {
     expect report.int_at(verdict)
       == words.count(word => model.verdict_of(word, question) == verdict)
@@ -1199,6 +1207,7 @@ fn expect_model_comparison(
   if report.status() == 404 { return }
 
   doc = json.parse(report.body)
+  expect doc.at("hidden").decode<List<Text>>() == model.hidden_list(question)
   for verdict in ["matched", "left_out", "unsure"] {
     expect pair_line(doc.at(verdict))
       == model.verdict_line(base_words, target_words, question, verdict)
@@ -1217,11 +1226,12 @@ fn expect_model_comparison(
 }
 
 fn expect_model_reports(sessions: [Drawn], names: model.Names, asked: Asked) {
-  Asked { depth, min_percent, first_day, last_day, conditions } = asked
+  Asked { depth, min_percent, first_day, last_day, conditions, hide } = asked
   var options = "depth={depth}&min_percent={min_percent}"
   if first_day is some(day) { options.add("&first_day=2027-03-0{day}") }
   if last_day is some(day) { options.add("&last_day=2027-03-0{day}") }
   for it in conditions { options.add("&{it.parameter.name}={it.screen.name}") }
+  for screen in hide { options.add("&hide={screen.name}") }
   if (first_day else 1) > (last_day else 3) {
     expect paths("screen=a&direction=after&{options}").status() == 400
     return
@@ -1246,10 +1256,17 @@ fn expect_model_reports(sessions: [Drawn], names: model.Names, asked: Asked) {
         depth,
         min_percent,
         conditions: renamed,
+        hidden: hide.map(it => names.renamed(it.name)),
       }
 
       query = "screen={screen}&direction={if is_before { "before" } else { "after" }}"
         + "&visit={if is_last { "last" } else { "first" }}&{options}"
+
+      if model.is_refused(question) {
+        expect blamed(paths(query)) == "hide"
+        expect blamed(compare("{query}&base=1.0&target=2.0")) == "hide"
+        continue
+      }
 
       expect_model_tree(query, copy base + target, question)
       expect_model_tree("{query}&version=2.0", target, question)
@@ -1271,8 +1288,9 @@ test "the reports agree with a plain model" (
       min_percent: asked.min_percent,
     })
 
-    expect_model_reports(sessions, names, Asked { ..asked, conditions: [] })
-    expect_model_reports(sessions, names, asked)
+    expect_model_reports(sessions, names, Asked { ..asked, conditions: [], hide: [] })
+    expect_model_reports(sessions, names, Asked { ..asked, hide: [] })
+    if not asked.hide.is_empty() { expect_model_reports(sessions, names, asked) }
   })
 }
 
@@ -1317,6 +1335,29 @@ test "so do the reports on 60 sessions, for each pair of conditions" {
       ]
 
       expect_model_reports(sessions, names, Asked { depth: 2, min_percent: 5, conditions })
+    }
+  })
+}
+
+// Generated screens to hide are often refused, since the query also names them.
+test "so do the reports on 60 sessions, with screens hidden" {
+  set_time_limit(5m)
+  hide: Hide = each([:c], [:e], [:d, :c], [:b, :c, :e])
+  var rng = random.new(3)
+  sessions = List.filled_by(60, _ => random_session(edit rng))
+  narrowings: List<List<(model.Parameter, Name)>> = [
+    [],
+    [(:follow, :a)],
+    [(:follow, :b)],
+    [(:follow, :b), (:follow, :a)],
+    [(:earlier, :b), (:not_later, :a)],
+  ]
+
+  with_server(() => {
+    names = play(sessions, [Renaming { screen: :d, common_name: :e, day: 2 }])
+    for pairs in narrowings {
+      conditions = pairs.map(((parameter, screen)) => Condition { parameter, screen })
+      expect_model_reports(sessions, names, Asked { depth: 3, min_percent: 2, conditions, hide })
     }
   })
 }

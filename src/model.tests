@@ -11,6 +11,7 @@ pub data Question {
   depth: Int,
   min_percent: Int,
   conditions: List<Condition> = [],
+  hidden: List<Text> = [],
 }
 
 // A step is a letter, a "?" for a gap, or a loop's letters in parentheses. `seen` is the chosen
@@ -42,8 +43,12 @@ pub fn backward(word: Str) -> Text {
 data Sides { earlier: Text, later: Text }
 
 fn sides_of(word: Str, question: Question) -> Sides? {
-  var session = word
+  var session = copy word
   while session.strip_suffix("_") is some(shorter) { session = shorter }
+
+  // This comes second, since a hidden view still shows that the one before it is missing.
+  for letter in question.hidden { session = session.replace(letter, "") }
+
   (earlier, later) = if question.is_last {
     session.cut_last(question.screen[0])
   } else {
@@ -55,6 +60,15 @@ fn sides_of(word: Str, question: Question) -> Sides? {
 
 fn Sides.ahead(self, question: Question) -> Text {
   if question.is_before { @earlier } else { @later }
+}
+
+pub fn is_refused(question: Question) -> Bool {
+  question.hidden.has(question.screen)
+    or question.conditions.any(it => question.hidden.has(it.screen))
+}
+
+pub fn hidden_list(question: Question) -> List<Text> {
+  ["a", "b", "c", "d", "e"].map(letter => "{letter}").filter(letter => question.hidden.has(letter))
 }
 
 fn followed(question: Question) -> List<Text> {
