@@ -88,10 +88,45 @@ fn check_narrowed(screen: Str) {
   }
 }
 
+// Hides 10 screens, starting at number `first`.
+fn with_hidden(take query: Url, first: Int) -> Url {
+  for number in first..first + 10 {
+    query = query.add_query_param("hide", "SomeViewController{number}")
+  }
+
+  query
+}
+
+// Asks for both reports with 19 conditions and 10 screens hidden. Nobody saw those from number 50,
+// so hiding them leaves the most to hold.
+fn check_hidden(screen: Str) {
+  var analyst = client("analyst")
+  analyst.timeout = 3m
+  for first in [0, 50] {
+    query = with_unseen("/paths?screen={screen}&direction=before&visit=last&depth=20")
+    paths = analyst.get_json<Paths>(with_hidden(query, first))
+    if paths.matched != sessions or not accounts_for(paths, sessions) {
+      panic("hiding lost a session")
+    }
+
+    if paths.hidden.size != 10 or paths.beyond.screens.any(row => paths.hidden.has(row.screen)) {
+      panic("a screen wasn't hidden")
+    }
+
+    both =
+      with_unseen("/compare?screen={screen}&direction=before&visit=last&depth=20&base=0&target=1")
+    compared = analyst.get_json<Comparison>(with_hidden(both, first))
+    if compared != Comparison { base_sessions: sessions / 2, target_sessions: sessions / 2 } {
+      panic("the comparison that hides screens is wrong")
+    }
+  }
+}
+
 fn main() {
   server = start()
   post_sessions("wandering", wandering_to_help)
   check_narrowed("help")
+  check_hidden("help")
 
   // A shallow report comes last, since it can be made to pay for the memory that a deep one freed.
   for depth in [20, 5] { _ = check_reports("help", depth) }
@@ -99,6 +134,7 @@ fn main() {
   post_sessions("circling", circling_through_pay)
   if check_reports("pay", 20) != sessions { panic("a loop was missed") }
   check_narrowed("pay")
+  check_hidden("pay")
 
   if exec.stop(server, :term, 10s) is not :exited(0) { panic("the server didn't stop cleanly") }
 }

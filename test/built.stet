@@ -20,6 +20,7 @@ pub data Listed is Json { screen: Text, sessions: Int }
 pub data Beyond is Json { screens: List<Listed>, other: Int, gap: Int, ending: Int }
 
 pub data Paths is Json {
+  hidden: List<Text>,
   matched: Int,
   left_out: Int,
   unsure: Int,

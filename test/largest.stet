@@ -59,6 +59,28 @@ fn main() {
     panic("the narrowed report is wrong")
   }
 
+  // Add the most screens to hide. One of them is every other view of a session.
+  query = "/paths?screen={long_name(1)}&direction=after&depth=20&hide={long_name(0)}"
+  for number in 2..=10 { query = query.add_query_param("hide", long_name(number)) }
+  if analyst.get_json<Paths>(query).looping != 2 { panic("hiding broke a loop") }
+  for number in 11..=30 { query = query.add_query_param("follow", long_name(number)) }
+  hiding = analyst.get_json<Paths>(query)
+  if hiding.matched != 1
+      or hiding.hidden.size != 10
+      or not accounts_for(hiding, 3)
+      or hiding.beyond.screens[0].screen != long_name(31) {
+    panic("the report that hides screens is wrong")
+  }
+
+  // The longest query has names in which every byte is escaped.
+  query = "/paths?screen={"é".repeat(100)}&direction=after"
+  for _ in 0..10 { query = query.add_query_param("hide", "è".repeat(100)) }
+  for _ in 0..20 {
+    query = query.add_query_param("not_earlier", "ê".repeat(100))
+  }
+
+  if analyst.get_json<Paths>(query).hidden != ["è".repeat(100)] { panic("a name was changed") }
+
   widest = analyst.get_json<Paths>("/paths?screen=help&direction=before&depth=20&min_percent=0.1")
   if widest.tree.sessions != 4_000 or not adds_up(widest.tree) { panic("the tree is wrong") }
 
