@@ -4,7 +4,6 @@ import json { Json }
 import ./circling { Backtrack, Loop }
 import ./folding { Step }
 import ./selection { Selection, Unmatched }
-import ./session { Screen }
 import ./share { MinPercent, Percent }
 import ./trail { Direction }
 import ./tree { Flow, Label, sessions_in, sessions_on }
@@ -24,7 +23,7 @@ pub data Start is Json { steps: List<Label> }
 pub data Comparison is Json {
   screen: Text,
   direction: Direction,
-  hidden: List<Screen>,
+  hidden: List<Text>,
   matched: Pair,
   left_out: Pair,
   unsure: Pair,

@@ -1,6 +1,6 @@
 // Judges whether a session is one of those that a report was narrowed to.
 import server/http
-import ./session { Screen, Session, all_in_order }
+import ./session { Screen, Session, all_in_order, max_sequence }
 import ./state { Mappings, name_of, shown_name }
 import ./trail { Direction, has_gap_on, is_gap, is_on, is_outside, next_shown }
 
@@ -45,7 +45,7 @@ pub fn Conditions.judge(
   session: Session,
   start: Size,
   direction: Direction,
-  hidden: [Screen],
+  hidden: [Text],
   common_names: Mappings,
 ) -> Verdict {
   require start < session.views.size
@@ -107,7 +107,7 @@ fn judge_follow(
   session: Session,
   start: Size,
   direction: Direction,
-  hidden: [Screen],
+  hidden: [Text],
   common_names: Mappings,
 ) -> Verdict {
   require start < session.views.size
@@ -137,7 +137,7 @@ pub fn Conditions.look_beyond(
   session: Session,
   start: Size,
   direction: Direction,
-  hidden: [Screen],
+  hidden: [Text],
   common_names: Mappings,
 ) -> Sight {
   require start < session.views.size
@@ -156,7 +156,10 @@ pub fn Conditions.look_beyond(
   )
 
   var sequence: Int = session.views[start].sequence
-  for _ in @follow {
+  for passed in 0..@follow.size {
+    invariant sequence
+      == outward(session.views[start].sequence, passed, session, direction, hidden, common_names)
+
     _ = move_on(edit sequence, session, direction, hidden, common_names)
   }
 
@@ -172,13 +175,16 @@ fn move_on(
   edit sequence: Int,
   session: Session,
   direction: Direction,
-  hidden: [Screen],
+  hidden: [Text],
   common_names: Mappings,
 ) -> Sight {
   claim sequence == next_shown(old sequence, session, direction, hidden, common_names)
   claim is_sight(result, sequence, session, common_names)
 
   loop {
+    invariant next_shown(sequence, session, direction, hidden, common_names)
+      == next_shown(old sequence, session, direction, hidden, common_names)
+
     sequence += direction.step
     sight = look_at(sequence, session, common_names)
     if not (sight is :screen(name) and hidden.has(name)) { return sight }
@@ -201,7 +207,7 @@ pub spec fn Conditions.verdict(
   session: Session,
   chosen: Int,
   direction: Direction,
-  hidden: [Screen],
+  hidden: [Text],
   common_names: Mappings,
 ) -> Verdict {
   if @has(:left_out, session, chosen, direction, hidden, common_names) { return :left_out }
@@ -215,7 +221,7 @@ spec fn Conditions.has(
   session: Session,
   chosen: Int,
   direction: Direction,
-  hidden: [Screen],
+  hidden: [Text],
   common_names: Mappings,
 ) -> Bool {
   side_has(verdict, @earlier, @not_earlier, session, chosen, :before, common_names)
@@ -276,7 +282,7 @@ spec fn followed(
   session: Session,
   chosen: Int,
   direction: Direction,
-  hidden: [Screen],
+  hidden: [Text],
   common_names: Mappings,
 ) -> Verdict {
   if goes_by(follow, follow.size, session, chosen, direction, hidden, common_names) {
@@ -298,7 +304,7 @@ spec fn goes_by(
   session: Session,
   chosen: Int,
   direction: Direction,
-  hidden: [Screen],
+  hidden: [Text],
   common_names: Mappings,
 ) -> Bool {
   every at, screen in follow {
@@ -318,7 +324,7 @@ spec fn outward(
   count: Int,
   session: Session,
   direction: Direction,
-  hidden: [Screen],
+  hidden: [Text],
   common_names: Mappings,
 ) -> Int {
   if count <= 0 { return chosen }
@@ -349,7 +355,7 @@ pub proof fn missing_views_change_no_verdict(
   fuller: Session,
   same_start: Size,
   direction: Direction,
-  hidden: [Screen],
+  hidden: [Text],
   common_names: Mappings,
 ) {
   require start < stored.views.size, same_start < fuller.views.size

@@ -3,7 +3,7 @@ import ./circling { Backtrack, Loop }
 import ./comparison { Comparison }
 import ./folding { Leg, Route, Stop }
 import ./selection { Selection, is_route_of, is_start, named, was_taken }
-import ./session { Screen, Session, SessionId, View }
+import ./session { Session, SessionId, View }
 import ./share { MinPercent }
 import ./state { Mappings, State, name_of }
 import ./trail { Direction }
@@ -11,74 +11,113 @@ import ./tree { Flow, Label, Node }
 
 part proofs/gaps
 
-// Some stored session showed these screens, by their common names, in views with consecutive
-// numbers.
-pub spec fn was_seen(screens: [Text], state: State) -> Bool {
+// Some stored session showed these screens, by their common names, with no view missing and only
+// hidden ones in between. With nothing hidden, their numbers are consecutive.
+pub spec fn was_seen(screens: [Text], hidden: [Text], state: State) -> Bool {
   any id: SessionId {
-    state.sessions.row(id) is some(session) and showed(screens, session, state)
+    state.sessions.row(id) is some(session) and showed(screens, hidden, session, state)
   }
 }
 
-spec fn showed(screens: [Text], session: Session, state: State) -> Bool {
-  any first in session.views { showed_from(first.sequence, screens, session, state) }
+spec fn showed(screens: [Text], hidden: [Text], session: Session, state: State) -> Bool {
+  any views: List<View> { showed_in(views, screens, hidden, session, state) }
 }
 
-spec fn showed_from(first: Int, screens: [Text], session: Session, state: State) -> Bool {
-  every at, screen in screens {
+spec fn showed_in(
+  views: [View],
+  screens: [Text],
+  hidden: [Text],
+  session: Session,
+  state: State,
+) -> Bool {
+  views.size == screens.size
+    and (every at, view in views {
+      session.views.has(view) and common_name(view, state) == screens[at]
+    })
+    and every at in 1..views.size {
+      went_straight(views[at - 1], views[at], hidden, session, state)
+    }
+}
+
+spec fn went_straight(
+  from: View,
+  to: View,
+  hidden: [Text],
+  session: Session,
+  state: State,
+) -> Bool {
+  from.sequence < to.sequence and every between in from.sequence + 1..to.sequence {
     any view in session.views {
-      view.sequence == first + at
-        and (state.common_names.row(view.screen) else view.screen) == screen
+      view.sequence == between and hidden.has(common_name(view, state))
     }
   }
 }
 
+spec fn common_name(view: View, state: State) -> Text {
+  state.common_names.row(view.screen) else view.screen
+}
+
 // If `far` is a loop, a customer went round it twice with no view missing. Unless one of the two is
 // a gap, a customer went straight from one to the other.
-pub spec fn step_was_seen(near: Label, far: Label, direction: Direction, state: State) -> Bool {
+pub spec fn step_was_seen(
+  near: Label,
+  far: Label,
+  direction: Direction,
+  hidden: [Text],
+  state: State,
+) -> Bool {
   (earlier, later) = if direction is :before { (far, near) } else { (near, far) }
-  is_real_loop = far.kind is not :circle or was_seen(far.screens + far.screens, state)
+  is_real_loop = far.kind is not :circle or was_seen(far.screens + far.screens, hidden, state)
   is_real_step = near.kind is :gap
     or far.kind is :gap
     or (earlier.screens.last() is some(from)
       and later.screens.first() is some(to)
-      and was_seen([from, to], state))
+      and was_seen([from, to], hidden, state))
 
   is_real_loop and is_real_step
 }
 
-pub spec fn tree_was_seen(node: Node, direction: Direction, state: State) -> Bool {
+pub spec fn tree_was_seen(node: Node, direction: Direction, hidden: [Text], state: State) -> Bool {
   every branch in node.branches {
-    step_was_seen(node.step.value, branch.step.value, direction, state)
-      and tree_was_seen(branch, direction, state)
+    step_was_seen(node.step.value, branch.step.value, direction, hidden, state)
+      and tree_was_seen(branch, direction, hidden, state)
   }
 }
 
 pub spec fn comparison_was_seen(compared: Comparison, state: State) -> Bool {
   (every row in compared.routes {
-    path_was_seen(compared.screen, row.what.value.steps, compared.direction, state)
+    path_was_seen(compared.screen, row.what.value.steps, compared.direction, compared.hidden, state)
   })
-    and (every row in compared.loops { loop_was_seen(row.what.value, state) })
-    and every row in compared.backtracks { backtrack_was_seen(row.what.value, state) }
+    and (every row in compared.loops { loop_was_seen(row.what.value, compared.hidden, state) })
+    and every row in compared.backtracks {
+      backtrack_was_seen(row.what.value, compared.hidden, state)
+    }
 }
 
-spec fn path_was_seen(screen: Text, path: [Label], direction: Direction, state: State) -> Bool {
+spec fn path_was_seen(
+  screen: Text,
+  path: [Label],
+  direction: Direction,
+  hidden: [Text],
+  state: State,
+) -> Bool {
   every at, far in path {
-    step_was_seen(end_of(screen, path[..at]), far, direction, state)
+    step_was_seen(end_of(screen, path[..at]), far, direction, hidden, state)
   }
 }
 
 // A customer went round the loop twice, from one of its screens, with no view missing.
-pub spec fn loop_was_seen(found: Loop, state: State) -> Bool {
+pub spec fn loop_was_seen(found: Loop, hidden: [Text], state: State) -> Bool {
   any at in 0..found.screens.size + 1 {
     lap = circling.rotated(found.names(), at)
-    was_seen(lap + lap, state)
+    was_seen(lap + lap, hidden, state)
   }
 }
 
 // A customer saw its screen, then `via` once or more, and then its screen, with no view missing.
-pub spec fn backtrack_was_seen(found: Backtrack, state: State) -> Bool {
+pub spec fn backtrack_was_seen(found: Backtrack, hidden: [Text], state: State) -> Bool {
   any stay: Stay {
-    stay.views >= 1 and was_seen(there_and_back(found, stay), state)
+    stay.views >= 1 and was_seen(there_and_back(found, stay), hidden, state)
   }
 }
 

@@ -113,7 +113,7 @@ data Counted<T> { what: format.Flat<T>, sessions: Int }
 data Paths is Json {
   screen: Text,
   direction: Direction,
-  hidden: List<Screen>,
+  hidden: List<Text>,
   matched: Int,
   left_out: Int,
   unsure: Int,
@@ -145,9 +145,11 @@ fn show_paths(
 
 fn find_paths(state: State, selected: Selection, only: Version?, min_percent: MinPercent) -> Paths {
   // Nothing in the report crosses a gap.
-  claim gaps.tree_was_seen(result.tree, result.direction, state)
-  claim every row in result.loops { gaps.loop_was_seen(row.what.value, state) }
-  claim every row in result.backtracks { gaps.backtrack_was_seen(row.what.value, state) }
+  claim gaps.tree_was_seen(result.tree, result.direction, result.hidden, state)
+  claim every row in result.loops { gaps.loop_was_seen(row.what.value, result.hidden, state) }
+  claim every row in result.backtracks {
+    gaps.backtrack_was_seen(row.what.value, result.hidden, state)
+  }
 
   // The tree and `beyond` each add up to the matched sessions.
   claim result.tree.sessions == result.matched and result.beyond.total() == result.matched

@@ -18,7 +18,7 @@ pub data Selection {
   first_day: Date?,
   last_day: Date?,
   conditions: Conditions,  // under common names
-  hidden: List<Screen>,    // common names
+  hidden: List<Text>,      // common names
 } where not hidden.has(screen)
 
 // The sessions that a report would cover, but for its conditions.

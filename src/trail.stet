@@ -1,6 +1,6 @@
 // Walks a session outward from one of its views, passes over the hidden ones, and marks where
 // numbers are missing.
-import ./session { Screen, Session, View, all_in_order }
+import ./session { Session, View, all_in_order, max_sequence }
 import ./state { Mappings, name_of, shown_name }
 
 // `step` is how the sequence number changes from one view to the next.
@@ -21,7 +21,7 @@ pub fn walk(
   session: Session,
   start: Size,
   direction: Direction,
-  hidden: [Screen],
+  hidden: [Text],
   common_names: Mappings,
 ) -> List<View?> {
   require start < session.views.size
@@ -35,6 +35,11 @@ pub fn walk(
     invariant stops.size > 0 and stops[0] == ahead[0]
     invariant stops.filter_map(stop => stop)
       == [ahead[0]] + shown(ahead[1..at], hidden, common_names)
+    invariant if stops[stops.size - 1] is some(last) {
+      next_shown(last.sequence, session, direction, hidden, common_names)
+        == next_shown(ahead[at - 1].sequence, session, direction, hidden, common_names)
+    }
+
     invariant joins_only_neighbors(stops, session, direction, hidden, common_names)
     invariant has_only_real_gaps(stops, session, direction, hidden, common_names)
 
@@ -42,14 +47,27 @@ pub fn walk(
     if ahead[at].sequence != ahead[at - 1].sequence + direction.step {
       prove ahead[at - 1] == views[start + (at - 1) * direction.step]
       prove ahead[at] == views[start + at * direction.step]
-      prove is_missing(session, ahead[at - 1].sequence + direction.step)
+      prove is_gap(session, ahead[at - 1].sequence + direction.step)
       add_gap(edit stops)
     }
 
     if not is_hidden(ahead[at], hidden, common_names) { stops.push(some(ahead[at])) }
   }
 
-  if direction is :before and views[0].sequence != 1 { add_gap(edit stops) }
+  prove ahead[1..]
+    == if direction is :before { views[..start].reversed() } else { views[start + 1..] }
+  prove stops.filter_map(stop => stop) == [views[start]] + shown(ahead[1..], hidden, common_names)
+  spec end = ahead[ahead.size - 1].sequence
+  prove not is_hidden_at(end + direction.step, session, hidden, common_names)
+  prove next_shown(end, session, direction, hidden, common_names) == end + direction.step
+  if direction is :before and views[0].sequence != 1 {
+    prove is_gap(session, end + direction.step)
+    add_gap(edit stops)
+    prove joins_only_neighbors(stops, session, direction, hidden, common_names)
+    prove has_only_real_gaps(stops, session, direction, hidden, common_names)
+    prove stops.filter_map(stop => stop) == [views[start]] + shown(ahead[1..], hidden, common_names)
+  }
+
   stops
 }
 
@@ -58,7 +76,7 @@ fn add_gap(edit stops: List<View?>) {
   if stops[stops.size - 1] is not none { stops.push(none) }
 }
 
-fn is_hidden(view: View, hidden: [Screen], common_names: Mappings) -> Bool {
+fn is_hidden(view: View, hidden: [Text], common_names: Mappings) -> Bool {
   // Most reports hide nothing, and needn't look the name up.
   not hidden.is_empty() and hidden.has(shown_name(view.screen, common_names))
 }
@@ -85,7 +103,7 @@ pub spec fn is_walk(
   session: Session,
   start: Int,
   direction: Direction,
-  hidden: [Screen],
+  hidden: [Text],
   common_names: Mappings,
 ) -> Bool {
   if stops.is_empty() or not 0 <= start < session.views.size { return false }
@@ -110,7 +128,7 @@ pub spec fn is_walk(
     and has_only_real_gaps(stops, session, direction, hidden, common_names)
 }
 
-spec fn shown(views: [View], hidden: [Screen], common_names: Mappings) -> [View] {
+spec fn shown(views: [View], hidden: [Text], common_names: Mappings) -> [View] {
   views.filter(view => not hidden.has(name_of(view, common_names)))
 }
 
@@ -119,9 +137,18 @@ pub spec fn next_shown(
   from: Int,
   session: Session,
   direction: Direction,
-  hidden: [Screen],
+  hidden: [Text],
   common_names: Mappings,
 ) -> Int {
+  claim is_on(direction, from, result) and not is_hidden_at(result, session, hidden, common_names)
+  claim every passed: Int {
+    if is_on(direction, from, passed) and is_on(direction, passed, result) {
+      is_hidden_at(passed, session, hidden, common_names)
+    }
+  }
+
+  decreases if direction is :before { from } else { max_sequence - from }
+
   next = from + direction.step
   if not is_hidden_at(next, session, hidden, common_names) { return next }
   next_shown(next, session, direction, hidden, common_names)
@@ -130,7 +157,7 @@ pub spec fn next_shown(
 pub spec fn is_hidden_at(
   sequence: Int,
   session: Session,
-  hidden: [Screen],
+  hidden: [Text],
   common_names: Mappings,
 ) -> Bool {
   any view in session.views {
@@ -143,7 +170,7 @@ pub spec fn joins_only_neighbors(
   stops: [View?],
   session: Session,
   direction: Direction,
-  hidden: [Screen],
+  hidden: [Text],
   common_names: Mappings,
 ) -> Bool {
   every i in 1..stops.size {
@@ -158,7 +185,7 @@ spec fn has_only_real_gaps(
   stops: [View?],
   session: Session,
   direction: Direction,
-  hidden: [Screen],
+  hidden: [Text],
   common_names: Mappings,
 ) -> Bool {
   every i in 1..stops.size {

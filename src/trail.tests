@@ -1,5 +1,5 @@
 import time
-import ./session { Sequence }
+import ./session { Screen, Sequence }
 
 // Walks a session that has these numbers, and writes a gap as "?".
 fn walked(numbers: [Sequence], start: Size, direction: Direction) -> Text {

@@ -12,11 +12,11 @@ pub proof fn tree_has_only_seen_steps(
   require were_taken(flows, state, selection), min_sessions >= 1
   require tree.is_tree_of(node, path, flows, selection.direction, min_sessions)
   require node.step.value == end_of(selection.screen, path)
-  claim tree_was_seen(node, selection.direction, state)
+  claim tree_was_seen(node, selection.direction, selection.hidden, state)
 
   prove every branch in node.branches {
-    step_was_seen(node.step.value, branch.step.value, selection.direction, state)
-      and tree_was_seen(branch, selection.direction, state)
+    step_was_seen(node.step.value, branch.step.value, selection.direction, selection.hidden, state)
+      and tree_was_seen(branch, selection.direction, selection.hidden, state)
   } by {
     further = path + [branch.step.value]
     counted_step_was_seen(path, node.step.value, branch.step.value, flows, state, selection)
@@ -39,7 +39,9 @@ pub proof fn comparison_has_only_seen_rows(
   counted_circling_was_seen(base, state, selection)
   counted_circling_was_seen(target, state, selection)
   prove every row in compared.routes {
-    path_was_seen(selection.screen, row.what.value.steps, selection.direction, state)
+    path_was_seen(
+      selection.screen, row.what.value.steps, selection.direction, selection.hidden, state,
+    )
   } by {
     path = row.what.value.steps
     counted_path_was_seen(
@@ -54,10 +56,16 @@ pub proof fn comparison_has_only_seen_rows(
 proof fn counted_path_was_seen(path: [Label], flows: [Flow], state: State, selection: Selection) {
   require were_taken(flows, state, selection),
     tree.sessions_on(path, flows, selection.direction) > 0
-  claim path_was_seen(selection.screen, path, selection.direction, state)
+  claim path_was_seen(selection.screen, path, selection.direction, selection.hidden, state)
 
   prove every at, far in path {
-    step_was_seen(end_of(selection.screen, path[..at]), far, selection.direction, state)
+    step_was_seen(
+      end_of(selection.screen, path[..at]),
+      far,
+      selection.direction,
+      selection.hidden,
+      state,
+    )
   } by {
     counted_step_was_seen(
       path[..at],
@@ -81,13 +89,13 @@ proof fn counted_step_was_seen(
   require were_taken(flows, state, selection)
   require near == end_of(selection.screen, path)
   require tree.sessions_on(path + [far], flows, selection.direction) > 0
-  claim step_was_seen(near, far, selection.direction, state)
+  claim step_was_seen(near, far, selection.direction, selection.hidden, state)
 
   if flows.first_where(flow => tree.follows(flow.legs, path + [far], selection.direction))
       is some(flow) {
     prove every route: Route {
       if route.legs == flow.legs and was_taken(route, state, selection) {
-        step_was_seen(near, far, selection.direction, state)
+        step_was_seen(near, far, selection.direction, selection.hidden, state)
       }
     } by {
       leg_was_seen(path.size, near, far, route, state, selection)
@@ -99,13 +107,13 @@ pub proof fn counted_circling_was_seen(flows: [Flow], state: State, selection: S
   require were_taken(flows, state, selection)
   claim every found: Loop {
     if circling.sessions_with_loop(found, selection.screen, flows, selection.direction) > 0 {
-      loop_was_seen(found, state)
+      loop_was_seen(found, selection.hidden, state)
     }
   }
 
   claim every found: Backtrack {
     if circling.sessions_with_backtrack(found, selection.screen, flows) > 0 {
-      backtrack_was_seen(found, state)
+      backtrack_was_seen(found, selection.hidden, state)
     }
   }
 
@@ -117,7 +125,7 @@ pub proof fn counted_circling_was_seen(flows: [Flow], state: State, selection: S
             found,
             selection.direction,
           ) {
-        loop_was_seen(found, state)
+        loop_was_seen(found, selection.hidden, state)
       }
     }
   } by {
@@ -128,7 +136,7 @@ pub proof fn counted_circling_was_seen(flows: [Flow], state: State, selection: S
     every found: Backtrack {
       if was_taken(route, state, selection)
           and circling.has_backtrack(folding.stops_from(selection.screen, route.legs), found) {
-        backtrack_was_seen(found, state)
+        backtrack_was_seen(found, selection.hidden, state)
       }
     }
   } by {
@@ -139,21 +147,23 @@ pub proof fn counted_circling_was_seen(flows: [Flow], state: State, selection: S
 proof fn route_has_only_seen_loops(found: Loop, route: Route, state: State, selection: Selection) {
   require was_taken(route, state, selection),
     circling.has_loop(folding.stops_from(selection.screen, route.legs), found, selection.direction)
-  claim loop_was_seen(found, state)
+  claim loop_was_seen(found, selection.hidden, state)
 
   stops = folding.stops_from(selection.screen, route.legs)
   prove every lap: List<Text> {
     every from in 0..stops.size {
       if folding.has_run(stops, lap + lap, from)
           and circling.is_lap_of(found, lap, selection.direction) {
-        loop_was_seen(found, state)
+        loop_was_seen(found, selection.hidden, state)
       }
     }
   } by {
     runs_were_seen(lap + lap, from, route, state, selection)
     screens = selection.direction.in_time_order(lap)
     prove every by_screens in 0..screens.size {
-      if found.names() == circling.rotated(screens, by_screens) { loop_was_seen(found, state) }
+      if found.names() == circling.rotated(screens, by_screens) {
+        loop_was_seen(found, selection.hidden, state)
+      }
     } by {
       prove identical(circling.rotated(found.names(), screens.size - by_screens), screens)
     }
@@ -168,12 +178,14 @@ proof fn route_has_only_seen_backtracks(
 ) {
   require was_taken(route, state, selection)
   require circling.has_backtrack(folding.stops_from(selection.screen, route.legs), found)
-  claim backtrack_was_seen(found, state)
+  claim backtrack_was_seen(found, selection.hidden, state)
 
   stops = folding.stops_from(selection.screen, route.legs)
   prove every from in 0..stops.size {
     every to in from + 2..stops.size {
-      if circling.is_backtrack(stops, found, from, to) { backtrack_was_seen(found, state) }
+      if circling.is_backtrack(stops, found, from, to) {
+        backtrack_was_seen(found, selection.hidden, state)
+      }
     }
   } by {
     run = there_and_back(found, Stay { views: to - from - 1 })
@@ -196,7 +208,7 @@ proof fn leg_was_seen(
     selection.direction,
   )
   require tree.is_label_of(far, route.legs[at].step, selection.direction)
-  claim step_was_seen(near, far, selection.direction, state)
+  claim step_was_seen(near, far, selection.direction, selection.hidden, state)
 
   direction = selection.direction
   (earlier, leg) = (folding.stops_from(selection.screen, route.legs[..at]), route.legs[at])
@@ -216,7 +228,7 @@ proof fn laps_were_seen(at: Int, route: Route, state: State, selection: Selectio
   require was_taken(route, state, selection), 0 <= at < route.legs.size
   claim if route.legs[at].step is :circle(names) {
     screens = selection.direction.in_time_order(names)
-    was_seen(screens + screens, state)
+    was_seen(screens + screens, selection.hidden, state)
   }
 
   if route.legs[at].step is :circle(names) {
@@ -236,7 +248,7 @@ proof fn laps_were_seen(at: Int, route: Route, state: State, selection: Selectio
 proof fn runs_were_seen(run: [Text], from: Int, route: Route, state: State, selection: Selection) {
   require was_taken(route, state, selection)
   require folding.has_run(folding.stops_from(selection.screen, route.legs), run, from)
-  claim was_seen(selection.direction.in_time_order(run), state)
+  claim was_seen(selection.direction.in_time_order(run), selection.hidden, state)
 
   screens = selection.direction.in_time_order(run)
   prove every id: SessionId {
@@ -244,7 +256,7 @@ proof fn runs_were_seen(run: [Text], from: Int, route: Route, state: State, sele
       if state.sessions.row(id) is some(session)
           and state.has_mappings(common_names)
           and is_route_of(route, session, selection, common_names) {
-        showed(screens, session, state)
+        showed(screens, selection.hidden, session, state)
       }
     }
   } by {
@@ -265,7 +277,7 @@ proof fn run_is_in_session(
 ) {
   require state.has_mappings(common_names), is_route_of(route, session, selection, common_names)
   require folding.has_run(folding.stops_from(selection.screen, route.legs), run, from)
-  claim showed(selection.direction.in_time_order(run), session, state)
+  claim showed(selection.direction.in_time_order(run), selection.hidden, session, state)
 
   prove every start in 0..session.views.size {
     every views: List<View?> {
@@ -274,7 +286,7 @@ proof fn run_is_in_session(
             views, session, start, selection.direction, selection.hidden, common_names,
           )
           and folding.is_fold_of(route, named(views[1..], common_names), selection.depth) {
-        showed(selection.direction.in_time_order(run), session, state)
+        showed(selection.direction.in_time_order(run), selection.hidden, session, state)
       }
     }
   } by {
@@ -291,31 +303,75 @@ proof fn run_is_in_walk(
   session: Session,
   start: Int,
   direction: Direction,
-  hidden: [Screen],
+  hidden: [Text],
   state: State,
   common_names: Mappings,
 ) {
   require state.has_mappings(common_names),
     trail.is_walk(views, session, start, direction, hidden, common_names)
   require folding.has_run(named(views, common_names), run, from)
-  claim showed(direction.in_time_order(run), session, state)
+  claim showed(direction.in_time_order(run), hidden, session, state)
 
   prove every stop in views {
     if stop is some(view) { session.views.has(view) }
   }
 
-  if views[from] is some(near) and views[from + run.size - 1] is some(far) {
-    prove every at in 0..run.size {
-      views[from + at] is some(view)
-        and view.sequence == near.sequence + at * direction.step
-        and name_of(view, common_names) == run[at]
-        and session.views.has(view)
-    }
+  chosen = session.views[start]
+  run_views = views[from..from + run.size].map(stop => stop else chosen)
+  prove every at, view in run_views {
+    views[from + at] == some(view)
+      and session.views.has(view)
+      and common_name(view, state) == run[at]
+  }
 
+  prove every at in 1..run_views.size {
+    (near, far) = (run_views[at - 1], run_views[at])
     if direction is :after {
-      prove showed_from(near.sequence, run, session, state)
+      went_straight(near, far, hidden, session, state)
     } else {
-      prove showed_from(far.sequence, run.reversed(), session, state)
+      went_straight(far, near, hidden, session, state)
     }
+  } by {
+    neighbors_went_straight(
+      run_views[at - 1],
+      run_views[at],
+      session,
+      direction,
+      hidden,
+      state,
+      common_names,
+    )
+  }
+
+  if direction is :after {
+    prove showed_in(run_views, run, hidden, session, state)
+  } else {
+    prove showed_in(run_views.reversed(), run.reversed(), hidden, session, state)
+  }
+}
+
+proof fn neighbors_went_straight(
+  near: View,
+  far: View,
+  session: Session,
+  direction: Direction,
+  hidden: [Text],
+  state: State,
+  common_names: Mappings,
+) {
+  require state.has_mappings(common_names)
+  require far.sequence == trail.next_shown(near.sequence, session, direction, hidden, common_names)
+  claim if direction is :after {
+    went_straight(near, far, hidden, session, state)
+  } else {
+    went_straight(far, near, hidden, session, state)
+  }
+
+  prove every view in session.views { name_of(view, common_names) == common_name(view, state) }
+  prove every between in min(near.sequence, far.sequence) + 1..max(near.sequence, far.sequence) {
+    trail.is_hidden_at(between, session, hidden, common_names)
+  } by {
+    prove trail.is_on(direction, near.sequence, between)
+      and trail.is_on(direction, between, far.sequence)
   }
 }
