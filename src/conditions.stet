@@ -155,6 +155,8 @@ pub fn Conditions.look_beyond(
     common_names,
   )
 
+  claim if result is :screen(name) { not hidden.has(name) }
+
   var sequence: Int = session.views[start].sequence
   for passed in 0..@follow.size {
     invariant sequence
@@ -180,6 +182,7 @@ fn move_on(
 ) -> Sight {
   claim sequence == next_shown(old sequence, session, direction, hidden, common_names)
   claim is_sight(result, sequence, session, common_names)
+  claim if result is :screen(name) { not hidden.has(name) }
 
   loop {
     invariant next_shown(sequence, session, direction, hidden, common_names)

@@ -12,6 +12,7 @@ import ./circling { Backtrack, Loop }
 import ./comparison { Comparison }
 import ./conditions { Conditions }
 import ./gaps
+import ./hiding
 import ./selection { Selection, Visit }
 import ./session { Screen, Version }
 import ./share { MinPercent }
@@ -151,6 +152,13 @@ fn find_paths(state: State, selected: Selection, only: Version?, min_percent: Mi
     gaps.backtrack_was_seen(row.what.value, result.hidden, state)
   }
 
+  // A hidden screen appears nowhere but in `hidden`.
+  claim result.hidden == selected.hidden and not result.hidden.has(result.screen)
+  claim hiding.tree_avoids(result.tree, result.hidden)
+  claim every row in result.beyond.screens { not result.hidden.has(row.screen) }
+  claim every row in result.loops { hiding.avoids(row.what.value.names(), result.hidden) }
+  claim every row in result.backtracks { hiding.backtrack_avoids(row.what.value, result.hidden) }
+
   // The tree and `beyond` each add up to the matched sessions.
   claim result.tree.sessions == result.matched and result.beyond.total() == result.matched
 
@@ -161,6 +169,9 @@ fn find_paths(state: State, selected: Selection, only: Version?, min_percent: Mi
   root = tree.grow(:screen(screen), none, flows, direction, min_sessions)
   proof gaps.tree_has_only_seen_steps(root, [], flows, min_sessions, state, selected)
   proof gaps.counted_circling_was_seen(flows, state, selected)
+  proof hiding.taken_flows_avoid(flows, state, selected)
+  proof hiding.grown_tree_avoids(root, [], flows, min_sessions, selected)
+  proof hiding.counted_circling_avoids(flows, selected)
   circles = circling.count(screen, flows, direction)
   Paths {
     screen,
@@ -236,6 +247,11 @@ fn find_comparison(
   // Nothing in the comparison crosses a gap.
   claim if result is some(compared) { gaps.comparison_was_seen(compared, state) }
 
+  // A hidden screen appears nowhere but in `hidden`.
+  claim if result is some(compared) {
+    compared.hidden == selected.hidden and hiding.comparison_avoids(compared, compared.hidden)
+  }
+
   in_base = selection.count_sessions(state, selected, versions.base)
   in_target = selection.count_sessions(state, selected, versions.target)
   (base, target) = (tree.flows_of(in_base.routes), tree.flows_of(in_target.routes))
@@ -243,5 +259,8 @@ fn find_comparison(
     selected, base, target, in_base.unmatched, in_target.unmatched, min_percent,
   )
   proof gaps.comparison_has_only_seen_rows(compared, base, target, min_percent, state, selected)
+  proof hiding.taken_flows_avoid(base, state, selected)
+  proof hiding.taken_flows_avoid(target, state, selected)
+  proof hiding.compared_rows_avoid(compared, base, target, min_percent, selected)
   compared
 }

@@ -34,6 +34,7 @@ pub data Tally {
 pub fn count_sessions(state: State, selection: Selection, only: Version?) -> Tally {
   claim every route, _ in result.routes { was_taken(route, state, selection) }
   claim result.beyond.total() == result.routes.values().sum()
+  claim every row in result.beyond.screens { not selection.hidden.has(row.screen) }
 
   Selection { conditions, direction, hidden, .. } = selection
   common_names = state.mappings()
@@ -41,6 +42,7 @@ pub fn count_sessions(state: State, selection: Selection, only: Version?) -> Tal
   for name in state.names_of(selection.screen) {
     invariant every route, _ in routes { was_taken(route, state, selection) }
     invariant sightings.total() == routes.values().sum()
+    invariant every screen, _ in sightings.screens { not hidden.has(screen) }
 
     for version in state.versions_with(name) {
       if only is some(wanted) and version != wanted { continue }

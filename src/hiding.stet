@@ -1,0 +1,197 @@
+// Proves that a hidden screen appears nowhere in a report. There's no code here that runs.
+import ./circling { Backtrack, Loop }
+import ./comparison { Comparison }
+import ./folding { Leg, Route, Stop }
+import ./gaps { were_taken }
+import ./selection { Selection, named, was_taken }
+import ./session { Session, View }
+import ./share { MinPercent }
+import ./state { Mappings, State, name_of }
+import ./tree { Flow, Label, Node }
+import ./trail
+
+pub spec fn avoids(screens: [Text], hidden: [Text]) -> Bool {
+  every screen in screens { not hidden.has(screen) }
+}
+
+pub spec fn tree_avoids(node: Node, hidden: [Text]) -> Bool {
+  avoids(node.step.value.screens, hidden)
+    and every branch in node.branches { tree_avoids(branch, hidden) }
+}
+
+pub spec fn backtrack_avoids(found: Backtrack, hidden: [Text]) -> Bool {
+  not hidden.has(found.screen) and not hidden.has(found.via)
+}
+
+pub spec fn comparison_avoids(compared: Comparison, hidden: [Text]) -> Bool {
+  not hidden.has(compared.screen)
+    and (every row in compared.routes {
+      every step in row.what.value.steps { avoids(step.screens, hidden) }
+    })
+    and (every row in compared.loops { avoids(row.what.value.names(), hidden) })
+    and every row in compared.backtracks { backtrack_avoids(row.what.value, hidden) }
+}
+
+spec fn stops_avoid(stops: [Stop], hidden: [Text]) -> Bool {
+  every stop in stops {
+    if stop is some(screen) { not hidden.has(screen) }
+  }
+}
+
+pub spec fn flows_avoid(flows: [Flow], selection: Selection) -> Bool {
+  every flow in flows {
+    stops_avoid(folding.stops_from(selection.screen, flow.legs), selection.hidden)
+  }
+}
+
+pub proof fn taken_flows_avoid(flows: [Flow], state: State, selection: Selection) {
+  require were_taken(flows, state, selection)
+  claim flows_avoid(flows, selection)
+
+  prove every route: Route {
+    if was_taken(route, state, selection) {
+      stops_avoid(folding.unfolded(route.legs), selection.hidden)
+    }
+  } by {
+    prove every views: List<View?> {
+      every session: Session {
+        every start in 0..session.views.size {
+          every common_names: Mappings {
+            if trail.is_walk(
+              views, session, start, selection.direction, selection.hidden, common_names,
+            ) {
+              stops_avoid(named(views[1..], common_names), selection.hidden)
+            }
+          }
+        }
+      }
+    } by {
+      walk_avoids(views, session, start, selection, common_names)
+    }
+  }
+}
+
+proof fn walk_avoids(
+  views: [View?],
+  session: Session,
+  start: Int,
+  selection: Selection,
+  common_names: Mappings,
+) {
+  require trail.is_walk(views, session, start, selection.direction, selection.hidden, common_names)
+  claim stops_avoid(named(views[1..], common_names), selection.hidden)
+
+  prove views == [views[0]] + views[1..]
+  prove views[1..].filter_map(stop => stop) == views.filter_map(stop => stop)[1..]
+  prove every view in views[1..].filter_map(stop => stop) {
+    not selection.hidden.has(name_of(view, common_names))
+  }
+}
+
+proof fn counted_path_avoids(path: [Label], flows: [Flow], selection: Selection) {
+  require flows_avoid(flows, selection), tree.sessions_on(path, flows, selection.direction) > 0
+  claim every label in path { avoids(label.screens, selection.hidden) }
+
+  if flows.first_where(flow => tree.follows(flow.legs, path, selection.direction)) is some(flow) {
+    prove every at, label in path { avoids(label.screens, selection.hidden) } by {
+      folding.leg_is_in_place(selection.screen, flow.legs, at)
+      folding.leg_has_its_screens(flow.legs[at])
+      prove stops_avoid(folding.stops_of(flow.legs[at]), selection.hidden)
+      label_avoids(label, flow.legs[at], selection)
+    }
+  }
+}
+
+proof fn label_avoids(label: Label, leg: Leg, selection: Selection) {
+  require stops_avoid(folding.stops_of(leg), selection.hidden)
+  require tree.is_label_of(label, leg.step, selection.direction)
+  claim avoids(label.screens, selection.hidden)
+
+  folding.leg_has_its_screens(leg)
+  if leg.step is :circle(names) {
+    prove every at, name in names { folding.stops_of(leg)[at] == some(name) }
+    prove avoids(names, selection.hidden)
+  }
+}
+
+pub proof fn grown_tree_avoids(
+  node: Node,
+  path: [Label],
+  flows: [Flow],
+  min_sessions: Int,
+  selection: Selection,
+) {
+  require flows_avoid(flows, selection), min_sessions >= 1
+  require tree.is_tree_of(node, path, flows, selection.direction, min_sessions)
+  require avoids(node.step.value.screens, selection.hidden)
+  claim tree_avoids(node, selection.hidden)
+
+  prove every branch in node.branches { tree_avoids(branch, selection.hidden) } by {
+    further = path + [branch.step.value]
+    counted_path_avoids(further, flows, selection)
+    grown_tree_avoids(branch, further, flows, min_sessions, selection)
+  }
+}
+
+pub proof fn counted_circling_avoids(flows: [Flow], selection: Selection) {
+  require flows_avoid(flows, selection)
+  claim every found: Loop {
+    if circling.sessions_with_loop(found, selection.screen, flows, selection.direction) > 0 {
+      avoids(found.names(), selection.hidden)
+    }
+  }
+
+  claim every found: Backtrack {
+    if circling.sessions_with_backtrack(found, selection.screen, flows) > 0 {
+      backtrack_avoids(found, selection.hidden)
+    }
+  }
+
+  prove every flow in flows {
+    every found: Loop {
+      if circling.has_loop(
+        folding.stops_from(selection.screen, flow.legs),
+        found,
+        selection.direction,
+      ) {
+        avoids(found.names(), selection.hidden)
+      }
+    }
+  } by {
+    loop_avoids(found, folding.stops_from(selection.screen, flow.legs), selection)
+  }
+}
+
+proof fn loop_avoids(found: Loop, stops: [Stop], selection: Selection) {
+  require stops_avoid(stops, selection.hidden), circling.has_loop(stops, found, selection.direction)
+  claim avoids(found.names(), selection.hidden)
+
+  prove every lap: List<Text> {
+    if circling.goes_round(stops, lap) { avoids(lap, selection.hidden) }
+  }
+}
+
+pub proof fn compared_rows_avoid(
+  compared: Comparison,
+  base: [Flow],
+  target: [Flow],
+  min_percent: MinPercent,
+  selection: Selection,
+) {
+  require flows_avoid(base, selection), flows_avoid(target, selection)
+  require comparison.is_comparison_of(compared, selection, base, target, min_percent)
+  claim comparison_avoids(compared, selection.hidden)
+
+  counted_circling_avoids(base, selection)
+  counted_circling_avoids(target, selection)
+  prove every row in compared.routes {
+    every step in row.what.value.steps { avoids(step.screens, selection.hidden) }
+  } by {
+    path = row.what.value.steps
+    counted_path_avoids(
+      path,
+      if tree.sessions_on(path, base, selection.direction) > 0 { base } else { target },
+      selection,
+    )
+  }
+}
