@@ -81,8 +81,6 @@ proof fn walk_avoids(
   require trail.is_walk(views, session, start, selection.direction, selection.hidden, common_names)
   claim stops_avoid(named(views[1..], common_names), selection.hidden)
 
-  prove views == [views[0]] + views[1..]
-  prove views[1..].filter_map(stop => stop) == views.filter_map(stop => stop)[1..]
   prove every view in views[1..].filter_map(stop => stop) {
     not selection.hidden.has(name_of(view, common_names))
   }
@@ -95,8 +93,6 @@ proof fn counted_path_avoids(path: [Label], flows: [Flow], selection: Selection)
   if flows.first_where(flow => tree.follows(flow.legs, path, selection.direction)) is some(flow) {
     prove every at, label in path { avoids(label.screens, selection.hidden) } by {
       folding.leg_is_in_place(selection.screen, flow.legs, at)
-      folding.leg_has_its_screens(flow.legs[at])
-      prove stops_avoid(folding.stops_of(flow.legs[at]), selection.hidden)
       label_avoids(label, flow.legs[at], selection)
     }
   }
@@ -106,12 +102,6 @@ proof fn label_avoids(label: Label, leg: Leg, selection: Selection) {
   require stops_avoid(folding.stops_of(leg), selection.hidden)
   require tree.is_label_of(label, leg.step, selection.direction)
   claim avoids(label.screens, selection.hidden)
-
-  folding.leg_has_its_screens(leg)
-  if leg.step is :circle(names) {
-    prove every at, name in names { folding.stops_of(leg)[at] == some(name) }
-    prove avoids(names, selection.hidden)
-  }
 }
 
 pub proof fn grown_tree_avoids(

@@ -259,6 +259,8 @@ fn find_comparison(
     selected, base, target, in_base.unmatched, in_target.unmatched, min_percent,
   )
   proof gaps.comparison_has_only_seen_rows(compared, base, target, min_percent, state, selected)
+
+  // Either version's routes can give a row, so both have to be free of hidden screens.
   proof hiding.taken_flows_avoid(base, state, selected)
   proof hiding.taken_flows_avoid(target, state, selected)
   proof hiding.compared_rows_avoid(compared, base, target, min_percent, selected)

@@ -45,16 +45,8 @@ proof fn follow_is_settled(
       or next == outward(chosen, done + 1, fuller, direction, hidden, common_names)
     if shows(follow[done], next, stored, common_names) {
       follow_is_settled(follow, done + 1, stored, fuller, chosen, direction, hidden, common_names)
-    } else if is_gap(stored, next) {
-      prove verdict is :unsure
-    } else {
+    } else if not is_gap(stored, next) {
       prove not shows(follow[done], next, fuller, common_names) and not is_gap(fuller, next)
-      prove every at in 0..done {
-        not is_gap(fuller, outward(chosen, at + 1, fuller, direction, hidden, common_names))
-      }
-
-      prove followed(follow, fuller, chosen, direction, hidden, common_names) is :left_out
-      prove verdict is :left_out
     }
   }
 }

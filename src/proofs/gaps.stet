@@ -370,8 +370,5 @@ proof fn neighbors_went_straight(
   prove every view in session.views { name_of(view, common_names) == common_name(view, state) }
   prove every between in min(near.sequence, far.sequence) + 1..max(near.sequence, far.sequence) {
     trail.is_hidden_at(between, session, hidden, common_names)
-  } by {
-    prove trail.is_on(direction, near.sequence, between)
-      and trail.is_on(direction, between, far.sequence)
   }
 }
