@@ -3,7 +3,7 @@
 An HTTP service that merges a mobile app's sessions into a tree of the paths before or after any
 screen. It folds repeated screens into loops, gathers rare branches as "other", shows missing views
 as gaps, and compares routes and backtracking between versions. A report can be narrowed to the
-sessions that did or didn't show other screens.
+sessions that did or didn't show other screens, and can hide the screens that only flash by.
 
 ## Running it
 
@@ -32,7 +32,7 @@ an ID can add to that session, and work out its screens from the replies.
       -H 'Authorization: Bearer example-analyst-token'
 
 ```json
-{"screen": "help", "direction": "before",
+{"screen": "help", "direction": "before", "hidden": [],
  "matched": 1, "left_out": 0, "unsure": 0, "min_sessions": 1,
  "tree": {"kind": "screen", "screens": ["help"],
           "sessions": 1, "continuing": 1, "ending": 0, "other": 0, "branches": [
@@ -71,6 +71,7 @@ take these parameters:
 | `depth` | How many steps to follow, from 1 to 20. The default is 5. A loop or a gap is one step |
 | `min_percent` | What has under this percentage of the matched sessions is rare. From 0.1 to 100, and 1 by default |
 | `first_day`, `last_day` | Only the sessions that first arrived on these days or between them, in UTC, as in 2027-01-31 |
+| `hide` | A screen to leave out, by any of its names. It may be repeated, up to 10 values |
 | `earlier`, `later` | Only the sessions that showed this screen anywhere before, or after, the chosen view |
 | `not_earlier`, `not_later` | Only those that didn't |
 | `follow` | Only those whose very next views, going outward in `direction`, showed these screens in the order given |
@@ -145,6 +146,45 @@ itself, and `depth` doesn't limit them. A missing view could have shown anything
 - A session is `left_out` if any condition is false, otherwise `unsure` if any is unsure, and
   otherwise `matched`.
 
+## Hiding screens
+
+A spinner that shows only when the network is slow splits one route into several. Say that three
+sessions are stored:
+
+    review spinner done
+    review done
+    review spinner spinner done
+
+After review, the tree has three branches, and `follow=done` matches just one session. So hide the
+spinner:
+
+    curl '127.0.0.1:8080/paths?screen=review&direction=after&hide=spinner' \
+      -H 'Authorization: Bearer example-analyst-token'
+
+```json
+{"screen": "review", "direction": "after", "hidden": ["spinner"],
+ "matched": 3, "left_out": 0, "unsure": 0, "min_sessions": 1,
+ "tree": {"kind": "screen", "screens": ["review"],
+          "sessions": 3, "continuing": 3, "ending": 0, "other": 0, "branches": [
+   {"kind": "screen", "screens": ["done"],
+    "sessions": 3, "continuing": 0, "ending": 3, "other": 0, "branches": []}]},
+ "beyond": {"screens": [{"screen": "done", "sessions": 3}], "other": 0, "gap": 0, "ending": 0},
+ "looping": 0, "backtracking": 0, "loops": [], "backtracks": []}
+```
+
+The report reads as though the app never showed the hidden screens. That goes for the tree, `depth`,
+loops, backtracks, a comparison's `routes`, `follow` and `beyond`. So `follow=done` now matches all
+three, and pay, spinner, pay is pay twice running. Nothing that's stored changes.
+
+- Both replies always give `hidden`, which has the common name of each screen to hide, once, in the
+  order of /screens. A hidden screen appears nowhere else.
+- Hiding drops no session, so `matched`, `left_out` and `unsure` add up to what they did.
+- A gap stays, since the missing view could have shown anything. Both review, _, spinner and
+  review, _, spinner, _, done go from review to one gap.
+- Repeats count toward the 10 values, and those don't count toward the 20 conditions. More than 10
+  gets a 400 that names `hide`. So does hiding the chosen screen, or one that a condition names,
+  under any of its names. Hiding a screen that nobody saw isn't an error.
+
 ## Sizes
 
 A session has up to 10,000 views. A session ID takes up to 128 bytes, a version 64 and a screen's
@@ -159,8 +199,8 @@ does about a minute after a start, so ask again.
 On four cores, the service stored 4,000 sessions of about 20 views a second, and a million of them
 took 1 GB of disk. A tree of all of those took 7 to 13 s, by how varied they were, or 12 to 18 s and
 up to 1.8 GB of memory at depth 20. With 20 conditions that every session met, that took 19 s in the
-same memory. This tests that size, also with a different loop in nearly every session, and is too
-slow for the gate:
+same memory, and with 10 screens hidden as well, it took no longer. This tests that size, also with
+a different loop in nearly every session, and is too slow for the gate:
 
     stet build && rm -rf tmp/million
     PROGRAM=tmp/main DATA=tmp/million PORT=8123 URL=http://127.0.0.1:8123 stet run slow/million.stet
@@ -176,18 +216,23 @@ store's word for what its tables do.
   to those that arrived. None is negative, and the branches add up to those that continue.
 - **No report crosses a gap or makes up a loop (2, 10).** For each direct step, loop and backtrack
   in a tree, its lists or a comparison, a stored session showed those screens, in that order, in
-  views with consecutive numbers. For a loop, that's two whole laps. A route skips no view, and has
-  a gap only where a number is missing.
+  views that have only stored, hidden views between them. For a loop, that's two whole laps. A route
+  skips just the hidden views. It has a gap wherever a number is missing and nowhere else, and never
+  two in a row.
+- **A hidden screen appears nowhere but in `hidden` (13).** None of the names that `hidden` lists is
+  the reply's `screen`, or in its tree, `beyond`, loops, backtracks or `routes`. Working out that
+  list from `hide` is only tested.
 - **Each counted route is a stored, matched session's (2, 4, 6).** It starts at the first or last
   view of the screen under any of its names, and has every screen under its common name.
 - **A session's verdict follows the rules under "Narrowing a report",** for conditions that are under
-  common names.
+  common names. `follow` passes over just the hidden views.
 - **A gap is never evidence (12).** If a session is matched or left out, it still is when any of its
-  gaps are filled with any screens, so long as it's judged from the same view. A late view of the
-  chosen screen can change which view that is, and views that are missing from the end aren't a gap.
+  gaps are filled with any screens, hidden or not, so long as it's judged from the same view. A late
+  view of the chosen screen can change which view that is, and views that are missing from the end
+  aren't a gap.
 - **`beyond` adds up to `matched` (11),** and so does the tree's root. What's found for a session is
-  what it has one view past those followed. Of the screens that were counted, the 50 most common are
-  listed, with their sessions, by number and then by name.
+  what it has one view past those followed, not counting hidden views. Of the screens that were
+  counted, the 50 most common are listed, with their sessions, by number and then by name.
 - **Folding (4).** Unfolding a route gives back exactly its screens and gaps, as far as its depth.
   Wherever a step starts, a loop of up to 20 screens is found if there is one. It's the one that
   covers most views, and then the one with fewest screens. The tree folds no loop at the chosen
@@ -229,12 +274,13 @@ store's word for what its tables do.
   proof can't see which rows an index on disk gives, so it stops short of the code that counts the
   routes.
 - **That each of those sessions is added to the count for its verdict, so that matched, left out and
-  unsure add up (11),** and that a matched one is added to the right part of `beyond`.
+  unsure add up, whatever is hidden (11, 14),** and that a matched one is added to the right part of
+  `beyond`.
 - Passing a query's parameters, those routes and the threshold on to the proved code, and putting
-  each of its answers in the right field of the reply. That includes putting the conditions under
-  common names.
-- Refusing unknown and empty parameters, and over 20 conditions.
-- That /screens orders names as `beyond` does.
+  each of its answers in the right field of the reply. That includes putting the conditions and
+  the screens to hide under common names.
+- Refusing unknown and empty parameters, over 20 conditions, and a `hide` that isn't allowed.
+- That /screens orders names as `beyond` and `hidden` do.
 - A loop's `laps` in the tree, the order of branches and of the lists in /paths, and that no list
   has a row twice.
 - Which token has which role, and that the app's can't read a report (7).
@@ -244,8 +290,9 @@ store's word for what its tables do.
 - That a report on a million sessions finishes within its limits.
 
 Both reports are compared with a plain model (src/model.tests) on generated sessions, mappings,
-conditions and ranges of days. The model leaves out the order of ties, except in `beyond`.
+conditions, hidden screens and ranges of days. The model leaves out the order of ties, except in
+`beyond`.
 
 The claims are at the top of their functions, src/gaps.stet says what rule 2 means,
-src/conditions.stet does that for rule 12, and src/proofs/ has the longer lemmas. `stet prove
---list-claims` prints them all.
+src/conditions.stet and src/hiding.stet do that for rules 12 and 13, and src/proofs/ has the longer
+lemmas. `stet prove --list-claims` prints them all.
