@@ -210,57 +210,74 @@ a different loop in nearly every session, and is too slow for the gate:
 The numbers are those of the rules in NOTES.md. A proof covers the calls that return, and takes the
 store's word for what its tables do.
 
+**No proof covers a whole report, from the query to the reply.** A report finds the stored sessions,
+works out each one's route from the chosen view, and counts those routes. Working out a route is
+proved, and so is making the tree and the lists from the routes. That it finds the right sessions,
+counts each once and puts each answer in the right field is only tested, so every number in a reply
+also rests on tests.
+
 ### Proved, for every input
+
+About any report:
 
 - **Counts add up (1).** At every node of a tree, the sessions that continue, end or are other add up
   to those that arrived. None is negative, and the branches add up to those that continue.
 - **No report crosses a gap or makes up a loop (2, 10).** For each direct step, loop and backtrack
-  in a tree, its lists or a comparison, a stored session showed those screens, in that order, in
-  views that have only stored, hidden views between them. For a loop, that's two whole laps. A route
-  skips just the hidden views. It has a gap wherever a number is missing and nowhere else, and never
-  two in a row.
+  that it shows, a stored session showed those screens in that order, with no view missing and only
+  hidden ones in between. For a loop, that's two whole laps.
 - **A hidden screen appears nowhere but in `hidden` (13).** None of the names that `hidden` lists is
-  the reply's `screen`, or in its tree, `beyond`, loops, backtracks or `routes`. Working out that
-  list from `hide` is only tested.
-- **Each counted route is a stored, matched session's (2, 4, 6).** It starts at the first or last
-  view of the screen under any of its names, and has every screen under its common name.
-- **A session's verdict follows the rules under "Narrowing a report",** for conditions that are under
-  common names. `follow` passes over just the hidden views.
-- **A gap is never evidence (12).** If a session is matched or left out, it still is when any of its
-  gaps are filled with any screens, hidden or not, so long as it's judged from the same view. A late
-  view of the chosen screen can change which view that is, and views that are missing from the end
-  aren't a gap.
-- **`beyond` adds up to `matched` (11),** and so does the tree's root. What's found for a session is
-  what it has one view past those followed, not counting hidden views. Of the screens that were
-  counted, the 50 most common are listed, with their sessions, by number and then by name.
-- **Folding (4).** Unfolding a route gives back exactly its screens and gaps, as far as its depth.
-  Wherever a step starts, a loop of up to 20 screens is found if there is one. It's the one that
-  covers most views, and then the one with fewest screens. The tree folds no loop at the chosen
-  view, or inside another loop.
-- **The tree is right for the routes that it's given.** Each node has just the sessions whose routes
-  begin that way, and `ending` is just those that end there. A step has one branch if it reaches
-  the threshold that the tree is given, and otherwise none.
-- **Every loop on those routes is counted, however it's folded (9).** A loop's number is of just the
-  sessions that went round it twice anywhere in their stretch, each once, whichever screen they
-  entered it by. Only its shortest form is counted. `looping` is just the sessions in whose stretch
-  any 1 to 20 screens came twice in a row.
-- **The counts of backtracks, and a comparison, are right for those routes too.** Each number is of
-  just the sessions whose routes have that loop, that backtrack or those first steps. A comparison
-  has a row for whatever is common in either version and for nothing else, with the right
-  percentages and change, largest change first. Given the numbers left out and unsure, those and the
-  matched are each the right percentage of all three together.
-- **Batches (3, 5).** Recording a well-formed batch fails only if it contradicts itself or what's
-  stored. Otherwise the session has just its earlier views and the batch's, keeps its version and
-  day, and no other session changes. The same views make the same list, whatever order they came in.
-  No request loses or changes a stored view.
-- **Where a report looks (3, 6, 8).** From an empty store, every request keeps each screen's count
-  equal to the number of sessions that showed it, so no version is missed. A session is given an
-  index key for each of its screens. A screen's names and versions are each listed once, and just
-  one of its names counts a session, provided that no common name is itself mapped.
-- **Access (7).** Every request but GET /healthz needs a token, and every one that writes, apart
-  from POST /views, needs the server's staff role.
-- **Limits.** A request that may use extra memory is allowed a second of CPU time to free each
-  100 MB of it.
+  the reply's `screen`, or in its tree, `beyond`, loops, backtracks or `routes`. That `hidden` lists
+  what you asked to hide is only tested.
+- **`beyond` adds up to `matched` (11),** and so does the tree's root. That matched, left out and
+  unsure add up is only tested.
+
+About each session in a report:
+
+- **Its route is what the customer saw (2, 4, 6).** Each counted route is a stored, matched
+  session's. It starts at the first or last view of the screen under any of its names, has every
+  screen under its common name, and skips just the hidden views. It has a gap just where a number is
+  missing before the session's last stored view, and never two gaps in a row.
+- **Folding hides nothing (4).** Unfolding a route gives back exactly its screens and gaps, as far as
+  its depth. If a loop of up to 20 screens starts where a step does, it's folded. Of several, the one
+  that covers most views wins, and then the one with fewest screens. No loop is folded at the chosen
+  view, or inside another.
+- **It's matched, left out or unsure as "Narrowing a report" says.** `follow` passes over just the
+  hidden views, and so does `beyond` in finding what came next.
+- **A gap is never evidence (12).** A session that's matched or left out still is, whatever screens
+  fill its gaps, unless one of them becomes the chosen view. Views that are missing from the end
+  aren't a gap, so those can change the answer.
+
+About counting the routes that a report found:
+
+- **The tree has the right numbers.** Each node has just the sessions whose routes begin that way,
+  and `ending` is just those that end there. A step has one branch if it has at least `min_sessions`,
+  and otherwise none.
+- **Every loop of up to 20 screens is counted, however it's folded (9).** Its number is the sessions
+  that went round it twice anywhere in their stretch, each once, whichever screen they entered it by.
+  Only its shortest form is counted. `looping` is the sessions that have any such loop, even one
+  that's too rare for `loops` to list.
+- **So is every backtrack,** once for each session that has it.
+- **A comparison has the right rows.** It has one for each route, loop and backtrack that's common in
+  either version, and no others. Each has the right sessions, percentages and change, and the largest
+  change is first. Matched, left out and unsure are each the right percentage of all three together.
+- **`beyond` lists the 50 most common screens that it counted,** by number and then by name.
+
+About the stored data and who can reach it:
+
+- **A batch adds just its own views (3, 5).** Recording a well-formed batch fails only if it
+  contradicts itself or what's stored. Otherwise the session has just its earlier views and the
+  batch's, and keeps its version and day. No other session changes, and the order in which views
+  arrive makes no difference. No request loses or changes a stored view.
+- **Each screen's count is the number of sessions that showed it (8),** in each version, after any
+  requests to a store that began empty.
+- **A report knows where to look (3, 6).** Each session is indexed by every screen that it showed. A
+  screen's names and versions are each listed once, with none missed. A session that showed it under
+  two names counts under just one, given that no common name is itself mapped.
+- **No route is left open (7).** All but GET /healthz ask the caller to sign in, and all that write,
+  apart from POST /views, ask for the role that's set aside for administrators. Checking a token, and
+  who gets which role, are only tested.
+- **A report gets time to free its memory.** Its limits allow a second for each 100 MB that it may
+  use. That doesn't prove that it finishes.
 
 ### Checked at every change to the data, which is refused otherwise
 
@@ -277,14 +294,16 @@ store's word for what its tables do.
   unsure add up, whatever is hidden (11, 14),** and that a matched one is added to the right part of
   `beyond`.
 - Passing a query's parameters, those routes and the threshold on to the proved code, and putting
-  each of its answers in the right field of the reply. That includes putting the conditions and
-  the screens to hide under common names.
+  each of its answers in the right field of the reply. That includes putting the chosen screen, the
+  conditions and the screens to hide under common names.
 - Refusing unknown and empty parameters, over 20 conditions, and a `hide` that isn't allowed.
 - That /screens orders names as `beyond` and `hidden` do.
 - A loop's `laps` in the tree, the order of branches and of the lists in /paths, and that no list
   has a row twice.
-- Which token has which role, and that the app's can't read a report (7).
+- That a wrong token is refused, that only the app posts views, that only staff read reports, and
+  that only an administrator's token has the administrator's role (7).
 - That no reply to staff depends on a session's ID.
+- That POST /views records a batch before it acknowledges it (5), and with today's date.
 - A batch's `added` and `repeated`, and the replies of /screens and /names.
 - Races, and that acknowledged views outlast crashes and disk failures (5).
 - That a report on a million sessions finishes within its limits.
