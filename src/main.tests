@@ -1207,6 +1207,7 @@ fn expect_model_tree(query: Str, words: [Text], question: Question) {
   expect report.int_at("looping") == routes.count(route => not model.loops_of(route).is_empty())
   expect report.int_at("backtracking")
     == routes.count(route => not model.backtracks_of(route).is_empty())
+  expect report.int_at("gapped") == routes.count(route => not model.gaps_of(route).is_empty())
   expect counted_lines(doc.at("loops"), loop_text)
     == model.counted_lines(routes, question, model.loops_of)
   expect counted_lines(doc.at("backtracks"), backtrack_text)
@@ -1263,6 +1264,7 @@ fn expect_model_comparison(
     == model.compared_lines(base, target, question, model.backtracks_of)
   expect pair_line(doc.at("looping")) == model.total_line(base, target, model.loops_of)
   expect pair_line(doc.at("backtracking")) == model.total_line(base, target, model.backtracks_of)
+  expect pair_line(doc.at("gapped")) == model.total_line(base, target, model.gaps_of)
 }
 
 fn expect_model_reports(sessions: [Drawn], names: model.Names, asked: Asked) {

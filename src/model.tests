@@ -238,6 +238,9 @@ pub fn backtracks_of(route: ModelRoute) -> List<Text> {
   backtracks
 }
 
+// Each of the route's steps that's a gap.
+pub fn gaps_of(route: ModelRoute) -> List<Text> { route.steps.filter(step => step == "?") }
+
 // The route's first step, its first two, and so on.
 pub fn beginnings_of(route: ModelRoute) -> List<Text> {
   List.filled_by(route.steps.size, at => route.steps[..at + 1].join(""))
