@@ -18,6 +18,7 @@ None.
 12. A gap is never taken as evidence that a customer did or didn't see a screen.
 13. A screen that I hid appears nowhere in my report but `hidden`.
 14. Hiding never drops a session: matched, left out and unsure add up to the same number with it as without.
+15. Every matched session with a gap within the depth that I asked about is counted in `gapped`, once, and no other is.
 
 ## Other rules
 - The app numbers a session's views from 1. A session whose first stored view is number 3 begins with a gap, and a batch that has number 0 is refused.

@@ -41,7 +41,7 @@ an ID can add to that session, and work out its screens from the replies.
      {"kind": "gap", "screens": [],
       "sessions": 1, "continuing": 0, "ending": 0, "other": 1, "branches": []}]}]},
  "beyond": {"screens": [{"screen": "error", "sessions": 1}], "other": 0, "gap": 0, "ending": 0},
- "looping": 1, "backtracking": 1,
+ "looping": 1, "backtracking": 1, "gapped": 1,
  "loops": [{"screens": ["error", "pay"], "sessions": 1}],
  "backtracks": [{"screen": "error", "via": "pay", "sessions": 1},
                 {"screen": "pay", "via": "error", "sessions": 1}]}
@@ -92,15 +92,18 @@ values in all. An unknown parameter, or one with an empty value, gets a 400 that
 - `looping`, `backtracking`, `loops` and `backtracks` count each session once, wherever it has one
   in its **stretch**: the chosen view, and the views within `depth` steps of it in the chosen
   direction. So they include what the tree has put under `other`.
+- **`gapped`** counts the matched sessions that have a gap in their stretch, in the same way. **Those
+  sessions may have loops and backtracks that can't be seen.** So if `looping` falls in a version
+  where `gapped` rises, that version may just be losing views.
 - **`loops` may list a loop that no branch shows.** It counts one that includes the chosen view,
   overlaps another loop or lies inside one, and the tree doesn't fold those.
 - **`beyond`** counts the matched sessions by what's one view past the last `follow` screen, or past
   the chosen view if there's no `follow`. It lists the 50 most common `screens`, with ties in the
   order of /screens, and the rest are `other`. `gap` is those with a missing view there, and `ending`
   those with nothing further. Folding, `depth` and `min_percent` don't affect it.
-- **A comparison** gives `looping`, `backtracking`, `loops`, `backtracks` and `routes` as sessions
-  and a percentage of those matched in each version, with the `change` in points. `routes` has each
-  path that's in either version's tree. The lists start with the largest change. `matched`,
+- **A comparison** gives `looping`, `backtracking`, `gapped`, `loops`, `backtracks` and `routes` as
+  sessions and a percentage of those matched in each version, with the `change` in points. `routes`
+  has each path that's in either version's tree. The lists start with the largest change. `matched`,
   `left_out` and `unsure` have the same form, but are percentages of all three together.
 
 ## Narrowing a report
@@ -169,7 +172,7 @@ spinner:
    {"kind": "screen", "screens": ["done"],
     "sessions": 3, "continuing": 0, "ending": 3, "other": 0, "branches": []}]},
  "beyond": {"screens": [{"screen": "done", "sessions": 3}], "other": 0, "gap": 0, "ending": 0},
- "looping": 0, "backtracking": 0, "loops": [], "backtracks": []}
+ "looping": 0, "backtracking": 0, "gapped": 0, "loops": [], "backtracks": []}
 ```
 
 The report reads as though the app never showed the hidden screens. That goes for the tree, `depth`,

@@ -1,5 +1,6 @@
 // Counts the loops and the backtracking on some routes, wherever they come. The tree can't show
 // that, since one loop may be spread over many rare branches, or not be folded at all.
+// It also counts the routes that have a gap, which may hide more of both.
 import json { Json }
 import ./folding { Leg, Stop }
 import ./trail { Direction }
@@ -31,6 +32,7 @@ pub Backtrack is Ordered
 pub data Circling {
   looping: Size = 0,
   backtracking: Size = 0,
+  gapped: Size = 0,
   loops: Map<Loop, Size> = Map(),
   backtracks: Map<Backtrack, Size> = Map(),
 }
@@ -51,6 +53,8 @@ pub fn count(screen: Str, flows: [Flow], direction: Direction) -> Circling {
     backtracks = backtracks_in(stretch)
     if not backtracks.is_empty() { circling.backtracking += flow.sessions }
     add_sessions(edit circling.backtracks, backtracks, flow.sessions)
+
+    if stretch.has(none) { circling.gapped += flow.sessions }
   }
 
   circling
@@ -239,6 +243,7 @@ pub spec fn is_count_of(
 ) -> Bool {
   circling.looping == sessions_looping(screen, flows)
     and circling.backtracking == sessions_backtracking(screen, flows)
+    and circling.gapped == sessions_gapped(screen, flows)
     and every found: Loop {
       (circling.loops.get(found) else 0) == sessions_with_loop(found, screen, flows, direction)
     }
@@ -260,6 +265,10 @@ pub spec fn sessions_backtracking(screen: Text, flows: [Flow]) -> Int {
     stops = folding.stops_from(screen, flow.legs)
     if any found: Backtrack { has_backtrack(stops, found) } { flow.sessions } else { 0 }
   })
+}
+
+pub spec fn sessions_gapped(screen: Text, flows: [Flow]) -> Int {
+  flows.sum(flow => if folding.stops_from(screen, flow.legs).has(none) { flow.sessions } else { 0 })
 }
 
 pub spec fn sessions_with_loop(

@@ -31,6 +31,7 @@ pub data Comparison is Json {
   target_sessions: Int,
   looping: Pair,
   backtracking: Pair,
+  gapped: Pair,
   routes: List<Row<Start>>,
   loops: List<Row<Loop>>,
   backtracks: List<Row<Backtrack>>,
@@ -101,6 +102,7 @@ pub fn compare(
     target_sessions: scale.target,
     looping: scale.pair(in_base.looping, in_target.looping),
     backtracking: scale.pair(in_base.backtracking, in_target.backtracking),
+    gapped: scale.pair(in_base.gapped, in_target.gapped),
     routes: largest_change_first(routes),
     loops: largest_change_first(rows_of(in_base.loops, in_target.loops, scale)),
     backtracks: largest_change_first(rows_of(in_base.backtracks, in_target.backtracks, scale)),
@@ -273,6 +275,11 @@ pub spec fn is_comparison_of(
           compared.backtracking,
           circling.sessions_backtracking(screen, base),
           circling.sessions_backtracking(screen, target),
+        )
+        and scale.is_pair(
+          compared.gapped,
+          circling.sessions_gapped(screen, base),
+          circling.sessions_gapped(screen, target),
         )
         and has_routes(compared.routes, [], base, target, scale, direction)
         and scale.has_rows(

@@ -123,6 +123,7 @@ data Paths is Json {
   beyond: Beyond,
   looping: Int,
   backtracking: Int,
+  gapped: Int,
   loops: List<Counted<Loop>>,
   backtracks: List<Counted<Backtrack>>,
 }
@@ -185,6 +186,7 @@ fn find_paths(state: State, selected: Selection, only: Version?, min_percent: Mi
     beyond: tally.beyond,
     looping: circles.looping,
     backtracking: circles.backtracking,
+    gapped: circles.gapped,
     loops: most_common(circles.loops, min_sessions),
     backtracks: most_common(circles.backtracks, min_sessions),
   }
