@@ -1030,6 +1030,7 @@ test "a version that loses views is shown to have gaps where it seems to have cu
     doc = json.parse(compare("{before_help}&base=1&target=2").body)
     expect pair_line(doc.at("looping")) == "1 (1000) to 0 (0) is -1000"
     expect pair_line(doc.at("gapped")) == "0 (0) to 1 (1000) is 1000"
+    expect doc.at("unseen").decode<List<Text>>() == []
     for (depth, gapped) in [("", 1), ("&depth=3", 1), ("&depth=2", 0)] {
       expect paths("{before_help}{depth}").int_at("gapped") == gapped
     }
@@ -1060,6 +1061,31 @@ test "`gapped` counts each matched session once, wherever the tree puts it" {
     expect verdicts("{after_home}&follow=pay") == "1/1/2"
     expect paths("screen=home&direction=before").int_at("gapped") == 1
     expect paths("screen=nobody&direction=before").int_at("gapped") == 0
+  })
+}
+
+test "a screen that a condition names and nobody saw is listed in `unseen`" {
+  with_server(() => {
+    post_each(["error DoneVC"], version: "1")
+    post_each(["error"], version: "2")
+    _ = map_name("DoneVC", "done")
+    _ = map_name("ChatVC", "chat")
+    after_error = "screen=error&direction=after"
+    for (extra, counts, unseen) in [
+      ("", "2/0/0", `[]`),
+      ("&not_later=Done", "2/0/0", `["Done"]`),
+      ("&not_later=done", "1/1/0", `[]`),
+      ("&not_later=done&version=2", "1/0/0", `[]`),
+      ("&not_later=done&first_day=2027-03-02", "0/0/0", `[]`),
+      ("&not_later=DoneV&not_later=erro", "2/0/0", `["DoneV","erro"]`),
+      ("&later=ChatVC&follow=chat&not_earlier=Zed&hide=nobody", "0/2/0", `["Zed","chat"]`),
+    ] {
+      expect verdicts("{after_error}{extra}") == counts
+      expect paths("{after_error}{extra}").json_at("unseen") == unseen
+    }
+
+    expect compare("{after_error}&base=1&target=2").json_at("unseen") == `[]`
+    expect compare("{after_error}&base=1&target=2&not_later=Done").json_at("unseen") == `["Done"]`
   })
 }
 
