@@ -1214,6 +1214,7 @@ fn expect_model_tree(query: Str, words: [Text], question: Question) {
   report = paths(query)
   doc = json.parse(report.body)
   expect doc.at("hidden").decode<List<Text>>() == model.hidden_list(question)
+  expect doc.at("unseen").decode<List<Text>>() == model.unseen_list(question)
 
   // Whatever is hidden or asked for, each session that showed the screen is counted.
   expect report.int_at("matched") + report.int_at("left_out") + report.int_at("unsure")
@@ -1275,6 +1276,7 @@ fn expect_model_comparison(
 
   doc = json.parse(report.body)
   expect doc.at("hidden").decode<List<Text>>() == model.hidden_list(question)
+  expect doc.at("unseen").decode<List<Text>>() == model.unseen_list(question)
   for verdict in ["matched", "left_out", "unsure"] {
     expect pair_line(doc.at(verdict))
       == model.verdict_line(base_words, target_words, question, verdict)
@@ -1325,6 +1327,7 @@ fn expect_model_reports(sessions: [Drawn], names: model.Names, asked: Asked) {
         min_percent,
         conditions: renamed,
         hidden: hide.map(it => names.renamed(it.name)),
+        stored: sessions.map(drawn => names.renamed(drawn.word())),
       }
 
       query = "screen={screen}&direction={if is_before { "before" } else { "after" }}"

@@ -12,6 +12,7 @@ pub data Question {
   min_percent: Int,
   conditions: List<Condition> = [],
   hidden: List<Text> = [],
+  stored: List<Text> = [],  // every session, whatever its version and day
 }
 
 // A step is a letter, a "?" for a gap, or a loop's letters in parentheses. `seen` is the chosen
@@ -69,6 +70,13 @@ pub fn is_refused(question: Question) -> Bool {
 
 pub fn hidden_list(question: Question) -> List<Text> {
   ["a", "b", "c", "d", "e"].map(letter => "{letter}").filter(letter => question.hidden.has(letter))
+}
+
+pub fn unseen_list(question: Question) -> List<Text> {
+  ["a", "b", "c", "d", "e"]
+    .map(letter => "{letter}")
+    .filter(letter => question.conditions.any(it => it.screen == letter))
+    .filter(letter => not question.stored.any(word => word.contains(letter)))
 }
 
 fn followed(question: Question) -> List<Text> {
