@@ -19,6 +19,7 @@ None.
 13. A screen that I hid appears nowhere in my report but `hidden`.
 14. Hiding never drops a session: matched, left out and unsure add up to the same number with it as without.
 15. Every matched session with a gap within the depth that I asked about is counted in `gapped`, once, and no other is.
+16. A screen that my conditions name is in `unseen` just when no stored session showed it.
 
 ## Other rules
 - The app numbers a session's views from 1. A session whose first stored view is number 3 begins with a gap, and a batch that has number 0 is refused.
@@ -38,7 +39,7 @@ None.
 - Loops are folded from the chosen screen outward. Of those that start at one view, the one that covers most views wins, and then the one with fewest screens. An unfinished lap is shown as plain steps.
 - In the tree, a loop that's entered by another of its screens is another branch. In `loops` it's the same one, written from the screen that makes it sort first.
 - Showing a screen twice running isn't a backtrack, and doesn't interrupt one. Going A, B, A, B is a backtrack each way.
-- A screen that nobody saw has a tree of 0 sessions. A comparison gets 404 if either version has none matched, since there's no percentage to give.
+- A screen that nobody saw has a tree of 0 sessions. A comparison gets 404 if either version has none matched, since there's no percentage to give. That refusal has no `unseen`, so ask /paths with the same conditions to find a mistyped screen.
 - Each condition is judged by itself. So with a gap before the chosen view, `earlier=pay&not_earlier=pay` is unsure unless a stored view shows pay. So is `earlier` of the chosen screen at its first visit.
 - A condition that's repeated with the same screen counts toward the 20 each time.
 - Hiding a screen never hides a gap (2, 12), even where only a hidden view shows that there is one. So after review, the session review, _, spinner still goes to a gap when spinner is hidden, and `later=done` is still unsure, although review, _ alone would count as ending.

@@ -32,7 +32,7 @@ an ID can add to that session, and work out its screens from the replies.
       -H 'Authorization: Bearer example-analyst-token'
 
 ```json
-{"screen": "help", "direction": "before", "hidden": [],
+{"screen": "help", "direction": "before", "hidden": [], "unseen": [],
  "matched": 1, "left_out": 0, "unsure": 0, "min_sessions": 1,
  "tree": {"kind": "screen", "screens": ["help"],
           "sessions": 1, "continuing": 1, "ending": 0, "other": 0, "branches": [
@@ -149,6 +149,11 @@ itself, and `depth` doesn't limit them. A missing view could have shown anything
 - A session is `left_out` if any condition is false, otherwise `unsure` if any is unsure, and
   otherwise `matched`.
 
+Both replies always give `unseen`: the screens that the conditions name and that no stored session
+showed, under any of their names, in any version or on any day. It has their common names, each
+once, in the order of /screens. Such a condition is still judged as above, so `not_later=Done` leaves
+nobody out if the screen is called done. If `unseen` isn't empty, look for a mistyped name.
+
 ## Hiding screens
 
 A spinner that shows only when the network is slow splits one route into several. Say that three
@@ -165,7 +170,7 @@ spinner:
       -H 'Authorization: Bearer example-analyst-token'
 
 ```json
-{"screen": "review", "direction": "after", "hidden": ["spinner"],
+{"screen": "review", "direction": "after", "hidden": ["spinner"], "unseen": [],
  "matched": 3, "left_out": 0, "unsure": 0, "min_sessions": 1,
  "tree": {"kind": "screen", "screens": ["review"],
           "sessions": 3, "continuing": 3, "ending": 0, "other": 0, "branches": [

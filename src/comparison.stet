@@ -24,6 +24,7 @@ pub data Comparison is Json {
   screen: Text,
   direction: Direction,
   hidden: List<Text>,
+  unseen: List<Text>,
   matched: Pair,
   left_out: Pair,
   unsure: Pair,
@@ -62,6 +63,7 @@ fn Scale.pair(self, base: Size, target: Size) -> Pair {
 // The flows are those of the matched sessions. Returns none if either version has none.
 pub fn compare(
   selection: Selection,
+  unseen: [Text],
   base: [Flow],
   target: [Flow],
   unmatched_base: Unmatched,
@@ -95,6 +97,7 @@ pub fn compare(
     screen,
     direction,
     hidden: selection.hidden,
+    unseen,
     matched: covered.pair(scale.base, scale.target),
     left_out: covered.pair(unmatched_base.left_out, unmatched_target.left_out),
     unsure: covered.pair(unmatched_base.unsure, unmatched_target.unsure),

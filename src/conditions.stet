@@ -14,16 +14,9 @@ pub data Conditions is http.Query {
   follow: List<Screen> = [],  // nearest first
 }
 
-pub fn Conditions.size(self) -> Int {
-  @earlier.size + @later.size + @not_earlier.size + @not_later.size + @follow.size
-}
-
-pub fn Conditions.names(self, screen: Screen) -> Bool {
-  @earlier.has(screen)
-    or @later.has(screen)
-    or @not_earlier.has(screen)
-    or @not_later.has(screen)
-    or @follow.has(screen)
+// Returns the screen of each condition, with any repeats.
+pub fn Conditions.screens(self) -> List<Screen> {
+  copy @earlier + @later + @not_earlier + @not_later + @follow
 }
 
 pub fn Conditions.renamed(self, rename: fn(Screen) -> Screen) -> Conditions {

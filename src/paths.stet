@@ -75,7 +75,7 @@ fn Wanted.selection(self, conditions: Conditions, state: State) -> Selection {
   }
 
   error.check(
-    conditions.size() <= max_conditions,
+    conditions.screens().size <= max_conditions,
     "a report takes at most {max_conditions} condition values",
   )
 
@@ -87,7 +87,7 @@ fn Wanted.selection(self, conditions: Conditions, state: State) -> Selection {
   renamed = conditions.renamed(name => state.common_name(name))
   hidden = common_names_of(@hide, state)
   if hidden.has(screen) { fail bad_parameter("hide", "it can't be the chosen screen") }
-  if hidden.any(name => renamed.names(name)) {
+  if hidden.any(name => renamed.screens().has(name)) {
     fail bad_parameter("hide", "it can't be a screen that a condition names")
   }
 
@@ -108,6 +108,11 @@ fn common_names_of(screens: [Screen], state: State) -> List<Screen> {
   Set.of(screens.map(screen => state.common_name(screen))).keys().sorted()
 }
 
+// A condition on a screen that nobody saw is allowed, but its name was probably mistyped.
+fn find_unseen(conditions: Conditions, state: State) -> List<Screen> {
+  common_names_of(conditions.screens(), state).filter(screen => not state.was_shown(screen))
+}
+
 data OneVersion is http.Query { version: Version? }
 data Counted<T> { what: format.Flat<T>, sessions: Int }
 
@@ -115,6 +120,7 @@ data Paths is Json {
   screen: Text,
   direction: Direction,
   hidden: List<Text>,
+  unseen: List<Text>,
   matched: Int,
   left_out: Int,
   unsure: Int,
@@ -178,6 +184,7 @@ fn find_paths(state: State, selected: Selection, only: Version?, min_percent: Mi
     screen,
     direction,
     hidden: selected.hidden,
+    unseen: find_unseen(selected.conditions, state),
     matched: root.sessions,
     left_out: tally.unmatched.left_out,
     unsure: tally.unmatched.unsure,
@@ -231,7 +238,7 @@ fn compare(
 }
 
 fn no_sessions(conditions: Conditions) -> error.Error {
-  message: error.Sentence = if conditions.size() == 0 {
+  message: error.Sentence = if conditions.screens().is_empty() {
     "One of the versions has no sessions for that screen and range of days."
   } else {
     "One of the versions has no sessions for that screen and range of days that match the conditions."
@@ -257,8 +264,9 @@ fn find_comparison(
   in_base = selection.count_sessions(state, selected, versions.base)
   in_target = selection.count_sessions(state, selected, versions.target)
   (base, target) = (tree.flows_of(in_base.routes), tree.flows_of(in_target.routes))
+  unseen = find_unseen(selected.conditions, state)
   compared = try comparison.compare(
-    selected, base, target, in_base.unmatched, in_target.unmatched, min_percent,
+    selected, unseen, base, target, in_base.unmatched, in_target.unmatched, min_percent,
   )
   proof gaps.comparison_has_only_seen_rows(compared, base, target, min_percent, state, selected)
 

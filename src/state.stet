@@ -144,6 +144,29 @@ pub fn State.names_of(self, common_name: Screen) -> List<Screen> {
   names
 }
 
+// Returns whether any session, of any version or day, showed the screen under any of its names.
+pub fn State.was_shown(self, common_name: Screen) -> Bool {
+  claim if @has_true_counts() and @common_names.row(common_name) is none {
+    result == @has_view_of(common_name)
+  }
+
+  for name in @names_of(common_name) {
+    for row in @screen_counts.all().under(name) {
+      if row.value() > 0 { return true }
+    }
+  }
+
+  false
+}
+
+pub spec fn State.has_view_of(self, common_name: Text) -> Bool {
+  any id: SessionId {
+    @sessions.row(id) is some(session) and any view in session.views {
+      (@common_names.row(view.screen) else view.screen) == common_name
+    }
+  }
+}
+
 pub State is saved_state.Stored {
   // This runs after every change, whichever route made it. If a rule is broken, nothing is saved.
   fn rules(before: State, after: State, edit tx: Tx) {
