@@ -607,9 +607,37 @@ test "a report refuses an unknown or empty parameter, and names it" {
     expect blamed(compare("{one}&base=1.0&targt=1.0")) == "targt"
     expect paths("{one}&=pay").status() == 400
 
-    // An escaped name is known, a stray & is no parameter, and other routes are as lenient as ever.
+    // An escaped name is known, and a stray & is no parameter.
     expect paths("{one}&&%64epth=2&").status() == 200
-    expect client("analyst").get("/screens?cursor=&earlyer=pay").status() == 200
+  })
+}
+
+test "/names and /screens refuse a parameter that they'd ignore, and change nothing" {
+  with_server(() => {
+    _ = post("s", "home Old")
+    (admin, analyst, body) = (client("admin"), client("analyst"), `{"common_name":"new"}`)
+    expect blamed(admin.put("/names?screen=Old&version=1", body)) == "version"
+    expect analyst.get("/names").json_at("names") == "[]"
+    expect admin.put("/names?screen=Old", body).status() == 200
+    expect blamed(admin.delete("/names?screen=Old&version=1")) == "version"
+    expect analyst.get("/names").json_at("names") == `[{"screen":"Old","common_name":"new"}]`
+    expect blamed(analyst.get("/names?screen=Old")) == "screen"
+    expect blamed(analyst.get("/screens?version=1")) == "version"
+    expect blamed(analyst.get("/screens?limit=0&version=1")) == "version"
+
+    // A caller who isn't allowed is refused first.
+    expect anonymous().get("/screens?version=1").status() == 401
+    expect analyst.put("/names?screen=Old&version=1", body).status() == 403
+    expect analyst.delete("/names?screen=Old&version=1").status() == 403
+  })
+}
+
+test "/screens takes an empty parameter as left out, and /views and /healthz ignore the query" {
+  with_server(() => {
+    body = `{"session":"s","version":"1.0","views":[{"sequence":1,"screen":"home"}]}`
+    expect client("app").post("/views?x=1", body).status() == 200
+    expect anonymous().get("/healthz?x=1").status() == 200
+    expect client("analyst").get("/screens?cursor=&limit=1").text_at("screens.0.screen") == "home"
   })
 }
 
