@@ -641,6 +641,38 @@ test "/screens takes an empty parameter as left out, and /views and /healthz ign
   })
 }
 
+const report_parameters = "screen direction visit depth min_percent first_day last_day hide "
+  + "earlier later not_earlier not_later follow"
+
+// The parameters that README.md gives each route.
+fn parameters_of(route: Str) -> Text {
+  match route {
+    "GET /paths" => "{report_parameters} version"
+    "GET /compare" => "{report_parameters} base target"
+    "GET /screens" => "cursor limit"
+    "PUT /names" | "DELETE /names" => "screen"
+    else => ""
+  }
+}
+
+// This finds the routes by itself, so it covers any that are added later.
+test "every other route names the first parameter that isn't its own, whatever else is wrong" {
+  value = each("=1", "=", "")
+  with_server(() => {
+    for (method, path) in scenarios.served_routes() {
+      route = "{method} {path}"
+      if route is "POST /views" | "GET /healthz" { continue }
+
+      for name in "{report_parameters} version base target cursor limit Screen".words() {
+        is_known = parameters_of(route).words().has(name)
+        query = "{name}{if is_known { "=1" } else { value }}&another=1"
+        expect blamed(client("admin").call(method, "{path}?{query}", ""))
+          == if is_known { "another" } else { name }
+      }
+    }
+  })
+}
+
 fn post_each(sessions: [Str], version: Str = "1.0") {
   for at, screens in sessions {
     expect post("{version} {at}", screens, version).status() == 200
