@@ -45,5 +45,5 @@ None.
 - Hiding a screen never hides a gap (2, 12), even where only a hidden view shows that there is one. So after review, the session review, _, spinner still goes to a gap when spinner is hidden, and `later=done` is still unsure, although review, _ alone would count as ending.
 - Gaps with only hidden views between them are one gap, and one step.
 - A missing view is never assumed to be a hidden screen, so review, _, done isn't a step from review to done, whatever is hidden.
-- A parameter of the other report is unknown, so /compare refuses `version`, and /paths refuses `base` and `target`. A parameter with no `=` is empty. The first that's unknown or empty is named, ahead of anything else that's wrong with the query.
+- Another route's parameter is unknown, so /compare refuses `version`, /paths refuses `base` and `target`, and GET /names refuses `screen`. A parameter with no `=` is empty. The first that's unknown, or empty in a report, is named ahead of anything else that's wrong with the query or with what the body says. A caller who isn't allowed is refused before that.
 - A token has one role. The server doesn't start if one is in two of its lists.

@@ -52,7 +52,7 @@ an ID can add to that session, and work out its screens from the replies.
 | Route | Who | What it does |
 |-|-|-|
 | `POST /views` | The app | Stores up to 1,000 views of one session, in any order. A retry is harmless. A batch that contradicts a stored view or version gets 409, and none of it is stored |
-| `GET /screens` | Staff | Lists each screen in each version, with its common name and its sessions. Pass `next` as `cursor` for another page |
+| `GET /screens` | Staff | Lists each screen in each version, with its common name and its sessions. A page has `limit` rows, 200 by default and up to 1,000. Pass `next` as `cursor` for another |
 | `GET /paths` | Staff | The tree, with its loops, its backtracks and what could be followed next. Pass `version` to see just one |
 | `GET /compare` | Staff | Compares the versions `base` and `target` |
 | `GET /names` | Staff | Lists the mappings |
@@ -77,7 +77,10 @@ take these parameters:
 | `follow` | Only those whose very next views, going outward in `direction`, showed these screens in the order given |
 
 The last five are conditions. Each takes any of a screen's names and may be repeated, up to 20
-values in all. An unknown parameter, or one with an empty value, gets a 400 that names it.
+values in all.
+
+An unknown parameter gets a 400 that names it, and nothing is changed. In a report, so does one with
+an empty value. Only POST /views and /healthz ignore the query.
 
 ## Reading a report
 

@@ -2,9 +2,10 @@
 // a report is made, so they cover old sessions too, and removing one undoes it.
 import error
 import json { Json }
-import server/http { Request, Response }
+import server/http { Later, Request, Response }
 import server/verbs { Verbs }
 import ./access { Admin, Analyst }
+import ./parameters { check_query }
 import ./session { Screen }
 import ./state { database }
 
@@ -19,6 +20,7 @@ data Mapping is Json { screen: Text, common_name: Text }
 data Mappings is Json { names: List<Mapping> }
 
 fn list(_: Analyst, request: Request) -> Mappings {
+  check_query(request, [])
   database.read(request, state => Mappings {
     names: state.common_names.all()
       .map(row => Mapping { screen: row.key(), common_name: row.value() }),
@@ -28,14 +30,18 @@ fn list(_: Analyst, request: Request) -> Mappings {
 data Which is http.Query { screen: Screen }
 data NewName is Json { common_name: Screen }
 
-fn map_name(admin: Admin, request: Request, which: Which, new: NewName) -> Response {
+fn map_name(admin: Admin, request: Request, query: Later<Which>, body: Later<NewName>) -> Response {
+  check_query(request, ["screen"])
+  (which, new) = (query.read(), body.read())
   database.write(request, admin, (state, _) => {
     state.common_names.put(which.screen, new.common_name)
     http.json_of(200, Mapping { screen: which.screen, common_name: new.common_name })
   })
 }
 
-fn unmap_name(admin: Admin, request: Request, which: Which) -> Response {
+fn unmap_name(admin: Admin, request: Request, query: Later<Which>) -> Response {
+  check_query(request, ["screen"])
+  which = query.read()
   database.write(request, admin, (state, _) => {
     if not state.common_names.has(which.screen) { fail error.not_found() }
     state.common_names.remove(which.screen)

@@ -3,7 +3,6 @@ import error
 import format
 import json { Json }
 import time { Date }
-import url
 import server/http { Later, Request, Response }
 import server/verbs { Verbs }
 import ./access { Analyst }
@@ -13,6 +12,7 @@ import ./comparison { Comparison }
 import ./conditions { Conditions }
 import ./gaps
 import ./hiding
+import ./parameters { bad_parameter, check_query }
 import ./selection { Selection, Visit }
 import ./session { Screen, Version }
 import ./share { MinPercent }
@@ -51,22 +51,9 @@ const shared_parameters: List<Text> = [
   "later", "not_earlier", "not_later", "follow", "hide",
 ]
 
-// The library ignores an unknown parameter and takes an empty one as left out, so a slip would
-// quietly widen a report. Call this before reading the query, so that a mistyped name is blamed
-// and not the one that it leaves missing.
-fn check_parameters(request: Request, own_parameters: [Str]) {
-  query = request.target().cut('?').1 else return
-  for parameter in url.parse_query(query) {
-    if not shared_parameters.has(parameter.name) and not own_parameters.has(parameter.name) {
-      fail bad_parameter(parameter.name, "it isn't a parameter of this route")
-    }
-
-    if parameter.value.is_empty() { fail bad_parameter(parameter.name, "it can't be empty") }
-  }
-}
-
-fn bad_parameter(name: Str, reason: error.Sentence) -> error.Error {
-  error.with_field(error.bad_request(reason), name)
+// An empty parameter would quietly widen a report.
+fn check_parameters(request: Request, own_parameters: [Text]) {
+  check_query(request, copy shared_parameters + own_parameters, allows_empty: false)
 }
 
 fn Wanted.selection(self, conditions: Conditions, state: State) -> Selection {
