@@ -1149,6 +1149,37 @@ test "a screen that a condition names and nobody saw is listed in `unseen`" {
   })
 }
 
+// Asks on several connections, which go to different cores.
+fn health() -> Int {
+  statuses = tasks.map_index(8, _ => anonymous().get("/healthz").status())
+  expect statuses.all(status => status == statuses[0])
+  statuses[0]
+}
+
+fn post_to_full_disk() {
+  scenarios.set_disk_fault(:full)
+  expect post("unlucky", "home help").status() == 507
+  scenarios.set_disk_fault(:ok)
+}
+
+test "/healthz fails for a minute after the store fails to save a batch" {
+  with_server(() => {
+    _ = post("s", "home help")
+    expect post("s", "").status() == 400
+    expect anonymous().post("/views", `{}`).status() == 401
+    expect post("s", "cards").status() == 409
+    scenarios.wait(1s)
+    expect health() == 200
+
+    post_to_full_disk()
+    for (time, status) in [(1s, 503), (49s, 503), (9s, 503), (2s, 200)] {
+      scenarios.wait(time)
+      expect health() == status
+      expect paths(before_help).int_at("matched") == 1
+    }
+  })
+}
+
 // With so few screens, generated sessions often share routes and go round loops.
 type Slot = a | b | c | d | missing
 type Run { slots: List<Slot>, times: Int } where slots.size <= 4 and 1 <= times <= 4
