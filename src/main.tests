@@ -1180,6 +1180,68 @@ test "/healthz fails for a minute after the store fails to save a batch" {
   })
 }
 
+type Trouble = full_disk | failed_sync | lost_files | damaged_row
+
+fn server_files() -> List<Text> { scenarios.main_host().edit_disk(disk => disk.files.keys()) }
+
+// Flips a bit wherever a table's file has the text, while the server is stopped.
+fn damage_rows(text: Str) {
+  scenarios.send_sigterm()
+  for path in server_files().filter(path => path.ends_with(".table")) {
+    var bytes = scenarios.read_file_bytes(path) else continue
+    bytes[bytes.find_bytes(text) else continue] ^= 1
+    scenarios.write_file(path, bytes)
+  }
+
+  start([])
+}
+
+test "/healthz fails for as long as batches do, whatever is wrong with the store" {
+  trouble = each(Trouble.all)
+  with_server(() => {
+    _ = post("s", "welcome")
+    match trouble {
+      :full_disk => scenarios.set_disk_fault(:full)
+      :failed_sync => scenarios.set_disk_fault(:error)
+      :lost_files => for path in server_files() { scenarios.remove_file(path) }
+      :damaged_row => damage_rows("welcome")
+    }
+
+    // The store gives the first batch another reason than it gives those after it.
+    for _ in 0..3 {
+      expect health() == 200
+      expect post("s", "_ help").status() >= 500
+      scenarios.wait(1s)
+      expect health() == 503
+      scenarios.wait(60s)
+    }
+  })
+}
+
+test "the minute runs from the latest failure, whatever is saved meanwhile or the date does" {
+  jump = each(-1h, 1h)
+  with_server(() => {
+    post_to_full_disk()
+    scenarios.wait(40s)
+    post_to_full_disk()
+    scenarios.move_clock(jump)
+    scenarios.wait(58s)
+    expect post("s", "home").status() == 200
+    expect health() == 503
+    scenarios.wait(3s)
+    expect health() == 200
+  })
+}
+
+test "/healthz isn't failed by a mapping that can't be saved" {
+  with_server(() => {
+    scenarios.set_disk_fault(:error)
+    expect map_name("a", "b").status() == 503
+    scenarios.wait(1s)
+    expect health() == 200
+  })
+}
+
 // With so few screens, generated sessions often share routes and go round loops.
 type Slot = a | b | c | d | missing
 type Run { slots: List<Slot>, times: Int } where slots.size <= 4 and 1 <= times <= 4
