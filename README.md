@@ -58,7 +58,7 @@ an ID can add to that session, and work out its screens from the replies.
 | `GET /names` | Staff | Lists the mappings |
 | `PUT /names?screen=…` | An administrator | Maps a screen to a common name, in old sessions too |
 | `DELETE /names?screen=…` | An administrator | Undoes that |
-| `GET /healthz` | Anyone | Says that the service is up |
+| `GET /healthz` | Anyone | Says that the service is up, or gets 503 if a batch couldn't be saved in the last minute |
 
 Staff are analysts, product managers (who get an analyst's token) and administrators. Both reports
 take these parameters:
@@ -195,6 +195,20 @@ three, and pay, spinner, pay is pay twice running. Nothing that's stored changes
 - Repeats count toward the 10 values, and those don't count toward the 20 conditions. More than 10
   gets a 400 that names `hide`. So does hiding the chosen screen, or one that a condition names,
   under any of its names. Hiding a screen that nobody saw isn't an error.
+
+## Watching it
+
+/healthz gives 503 for 60 seconds after any batch that the store failed to save, starting within a
+second, and then 200 again. The log says what went wrong, and reports are still answered meanwhile.
+A batch that's refused for its token, its contents or a merely busy server doesn't count.
+
+**The trouble is noticed only when a batch is sent.** After a minute without one, /healthz says `ok`
+even if no view could be saved.
+
+This tests a busy server, and is too slow for the gate:
+
+    stet build && rm -rf tmp/busy
+    PROGRAM=tmp/main DATA=tmp/busy PORT=8123 URL=http://127.0.0.1:8123 stet run slow/busy.stet
 
 ## Sizes
 

@@ -1,6 +1,7 @@
 // A service that merges the app's sessions into trees of the paths before or after a screen.
 // NOTES.md lists the rules that must always hold, and README.md says what checks each of them.
 import cores
+import error
 import settings
 import system
 import server/config
@@ -8,6 +9,7 @@ import server/http
 import server/saved_state
 import server/saved_state_disk
 import ./access { Credentials }
+import ./health
 import ./names
 import ./paths
 import ./screens
@@ -36,7 +38,12 @@ fn add_routes(edit router: http.Router<Text>) {
   screens.add_routes(edit router)
   paths.add_routes(edit router)
   names.add_routes(edit router)
-  router.health("/healthz", () => true)
+  health.add_routes(edit router)
+}
+
+fn answer_failure(request: http.Request, failure: error.Error) -> http.Response {
+  health.note_failure(request, failure)
+  http.coded_errors(request, failure)
 }
 
 fn main() {
@@ -55,7 +62,7 @@ fn main() {
         port,
         http_config,
         request => credentials.sign_in(request),
-        http.coded_errors,
+        answer_failure,
         add_routes,
         store: database.upkeep(),
       )

@@ -1,6 +1,7 @@
 // These tests run the real server on a simulated network, disk and clock.
 import json
 import random
+import sim
 import tasks
 import server/access_test { Customer }
 import server/request_search
@@ -1184,16 +1185,15 @@ type Trouble = full_disk | failed_sync | lost_files | damaged_row
 
 fn server_files() -> List<Text> { scenarios.main_host().edit_disk(disk => disk.files.keys()) }
 
-// Flips a bit wherever a table's file has the text, while the server is stopped.
+// Flips a bit in each file that has the text.
 fn damage_rows(text: Str) {
-  scenarios.send_sigterm()
-  for path in server_files().filter(path => path.ends_with(".table")) {
-    var bytes = scenarios.read_file_bytes(path) else continue
-    bytes[bytes.find_bytes(text) else continue] ^= 1
-    scenarios.write_file(path, bytes)
-  }
-
-  start([])
+  scenarios.wait(24h, jumps: 10)  // By now, the rows have moved from memory to a table's file.
+  scenarios.main_host().edit_disk(
+    disk => for path in disk.files.keys() {
+      edit bytes = disk.files.get(path) else continue
+      if bytes.find_bytes(text) is some(at) { bytes[at] ^= 1 }
+    }
+  )
 }
 
 test "/healthz fails for as long as batches do, whatever is wrong with the store" {
@@ -1204,7 +1204,10 @@ test "/healthz fails for as long as batches do, whatever is wrong with the store
       :full_disk => scenarios.set_disk_fault(:full)
       :failed_sync => scenarios.set_disk_fault(:error)
       :lost_files => for path in server_files() { scenarios.remove_file(path) }
-      :damaged_row => damage_rows("welcome")
+      :damaged_row => {
+        sim.allow_panics(3)  // That's how the library stops a request that reads one.
+        damage_rows("welcome")
+      }
     }
 
     // The store gives the first batch another reason than it gives those after it.
