@@ -13,7 +13,7 @@ fn post(app: web.Client, session: Int, first: Int, count: Size) -> Int {
   })
 
   body = json.encode(Batch { session: "{session}", version: "1", views })
-  call = web.Request { method: "POST", body: :json(body), timeout: 2m }
+  call = web.Request { method: "POST", body: :json(body) }
   :response(response) = app.send("/views", call) else panic("a batch got no reply")
   response.status
 }

@@ -39,8 +39,7 @@ fn post_sessions(name: Str, screens_of: fn(edit random.Rng) -> List<Text>) {
 
 // Asks for both reports, and returns how many sessions are looping.
 fn check_reports(screen: Str, depth: Int) -> Int {
-  var analyst = client("analyst")
-  analyst.timeout = 3m
+  analyst = client("analyst")
   paths =
     analyst.get_json<Paths>("/paths?screen={screen}&direction=before&visit=last&depth={depth}")
   if paths.tree.sessions != sessions or not adds_up(paths.tree) { panic("the tree is wrong") }
@@ -66,8 +65,7 @@ fn with_unseen(take query: Url) -> Url {
 
 // Asks for both reports with 20 conditions, and then follows the busiest screen.
 fn check_narrowed(screen: Str) {
-  var analyst = client("analyst")
-  analyst.timeout = 3m
+  analyst = client("analyst")
   query = with_unseen("/paths?screen={screen}&direction=before&visit=last&depth=20")
   paths = analyst.get_json<Paths>(query.add_query_param("not_later", screen))
   if paths.matched != sessions or not accounts_for(paths, sessions) { panic("a session is lost") }
@@ -100,8 +98,7 @@ fn with_hidden(take query: Url, first: Int) -> Url {
 // Asks for both reports with 19 conditions and 10 screens hidden. Nobody saw those from number 50,
 // so hiding them leaves the most to hold.
 fn check_hidden(screen: Str) {
-  var analyst = client("analyst")
-  analyst.timeout = 3m
+  analyst = client("analyst")
   for first in [0, 50] {
     query = with_unseen("/paths?screen={screen}&direction=before&visit=last&depth=20")
     paths = analyst.get_json<Paths>(with_hidden(query, first))

@@ -31,19 +31,23 @@ pub data Paths is Json {
 
 pub data Comparison is Json { base_sessions: Int, target_sessions: Int }
 
-// Starts the server, and waits until it says that it's ready.
-pub fn start() -> exec.Child {
+// Starts the server, and waits until it says that it's ready. `memory` is a limit, such as "2G".
+pub fn start(memory: Setting? = none) -> exec.Child {
   program = settings.program("PROGRAM") else panic("PROGRAM isn't set")
-  tokens: List<exec.EnvVar> = [
+  var variables: List<exec.EnvVar> = [
     exec.EnvVar { name: "APP_TOKENS", value: "app:app-token-for-tests" },
     exec.EnvVar { name: "ANALYST_TOKENS", value: "ann:analyst-token-for-tests" },
     exec.EnvVar { name: "ADMIN_TOKENS", value: "bo:admin-token-for-tests" },
   ]
 
+  if memory is some(limit) {
+    variables.push(exec.EnvVar { name: "STET_MEMORY", value: limit })
+  }
+
   options = exec.Start {
     output: :pipe,
     error: :inherit,
-    settings: tokens,
+    settings: variables,
     overrides: exec.any_environment(),
   }
 
@@ -56,6 +60,7 @@ pub fn client(name: Str) -> web.Client {
   url = settings.url("URL") else panic("URL isn't set")
   var api = web.Client { site: web.site(url) }
   api.auth = web.bearer_from_secret("{name}-token-for-tests", url)
+  api.timeout = 3m  // A report may take two minutes.
   api
 }
 
