@@ -2,6 +2,7 @@
 // NOTES.md lists the rules that must always hold, and README.md says what checks each of them.
 import cores
 import error
+import semaphore
 import settings
 import system
 import server/config
@@ -13,8 +14,12 @@ import ./health
 import ./names
 import ./paths
 import ./screens
+import ./selection
 import ./state { database }
 import ./views
+
+// A report only gathers its routes while it has a turn.
+claim before selection.count_sessions(_, _, _) inside semaphore.with_permit { true }
 
 fn add_routes(edit router: http.Router<Text>) {
   // Only the health check is public, and only an administrator changes anything but views.
