@@ -47,4 +47,5 @@ None.
 - A missing view is never assumed to be a hidden screen, so review, _, done isn't a step from review to done, whatever is hidden.
 - Another route's parameter is unknown, so /compare refuses `version`, /paths refuses `base` and `target`, and GET /names refuses `screen`. A parameter with no `=` is empty. The first that's unknown, or empty in a report, is named ahead of anything else that's wrong with the query or with what the body says. A caller who isn't allowed is refused before that.
 - A batch counts against /healthz if the store may not have saved it, or refuses it for want of disk or memory. One that the server turns away or stops under load doesn't, and nor does a mapping or a report that fails. A batch that's saved doesn't end the 60 seconds early, but a restart does.
+- Reports get their turns in the order that they arrived, except that under overload, one that has waited over a minute may be passed over. A report that fails, or whose caller hangs up, gives up its turn.
 - A token has one role. The server doesn't start if one is in two of its lists.

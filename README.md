@@ -221,6 +221,15 @@ may take two minutes and 2 GiB. If one needs more, it's refused, so ask for fewe
 depth. One that takes over 10 s can also get 503 if the store compacts its files meanwhile, as it
 does about a minute after a start, so ask again.
 
+At most two reports run at once, counting both routes, and the others wait their turn. Waiting counts
+toward a report's two minutes, after which it gets 504. No other route waits for a turn.
+
+**Give the service 10 GB of memory,** so that two of the largest reports fit. Its limit is the
+setting `STET_MEMORY`, as in `STET_MEMORY=10G`, or else what its container or machine has. Two reports
+take at most about 4 GiB, but one gets 507 once about half of the limit is in use. On the million
+sessions below, six reports at depth 20 all finished within 70 s with a limit of 8G, though the
+service never used over 3.5 GB. With 6G, some got 507.
+
 On four cores, the service stored 4,000 sessions of about 20 views a second, and a million of them
 took 1 GB of disk. A tree of all of those took 7 to 13 s, by how varied they were, or 12 to 18 s and
 up to 1.8 GB of memory at depth 20. With 20 conditions that every session met, that took 19 s in the

@@ -6,7 +6,7 @@ import json
 import random
 import tasks
 import ../test/built {
-  Batch, Comparison, Paths, Receipt, View, accounts_for, adds_up, client, start,
+  Batch, Comparison, Paths, Receipt, View, accounts_for, adds_up, check_crowd, client, start,
 }
 
 const sessions = 1_000_000
@@ -120,10 +120,11 @@ fn check_hidden(screen: Str) {
 }
 
 fn main() {
-  server = start()
+  server = start(memory: "10G")  // as README.md advises
   post_sessions("wandering", wandering_to_help)
   check_narrowed("help")
   check_hidden("help")
+  check_crowd(reports: 6)
 
   // A shallow report comes last, since it can be made to pay for the memory that a deep one freed.
   for depth in [20, 5] { _ = check_reports("help", depth) }

@@ -16,6 +16,7 @@ import ./paths
 import ./screens
 import ./selection
 import ./state { database }
+import ./turns { Turns }
 import ./views
 
 // A report only gathers its routes while it has a turn.
@@ -52,6 +53,10 @@ fn answer_failure(request: http.Request, failure: error.Error) -> http.Response 
 }
 
 fn main() {
+  with Turns = turns.new() { serve() }
+}
+
+fn serve() {
   system.private_file_modes()  // so that this machine's other users can't read what it saves
   host = settings.host("HOST") else "127.0.0.1"
   port = settings.port("PORT") else 8080

@@ -19,6 +19,7 @@ import ./share { MinPercent }
 import ./state { database, State }
 import ./trail { Direction }
 import ./tree { Node }
+import ./turns { in_turn }
 
 pub fn add_routes(edit router: http.Router<Text>) {
   // A report holds each distinct route in memory. With a `time_limit`, `cpu` isn't a total, and
@@ -130,10 +131,10 @@ fn show_paths(
 ) -> Response {
   check_parameters(request, ["version"])
   (wanted, conditions, only) = (query.read(), narrowing.read(), versions.read())
-  body = database.read(request, state => {
+  body = in_turn(() => database.read(request, state => {
     paths = find_paths(state, wanted.selection(conditions, state), only.version, wanted.min_percent)
     json.encode_deep(paths) catch _ { panic("a tree has at most 21 levels") }
-  })
+  }))
 
   http.json(200, body)
 }
@@ -218,10 +219,10 @@ fn compare(
 ) -> Comparison {
   check_parameters(request, ["base", "target"])
   (wanted, conditions, both) = (query.read(), narrowing.read(), versions.read())
-  database.read(request, state => {
+  in_turn(() => database.read(request, state => {
     find_comparison(state, wanted.selection(conditions, state), both, wanted.min_percent)
       else fail no_sessions(conditions)
-  })
+  }))
 }
 
 fn no_sessions(conditions: Conditions) -> error.Error {

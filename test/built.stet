@@ -2,6 +2,7 @@
 import exec
 import json { Json }
 import settings
+import tasks
 import web
 
 pub data View is Json { sequence: Int, screen: Text }
@@ -77,4 +78,28 @@ pub fn accounts_for(paths: Paths, sessions: Int) -> Bool {
     and screens.sum(row => row.sessions) + other + gap + ending == paths.matched
     and paths.tree.sessions == paths.matched
     and adds_up(paths.tree)
+}
+
+// Checks that deep reports on versions 0 and 1, asked for together, get the replies that they
+// get alone, and that batches and /healthz are answered meanwhile.
+pub fn check_crowd(reports: Int) {
+  (app, analyst) = (client("app"), client("analyst"))
+  queries: List<Url> = [
+    "/paths?screen=help&direction=before&depth=20",
+    "/compare?screen=help&direction=before&depth=20&base=0&target=1",
+  ]
+
+  alone = queries.map(query => analyst.get(query).body)
+
+  // These callers hang up while their reports run, which mustn't use up the two turns.
+  _ = tasks.map(queries, query => analyst.send(query, web.Request { timeout: 100ms }))
+
+  tasks.each_index(reports, at => {
+    if analyst.get(queries[at % 2]).body != alone[at % 2] { panic("a report changed in a crowd") }
+
+    view = View { sequence: at + 1, screen: "elsewhere" }
+    batch = Batch { session: "meanwhile", version: "0", views: [view] }
+    _ = app.post_json<Receipt>("/views", json.encode(batch))
+    _ = app.get("/healthz")
+  })
 }

@@ -1,10 +1,10 @@
-// Asks the built server for six reports at once, when it has memory for only two or three.
+// Asks the built server for far more reports at once than it has memory for.
 import exec
 import json
 import random
 import tasks
 import web
-import ./built { Batch, Receipt, View, client, start }
+import ./built { Batch, Receipt, View, check_crowd, client, start }
 
 // No two of these take the same route, and their long names make a report large with few sessions.
 fn post_varied(app: web.Client, number: Int) {
@@ -19,19 +19,10 @@ fn post_varied(app: web.Client, number: Int) {
 }
 
 fn main() {
-  server = start(memory: "500M")
-  (app, analyst) = (client("app"), client("analyst"))
+  server = start(memory: "1G")  // Reports are stopped once half of this is in use.
+  app = client("app")
   tasks.each_index(20_000, max_tasks: 32, number => post_varied(app, number))
-
-  queries: List<Url> = [
-    "/paths?screen=help&direction=before&depth=20",
-    "/compare?screen=help&direction=before&depth=20&base=0&target=1",
-  ]
-
-  alone = queries.map(query => analyst.get(query).body)
-  tasks.each_index(6, at => {
-    if analyst.get(queries[at % 2]).body != alone[at % 2] { panic("a report changed in a crowd") }
-  })
+  check_crowd(reports: 16)
 
   if exec.stop(server, :term, 10s) is not :exited(0) { panic("the server didn't stop cleanly") }
 }
