@@ -261,7 +261,10 @@ About any report:
   hidden ones in between. For a loop, that's two whole laps.
 - **A hidden screen appears nowhere but in `hidden` (13).** None of the names that `hidden` lists is
   the reply's `screen`, or in its tree, `beyond`, loops, backtracks or `routes`. That `hidden` lists
-  what you asked to hide is only tested.
+  what you asked to hide is only tested. So is keeping those out of `unseen`, which is done by
+  refusing to hide a screen that a condition names.
+- **`unseen` has just the conditions' screens that no stored session showed (16),** under any name,
+  in any version or on any day. That takes the conditions as already under their common names.
 - **`beyond` adds up to `matched` (11),** and so does the tree's root. That matched, left out and
   unsure add up is only tested.
 
@@ -275,6 +278,9 @@ About each session in a report:
   its depth. If a loop of up to 20 screens starts where a step does, it's folded. Of several, the one
   that covers most views wins, and then the one with fewest screens. No loop is folded at the chosen
   view, or inside another.
+- **Its stretch has a gap only if a view is missing on that side (15).** If it has none, then no view
+  is missing between the chosen one and the stretch's end, or anywhere on that side if the route ends
+  within the depth. Views that are missing from a session's end aren't a gap.
 - **It's matched, left out or unsure as "Narrowing a report" says.** `follow` passes over just the
   hidden views, and so does `beyond` in finding what came next.
 - **A gap is never evidence (12).** A session that's matched or left out still is, whatever screens
@@ -291,6 +297,7 @@ About counting the routes that a report found:
   Only its shortest form is counted. `looping` is the sessions that have any such loop, even one
   that's too rare for `loops` to list.
 - **So is every backtrack,** once for each session that has it.
+- **`gapped` is just the sessions that have a gap in their stretch (15),** each once.
 - **A comparison has the right rows.** It has one for each route, loop and backtrack that's common in
   either version, and no others. Each has the right sessions, percentages and change, and the largest
   change is first. Matched, left out and unsure are each the right percentage of all three together.
@@ -310,6 +317,8 @@ About the stored data and who can reach it:
 - **No route is left open (7).** All but GET /healthz ask the caller to sign in, and all that write,
   apart from POST /views, ask for the role that's set aside for administrators. Checking a token, and
   who gets which role, are only tested.
+- **A report only gathers its routes while it has a turn.** That there are two turns in all, and that
+  each is given back, is only tested.
 - **A report gets time to free its memory.** Its limits allow a second for each 100 MB that it may
   use. That doesn't prove that it finishes.
 
@@ -331,7 +340,7 @@ About the stored data and who can reach it:
   each of its answers in the right field of the reply. That includes putting the chosen screen, the
   conditions and the screens to hide under common names.
 - Refusing unknown and empty parameters, over 20 conditions, and a `hide` that isn't allowed.
-- That /screens orders names as `beyond` and `hidden` do.
+- That /screens orders names as `beyond`, `hidden` and `unseen` do.
 - A loop's `laps` in the tree, the order of branches and of the lists in /paths, and that no list
   has a row twice.
 - That a wrong token is refused, that only the app posts views, that only staff read reports, and
@@ -340,7 +349,8 @@ About the stored data and who can reach it:
 - That POST /views records a batch before it acknowledges it (5), and with today's date.
 - A batch's `added` and `repeated`, and the replies of /screens and /names.
 - Races, and that acknowledged views outlast crashes and disk failures (5).
-- That a report on a million sessions finishes within its limits.
+- When /healthz fails, and for how long.
+- That a report on a million sessions finishes within its limits, alone or as one of six at once.
 
 Both reports are compared with a plain model (src/model.tests) on generated sessions, mappings,
 conditions, hidden screens and ranges of days. The model leaves out the order of ties, except in

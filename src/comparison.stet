@@ -71,6 +71,7 @@ pub fn compare(
   min_percent: MinPercent,
 ) -> Comparison? {
   claim (result is none) == (sessions_in(base) == 0 or sessions_in(target) == 0)
+  claim if result is some(compared) { compared.unseen == unseen }
   claim if result is some(compared) {
     is_comparison_of(compared, selection, base, target, min_percent)
   }
@@ -93,7 +94,7 @@ pub fn compare(
 
   in_base = circling.count(screen, base, direction)
   in_target = circling.count(screen, target, direction)
-  Comparison {
+  compared = Comparison {
     screen,
     direction,
     hidden: selection.hidden,
@@ -110,6 +111,34 @@ pub fn compare(
     loops: largest_change_first(rows_of(in_base.loops, in_target.loops, scale)),
     backtracks: largest_change_first(rows_of(in_base.backtracks, in_target.backtracks, scale)),
   }
+
+  prove scale.is_pair(
+    compared.looping,
+    circling.sessions_looping(screen, base),
+    circling.sessions_looping(screen, target),
+  )
+  prove scale.is_pair(
+    compared.backtracking,
+    circling.sessions_backtracking(screen, base),
+    circling.sessions_backtracking(screen, target),
+  )
+  prove scale.is_pair(
+    compared.gapped,
+    circling.sessions_gapped(screen, base),
+    circling.sessions_gapped(screen, target),
+  )
+  prove has_routes(compared.routes, [], base, target, scale, direction)
+  prove scale.has_rows(
+    compared.loops,
+    found => circling.sessions_with_loop(found, screen, base, direction),
+    found => circling.sessions_with_loop(found, screen, target, direction),
+  )
+  prove scale.has_rows(
+    compared.backtracks,
+    found => circling.sessions_with_backtrack(found, screen, base),
+    found => circling.sessions_with_backtrack(found, screen, target),
+  )
+  compared
 }
 
 // Adds a row for each way in which the flows go on from `steps`, unless it's rare.

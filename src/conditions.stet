@@ -16,7 +16,17 @@ pub data Conditions is http.Query {
 
 // Returns the screen of each condition, with any repeats.
 pub fn Conditions.screens(self) -> List<Screen> {
+  claim every screen: Screen { result.has(screen) == @names(screen) }
+
   copy @earlier + @later + @not_earlier + @not_later + @follow
+}
+
+pub spec fn Conditions.names(self, screen: Screen) -> Bool {
+  @earlier.has(screen)
+    or @later.has(screen)
+    or @not_earlier.has(screen)
+    or @not_later.has(screen)
+    or @follow.has(screen)
 }
 
 pub fn Conditions.renamed(self, rename: fn(Screen) -> Screen) -> Conditions {

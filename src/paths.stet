@@ -73,7 +73,7 @@ fn Wanted.selection(self, conditions: Conditions, state: State) -> Selection {
 
   screen = state.common_name(@screen)
   renamed = conditions.renamed(name => state.common_name(name))
-  hidden = common_names_of(@hide, state)
+  hidden = each_once(@hide.map(name => state.common_name(name)))
   if hidden.has(screen) { fail bad_parameter("hide", "it can't be the chosen screen") }
   if hidden.any(name => renamed.screens().has(name)) {
     fail bad_parameter("hide", "it can't be a screen that a condition names")
@@ -91,14 +91,45 @@ fn Wanted.selection(self, conditions: Conditions, state: State) -> Selection {
   }
 }
 
-// Gives each common name once, in the order of /screens.
-fn common_names_of(screens: [Screen], state: State) -> List<Screen> {
-  Set.of(screens.map(screen => state.common_name(screen))).keys().sorted()
+// Gives each screen once, in the order of /screens.
+fn each_once(screens: [Screen]) -> List<Screen> {
+  claim every screen: Screen { result.has(screen) == screens.has(screen) }
+
+  Set.of(screens).keys().sorted()
 }
 
 // A condition on a screen that nobody saw is allowed, but its name was probably mistyped.
-fn find_unseen(conditions: Conditions, state: State) -> List<Screen> {
-  common_names_of(conditions.screens(), state).filter(screen => not state.was_shown(screen))
+fn find_unseen(conditions: Conditions, state: State) -> List<Text> {
+  claim lists_unseen(result, conditions, state)
+
+  var unseen = List<Text>()
+  screens = each_once(conditions.screens())
+  for at, screen in screens {
+    invariant every other: Screen {
+      if unseen.has(other) { screens[..at].has(other) }
+    }
+
+    invariant every done in screens[..at] {
+      if state.has_true_counts() and state.common_names.row(done) is none {
+        unseen.has(done) == not state.has_view_of(done)
+      }
+    }
+
+    if not state.was_shown(screen) { unseen.push(screen) }
+  }
+
+  unseen
+}
+
+// `State.rules` keeps the counts true, and `Wanted.selection` gives conditions their common names.
+spec fn lists_unseen(unseen: [Text], conditions: Conditions, state: State) -> Bool {
+  if state.has_true_counts() and every screen: Screen {
+    not conditions.names(screen) or state.common_names.row(screen) is none
+  } {
+    every screen: Screen {
+      unseen.has(screen) == (conditions.names(screen) and not state.has_view_of(screen))
+    }
+  }
 }
 
 data OneVersion is http.Query { version: Version? }
@@ -153,6 +184,8 @@ fn find_paths(state: State, selected: Selection, only: Version?, min_percent: Mi
   claim every row in result.beyond.screens { not result.hidden.has(row.screen) }
   claim every row in result.loops { hiding.avoids(row.what.value.names(), result.hidden) }
   claim every row in result.backtracks { hiding.backtrack_avoids(row.what.value, result.hidden) }
+
+  claim lists_unseen(result.unseen, selected.conditions, state)
 
   // The tree and `beyond` each add up to the matched sessions.
   claim result.tree.sessions == result.matched and result.beyond.total() == result.matched
@@ -248,6 +281,8 @@ fn find_comparison(
   claim if result is some(compared) {
     compared.hidden == selected.hidden and hiding.comparison_avoids(compared, compared.hidden)
   }
+
+  claim if result is some(compared) { lists_unseen(compared.unseen, selected.conditions, state) }
 
   in_base = selection.count_sessions(state, selected, versions.base)
   in_target = selection.count_sessions(state, selected, versions.target)

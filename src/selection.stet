@@ -206,3 +206,42 @@ pub proof fn counted_under_one_name(
     )
   }
 }
+
+// `gapped` never counts a session that has no view missing on that side of the chosen one. It
+// counts one that has, unless the session's route stops at the depth before the number that's
+// missing.
+pub proof fn gapped_just_if_a_view_is_missing(
+  route: Route,
+  views: [View?],
+  session: Session,
+  start: Size,
+  selection: Selection,
+  common_names: Mappings,
+) {
+  require start < session.views.size
+  require trail.is_walk(views, session, start, selection.direction, selection.hidden, common_names)
+  require folding.is_fold_of(route, named(views[1..], common_names), selection.depth)
+
+  spec stretch = folding.stops_from(selection.screen, route.legs)
+  spec chosen = session.views[start].sequence
+  claim if stretch.has(none) { trail.has_gap_on(selection.direction, chosen, session) }
+  claim if not stretch.has(none) {
+    views.get(stretch.size - 1) is some(some(last)) and every missing: Int {
+      if trail.is_on(selection.direction, chosen, missing) and trail.is_gap(session, missing) {
+        route.goes_on and trail.is_on(selection.direction, last.sequence, missing)
+      }
+    }
+  }
+
+  prove stretch.size <= views.size
+  prove every at in 0..stretch.size { (stretch[at] is none) == (views[at] is none) }
+  trail.walk_meets_gaps(
+    views,
+    stretch.size - 1,
+    session,
+    start,
+    selection.direction,
+    selection.hidden,
+    common_names,
+  )
+}

@@ -5,6 +5,8 @@ import server/store
 import ./access { admin_role }
 import ./session { Screen, Session, SessionId, Version, View }
 
+part proofs/state
+
 pub type State {
   // Sessions keep coming, so they're on disk.
   pub readonly sessions: store.Table<SessionId, Session, store.OnDisk, SessionIndexes> =
@@ -150,16 +152,36 @@ pub fn State.was_shown(self, common_name: Screen) -> Bool {
     result == @has_view_of(common_name)
   }
 
-  for name in @names_of(common_name) {
-    for row in @screen_counts.all().under(name) {
-      if row.value() > 0 { return true }
+  proof views_by_name(self, common_name)
+  names = @names_of(common_name)
+  for at, name in names {
+    invariant if @has_true_counts() {
+      every tried in names[..at] { not @has_view_named(tried) }
+    }
+
+    if @was_sent(name) { return true }
+  }
+
+  false
+}
+
+// The same, for just one of the names that the app sends.
+fn State.was_sent(self, name: Screen) -> Bool {
+  claim if @has_true_counts() { result == @has_view_named(name) }
+
+  proof counts_show_views(self, name)
+  for row in @screen_counts.all().under(name) {
+    if row.value() > 0 {
+      prove @count_of(name, row.key().1) > 0
+      return true
     }
   }
 
   false
 }
 
-pub spec fn State.has_view_of(self, common_name: Text) -> Bool {
+pub spec fn State.has_view_of(self, common_name: Screen) -> Bool {
+  opaque
   any id: SessionId {
     @sessions.row(id) is some(session) and any view in session.views {
       (@common_names.row(view.screen) else view.screen) == common_name

@@ -233,3 +233,34 @@ proof fn spare_numbers_are_missing(session: Session, from: Int, to: Int) {
     prove next == high or is_gap(session, next)
   }
 }
+
+// As far as the stop at `end`, a walk has a gap just if a number is missing.
+pub proof fn walk_meets_gaps(
+  stops: [View?],
+  end: Int,
+  session: Session,
+  start: Size,
+  direction: Direction,
+  hidden: [Text],
+  common_names: Mappings,
+) {
+  require start < session.views.size, 0 <= end < stops.size
+  require is_walk(stops, session, start, direction, hidden, common_names)
+
+  spec chosen = session.views[start].sequence
+  claim if any at in 0..end + 1 { stops[at] is none } {
+    has_gap_on(direction, chosen, session)
+  } else {
+    stops[end] is some(last)
+      and not is_on(direction, last.sequence, chosen)
+      and every missing: Int {
+        if is_on(direction, chosen, missing) and is_gap(session, missing) {
+          is_on(direction, last.sequence, missing)
+        }
+      }
+  }
+
+  if end > 0 {
+    walk_meets_gaps(stops, end - 1, session, start, direction, hidden, common_names)
+  }
+}
