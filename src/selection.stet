@@ -233,8 +233,6 @@ pub proof fn gapped_just_if_a_view_is_missing(
     }
   }
 
-  prove stretch.size <= views.size
-  prove every at in 0..stretch.size { (stretch[at] is none) == (views[at] is none) }
   trail.walk_meets_gaps(
     views,
     stretch.size - 1,

@@ -152,7 +152,6 @@ pub fn State.was_shown(self, common_name: Screen) -> Bool {
     result == @has_view_of(common_name)
   }
 
-  proof views_by_name(self, common_name)
   names = @names_of(common_name)
   for at, name in names {
     invariant if @has_true_counts() {

@@ -8,12 +8,6 @@ spec fn State.has_view_named(self, name: Screen) -> Bool {
   }
 }
 
-proof fn views_by_name(state: State, common_name: Screen) {
-  claim state.has_view_of(common_name) == any name: Screen {
-    state.has_view_named(name) and (state.common_names.row(name) else name) == common_name
-  }
-}
-
 proof fn counts_show_views(state: State, name: Screen) {
   claim if state.has_true_counts() {
     state.has_view_named(name) == any version: Version { state.count_of(name, version) > 0 }
@@ -34,8 +28,6 @@ proof fn counts_show_views(state: State, name: Screen) {
         and counts_for(session, name, session.version) {
       state.count_of(name, session.version) > 0
     }
-  } by {
-    if state.sessions.row(id) is some(stored) { sum_shows_a_session(state, name, stored.version) }
   }
 }
 
