@@ -13,7 +13,8 @@ sessions that did or didn't show other screens, and can hide the screens that on
 
 Each of those settings is a comma-separated list of `name:token`, so use long random tokens of your
 own. Callers send theirs as a bearer token. The service listens on `HOST` and `PORT`
-(127.0.0.1:8080), and keeps its data in the folder `DATA` (data).
+(127.0.0.1:8080), and keeps its data in the folder `DATA` (data). "Sizes" says how much memory to
+give it.
 
 Have the app make each session ID at random, as a UUID. Anyone who has the app's token and can guess
 an ID can add to that session, and work out its screens from the replies.
@@ -154,8 +155,8 @@ itself, and `depth` doesn't limit them. A missing view could have shown anything
 
 Both replies always give `unseen`: the screens that the conditions name and that no stored session
 showed, under any of their names, in any version or on any day. It has their common names, each
-once, in the order of /screens. Such a condition is still judged as above, so `not_later=Done` leaves
-nobody out if the screen is called done. If `unseen` isn't empty, look for a mistyped name.
+once, in the order of /screens. Such a condition is still judged as above, so `not_later=Done`
+leaves nobody out if the screen is called done. If `unseen` isn't empty, look for a mistyped name.
 
 ## Hiding screens
 
@@ -221,14 +222,14 @@ may take two minutes and 2 GiB. If one needs more, it's refused, so ask for fewe
 depth. One that takes over 10 s can also get 503 if the store compacts its files meanwhile, as it
 does about a minute after a start, so ask again.
 
-At most two reports run at once, counting both routes, and the others wait their turn. Waiting counts
-toward a report's two minutes, after which it gets 504. No other route waits for a turn.
+At most two reports run at once, counting both routes, and the others wait their turn. Waiting
+counts toward a report's two minutes, after which it gets 504. No other route waits for a turn.
 
 **Give the service 10 GB of memory,** so that two of the largest reports fit. Its limit is the
-setting `STET_MEMORY`, as in `STET_MEMORY=10G`, or else what its container or machine has. Two reports
-take at most about 4 GiB, but one gets 507 once about half of the limit is in use. On the million
-sessions below, six reports at depth 20 all finished within 70 s with a limit of 8G, though the
-service never used over 3.5 GB. With 6G, some got 507.
+setting `STET_MEMORY`, as in `STET_MEMORY=10G`, or else what its container or machine has. Two
+reports take at most about 4 GiB, but one gets 507 once about half of the limit is in use. On the
+million sessions below, six reports at depth 20 all finished within 70 s with a limit of 8G, though
+the service never used over 3.5 GB. With 6G, some got 507.
 
 On four cores, the service stored 4,000 sessions of about 20 views a second, and a million of them
 took 1 GB of disk. A tree of all of those took 7 to 13 s, by how varied they were, or 12 to 18 s and
