@@ -257,16 +257,16 @@ About any report:
 
 - **Counts add up (1).** At every node of a tree, the sessions that continue, end or are other add up
   to those that arrived. None is negative, and the branches add up to those that continue.
-- **No report crosses a gap or makes up a loop (2, 10).** For each direct step, loop and backtrack
+- **No report crosses a gap or makes up a loop (2).** For each direct step, loop and backtrack
   that it shows, a stored session showed those screens in that order, with no view missing and only
   hidden ones in between. For a loop, that's two whole laps.
-- **A hidden screen appears nowhere but in `hidden` (13).** None of the names that `hidden` lists is
+- **A hidden screen appears nowhere but in `hidden` (11).** None of the names that `hidden` lists is
   the reply's `screen`, or in its tree, `beyond`, loops, backtracks or `routes`. That `hidden` lists
   what you asked to hide is only tested. So is keeping those out of `unseen`, which is done by
   refusing to hide a screen that a condition names.
-- **`unseen` has just the conditions' screens that no stored session showed (16),** under any name,
+- **`unseen` has just the conditions' screens that no stored session showed (13),** under any name,
   in any version or on any day. That takes the conditions as already under their common names.
-- **`beyond` adds up to `matched` (11),** and so does the tree's root. That matched, left out and
+- **`beyond` adds up to `matched` (3),** and so does the tree's root. That matched, left out and
   unsure add up is only tested.
 
 About each session in a report:
@@ -279,12 +279,12 @@ About each session in a report:
   its depth. If a loop of up to 20 screens starts where a step does, it's folded. Of several, the one
   that covers most views wins, and then the one with fewest screens. No loop is folded at the chosen
   view, or inside another.
-- **Its stretch has a gap only if a view is missing on that side (15).** If it has none, then no view
+- **Its stretch has a gap only if a view is missing on that side (12).** If it has none, then no view
   is missing between the chosen one and the stretch's end, or anywhere on that side if the route ends
   within the depth. Views that are missing from a session's end aren't a gap.
 - **It's matched, left out or unsure as "Narrowing a report" says.** `follow` passes over just the
   hidden views, and so does `beyond` in finding what came next.
-- **A gap is never evidence (12).** A session that's matched or left out still is, whatever screens
+- **A gap is never evidence (10).** A session that's matched or left out still is, whatever screens
   fill its gaps, unless one of them becomes the chosen view. Views that are missing from the end
   aren't a gap, so those can change the answer.
 
@@ -298,7 +298,7 @@ About counting the routes that a report found:
   Only its shortest form is counted. `looping` is the sessions that have any such loop, even one
   that's too rare for `loops` to list.
 - **So is every backtrack,** once for each session that has it.
-- **`gapped` is just the sessions that have a gap in their stretch (15),** each once.
+- **`gapped` is just the sessions that have a gap in their stretch (12),** each once.
 - **A comparison has the right rows.** It has one for each route, loop and backtrack that's common in
   either version, and no others. Each has the right sessions, percentages and change, and the largest
   change is first. Matched, left out and unsure are each the right percentage of all three together.
@@ -335,7 +335,7 @@ About the stored data and who can reach it:
   proof can't see which rows an index on disk gives, so it stops short of the code that counts the
   routes.
 - **That each of those sessions is added to the count for its verdict, so that matched, left out and
-  unsure add up, whatever is hidden (11, 14),** and that a matched one is added to the right part of
+  unsure add up, whatever is hidden (3),** and that a matched one is added to the right part of
   `beyond`.
 - Passing a query's parameters, those routes and the threshold on to the proved code, and putting
   each of its answers in the right field of the reply. That includes putting the chosen screen, the
@@ -358,5 +358,5 @@ conditions, hidden screens and ranges of days. The model leaves out the order of
 `beyond`.
 
 The claims are at the top of their functions, src/gaps.stet says what rule 2 means,
-src/conditions.stet and src/hiding.stet do that for rules 12 and 13, and src/proofs/ has the longer
+src/conditions.stet and src/hiding.stet do that for rules 10 and 11, and src/proofs/ has the longer
 lemmas. `stet prove --list-claims` prints them all.
