@@ -5,12 +5,19 @@ import sim
 import tasks
 import server/access_test { Customer }
 import server/request_search
-import server/scenarios { Reply, TestClient, anonymous, as_user, kill, start }
+import server/scenarios { Reply, anonymous, kill, start }
 import server/two_worlds
 import ./model { Question }
-import ./share { Percent }
 import ./tree
 import ./turns { Turns, in_turn }
+import ./scenes/calls {
+  after_pay, after_review, before_help, client, compare, damage_rows, health, map_name, paths, post,
+  post_each, post_ways_to_help,
+}
+import ./scenes/replies {
+  add_tree_lines, backtrack_text, beyond, beyond_line, blamed, compared_lines, counted_lines,
+  loop_text, loops, main_path, pair_line, route_text, tree_lines, verdicts,
+}
 
 with scenarios, Turns = turns.new()
 
@@ -19,66 +26,7 @@ const tokens = [
   "ADMIN_TOKENS=bo:admin-token-for-tests",
 ]
 
-fn with_server(scenario: fn()) { scenarios.run(main, settings: tokens, scenario) }
-
-fn client(name: Str) -> TestClient {
-  as_user(name).with_header("authorization", "Bearer {name}-token-for-tests")
-}
-
-// Posts a session's views, numbered from 1. A "_" stands for a view that isn't in this batch.
-fn post(session: Str, screens: Str, version: Str = "1.0") -> Reply {
-  var views = List<Text>()
-  for at, screen in screens.words().list() {
-    if screen == "_" { continue }
-    views.push(json.object().put("sequence", at + 1).put("screen", screen).finish())
-  }
-
-  body = "\{\"session\":\"{session}\",\"version\":\"{version}\",\"views\":[{views.join(",")}]}"
-  client("app").post("/views", body)
-}
-
-test "a view is stored once, and survives a crash" {
-  with_server(() => {
-    expect post("s", "home _ help").body == `{"added":2,"repeated":0}`
-    kill()
-    start([])
-    expect post("s", "home cards help").body == `{"added":1,"repeated":2}`
-  })
-}
-
-test "a batch that contradicts what's stored is refused whole" {
-  with_server(() => {
-    _ = post("s", "_ cards")
-    refused = post("s", "home loans")
-    expect refused.status() == 409 and refused.text_at("error") == "view_conflict"
-    expect post("s", "home", version: "2.0").text_at("error") == "version_conflict"
-    expect post("s", "home cards").body == `{"added":1,"repeated":1}`
-  })
-}
-
-test "a batch may repeat one of its own views, but not contradict it" {
-  with_server(() => {
-    first = `{"session":"s","version":"1.0","views":[{"sequence":1,"screen":"home"},`
-    expect client("app").post("/views", first + `{"sequence":1,"screen":"help"}]}`).status() == 409
-    expect client("app").post("/views", first + `{"sequence":1,"screen":"home"}]}`).body
-      == `{"added":1,"repeated":1}`
-  })
-}
-
-test "a malformed batch is refused" {
-  views = each(
-    `[]`,
-    `[{"sequence":0,"screen":"home"}]`,
-    `[{"sequence":10001,"screen":"home"}]`,
-    `[{"sequence":1,"screen":""}]`,
-    `[{"screen":"home"}]`,
-  )
-
-  with_server(() => {
-    body = `{"session":"s","version":"1.0","views":` + views + `}`
-    expect client("app").post("/views", body).status() == 400
-  })
-}
+pub fn with_server(scenario: fn()) { scenarios.run(main, settings: tokens, scenario) }
 
 test "posting views takes the app's token" {
   with_server(() => {
@@ -88,44 +36,6 @@ test "posting views takes the app's token" {
     expect client("analyst").post("/views", body).status() == 401
     expect client("admin").post("/views", body).status() == 401
   })
-}
-
-// With `only: []` there are no faults, and just the order of the server's tasks changes.
-test "when two batches race for one number, only one gets it" {
-  with_server(() => {
-    statuses = simulate(only: [], () => tasks.map_index(2, i => post("s", "screen{i}").status()))
-    expect statuses.sorted() == [200, 409]
-  })
-}
-
-// This runs many times, each with a different crash, power loss, full disk or failed sync.
-test "whatever fails, an acknowledged view is kept" {
-  with_server(() => {
-    batches = ["home", "_ cards", "_ _ help"]
-    replies = simulate(() => tasks.map_index(3, i => post("s", batches[i])))
-    for i, reply in replies {
-      retry = post("s", batches[i])
-      expect retry.status() == 200
-      if reply.end is :status(200) { expect retry.int_at("repeated") == 1 }
-    }
-
-    expect post("s", "home cards help").int_at("repeated") == 3
-  })
-}
-
-fn paths(query: Str) -> Reply { client("analyst").get("/paths?{query}") }
-
-// Follows the busiest branch from the root to a leaf.
-fn main_path(query: Str) -> Text {
-  doc = json.parse(paths(query).body)
-  var node = doc.at("tree"), steps = List<Text>()
-  loop {
-    screens = node.at("screens").decode<List<Text>>().join(",")
-    kind = node.at("kind").text()
-    steps.push(if kind == "screen" { screens } else { "{kind}({screens})" })
-    if node.at("continuing").int() == 0 { return steps.join(" ") }
-    node = node.at("branches").item(0)
-  }
 }
 
 test "the tree shows what people did before a screen" {
@@ -197,11 +107,6 @@ test "only staff read reports" {
       expect client("admin").get(path).status() == 200
     }
   })
-}
-
-fn map_name(screen: Str, common_name: Str, by: Str = "admin") -> Reply {
-  body = json.object().put("common_name", common_name).finish()
-  client(by).put("/names?screen={screen.percent_encode()}", body)
 }
 
 test "a renamed screen is merged with its common name, until the mapping is removed" {
@@ -357,18 +262,6 @@ test "a loop that's hidden in rare branches is still reported" {
   })
 }
 
-// Returns a report's `looping`, and then each of its loops with its sessions.
-fn loops(query: Str) -> Text {
-  doc = json.parse(paths(query).body)
-  var line = "{doc.at("looping").int()} looping"
-  for row in doc.at("loops").items() {
-    screens = row.at("screens").decode<List<Text>>().join(" ")
-    line.add(", {row.at("sessions").int()} of ({screens})")
-  }
-
-  line
-}
-
 test "a loop may include the chosen view, if both laps are within the depth" {
   with_server(() => {
     _ = post("s", "pay error pay error")
@@ -451,8 +344,6 @@ test "a report that races with a batch and a mapping counts the session once" {
     expect main_path("screen=help&direction=after") == "help loop(help)"
   })
 }
-
-fn compare(query: Str) -> Reply { client("analyst").get("/compare?{query}") }
 
 test "two versions are compared under their common names" {
   with_server(() => {
@@ -576,13 +467,6 @@ test "names and versions that start alike are kept apart" {
   })
 }
 
-// Returns the parameter that a 400 names.
-fn blamed(reply: Reply) -> Text {
-  expect reply.status() == 400
-  expect reply.text_at("message").starts_with("{reply.text_at("field")}: ")
-  reply.text_at("field")
-}
-
 test "a report refuses an unknown or empty parameter, and names it" {
   with_server(() => {
     _ = post("s", "help")
@@ -672,48 +556,6 @@ test "every other route names the first parameter that isn't its own, whatever e
       }
     }
   })
-}
-
-fn post_each(sessions: [Str], version: Str = "1.0") {
-  for at, screens in sessions {
-    expect post("{version} {at}", screens, version).status() == 200
-  }
-}
-
-// Returns a report's `matched`, `left_out` and `unsure`, as in "2/2/1".
-fn verdicts(query: Str) -> Text {
-  report = paths(query)
-  expect report.int_at("tree.sessions") == report.int_at("matched")
-  ["matched", "left_out", "unsure"].map(name => "{report.int_at(name)}").join("/")
-}
-
-fn beyond(query: Str) -> Text { beyond_line(json.parse(paths(query).body).at("beyond")) }
-
-// Returns the rows of a report's `beyond`, and then those of its other counts that aren't 0.
-fn beyond_line(found: json.Node) -> Text {
-  var parts = List<Text>()
-  for row in found.at("screens").items() {
-    parts.push("{row.at("screen").text()} {row.at("sessions").int()}")
-  }
-
-  for name in ["other", "gap", "ending"] {
-    if found.at(name).int() != 0 { parts.push("{name} {found.at(name).int()}") }
-  }
-
-  parts.join(", ")
-}
-
-const before_help = "screen=help&direction=before"
-const after_pay = "screen=pay&direction=after"
-
-fn post_ways_to_help() {
-  post_each([
-    "home pay error help",
-    "home pay error pay error help",
-    "home cards help",
-    "help",
-    "home _ help",
-  ])
 }
 
 fn post_ways_from_pay() {
@@ -884,16 +726,6 @@ test "`beyond` breaks ties in the order of /screens" {
     expect listed.size == names.size + 1
     expect beyond("screen=!&direction=after") == listed[1..].join(", ")
   })
-}
-
-const after_review = "screen=review&direction=after"
-
-// Returns a line for each node of a report's tree, as in "ab: 3 = 2 + 1 + 0", where the numbers are
-// its `sessions`, `continuing`, `ending` and `other`.
-fn tree_lines(query: Str) -> List<Text> {
-  var lines = List<Text>()
-  add_tree_lines(edit lines, "", json.parse(paths(query).body).at("tree"))
-  lines
 }
 
 fn post_ways_from_review() {
@@ -1150,13 +982,6 @@ test "a screen that a condition names and nobody saw is listed in `unseen`" {
   })
 }
 
-// Asks on several connections, which go to different cores.
-fn health() -> Int {
-  statuses = tasks.map_index(8, _ => anonymous().get("/healthz").status())
-  expect statuses.all(status => status == statuses[0])
-  statuses[0]
-}
-
 fn post_to_full_disk() {
   scenarios.set_disk_fault(:full)
   expect post("unlucky", "home help").status() == 507
@@ -1184,17 +1009,6 @@ test "/healthz fails for a minute after the store fails to save a batch" {
 type Trouble = full_disk | failed_sync | lost_files | damaged_row
 
 fn server_files() -> List<Text> { scenarios.main_host().edit_disk(disk => disk.files.keys()) }
-
-// Flips a bit in each file that has the text.
-fn damage_rows(text: Str) {
-  scenarios.wait(24h, jumps: 10)  // By now, the rows have moved from memory to a table's file.
-  scenarios.main_host().edit_disk(
-    disk => for path in disk.files.keys() {
-      edit bytes = disk.files.get(path) else continue
-      if bytes.find_bytes(text) is some(at) { bytes[at] ^= 1 }
-    }
-  )
-}
 
 test "/healthz fails for as long as batches do, whatever is wrong with the store" {
   trouble = each(Trouble.all)
@@ -1422,56 +1236,6 @@ fn play(sessions: [Drawn], renamings: [Renaming]) -> model.Names {
   names
 }
 
-fn step_text(node: json.Node) -> Text {
-  screens = node.at("screens").decode<List<Text>>().join("")
-  match node.at("kind").text() {
-    "gap" => "?"
-    "loop" => "({screens})"
-    else => screens
-  }
-}
-
-fn add_tree_lines(edit lines: List<Text>, parent: Str, node: json.Node) {
-  path = "{parent}{step_text(node)}"
-  counts = ["continuing", "ending", "other"].map(name => "{node.at(name).int()}")
-  lines.push("{path}: {node.at("sessions").int()} = {counts.join(" + ")}")
-  if path.ends_with(")") {
-    for row in node.at("laps").items() {
-      lines.push("{path}: {row.at("sessions").int()} went round {row.at("laps").int()} times")
-    }
-  }
-
-  var counts_below = List<Int>()
-  for branch in node.at("branches").items() {
-    add_tree_lines(edit lines, path, branch)
-    counts_below.push(branch.at("sessions").int())
-  }
-
-  expect counts_below.reversed().is_sorted()
-}
-
-fn loop_text(row: json.Node) -> Text { row.at("screens").decode<List<Text>>().join("") }
-
-fn backtrack_text(row: json.Node) -> Text { "{row.at("screen").text()}{row.at("via").text()}" }
-
-fn route_text(row: json.Node) -> Text {
-  var path = ""
-  for step in row.at("steps").items() { path.add(step_text(step)) }
-  path
-}
-
-// Returns a line for each row of a list in /paths, which has to have the most common first.
-fn counted_lines(rows: json.Node, name_of: fn(json.Node) -> Text fails json.Error) -> List<Text> {
-  var lines = List<Text>(), counts = List<Int>()
-  for row in rows.items() {
-    lines.push("{name_of(row)} {row.at("sessions").int()}")
-    counts.push(row.at("sessions").int())
-  }
-
-  expect counts.reversed().is_sorted()
-  lines.sorted()
-}
-
 fn expect_model_tree(query: Str, words: [Text], question: Question) {
   report = paths(query)
   doc = json.parse(report.body)
@@ -1501,28 +1265,6 @@ fn expect_model_tree(query: Str, words: [Text], question: Question) {
     == model.counted_lines(routes, question, model.loops_of)
   expect counted_lines(doc.at("backtracks"), backtrack_text)
     == model.counted_lines(routes, question, model.backtracks_of)
-}
-
-fn tenths(percent: json.Node) -> Int { percent.decode<Percent>().units }
-
-fn pair_line(pair: json.Node) -> Text {
-  sides = ["base", "target"].map(side => {
-    "{pair.at(side).at("sessions").int()} ({tenths(pair.at(side).at("percent"))})"
-  })
-
-  "{sides.join(" to ")} is {tenths(pair.at("change"))}"
-}
-
-// Returns a line for each row of a list in /compare, which has to have the largest change first.
-fn compared_lines(rows: json.Node, name_of: fn(json.Node) -> Text fails json.Error) -> List<Text> {
-  var lines = List<Text>(), changes = List<Int>()
-  for row in rows.items() {
-    lines.push("{name_of(row)} {pair_line(row)}")
-    changes.push(tenths(row.at("change")).abs())
-  }
-
-  expect changes.reversed().is_sorted()
-  lines.sorted()
 }
 
 fn expect_model_comparison(
