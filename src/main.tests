@@ -5,8 +5,7 @@ import sim
 import tasks
 import server/access_test { Customer }
 import server/request_search
-import server/scenarios { Reply, anonymous, kill, start }
-import server/two_worlds
+import server/scenarios { Reply, anonymous }
 import ./model { Question }
 import ./tree
 import ./turns { Turns, in_turn }
@@ -28,14 +27,8 @@ const tokens = [
 
 pub fn with_server(scenario: fn()) { scenarios.run(main, settings: tokens, scenario) }
 
-test "posting views takes the app's token" {
-  with_server(() => {
-    body = `{"session":"s","version":"1.0","views":[{"sequence":1,"screen":"home"}]}`
-    expect anonymous().post("/views", body).status() == 401
-    expect client("stranger").post("/views", body).status() == 401
-    expect client("analyst").post("/views", body).status() == 401
-    expect client("admin").post("/views", body).status() == 401
-  })
+pub fn with_unstarted_server(settings: [Str], scenario: fn()) {
+  scenarios.run(main, autostart: false, settings: settings, scenario)
 }
 
 test "the tree shows what people did before a screen" {
@@ -78,173 +71,6 @@ test "a tree can be narrowed to one version, and to its common branches" {
     expect paths("screen=help&direction=before&min_percent=33.3").int_at("tree.other") == 0
     expect paths("screen=help&direction=before&min_percent=33.4").int_at("tree.other") == 1
     expect paths("screen=hel&direction=before").int_at("tree.sessions") == 0
-  })
-}
-
-test "a malformed question is refused" {
-  query = each(
-    "screen=help",
-    "direction=after",
-    "screen=help&direction=up",
-    "screen=help&direction=after&depth=0",
-    "screen=help&direction=after&depth=21",
-    "screen=help&direction=after&min_percent=0",
-    "screen=help&direction=after&first_day=2027-02-30",
-    "screen=help&direction=after&first_day=2027-03-02&last_day=2027-03-01",
-  )
-
-  with_server(() => { expect paths(query).status() == 400 })
-}
-
-test "only staff read reports" {
-  with_server(() => {
-    _ = post("s", "help")
-    query = "screen=help&direction=after"
-    for path in ["/screens", "/names", "/paths?{query}", "/compare?{query}&base=1.0&target=1.0"] {
-      expect anonymous().get(path).status() == 401
-      expect client("app").get(path).status() == 401
-      expect client("analyst").get(path).status() == 200
-      expect client("admin").get(path).status() == 200
-    }
-  })
-}
-
-test "a renamed screen is merged with its common name, until the mapping is removed" {
-  with_server(() => {
-    _ = post("a", "../Start HelpVC", version: "1.0")
-    _ = post("b", "home help", version: "2.0")
-    expect map_name("HelpVC", "help").status() == 200
-    expect map_name("../Start", "home").status() == 200
-    kill()
-    start([])
-    for screen in ["help", "HelpVC"] {
-      merged = paths("screen={screen}&direction=before")
-      expect merged.text_at("screen") == "help" and merged.int_at("tree.branches.0.sessions") == 2
-    }
-
-    expect client("admin").delete("/names?screen=HelpVC").status() == 204
-    expect client("admin").delete("/names?screen=HelpVC").status() == 404
-    expect main_path("screen=HelpVC&direction=before") == "HelpVC home"
-    expect paths("screen=help&direction=before").int_at("tree.sessions") == 1
-    expect client("analyst").get("/names").body
-      == `{"names":[{"screen":"../Start","common_name":"home"}]}`
-  })
-}
-
-test "a session that showed a screen under two names counts once" {
-  with_server(() => {
-    _ = post("s", "support home help")
-    _ = map_name("support", "help")
-    expect paths("screen=help&direction=after").int_at("tree.sessions") == 1
-    expect main_path("screen=help&direction=after") == "help home help"
-  })
-}
-
-test "mappings never form a chain" {
-  with_server(() => {
-    expect map_name("a", "a").status() == 409
-    expect map_name("a", "b").status() == 200
-    expect map_name("b", "c").status() == 409
-    expect map_name("c", "a").status() == 409
-    expect map_name("a", "c").status() == 200
-    expect map_name("b", "c").status() == 200
-  })
-}
-
-test "two mappings that race don't form a chain" {
-  with_server(() => {
-    names = ["a", "b", "c"]
-    statuses =
-      simulate(only: [], () => tasks.map_index(2, i => map_name(names[i], names[i + 1]).status()))
-    expect statuses.sorted() == [200, 409]
-  })
-}
-
-test "an analyst or the app can't change a mapping" {
-  with_server(() => {
-    _ = map_name("a", "b")
-    for (name, status) in [("analyst", 403), ("app", 401), ("stranger", 401)] {
-      expect map_name("a", "c", by: name).status() == status
-      expect client(name).delete("/names?screen=a").status() == status
-    }
-  })
-}
-
-// This finds the routes by itself, so it covers any that are added later.
-test "each role is refused by every route but its own" {
-  set_time_limit(5m)
-  access_test.run(
-    with_server,
-    name => {
-      _ = post(name, "home home help cards")
-      _ = map_name("{name} support", "help")
-      _ = paths("screen=help&direction=before")
-      _ = compare(
-        "screen=help&direction=before&base=1.0&target=1.0"
-          + "&earlier=home&later=cards&follow=home&follow=home"
-      )
-      (admin, analyst, app) = (client("admin"), client("analyst"), client("app"))
-      Customer {
-        people: [admin, analyst, app],
-        refused: [
-          (app, "/* except /views /healthz"),
-          (analyst, "POST PUT PATCH DELETE /*"),
-          (admin, "/views"),
-        ],
-      }
-    },
-    [:shared("/*")],
-  )
-}
-
-test "no reply to staff depends on a session's ID" {
-  two_worlds.run(with_server, worlds => {
-    _ = post("m", "cards help")
-    _ = worlds.secretly_either(
-      owner: client("app"),
-      outsiders: [client("analyst"), client("admin")],
-      () => post("a", "pay error pay error help"),
-      () => post("z", "pay error pay error help"),
-    )
-
-    // The app can tell which it was. This is refused in both worlds, but for different reasons.
-    views = `[{"sequence":1,"screen":"pay"},{"sequence":1,"screen":"help"}]`
-    _ = client("app").post("/views", `{"session":"a","version":"2.0","views":` + views + `}`)
-    worlds.also_get([
-      "/paths?screen=help&direction=before",
-      "/compare?screen=help&direction=before&base=1.0&target=1.0",
-    ])
-  })
-}
-
-test "the server won't start if a token has two roles" {
-  (analyst, admin) = each(("app", "admin"), ("analyst", "app"), ("analyst", "analyst"))
-  settings = [
-    "APP_TOKENS=app:app-token-for-tests",
-    "ANALYST_TOKENS=ann:{analyst}-token-for-tests",
-    "ADMIN_TOKENS=bo:{admin}-token-for-tests",
-  ]
-
-  scenarios.run(main, autostart: false, settings: settings, () => {
-    ended = scenarios.run_command("")
-    expect ended.exit_code == 2 and ended.stderr.contains("has a token of")
-  })
-}
-
-test "screens are listed by name and version, a page at a time" {
-  with_server(() => {
-    _ = post("a", "support")
-    _ = post("a", "support home support")
-    _ = post("b", "home")
-    _ = post("c", "home", version: "2.0")
-    _ = map_name("support", "help")
-    first = client("analyst").get("/screens?limit=2")
-    expect first.json_at("screens")
-      == `[{"screen":"home","version":"1.0","common_name":"home","sessions":2},`
-        + `{"screen":"home","version":"2.0","common_name":"home","sessions":1}]`
-    expect client("analyst").get("/screens?cursor={first.text_at("next")}").body
-      == `{"screens":[{"screen":"support","version":"1.0","common_name":"help","sessions":1}],`
-        + `"next":null}`
   })
 }
 
@@ -463,97 +289,6 @@ test "names and versions that start alike are kept apart" {
         "screen={name.percent_encode()}&direction=after&first_day=0001-01-01&last_day=9999-12-31"
       expect paths(query).int_at("tree.sessions") == names.size
       expect paths("{query}&version={name.percent_encode()}").int_at("tree.sessions") == 1
-    }
-  })
-}
-
-test "a report refuses an unknown or empty parameter, and names it" {
-  with_server(() => {
-    _ = post("s", "help")
-    one = "screen=help&direction=before"
-    two = "{one}&base=1.0&target=1.0"
-    for (extra, name) in [
-      ("earlyer=pay", "earlyer"),
-      ("follow=", "follow"),
-      ("verison=1", "verison"),
-      ("version=", "version"),
-      ("first_day=", "first_day"),
-      ("last_day", "last_day"),
-      ("Depth=2", "Depth"),
-      ("depth%5B%5D=2", "depth[]"),
-    ] {
-      expect blamed(paths("{one}&{extra}")) == name
-      expect blamed(compare("{extra}&{two}")) == name
-    }
-
-    expect blamed(paths(two)) == "base"
-    expect blamed(compare("{two}&version=1.0")) == "version"
-    expect blamed(paths("sceen=help&direction=before")) == "sceen"
-    expect blamed(compare("{one}&base=1.0&targt=1.0")) == "targt"
-    expect paths("{one}&=pay").status() == 400
-
-    // An escaped name is known, and a stray & is no parameter.
-    expect paths("{one}&&%64epth=2&").status() == 200
-  })
-}
-
-test "/names and /screens refuse a parameter that they'd ignore, and change nothing" {
-  with_server(() => {
-    _ = post("s", "home Old")
-    (admin, analyst, body) = (client("admin"), client("analyst"), `{"common_name":"new"}`)
-    expect blamed(admin.put("/names?screen=Old&version=1", body)) == "version"
-    expect analyst.get("/names").json_at("names") == "[]"
-    expect admin.put("/names?screen=Old", body).status() == 200
-    expect blamed(admin.delete("/names?screen=Old&version=1")) == "version"
-    expect analyst.get("/names").json_at("names") == `[{"screen":"Old","common_name":"new"}]`
-    expect blamed(analyst.get("/names?screen=Old")) == "screen"
-    expect blamed(analyst.get("/screens?version=1")) == "version"
-    expect blamed(analyst.get("/screens?limit=0&version=1")) == "version"
-
-    // A caller who isn't allowed is refused first.
-    expect anonymous().get("/screens?version=1").status() == 401
-    expect analyst.put("/names?screen=Old&version=1", body).status() == 403
-    expect analyst.delete("/names?screen=Old&version=1").status() == 403
-  })
-}
-
-test "/screens takes an empty parameter as left out, and /views and /healthz ignore the query" {
-  with_server(() => {
-    body = `{"session":"s","version":"1.0","views":[{"sequence":1,"screen":"home"}]}`
-    expect client("app").post("/views?x=1", body).status() == 200
-    expect anonymous().get("/healthz?x=1").status() == 200
-    expect client("analyst").get("/screens?cursor=&limit=1").text_at("screens.0.screen") == "home"
-  })
-}
-
-const report_parameters = "screen direction visit depth min_percent first_day last_day hide "
-  + "earlier later not_earlier not_later follow"
-
-// The parameters that README.md gives each route.
-fn parameters_of(route: Str) -> Text {
-  match route {
-    "GET /paths" => "{report_parameters} version"
-    "GET /compare" => "{report_parameters} base target"
-    "GET /screens" => "cursor limit"
-    "PUT /names" | "DELETE /names" => "screen"
-    else => ""
-  }
-}
-
-// This finds the routes by itself, so it covers any that are added later.
-test "every other route names the first parameter that isn't its own, whatever else is wrong" {
-  value = each("=1", "=", "")
-  with_server(() => {
-    for (method, path) in scenarios.served_routes() {
-      route = "{method} {path}"
-      if route is "POST /views" | "GET /healthz" { continue }
-
-      for name in "{report_parameters} version base target cursor limit Screen".words() {
-        is_known = parameters_of(route).words().has(name)
-        query = "{name}{if is_known { "=1" } else { value }}&another=1"
-        expect blamed(client("admin").call(method, "{path}?{query}", ""))
-          == if is_known { "another" } else { name }
-      }
     }
   })
 }
