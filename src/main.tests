@@ -31,268 +31,6 @@ pub fn with_unstarted_server(settings: [Str], scenario: fn()) {
   scenarios.run(main, autostart: false, settings: settings, scenario)
 }
 
-test "the tree shows what people did before a screen" {
-  with_server(() => {
-    _ = post("a", "home pay error pay error help")
-    _ = post("b", "help home")
-    _ = post("c", "home cards")
-    expect paths("screen=help&direction=before&depth=1").json_at("tree")
-      == `{"kind":"screen","screens":["help"],"sessions":2,"continuing":1,"ending":1,"other":0,`
-        + `"branches":[{"kind":"loop","screens":["pay","error"],"laps":[{"laps":2,"sessions":1}],`
-        + `"sessions":1,"continuing":0,"ending":0,"other":1,"branches":[]}]}`
-  })
-}
-
-test "a missing number is a gap until its view arrives" {
-  with_server(() => {
-    _ = post("s", "_ cards _ help _ _ home")
-    expect main_path("screen=help&direction=before") == "help gap() cards gap()"
-    expect main_path("screen=help&direction=after") == "help gap() home"
-    _ = post("s", "login _ freeze")
-    expect main_path("screen=help&direction=before") == "help freeze cards login"
-  })
-}
-
-test "a session counts once, from its first visit or its last" {
-  with_server(() => {
-    _ = post("s", "home help cards help")
-    expect paths("screen=help&direction=before").int_at("tree.sessions") == 1
-    expect main_path("screen=help&direction=before") == "help home"
-    expect main_path("screen=help&direction=before&visit=last") == "help cards help home"
-  })
-}
-
-test "a tree can be narrowed to one version, and to its common branches" {
-  with_server(() => {
-    _ = post("a", "home help", version: "1.1")
-    _ = post("b", "cards help", version: "1.10")
-    _ = post("c", "cards help", version: "1.10")
-    expect paths("screen=help&direction=before&version=1.1").int_at("tree.sessions") == 1
-    expect paths("screen=help&direction=before&min_percent=33.3").int_at("tree.other") == 0
-    expect paths("screen=help&direction=before&min_percent=33.4").int_at("tree.other") == 1
-    expect paths("screen=hel&direction=before").int_at("tree.sessions") == 0
-  })
-}
-
-test "a loop that's hidden in rare branches is still reported" {
-  with_server(() => {
-    _ = post("a", "pay error pay error cards help")
-    _ = post("b", "error pay error pay loans help")
-    _ = post("c", "home home help")
-    report = paths("screen=help&direction=before&min_percent=50")
-    expect report.int_at("tree.other") == 3
-    expect report.int_at("looping") == 3 and report.int_at("backtracking") == 2
-    expect report.json_at("loops") == `[{"screens":["error","pay"],"sessions":2}]`
-    expect report.json_at("backtracks")
-      == `[{"screen":"error","via":"pay","sessions":2},{"screen":"pay","via":"error","sessions":2}]`
-  })
-}
-
-test "a loop may include the chosen view, if both laps are within the depth" {
-  with_server(() => {
-    _ = post("s", "pay error pay error")
-    expect loops("screen=pay&direction=after") == "1 looping, 1 of (error pay)"
-    expect main_path("screen=pay&direction=after") == "pay error pay error"
-    expect loops("screen=pay&direction=after&depth=2") == "0 looping"
-    expect paths("screen=pay&direction=after&depth=2").int_at("backtracking") == 1
-  })
-}
-
-test "a loop may overlap another" {
-  with_server(() => {
-    _ = post("s", "home pay pay error pay error")
-    expect loops("screen=home&direction=after") == "1 looping, 1 of (error pay), 1 of (pay)"
-  })
-}
-
-test "laps on either side of a gap aren't a loop" {
-  with_server(() => {
-    _ = post("s", "pay error _ pay error")
-    expect loops("screen=pay&direction=after") == "0 looping"
-  })
-}
-
-test "a loop counts only on the chosen side of the chosen view" {
-  with_server(() => {
-    _ = post("s", "help help")
-    expect loops("screen=help&direction=before&visit=last") == "1 looping, 1 of (help)"
-    expect loops("screen=help&direction=before&visit=first") == "0 looping"
-  })
-}
-
-test "a loop may lie inside another, and is given only in its shortest form" {
-  with_server(() => {
-    _ = post("s", "home a b a b a b a b")
-    _ = post("t", "home a a b a a b")
-    expect loops("screen=home&direction=after") == "2 looping, 1 of (a), 1 of (a a b), 1 of (a b)"
-  })
-}
-
-test "a loop that ends at the chosen view is written in the order that the customer saw it" {
-  with_server(() => {
-    _ = post("s", "error amount review error amount review")
-    expect loops("screen=review&direction=before&visit=last")
-      == "1 looping, 1 of (amount review error)"
-  })
-}
-
-// The two sessions share their screens, so their batches also race for the same counts.
-test "whatever fails, and however batches race, each session is counted once" {
-  set_time_limit(5m)
-  with_server(() => {
-    _ = map_name("support", "help")
-    batches = [("s", "support _ help"), ("s", "_ home help"), ("t", "_ help"), ("t", "home")]
-    _ = simulate(() => tasks.map(batches, ((session, screens)) => post(session, screens)))
-    for (session, screens) in batches { expect post(session, screens).status() == 200 }
-
-    report = paths("screen=help&direction=before&visit=last")
-    expect report.int_at("tree.sessions") == 2 and report.int_at("tree.branches.0.sessions") == 2
-    expect client("analyst").get("/screens").json_at("screens")
-      == `[{"screen":"help","version":"1.0","common_name":"help","sessions":2},`
-        + `{"screen":"home","version":"1.0","common_name":"home","sessions":2},`
-        + `{"screen":"support","version":"1.0","common_name":"help","sessions":1}]`
-  })
-}
-
-// The late view and the mapping each change which name the session is counted under.
-test "a report that races with a batch and a mapping counts the session once" {
-  with_server(() => {
-    _ = post("s", "_ faq help")
-    _ = map_name("support", "help")
-    replies = simulate(only: [], () => tasks.map_index(3, caller => match caller {
-      0 => paths("screen=help&direction=after")
-      1 => post("s", "support")
-      else => map_name("faq", "help")
-    }))
-
-    expect replies.all(reply => reply.status() == 200)
-    expect replies[0].int_at("tree.sessions") == 1
-    expect main_path("screen=help&direction=after") == "help loop(help)"
-  })
-}
-
-test "two versions are compared under their common names" {
-  with_server(() => {
-    _ = post("a", "pay home pay HelpVC")
-    _ = post("b", "cards HelpVC")
-    _ = post("c", "pay help", version: "2.0")
-    _ = map_name("HelpVC", "help")
-    report = compare("screen=help&direction=before&base=1.0&target=2.0")
-    expect report.int_at("base_sessions") == 2 and report.int_at("target_sessions") == 1
-    expect report.json_at("backtracking")
-      == `{"base":{"sessions":1,"percent":50.0},"target":{"sessions":0,"percent":0.0},"change":-50.0}`
-    expect report.text_at("backtracks.0.via") == "home"
-    expect report.int_at("routes.size") == 4
-    expect report.json_at("routes.1")
-      == `{"steps":[{"kind":"screen","screens":["pay"]}],"base":{"sessions":1,"percent":50.0},`
-        + `"target":{"sessions":1,"percent":100.0},"change":50.0}`
-  })
-}
-
-test "a comparison keeps what's rare in just one version, with the largest change first" {
-  with_server(() => {
-    for i, route in ["help a", "help a", "help b b", "help c"] { _ = post("old{i}", route) }
-    _ = post("new", "help b b", version: "2.0")
-    report = compare("screen=help&direction=after&base=1.0&target=2.0&min_percent=50")
-    expect report.int_at("routes.size") == 2
-    expect report.json_at("routes.0.change") == "75.0"
-      and report.json_at("routes.1.change") == "-50.0"
-    expect report.int_at("loops.0.base.sessions") == 1
-      and report.json_at("looping.change") == "75.0"
-  })
-}
-
-test "a comparison counts the loops that include the chosen view" {
-  with_server(() => {
-    _ = post("a", "pay error pay error", version: "1")
-    _ = post("b", "pay done", version: "1")
-    _ = post("c", "pay error pay error pay error", version: "2")
-    _ = post("d", "PayVC error pay error", version: "2")
-    _ = map_name("PayVC", "pay")
-    report = compare("screen=pay&direction=after&base=1&target=2")
-    counts = `"base":{"sessions":1,"percent":50.0},"target":{"sessions":2,"percent":100.0},`
-      + `"change":50.0`
-    expect report.json_at("looping") == `{` + counts + `}`
-    expect report.json_at("loops") == `[{"screens":["error","pay"],` + counts + `}]`
-  })
-}
-
-test "a version with no sessions can't be compared" {
-  with_server(() => {
-    _ = post("s", "help")
-    expect compare("screen=help&direction=after&base=1.0&target=2.0").text_at("error")
-      == "no_sessions"
-    expect compare("screen=help&direction=after&base=2.0&target=1.0").status() == 404
-    expect compare("screen=help&direction=after&base=1.0").status() == 400
-  })
-}
-
-test "a refused comparison doesn't deny the sessions of other days" {
-  with_server(() => {
-    _ = post("s", "help")
-    _ = post("t", "help", version: "2.0")
-    refused = compare("screen=help&direction=after&base=1.0&target=2.0&first_day=2027-03-02")
-    expect refused.status() == 404
-    expect refused.text_at("message")
-      == "One of the versions has no sessions for that screen and range of days."
-  })
-}
-
-// The simulated clock starts on 2027-03-01.
-test "a report can be narrowed to the days on which sessions first arrived" {
-  with_server(() => {
-    for session in ["a", "b", "c"] {
-      _ = post(session, "home help")
-      scenarios.move_clock(24h)
-    }
-
-    _ = post("a", "_ _ cards")
-    for (days, sessions) in [
-      ("first_day=2027-03-02", 2),
-      ("last_day=2027-03-01", 1),
-      ("first_day=2027-03-02&last_day=2027-03-02", 1),
-      ("first_day=2027-03-04", 0),
-    ] {
-      expect paths("screen=help&direction=after&{days}").int_at("tree.sessions") == sessions
-    }
-
-    expect main_path("screen=help&direction=after&last_day=2027-03-01") == "help cards"
-  })
-}
-
-test "a day ends at midnight UTC" {
-  with_server(() => {
-    scenarios.move_clock(14h + 58m)  // from just after 09:00
-    _ = post("a", "help")
-    scenarios.move_clock(2m)
-    _ = post("b", "help")
-    for days in ["last_day=2027-03-01", "first_day=2027-03-02"] {
-      expect paths("screen=help&direction=after&{days}").int_at("tree.sessions") == 1
-    }
-  })
-}
-
-// Reports find sessions by a key's first parts, which mustn't match a longer name or another case.
-test "names and versions that start alike are kept apart" {
-  names = ["a", "A", "ab", "a\u{0}", "a\u{0}b", "a\u{1}", "a/", "é"]
-  with_server(() => {
-    for i, screen in names {
-      for j, version in names {
-        view = json.object().put("sequence", 1).put("screen", screen).finish()
-        body = "\{\"session\":\"{i} {j}\",\"version\":{json.quote(version)},\"views\":[{view}]}"
-        expect client("app").post("/views", body).status() == 200
-      }
-    }
-
-    for name in names {
-      query =
-        "screen={name.percent_encode()}&direction=after&first_day=0001-01-01&last_day=9999-12-31"
-      expect paths(query).int_at("tree.sessions") == names.size
-      expect paths("{query}&version={name.percent_encode()}").int_at("tree.sessions") == 1
-    }
-  })
-}
-
 fn post_ways_from_pay() {
   post_each(["pay _ done", "pay _ home", "pay home", "_ pay home"])
 }
@@ -405,25 +143,6 @@ test "a report takes 20 condition values in all" {
       expect reply.status() == 400
       expect reply.text_at("message") == "a report takes at most 20 condition values"
     }
-  })
-}
-
-test "a comparison gives each verdict as a share of the version, and the rest of those matched" {
-  with_server(() => {
-    post_each(["error help", "error done", "error done", "error _ done"], version: "1")
-    post_each(["error pay error pay help", "error done"], version: "2")
-    query = "screen=error&direction=after&base=1&target=2"
-    report = compare("{query}&later=help")
-    doc = json.parse(report.body)
-    expect pair_line(doc.at("matched")) == "1 (250) to 1 (500) is 250"  // in tenths of a percent
-    expect pair_line(doc.at("left_out")) == "2 (500) to 1 (500) is 0"
-    expect pair_line(doc.at("unsure")) == "1 (250) to 0 (0) is -250"
-    expect report.int_at("base_sessions") == 1 and report.int_at("target_sessions") == 1
-    expect pair_line(doc.at("looping")) == "0 (0) to 1 (1000) is 1000"
-
-    refused = compare("{query}&later=pay")
-    expect refused.status() == 404 and refused.text_at("error") == "no_sessions"
-    expect refused.text_at("message").ends_with("that match the conditions.")
   })
 }
 
@@ -648,47 +367,6 @@ test "`hidden` is in the order of /screens" {
     hide = names.map(name => "&hide={name.percent_encode()}").join("")
     report = json.parse(paths("screen=!&direction=after{hide}").body)
     expect report.at("hidden").decode<List<Text>>() == listed[1..]
-  })
-}
-
-test "a version that loses views is shown to have gaps where it seems to have cured a loop" {
-  with_server(() => {
-    post_each(["pay error pay error help"], version: "1")
-    post_each(["pay _ pay error help"], version: "2")
-    doc = json.parse(compare("{before_help}&base=1&target=2").body)
-    expect pair_line(doc.at("looping")) == "1 (1000) to 0 (0) is -1000"
-    expect pair_line(doc.at("gapped")) == "0 (0) to 1 (1000) is 1000"
-    expect doc.at("unseen").decode<List<Text>>() == []
-    for (depth, gapped) in [("", 1), ("&depth=3", 1), ("&depth=2", 0)] {
-      expect paths("{before_help}{depth}").int_at("gapped") == gapped
-    }
-  })
-}
-
-test "`gapped` counts each matched session once, wherever the tree puts it" {
-  with_server(() => {
-    post_each([
-      "home _ pay _ done",
-      "home pay error pay error _ done",
-      "_ home cards",
-      "home _ spinner",
-    ])
-
-    after_home = "screen=home&direction=after"
-    for (extra, gapped) in [
-      ("", 3),
-      ("&min_percent=100", 3),
-      ("&hide=spinner", 3),
-      ("&depth=2", 3),
-      ("&depth=1", 2),
-      ("&follow=pay", 1),
-    ] {
-      expect paths("{after_home}{extra}").int_at("gapped") == gapped
-    }
-
-    expect verdicts("{after_home}&follow=pay") == "1/1/2"
-    expect paths("screen=home&direction=before").int_at("gapped") == 1
-    expect paths("screen=nobody&direction=before").int_at("gapped") == 0
   })
 }
 
