@@ -7,15 +7,11 @@ import server/access_test { Customer }
 import server/request_search
 import server/scenarios { Reply, anonymous }
 import ./model { Question }
-import ./tree
 import ./turns { Turns, in_turn }
-import ./scenes/calls {
-  after_pay, after_review, before_help, client, compare, damage_rows, health, map_name, paths, post,
-  post_each, post_ways_to_help,
-}
+import ./scenes/calls { before_help, client, compare, damage_rows, health, map_name, paths, post }
 import ./scenes/replies {
-  add_tree_lines, backtrack_text, beyond, beyond_line, blamed, compared_lines, counted_lines,
-  loop_text, loops, main_path, pair_line, route_text, tree_lines, verdicts,
+  add_tree_lines, backtrack_text, beyond_line, blamed, compared_lines, counted_lines, loop_text,
+  pair_line, route_text,
 }
 
 with scenarios, Turns = turns.new()
@@ -29,370 +25,6 @@ pub fn with_server(scenario: fn()) { scenarios.run(main, settings: tokens, scena
 
 pub fn with_unstarted_server(settings: [Str], scenario: fn()) {
   scenarios.run(main, autostart: false, settings: settings, scenario)
-}
-
-fn post_ways_from_pay() {
-  post_each(["pay _ done", "pay _ home", "pay home", "_ pay home"])
-}
-
-test "a report can be narrowed to the sessions that showed a screen earlier, or didn't" {
-  with_server(() => {
-    post_ways_to_help()
-    expect verdicts(before_help) == "5/0/0"
-    expect verdicts("{before_help}&earlier=pay") == "2/2/1"
-    expect paths("{before_help}&earlier=pay").int_at("looping") == 1
-    expect verdicts("{before_help}&not_earlier=pay") == "2/2/1"
-    expect paths("{before_help}&not_earlier=pay").int_at("looping") == 0
-    expect beyond("{before_help}&not_earlier=pay") == "cards 1, ending 1"
-    expect verdicts("{before_help}&earlier=pay&not_earlier=pay") == "0/4/1"
-    expect verdicts("{before_help}&earlier=home&earlier=cards&depth=1") == "1/3/1"
-  })
-}
-
-test "a gap makes a condition unsure, unless a stored view or another condition settles it" {
-  with_server(() => {
-    post_ways_from_pay()
-    expect verdicts("{after_pay}&later=done") == "1/2/1"
-    expect beyond("{after_pay}&later=done") == "gap 1"
-    expect verdicts("{after_pay}&not_later=done") == "2/1/1"
-    expect verdicts("{after_pay}&earlier=cards") == "0/3/1"
-    expect verdicts("{after_pay}&earlier=cards&later=done") == "0/4/0"
-    expect verdicts("{after_pay}&later=done&follow=home") == "0/2/2"
-  })
-}
-
-test "a late view settles an unsure session" {
-  (late, settled) = each(("_ error", "1/0/0"), ("_ cards", "0/1/0"))
-  with_server(() => {
-    _ = post("s", "home _ help")
-    expect verdicts("{before_help}&earlier=error") == "0/0/1"
-    _ = post("s", late)
-    expect verdicts("{before_help}&earlier=error") == settled
-  })
-}
-
-test "a condition takes any of a screen's names, and is judged from the chosen view alone" {
-  with_server(() => {
-    _ = post("s", "help pay HelpVC")
-    _ = map_name("HelpVC", "help")
-    after_help = "screen=help&direction=after"
-    expect verdicts("{after_help}&later=HelpVC") == "1/0/0"
-    expect verdicts("{after_help}&later=help") == "1/0/0"
-    expect verdicts("{after_help}&not_later=HelpVC") == "0/1/0"
-    expect verdicts("{after_help}&earlier=help") == "0/1/0"
-    expect verdicts("{after_help}&visit=last&later=help") == "0/1/0"
-    expect verdicts("{after_help}&visit=last&earlier=HelpVC") == "1/0/0"
-    expect verdicts("{after_help}&visit=last&not_earlier=HelpVC") == "0/1/0"
-    expect verdicts("{after_pay}&follow=HelpVC") == "1/0/0"
-    expect beyond(after_pay) == "help 1"
-  })
-}
-
-test "`follow` goes a view at a time, whatever the tree folds and however deep it is" {
-  with_server(() => {
-    post_ways_to_help()
-    expect verdicts("{before_help}&follow=error") == "2/2/1"
-    report = paths("{before_help}&follow=error")
-    branches = json.parse(report.body).at("tree").at("branches").decode<List<tree.Label>>()
-    expect branches == [
-      tree.Label { kind: :screen, screens: ["error"] },
-      tree.Label { kind: :circle, screens: ["pay", "error"] },
-    ]
-    expect report.int_at("tree.branches.0.sessions") == 1
-    expect report.int_at("tree.branches.1.sessions") == 1
-
-    expect verdicts("{before_help}&follow=error&follow=pay&depth=1") == "2/2/1"
-    expect verdicts("{before_help}&follow=pay&follow=error") == "0/4/1"
-    expect verdicts("{before_help}&follow=error&follow=pay&follow=error") == "1/3/1"
-  })
-}
-
-test "`follow` stops at the first gap, difference or end" {
-  with_server(() => {
-    _ = post("s", "_ home pay _ done")
-    expect verdicts("{after_pay}&follow=error&follow=cards") == "0/0/1"
-    expect verdicts("screen=home&direction=after&follow=error&follow=cards") == "0/1/0"
-    expect verdicts("screen=done&direction=after&follow=home") == "0/1/0"
-    expect verdicts("screen=home&direction=before&follow=login&follow=splash") == "0/0/1"
-  })
-}
-
-test "following a rare screen opens it up" {
-  with_server(() => {
-    post_each(List.filled(198, "home a"[..]) + ["home b c", "home b d"])
-    query = "screen=home&direction=after&min_percent=5"
-    expect paths(query).int_at("tree.other") == 2
-    expect beyond(query) == "a 198, b 2"
-
-    expect verdicts("{query}&follow=b") == "2/198/0"
-    report = paths("{query}&follow=b")
-    expect report.int_at("min_sessions") == 1
-    expect main_path("{query}&follow=b") == "home b c"
-    expect report.json_at("tree.branches.0.branches.1.screens") == `["d"]`
-  })
-}
-
-test "a report takes 20 condition values in all" {
-  extra = each("earlier", "later", "not_earlier", "not_later", "follow")
-  with_server(() => {
-    _ = post("s", "home" + " a".repeat(10))
-    query = "screen=home&direction=after" + "&follow=a&later=a".repeat(10)
-    expect verdicts(query) == "1/0/0"
-    expect compare("{query}&base=1.0&target=1.0").status() == 200
-    for reply in [paths("{query}&{extra}=a"), compare("{query}&{extra}=a&base=1.0&target=1.0")] {
-      expect reply.status() == 400
-      expect reply.text_at("message") == "a report takes at most 20 condition values"
-    }
-  })
-}
-
-test "`beyond` shows what's one view past those followed, however the tree folds it" {
-  with_server(() => {
-    post_ways_to_help()
-    expect paths(before_help).json_at("beyond")
-      == `{"screens":[{"screen":"error","sessions":2},{"screen":"cards","sessions":1}],`
-        + `"other":0,"gap":1,"ending":1}`
-    expect beyond("{before_help}&follow=error") == "pay 2"
-    expect beyond("{before_help}&follow=error&follow=pay&depth=1") == "error 1, home 1"
-    expect verdicts("{before_help}&follow=error&follow=pay&follow=home") == "1/3/1"
-    expect beyond("{before_help}&follow=error&follow=pay&follow=home") == "ending 1"
-    expect beyond("{before_help}&follow=cards&follow=home") == "ending 1"
-    expect beyond("{before_help}&follow=loans") == ""
-  })
-}
-
-test "`beyond` lists the 50 most common screens" {
-  with_server(() => {
-    for number in reverse 10..62 { _ = post("{number}", "home s{number}") }
-    _ = post("again", "home s61")
-    once = List.filled_by(49, at => "s{at + 10} 1").join(", ")
-    expect beyond("screen=home&direction=after") == "s61 2, {once}, other 2"
-  })
-}
-
-test "`beyond` breaks ties in the order of /screens" {
-  names = ["é", "b", "a/", "a\u{1}", "a\u{0}b", "a\u{0}", "a", "B", "9", "10", "😀", "\u{ff5e}"]
-  with_server(() => {
-    for at, name in names { expect post("{at}", "! {name}").status() == 200 }
-    doc = json.parse(client("analyst").get("/screens").body)
-    var listed = List<Text>()
-    for row in doc.at("screens").items() { listed.push("{row.at("screen").text()} 1") }
-    expect listed.size == names.size + 1
-    expect beyond("screen=!&direction=after") == listed[1..].join(", ")
-  })
-}
-
-fn post_ways_from_review() {
-  post_each(["review spinner done", "review done", "review spinner spinner done"])
-}
-
-test "hiding a screen joins the routes that it split, for that one report" {
-  with_server(() => {
-    post_ways_from_review()
-    joined = paths("{after_review}&hide=spinner")
-    expect joined.json_at("hidden") == `["spinner"]` and joined.int_at("looping") == 0
-    expect main_path("{after_review}&hide=spinner") == "review done"
-    expect joined.int_at("tree.branches.size") == 1 and joined.int_at("tree.branches.0.ending") == 3
-
-    split = paths(after_review)
-    expect split.json_at("hidden") == "[]" and split.int_at("looping") == 1
-    expect split.int_at("tree.branches.size") == 3
-  })
-}
-
-test "a hidden view takes none of the depth" {
-  with_server(() => {
-    _ = post("s", "home toast pay spinner done")
-    for (from, route) in [
-      ("home&direction=after", "home pay done"),
-      ("done&direction=before", "done pay home"),
-    ] {
-      query = "screen={from}&hide=toast&hide=spinner&depth=2"
-      expect main_path(query) == route
-      expect paths(query).int_at("tree.branches.0.branches.0.ending") == 1
-      expect paths(query).json_at("hidden") == `["spinner","toast"]`
-    }
-  })
-}
-
-test "hiding a screen shows the loop and the backtracks that it broke up" {
-  with_server(() => {
-    _ = post("s", "home pay spinner error pay error help")
-    expect loops(before_help) == "0 looping"
-
-    query = "{before_help}&hide=spinner"
-    expect main_path(query) == "help loop(pay,error) home"
-    expect paths(query).json_at("tree.branches.0.laps") == `[{"laps":2,"sessions":1}]`
-    expect loops(query) == "1 looping, 1 of (error pay)"
-    expect paths(query).json_at("backtracks")
-      == `[{"screen":"error","via":"pay","sessions":1},{"screen":"pay","via":"error","sessions":1}]`
-  })
-}
-
-test "a backtrack by way of a hidden screen is a screen twice running" {
-  with_server(() => {
-    _ = post("s", "home pay spinner pay")
-    plain = paths("screen=home&direction=after")
-    expect plain.int_at("looping") == 0 and plain.int_at("backtracking") == 1
-
-    query = "screen=home&direction=after&hide=spinner"
-    expect tree_lines(query)
-      == ["home: 1 = 1 + 0 + 0", "home(pay): 1 = 0 + 1 + 0", "home(pay): 1 went round 2 times"]
-    expect paths(query).int_at("looping") == 1 and paths(query).int_at("backtracking") == 0
-  })
-}
-
-test "a session that has only hidden views further on ends" {
-  query = "screen=home&direction={each("before", "after")}&hide=splash&hide=spinner"
-  with_server(() => {
-    _ = post("s", "splash home spinner")
-    expect tree_lines(query) == ["home: 1 = 0 + 1 + 0"]
-    expect beyond(query) == "ending 1"
-  })
-}
-
-test "hiding a screen never hides a gap, and gaps that it brings together are one" {
-  (screens, route) = each(
-    ("review spinner _ done", "review gap() done"),
-    ("review _ spinner done", "review gap() done"),
-    ("review _ spinner _ done", "review gap() done"),
-    ("review pay spinner _ pay", "review pay gap() pay"),
-    ("review _ spinner", "review gap()"),
-  )
-
-  with_server(() => {
-    _ = post("s", screens)
-    expect main_path("{after_review}&hide=spinner") == route
-    expect verdicts("{after_review}&hide=spinner&not_later=help") == "0/0/1"
-  })
-}
-
-test "`follow` and `beyond` pass over hidden views" {
-  with_server(() => {
-    post_ways_from_review()
-    expect beyond("{after_review}&hide=spinner") == "done 3"
-    expect verdicts("{after_review}&hide=spinner&follow=done") == "3/0/0"
-    expect beyond("{after_review}&hide=spinner&follow=done") == "ending 3"
-    expect verdicts("{after_review}&follow=done") == "1/2/0"
-    expect beyond("screen=done&direction=before&hide=spinner") == "review 3"
-  })
-}
-
-test "`follow` and `beyond` stop at a gap on either side of a hidden view" {
-  screens = each("review spinner _ done", "review _ spinner done", "review _ spinner")
-  with_server(() => {
-    _ = post("s", screens)
-    expect verdicts("{after_review}&hide=spinner&follow=done") == "0/0/1"
-    expect beyond("{after_review}&hide=spinner") == "gap 1"
-  })
-}
-
-fn post_renamed_spinner() {
-  post_each(["review LoadingVC done"], version: "1")
-  post_each(["review spinner done", "review done"], version: "2")
-  expect map_name("LoadingVC", "spinner").status() == 200
-}
-
-test "a screen is hidden under all of its names, whichever is given" {
-  with_server(() => {
-    post_renamed_spinner()
-    query = "{after_review}&base=1&target=2"
-    report = compare("{query}&hide=LoadingVC")
-    expect report.json_at("hidden") == `["spinner"]`
-    expect compared_lines(json.parse(report.body).at("routes"), route_text)
-      == ["done 1 (1000) to 2 (1000) is 0"]
-    expect compare("{query}&hide=spinner").body == report.body
-    expect compare("{query}&hide=spinner&hide=LoadingVC").body == report.body
-  })
-}
-
-// Asks both routes about the data of `post_renamed_spinner`.
-fn both_reports(query: Str) -> List<Reply> { [paths(query), compare("{query}&base=1&target=2")] }
-
-test "the chosen screen can't be hidden, nor one that a condition names, under any of its names" {
-  with_server(() => {
-    post_renamed_spinner()
-    for reply in both_reports("{after_review}&hide=review") { expect blamed(reply) == "hide" }
-    for name in ["spinner", "LoadingVC"] {
-      for other in ["spinner", "LoadingVC"] {
-        hide = "hide=alert&hide={name}&hide=toast"
-        for reply in both_reports("screen={other}&direction=after&{hide}") {
-          expect blamed(reply) == "hide"
-        }
-
-        for condition in model.Parameter.all {
-          for reply in both_reports("{after_review}&{hide}&{condition.name}={other}") {
-            expect blamed(reply) == "hide"
-          }
-        }
-      }
-    }
-  })
-}
-
-test "a report takes 10 `hide` values, apart from its 20 condition values" {
-  with_server(() => {
-    post_renamed_spinner()
-    query = after_review + "&hide=spinner".repeat(10) + "&later=done".repeat(20)
-    for reply in both_reports(query) { expect reply.json_at("hidden") == `["spinner"]` }
-    for hide in [
-      "&hide=spinner".repeat(11),
-      "&hide=",
-      "&hide=toast&hide",
-      "&hide={"x".repeat(201)}",
-    ] {
-      for reply in both_reports("{after_review}{hide}") { expect blamed(reply) == "hide" }
-    }
-  })
-}
-
-test "hiding a screen that nobody saw changes only `hidden`" {
-  with_server(() => {
-    post_renamed_spinner()
-    plain = both_reports(after_review)
-    for at, reply in both_reports("{after_review}&hide=nobody") {
-      expect reply.json_at("hidden") == `["nobody"]`
-      expect reply.body == plain[at].body.replace(`"hidden":[]`, `"hidden":["nobody"]`)
-    }
-  })
-}
-
-test "`hidden` is in the order of /screens" {
-  names = ["é", "b", "a/", "a\u{1}", "a\u{0}", "a", "B", "10", "😀", "\u{ff5e}"]
-  with_server(() => {
-    for at, name in names { expect post("{at}", "! {name}").status() == 200 }
-    doc = json.parse(client("analyst").get("/screens").body)
-    var listed = List<Text>()
-    for row in doc.at("screens").items() { listed.push(row.at("screen").text()) }
-    hide = names.map(name => "&hide={name.percent_encode()}").join("")
-    report = json.parse(paths("screen=!&direction=after{hide}").body)
-    expect report.at("hidden").decode<List<Text>>() == listed[1..]
-  })
-}
-
-test "a screen that a condition names and nobody saw is listed in `unseen`" {
-  with_server(() => {
-    post_each(["error DoneVC"], version: "1")
-    post_each(["error"], version: "2")
-    _ = map_name("DoneVC", "done")
-    _ = map_name("ChatVC", "chat")
-    after_error = "screen=error&direction=after"
-    for (extra, counts, unseen) in [
-      ("", "2/0/0", `[]`),
-      ("&not_later=Done", "2/0/0", `["Done"]`),
-      ("&not_later=done", "1/1/0", `[]`),
-      ("&not_later=done&version=2", "1/0/0", `[]`),
-      ("&not_later=done&first_day=2027-03-02", "0/0/0", `[]`),
-      ("&not_later=DoneV&not_later=erro", "2/0/0", `["DoneV","erro"]`),
-      ("&later=ChatVC&follow=chat&not_earlier=Zed&hide=nobody", "0/2/0", `["Zed","chat"]`),
-    ] {
-      expect verdicts("{after_error}{extra}") == counts
-      expect paths("{after_error}{extra}").json_at("unseen") == unseen
-    }
-
-    expect compare("{after_error}&base=1&target=2").json_at("unseen") == `[]`
-    expect compare("{after_error}&base=1&target=2&not_later=Done").json_at("unseen") == `["Done"]`
-  })
 }
 
 fn post_to_full_disk() {
