@@ -1,14 +1,12 @@
 // These tests run the real server on a simulated network, disk and clock.
 import json
 import random
-import sim
-import tasks
 import server/access_test { Customer }
 import server/request_search
-import server/scenarios { Reply, anonymous }
+import server/scenarios
 import ./model { Question }
-import ./turns { Turns, in_turn }
-import ./scenes/calls { before_help, client, compare, damage_rows, health, map_name, paths, post }
+import ./turns { Turns }
+import ./scenes/calls { client, compare, map_name, paths, post }
 import ./scenes/replies {
   add_tree_lines, backtrack_text, beyond_line, blamed, compared_lines, counted_lines, loop_text,
   pair_line, route_text,
@@ -27,186 +25,16 @@ pub fn with_unstarted_server(settings: [Str], scenario: fn()) {
   scenarios.run(main, autostart: false, settings: settings, scenario)
 }
 
-fn post_to_full_disk() {
-  scenarios.set_disk_fault(:full)
-  expect post("unlucky", "home help").status() == 507
-  scenarios.set_disk_fault(:ok)
-}
-
-test "/healthz fails for a minute after the store fails to save a batch" {
-  with_server(() => {
-    _ = post("s", "home help")
-    expect post("s", "").status() == 400
-    expect anonymous().post("/views", `{}`).status() == 401
-    expect post("s", "cards").status() == 409
-    scenarios.wait(1s)
-    expect health() == 200
-
-    post_to_full_disk()
-    for (time, status) in [(1s, 503), (49s, 503), (9s, 503), (2s, 200)] {
-      scenarios.wait(time)
-      expect health() == status
-      expect paths(before_help).int_at("matched") == 1
-    }
-  })
-}
-
-type Trouble = full_disk | failed_sync | lost_files | damaged_row
-
-fn server_files() -> List<Text> { scenarios.main_host().edit_disk(disk => disk.files.keys()) }
-
-test "/healthz fails for as long as batches do, whatever is wrong with the store" {
-  trouble = each(Trouble.all)
-  with_server(() => {
-    _ = post("s", "welcome")
-    match trouble {
-      :full_disk => scenarios.set_disk_fault(:full)
-      :failed_sync => scenarios.set_disk_fault(:error)
-      :lost_files => for path in server_files() { scenarios.remove_file(path) }
-      :damaged_row => {
-        sim.allow_panics(3)  // That's how the library stops a request that reads one.
-        damage_rows("welcome")
-      }
-    }
-
-    // The store gives the first batch another reason than it gives those after it.
-    for _ in 0..3 {
-      expect health() == 200
-      expect post("s", "_ help").status() >= 500
-      scenarios.wait(1s)
-      expect health() == 503
-      scenarios.wait(60s)
-    }
-  })
-}
-
-test "the minute runs from the latest failure, whatever is saved meanwhile or the date does" {
-  jump = each(-1h, 1h)
-  with_server(() => {
-    post_to_full_disk()
-    scenarios.wait(40s)
-    post_to_full_disk()
-    scenarios.move_clock(jump)
-    scenarios.wait(58s)
-    expect post("s", "home").status() == 200
-    expect health() == 503
-    scenarios.wait(3s)
-    expect health() == 200
-  })
-}
-
-test "/healthz isn't failed by a mapping that can't be saved" {
-  with_server(() => {
-    scenarios.set_disk_fault(:error)
-    expect map_name("a", "b").status() == 503
-    scenarios.wait(1s)
-    expect health() == 200
-  })
-}
-
 fn serve_on_shared_turns() -> u8 {
   serve() catch _ { return 1 }
   0
 }
 
 // A scene's reports take no time, so these tests hold turns themselves.
-fn with_shared_turns(scenario: fn()) {
+pub fn with_shared_turns(scenario: fn()) {
   scenarios.run(serve_on_shared_turns, settings: tokens, () => {
     _ = post("s", "home help")
     scenario()
-  })
-}
-
-// Takes `count` turns, and then runs `meanwhile`. They're given up `time` after that starts.
-fn hold_turns(count: Int, time: Duration, meanwhile: fn()) {
-  _ = tasks.all(
-    () => {
-      scenarios.wait(1s)
-      meanwhile()
-    },
-    () => tasks.each_index(count, _ => in_turn(() => { _ = tasks.sleep(time + 1s) })),
-  )
-}
-
-// Asks /paths for an even number and /compare for an odd one, and hangs up after `patience`.
-fn ask_for_report(number: Int, patience: Duration = 5m) -> Reply {
-  targets = ["/paths?{before_help}", "/compare?{before_help}&base=1.0&target=1.0"]
-  client("analyst").with_timeout(patience).get(targets[number % 2])
-}
-
-fn expect_two_turns() {
-  hold_turns(1, 5s, () => { expect ask_for_report(0, patience: 1s).end is :status(200) })
-  hold_turns(2, 5s, () => { expect ask_for_report(1, patience: 1s).end is :gave_up })
-}
-
-test "reports wait for a turn, and then get the reply that they'd get alone" {
-  with_shared_turns(() => {
-    alone = [ask_for_report(0).body, ask_for_report(1).body]
-    began = Clock.monotonic()
-    simulate(only: [], () => hold_turns(2, 5s, () => tasks.each_index(6, at => {
-      expect ask_for_report(at).body == alone[at % 2]
-      expect Clock.monotonic() - began >= 5s
-    })))
-  })
-}
-
-fn expect_other_routes_to_answer() {
-  scenarios.wait(1s)
-  began = Clock.monotonic()
-  expect post("t", "home").status() == 200 and health() == 200
-  expect map_name("a", "b").status() == 200
-  expect client("admin").delete("/names?screen=a").status() == 204
-  for path in ["/screens", "/names"] { expect client("analyst").get(path).status() == 200 }
-  expect Clock.monotonic() - began < 1s
-}
-
-test "no other route waits for a turn" {
-  with_shared_turns(() => hold_turns(2, 100s, () => {
-    _ = tasks.all(expect_other_routes_to_answer, () => tasks.map_index(6, at => ask_for_report(at)))
-  }))
-}
-
-test "waiting counts toward a report's two minutes" {
-  (held, status) = each((119s, 200), (121s, 504))
-  with_shared_turns(() => {
-    hold_turns(
-      2,
-      held,
-      () => for reply in tasks.map_index(2, at => ask_for_report(at)) {
-        expect reply.status() == status
-        if status == 504 {
-          expect reply.text_at("message") == "the request took too long"
-        }
-      },
-    )
-
-    expect_two_turns()
-  })
-}
-
-test "no turn is lost to a report that fails, or whose caller hangs up while it waits" {
-  with_shared_turns(() => {
-    for _ in 0..2 {
-      expect compare("{before_help}&base=1.0&target=2.0").status() == 404
-      expect paths("{before_help}&hide=help").status() == 400
-    }
-
-    hold_turns(
-      2,
-      5s,
-      () => for at in 0..2 { expect ask_for_report(at, patience: 1s).end is :gave_up },
-    )
-
-    expect_two_turns()
-  })
-}
-
-test "nor is one lost to a report that the server stops partway" {
-  with_server(() => {
-    _ = post("s", "welcome help")
-    sim.allow_panics(6)  // At a damaged row, the library stops the read and then its request.
-    damage_rows("welcome")
-    for at in 0..3 { expect ask_for_report(at).status() == 500 }
   })
 }
 
