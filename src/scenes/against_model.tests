@@ -228,7 +228,7 @@ test "the reports agree with a plain model" (
 }
 
 // Generated sessions are often too few to give long lists and percentages that need rounding.
-test "so do the reports on 60 sessions, under several mappings and for each range of days" {
+test "the reports agree with a plain model on 60 sessions, under several mappings and for each range of days" {
   set_time_limit(5m)
   mappings: List<(Name, Name)> = each([], [(:a, :e), (:c, :e)], [(:c, :a), (:d, :b)])
   renamings = mappings.map(((screen, common_name)) => Renaming { screen, common_name, day: 2 })
@@ -244,7 +244,7 @@ test "so do the reports on 60 sessions, under several mappings and for each rang
 }
 
 // Generated conditions often match none of a few generated sessions.
-test "so do the reports on 60 sessions, for each pair of conditions" {
+test "the reports agree with a plain model on 60 sessions, for each pair of conditions" {
   set_time_limit(5m)
   first = each(model.Parameter.all)
   var rng = random.new(2)
@@ -263,7 +263,7 @@ test "so do the reports on 60 sessions, for each pair of conditions" {
 }
 
 // Generated screens to hide are often refused, since the query also names them.
-test "so do the reports on 60 sessions, with screens hidden" {
+test "the reports agree with a plain model on 60 sessions, with screens hidden" {
   set_time_limit(5m)
   hide: Hide = each([:c], [:e], [:d, :c], [:b, :c, :e])
   var rng = random.new(3)

@@ -60,7 +60,7 @@ test "/healthz fails for as long as batches do, whatever is wrong with the store
   })
 }
 
-test "the minute runs from the latest failure, whatever is saved meanwhile or the date does" {
+test "/healthz times its minute from the latest failure, whatever is saved or the date does" {
   jump = each(-1h, 1h)
   with_server(() => {
     post_to_full_disk()

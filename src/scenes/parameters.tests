@@ -86,7 +86,7 @@ test "/names and /screens refuse a parameter that they'd ignore, and change noth
   })
 }
 
-test "/screens takes an empty parameter as left out, and /views and /healthz ignore the query" {
+test "/screens takes an empty `cursor` as left out, and /views and /healthz ignore the query" {
   with_server(() => {
     body = `{"session":"s","version":"1.0","views":[{"sequence":1,"screen":"home"}]}`
     expect client("app").post("/views?x=1", body).status() == 200
@@ -96,7 +96,7 @@ test "/screens takes an empty parameter as left out, and /views and /healthz ign
 }
 
 // This finds the routes by itself, so it covers any that are added later.
-test "every other route names the first parameter that isn't its own, whatever else is wrong" {
+test "each route but /views and /healthz names its first unknown parameter, whatever else is wrong" {
   value = each("=1", "=", "")
   with_server(() => {
     for (method, path) in scenarios.served_routes() {

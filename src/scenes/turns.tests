@@ -51,7 +51,7 @@ test "reports wait for a turn, and then get the reply that they'd get alone" {
   })
 }
 
-test "no other route waits for a turn" {
+test "only the reports wait for a turn" {
   with_shared_turns(() => hold_turns(2, 100s, () => {
     _ = tasks.all(expect_other_routes_to_answer, () => tasks.map_index(6, at => ask_for_report(at)))
   }))
@@ -92,7 +92,7 @@ test "no turn is lost to a report that fails, or whose caller hangs up while it 
   })
 }
 
-test "nor is one lost to a report that the server stops partway" {
+test "no turn is lost to a report that the server stops partway" {
   with_server(() => {
     _ = post("s", "welcome help")
     sim.allow_panics(6)  // At a damaged row, the library stops the read and then its request.
