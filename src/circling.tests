@@ -1,8 +1,9 @@
+import ./folding
 import ./model { ModelRoute }
 
 // The route of one session from the screen "h". Each letter is a screen, and a "?" is a gap.
 fn circling_of(letters: Str, direction: Direction = :after) -> Circling {
-  stops = letters.char_list().map(letter => if letter == '?' { none } else { some("{letter}") })
+  stops = folding.stops_of_letters(letters)
   route = folding.fold(stops, stops.size)
   count("h", [Flow { legs: route.legs, goes_on: route.goes_on, sessions: 1 }], direction)
 }

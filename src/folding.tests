@@ -1,9 +1,12 @@
 import ./model { Question }
 
 // Each letter is a screen, and a "?" is a gap.
+pub fn stops_of_letters(letters: Str) -> List<Stop> {
+  letters.char_list().map(letter => if letter == '?' { none } else { some("{letter}") })
+}
+
 fn folded(letters: Str, depth: Size = 99) -> Text {
-  stops = letters.char_list().map(letter => if letter == '?' { none } else { some("{letter}") })
-  route = fold(stops, depth)
+  route = fold(stops_of_letters(letters), depth)
   legs = route.legs.map(leg => match leg.step {
     :screen(name) => copy name
     :gap => "?"

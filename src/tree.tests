@@ -9,8 +9,7 @@ fn tree_of(
 ) -> Node {
   var routes = Map<Route, Size>()
   for word in words.words() {
-    letters = word.trim_prefix("-").char_list()
-    stops = letters.map(letter => if letter == '?' { none } else { some("{letter}") })
+    stops = folding.stops_of_letters(word.trim_prefix("-"))
     routes.get_or_insert(folding.fold(stops, depth), 0) += 1
   }
 
