@@ -4,7 +4,7 @@ import server/scenarios
 import ../main { with_server }
 import ../turns { Turns }
 import ./calls { compare, map_name, post, post_each }
-import ./replies { pair_line }
+import ./replies { pair_line, route_text }
 
 with scenarios, Turns = turns.new()
 
@@ -36,6 +36,22 @@ test "a comparison keeps what's rare in just one version, with the largest chang
       and report.json_at("routes.1.change") == "-50.0"
     expect report.int_at("loops.0.base.sessions") == 1
       and report.json_at("looping.change") == "75.0"
+  })
+}
+
+test "routes whose changes tie in size are in the order of their steps" {
+  with_server(() => {
+    post_each(["home b c"], version: "1")
+    post_each(["home a d"], version: "2")
+    doc = json.parse(compare("screen=home&direction=after&base=1&target=2").body)
+    var rows = List<Text>()
+    for row in doc.at("routes").items() { rows.push("{route_text(row)} {pair_line(row)}") }
+    expect rows == [
+      "a 0 (0) to 1 (1000) is 1000",
+      "ad 0 (0) to 1 (1000) is 1000",
+      "b 1 (1000) to 0 (0) is -1000",
+      "bc 1 (1000) to 0 (0) is -1000",
+    ]
   })
 }
 

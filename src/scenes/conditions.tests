@@ -150,3 +150,18 @@ test "a screen that a condition names and nobody saw is listed in `unseen`" {
     expect compare("{after_error}&base=1&target=2&not_later=Done").json_at("unseen") == `["Done"]`
   })
 }
+
+test "a refused comparison has no `unseen`, and /paths lists the screen until any version has it" {
+  with_server(() => {
+    post_each(["home b c"], version: "1")
+    post_each(["home a d"], version: "2")
+    query = "screen=home&direction=after&later=Zed"
+    refused = compare("{query}&base=1&target=2")
+    expect refused.status() == 404 and refused.text_at("error") == "no_sessions"
+    expect not refused.contains("unseen")
+    expect verdicts(query) == "0/2/0" and paths(query).json_at("unseen") == `["Zed"]`
+
+    post_each(["Zed"], version: "3")
+    expect verdicts(query) == "0/2/0" and paths(query).json_at("unseen") == `[]`
+  })
+}

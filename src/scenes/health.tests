@@ -1,6 +1,6 @@
 // GET /healthz: which failures of the store it shows, and for how long.
 import sim
-import server/scenarios { anonymous }
+import server/scenarios { anonymous, kill, start }
 import ../main { with_server }
 import ../turns { Turns }
 import ./calls { before_help, damage_rows, health, map_name, paths, post }
@@ -72,6 +72,21 @@ test "/healthz times its minute from the latest failure, whatever is saved or th
     expect health() == 503
     scenarios.wait(3s)
     expect health() == 200
+  })
+}
+
+test "a restart ends the minute for which /healthz fails" {
+  with_server(() => {
+    _ = post("s", "home Old")
+    post_to_full_disk()
+    scenarios.wait(1s)
+    expect health() == 503
+
+    kill()
+    start([])
+    expect health() == 200
+    expect paths("screen=home&direction=after").int_at("matched") == 1
+    expect post("unlucky", "home help").status() == 200
   })
 }
 

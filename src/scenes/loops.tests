@@ -68,3 +68,14 @@ test "a loop that ends at the chosen view is written in the order that the custo
       == "1 looping, 1 of (amount review error)"
   })
 }
+
+test "loops and backtracks that tie are in the order of their screens' names" {
+  with_server(() => {
+    _ = post("s", "home d c d c")
+    _ = post("t", "home b a b a")
+    expect loops("screen=home&direction=after") == "2 looping, 1 of (a b), 1 of (c d)"
+    expect paths("screen=home&direction=after").json_at("backtracks")
+      == `[{"screen":"a","via":"b","sessions":1},{"screen":"b","via":"a","sessions":1},`
+        + `{"screen":"c","via":"d","sessions":1},{"screen":"d","via":"c","sessions":1}]`
+  })
+}

@@ -2,7 +2,7 @@
 import server/scenarios { anonymous }
 import ../main { with_server }
 import ../turns { Turns }
-import ./calls { client, compare, paths, post }
+import ./calls { client, compare, map_name, paths, post }
 import ./replies { blamed }
 
 with scenarios, Turns = turns.new()
@@ -83,6 +83,19 @@ test "/names and /screens refuse a parameter that they'd ignore, and change noth
     expect anonymous().get("/screens?version=1").status() == 401
     expect analyst.put("/names?screen=Old&version=1", body).status() == 403
     expect analyst.delete("/names?screen=Old&version=1").status() == 403
+  })
+}
+
+test "a known parameter is named if it's empty, out of range or given twice" {
+  with_server(() => {
+    _ = post("s", "home Old")
+    for query in ["limit=", "limit=0", "limit=1001", "limit=1&limit=2"] {
+      expect blamed(client("analyst").get("/screens?{query}")) == "limit"
+    }
+
+    expect blamed(map_name("", "new")) == "screen"
+    expect blamed(client("admin").delete("/names?screen=")) == "screen"
+    expect blamed(paths("screen=home&direction=after&depth=1&depth=2")) == "depth"
   })
 }
 

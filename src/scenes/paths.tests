@@ -4,8 +4,8 @@ import tasks
 import server/scenarios
 import ../main { with_server }
 import ../turns { Turns }
-import ./calls { client, map_name, paths, post }
-import ./replies { main_path }
+import ./calls { client, map_name, paths, post, post_each }
+import ./replies { main_path, tree_lines }
 
 with scenarios, Turns = turns.new()
 
@@ -18,6 +18,24 @@ test "the tree shows what people did before a screen" {
       == `{"kind":"screen","screens":["help"],"sessions":2,"continuing":1,"ending":1,"other":0,`
         + `"branches":[{"kind":"loop","screens":["pay","error"],"laps":[{"laps":2,"sessions":1}],`
         + `"sessions":1,"continuing":0,"ending":0,"other":1,"branches":[]}]}`
+  })
+}
+
+test "branches that tie go by kind and then by name, whichever session came first" {
+  sessions: List<Str> = ["home a a", "home _ a", "home b", "home B", "home a"]
+  posted = each(sessions, sessions.reversed())
+  with_server(() => {
+    post_each(posted)
+    expect tree_lines("screen=home&direction=after") == [
+      "home: 5 = 5 + 0 + 0",
+      "homeB: 1 = 0 + 1 + 0",
+      "homea: 1 = 0 + 1 + 0",
+      "homeb: 1 = 0 + 1 + 0",
+      "home?: 1 = 1 + 0 + 0",
+      "home?a: 1 = 0 + 1 + 0",
+      "home(a): 1 = 0 + 1 + 0",
+      "home(a): 1 went round 2 times",
+    ]
   })
 }
 

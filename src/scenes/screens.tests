@@ -22,3 +22,13 @@ test "screens are listed by name and version, a page at a time" {
         + `"next":null}`
   })
 }
+
+test "the largest `limit`, or a junk `cursor`, gives the first page of /screens" {
+  query = each("limit=1000", "cursor=junk")
+  with_server(() => {
+    _ = post("s", "home Old")
+    expect client("analyst").get("/screens?{query}").body
+      == `{"screens":[{"screen":"Old","version":"1.0","common_name":"Old","sessions":1},`
+        + `{"screen":"home","version":"1.0","common_name":"home","sessions":1}],"next":null}`
+  })
+}

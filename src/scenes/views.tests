@@ -50,6 +50,20 @@ test "a malformed batch is refused" {
   })
 }
 
+test "a batch may reach each limit on its size, but not pass one" {
+  (session, version, screen) = ("s".repeat(128), "v".repeat(64), "é".repeat(100))
+  with_server(() => {
+    expect post("{session}s", "home").status() == 400
+    expect post("s", "home", "{version}v").status() == 400
+    expect post("s", "{screen}é").status() == 400
+    expect post("s", "home ".repeat(1_001)).status() == 400
+    expect client("analyst").get("/screens").json_at("screens") == "[]"
+
+    largest = post(session, "{screen} ".repeat(1_000), version)
+    expect largest.status() == 200 and largest.int_at("added") == 1_000
+  })
+}
+
 // With `only: []` there are no faults, and just the order of the server's tasks changes.
 test "when two batches race for one number, only one gets it" {
   with_server(() => {
