@@ -2,7 +2,7 @@
 import server/http
 import ./session { Screen, Session, all_in_order, max_sequence }
 import ./state { Mappings, name_of, shown_name }
-import ./trail { Direction, has_gap_on, is_gap, is_on, is_outside, next_shown }
+import ./trail { Direction, Walker, has_gap_on, is_gap, is_on, is_outside }
 
 part proofs/conditions
 
@@ -42,22 +42,15 @@ pub fn Conditions.renamed(self, rename: fn(Screen) -> Screen) -> Conditions {
 // What some conditions make of a session: all are true, one is false, or a gap hides the answer.
 pub type Verdict = matched | left_out | unsure
 
-// `start` is the chosen view. The conditions and `hidden` have to be under common names.
-pub fn Conditions.judge(
-  self,
-  session: Session,
-  start: Size,
-  direction: Direction,
-  hidden: [Text],
-  common_names: Mappings,
-) -> Verdict {
+// `start` is the chosen view. The conditions have to be under common names.
+pub fn Conditions.judge(self, session: Session, start: Size, walker: Walker) -> Verdict {
   require start < session.views.size
-  claim result == @verdict(session, session.views[start].sequence, direction, hidden, common_names)
+  claim result == @verdict(session, session.views[start].sequence, walker)
 
   verdicts = [
-    judge_side(@earlier, @not_earlier, session, start, :before, common_names),
-    judge_side(@later, @not_later, session, start, :after, common_names),
-    judge_follow(@follow, session, start, direction, hidden, common_names),
+    judge_side(@earlier, @not_earlier, session, start, :before, walker.common_names),
+    judge_side(@later, @not_later, session, start, :after, walker.common_names),
+    judge_follow(@follow, session, start, walker),
   ]
 
   if verdicts.has(:left_out) {
@@ -105,26 +98,18 @@ fn judge_side(
   }
 }
 
-fn judge_follow(
-  follow: [Screen],
-  session: Session,
-  start: Size,
-  direction: Direction,
-  hidden: [Text],
-  common_names: Mappings,
-) -> Verdict {
+fn judge_follow(follow: [Screen], session: Session, start: Size, walker: Walker) -> Verdict {
   require start < session.views.size
-  claim result
-    == followed(follow, session, session.views[start].sequence, direction, hidden, common_names)
+  claim result == followed(follow, session, session.views[start].sequence, walker)
 
   chosen = session.views[start].sequence
   var sequence: Int = chosen
   proof all_in_order(session)
   for at, screen in follow {
-    invariant sequence == outward(chosen, at, session, direction, hidden, common_names)
-    invariant goes_by(follow, at, session, chosen, direction, hidden, common_names)
+    invariant sequence == outward(chosen, at, session, walker)
+    invariant goes_by(follow, at, session, chosen, walker)
 
-    match move_on(edit sequence, session, direction, hidden, common_names) {
+    match move_on(edit sequence, session, walker) {
       :screen(name) => if name != screen { return :left_out }
       :ending => return :left_out
       :gap => return :unsure
@@ -135,40 +120,21 @@ fn judge_follow(
 }
 
 // Returns what's one view past the last `follow` screen, or past the chosen view if there's none.
-pub fn Conditions.look_beyond(
-  self,
-  session: Session,
-  start: Size,
-  direction: Direction,
-  hidden: [Text],
-  common_names: Mappings,
-) -> Sight {
+pub fn Conditions.look_beyond(self, session: Session, start: Size, walker: Walker) -> Sight {
   require start < session.views.size
-  claim is_sight(
-    result,
-    outward(
-      session.views[start].sequence,
-      @follow.size + 1,
-      session,
-      direction,
-      hidden,
-      common_names,
-    ),
-    session,
-    common_names,
-  )
-
-  claim if result is :screen(name) { not hidden.has(name) }
+  spec chosen = session.views[start].sequence
+  spec beyond = outward(chosen, @follow.size + 1, session, walker)
+  claim is_sight(result, beyond, session, walker.common_names)
+  claim if result is :screen(name) { not walker.hidden.has(name) }
 
   var sequence: Int = session.views[start].sequence
   for passed in 0..@follow.size {
-    invariant sequence
-      == outward(session.views[start].sequence, passed, session, direction, hidden, common_names)
+    invariant sequence == outward(chosen, passed, session, walker)
 
-    _ = move_on(edit sequence, session, direction, hidden, common_names)
+    _ = move_on(edit sequence, session, walker)
   }
 
-  move_on(edit sequence, session, direction, hidden, common_names)
+  move_on(edit sequence, session, walker)
 }
 
 // What a session has at some number: a screen's common name, a missing view, or nothing, since the
@@ -176,24 +142,17 @@ pub fn Conditions.look_beyond(
 pub type Sight = screen(Text) | gap | ending
 
 // Moves outward to the next number that isn't a hidden view's, and returns what's there.
-fn move_on(
-  edit sequence: Int,
-  session: Session,
-  direction: Direction,
-  hidden: [Text],
-  common_names: Mappings,
-) -> Sight {
-  claim sequence == next_shown(old sequence, session, direction, hidden, common_names)
-  claim is_sight(result, sequence, session, common_names)
-  claim if result is :screen(name) { not hidden.has(name) }
+fn move_on(edit sequence: Int, session: Session, walker: Walker) -> Sight {
+  claim sequence == walker.next_shown(old sequence, session)
+  claim is_sight(result, sequence, session, walker.common_names)
+  claim if result is :screen(name) { not walker.hidden.has(name) }
 
   loop {
-    invariant next_shown(sequence, session, direction, hidden, common_names)
-      == next_shown(old sequence, session, direction, hidden, common_names)
+    invariant walker.next_shown(sequence, session) == walker.next_shown(old sequence, session)
 
-    sequence += direction.step
-    sight = look_at(sequence, session, common_names)
-    if not (sight is :screen(name) and hidden.has(name)) { return sight }
+    sequence += walker.direction.step
+    sight = look_at(sequence, session, walker.common_names)
+    if not (sight is :screen(name) and walker.hidden.has(name)) { return sight }
   }
 }
 
@@ -208,16 +167,9 @@ fn look_at(sequence: Int, session: Session, common_names: Mappings) -> Sight {
 }
 
 // The rule, a condition at a time. `chosen` is the chosen view's number.
-pub spec fn Conditions.verdict(
-  self,
-  session: Session,
-  chosen: Int,
-  direction: Direction,
-  hidden: [Text],
-  common_names: Mappings,
-) -> Verdict {
-  if @has(:left_out, session, chosen, direction, hidden, common_names) { return :left_out }
-  if @has(:unsure, session, chosen, direction, hidden, common_names) { :unsure } else { :matched }
+pub spec fn Conditions.verdict(self, session: Session, chosen: Int, walker: Walker) -> Verdict {
+  if @has(:left_out, session, chosen, walker) { return :left_out }
+  if @has(:unsure, session, chosen, walker) { :unsure } else { :matched }
 }
 
 // Some condition, by itself, gives this verdict.
@@ -226,13 +178,11 @@ spec fn Conditions.has(
   verdict: Verdict,
   session: Session,
   chosen: Int,
-  direction: Direction,
-  hidden: [Text],
-  common_names: Mappings,
+  walker: Walker,
 ) -> Bool {
-  side_has(verdict, @earlier, @not_earlier, session, chosen, :before, common_names)
-    or side_has(verdict, @later, @not_later, session, chosen, :after, common_names)
-    or followed(@follow, session, chosen, direction, hidden, common_names) == verdict
+  side_has(verdict, @earlier, @not_earlier, session, chosen, :before, walker.common_names)
+    or side_has(verdict, @later, @not_later, session, chosen, :after, walker.common_names)
+    or followed(@follow, session, chosen, walker) == verdict
 }
 
 spec fn side_has(
@@ -283,21 +233,12 @@ spec fn negated(verdict: Verdict) -> Verdict {
   }
 }
 
-spec fn followed(
-  follow: [Screen],
-  session: Session,
-  chosen: Int,
-  direction: Direction,
-  hidden: [Text],
-  common_names: Mappings,
-) -> Verdict {
-  if goes_by(follow, follow.size, session, chosen, direction, hidden, common_names) {
-    return :matched
-  }
+spec fn followed(follow: [Screen], session: Session, chosen: Int, walker: Walker) -> Verdict {
+  if goes_by(follow, follow.size, session, chosen, walker) { return :matched }
 
   meets_gap = any at in 0..follow.size {
-    goes_by(follow, at, session, chosen, direction, hidden, common_names)
-      and is_gap(session, outward(chosen, at + 1, session, direction, hidden, common_names))
+    goes_by(follow, at, session, chosen, walker)
+      and is_gap(session, outward(chosen, at + 1, session, walker))
   }
 
   if meets_gap { :unsure } else { :left_out }
@@ -309,33 +250,19 @@ spec fn goes_by(
   count: Int,
   session: Session,
   chosen: Int,
-  direction: Direction,
-  hidden: [Text],
-  common_names: Mappings,
+  walker: Walker,
 ) -> Bool {
   every at, screen in follow {
     at >= count
-      or shows(
-        screen,
-        outward(chosen, at + 1, session, direction, hidden, common_names),
-        session,
-        common_names,
-      )
+      or shows(screen, outward(chosen, at + 1, session, walker), session, walker.common_names)
   }
 }
 
 // The number that's `count` further out than the chosen view's, not counting hidden views.
-spec fn outward(
-  chosen: Int,
-  count: Int,
-  session: Session,
-  direction: Direction,
-  hidden: [Text],
-  common_names: Mappings,
-) -> Int {
+spec fn outward(chosen: Int, count: Int, session: Session, walker: Walker) -> Int {
   if count <= 0 { return chosen }
-  nearer = outward(chosen, count - 1, session, direction, hidden, common_names)
-  next_shown(nearer, session, direction, hidden, common_names)
+  nearer = outward(chosen, count - 1, session, walker)
+  walker.next_shown(nearer, session)
 }
 
 spec fn shows(screen: Text, sequence: Int, session: Session, common_names: Mappings) -> Bool {
@@ -360,9 +287,7 @@ pub proof fn missing_views_change_no_verdict(
   start: Size,
   fuller: Session,
   same_start: Size,
-  direction: Direction,
-  hidden: [Text],
-  common_names: Mappings,
+  walker: Walker,
 ) {
   require start < stored.views.size, same_start < fuller.views.size
   require stored.views[start] == fuller.views[same_start]
@@ -371,14 +296,13 @@ pub proof fn missing_views_change_no_verdict(
     view.sequence <= stored.views[stored.views.size - 1].sequence
   }
 
-  claim conditions.judge(stored, start, direction, hidden, common_names) is :unsure
-    or conditions.judge(stored, start, direction, hidden, common_names)
-      == conditions.judge(fuller, same_start, direction, hidden, common_names)
+  claim conditions.judge(stored, start, walker) is :unsure
+    or conditions.judge(stored, start, walker) == conditions.judge(fuller, same_start, walker)
 
   all_in_order(stored)
   all_in_order(fuller)
   chosen = stored.views[start].sequence
   prove only_fills_gaps(fuller, stored)
-  sides_are_settled(stored, fuller, chosen, common_names)
-  follow_is_settled(conditions.follow, 0, stored, fuller, chosen, direction, hidden, common_names)
+  sides_are_settled(stored, fuller, chosen, walker.common_names)
+  follow_is_settled(conditions.follow, 0, stored, fuller, chosen, walker)
 }

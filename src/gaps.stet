@@ -2,11 +2,11 @@
 import ./circling { Backtrack, Loop }
 import ./comparison { Comparison }
 import ./folding { Leg, Route, Stop }
-import ./selection { Selection, is_route_of, is_start, named, was_taken }
+import ./selection { Selection, is_route_of, is_start, is_walker_for, named, was_taken }
 import ./session { Session, SessionId, View }
 import ./share { MinPercent }
-import ./state { Mappings, State, name_of }
-import ./trail { Direction }
+import ./state { State, name_of }
+import ./trail { Direction, Walker }
 import ./tree { Flow, Label, Node }
 
 part proofs/gaps

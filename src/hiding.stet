@@ -6,9 +6,9 @@ import ./gaps { were_taken }
 import ./selection { Selection, named, was_taken }
 import ./session { Session, View }
 import ./share { MinPercent }
-import ./state { Mappings, State, name_of }
+import ./state { State, name_of }
 import ./tree { Flow, Label, Node }
-import ./trail
+import ./trail { Walker }
 
 pub spec fn avoids(screens: [Text], hidden: [Text]) -> Bool {
   every screen in screens { not hidden.has(screen) }
@@ -56,33 +56,25 @@ pub proof fn taken_flows_avoid(flows: [Flow], state: State, selection: Selection
     prove every views: List<View?> {
       every session: Session {
         every start in 0..session.views.size {
-          every common_names: Mappings {
-            if trail.is_walk(
-              views, session, start, selection.direction, selection.hidden, common_names,
-            ) {
-              stops_avoid(named(views[1..], common_names), selection.hidden)
+          every walker: Walker {
+            if walker.is_walk(views, session, start) {
+              stops_avoid(named(views[1..], walker.common_names), walker.hidden)
             }
           }
         }
       }
     } by {
-      walk_avoids(views, session, start, selection, common_names)
+      walk_avoids(views, session, start, walker)
     }
   }
 }
 
-proof fn walk_avoids(
-  views: [View?],
-  session: Session,
-  start: Int,
-  selection: Selection,
-  common_names: Mappings,
-) {
-  require trail.is_walk(views, session, start, selection.direction, selection.hidden, common_names)
-  claim stops_avoid(named(views[1..], common_names), selection.hidden)
+proof fn walk_avoids(views: [View?], session: Session, start: Int, walker: Walker) {
+  require walker.is_walk(views, session, start)
+  claim stops_avoid(named(views[1..], walker.common_names), walker.hidden)
 
   prove every view in views[1..].filter_map(stop => stop) {
-    not selection.hidden.has(name_of(view, common_names))
+    not walker.hidden.has(name_of(view, walker.common_names))
   }
 }
 

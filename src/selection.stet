@@ -5,7 +5,7 @@ import ./conditions { Conditions }
 import ./folding { Route, Stop }
 import ./session { Screen, Session, SessionId, Version, View }
 import ./state { Mappings, State, name_of, shown_name }
-import ./trail { Direction }
+import ./trail { Direction, Walker }
 
 // Which view a route starts from, in a session that showed the screen more than once.
 pub type Visit = first | last
@@ -37,7 +37,7 @@ pub fn count_sessions(state: State, selection: Selection, only: Version?) -> Tal
   claim every row in result.beyond.screens { not selection.hidden.has(row.screen) }
 
   Selection { conditions, direction, hidden, .. } = selection
-  common_names = state.mappings()
+  walker = Walker { direction, hidden, common_names: state.mappings() }
   var routes = Map<Route, Size>(), sightings = Sightings {}, unmatched = Unmatched {}
   for name in state.names_of(selection.screen) {
     invariant every route, _ in routes { was_taken(route, state, selection) }
@@ -53,13 +53,13 @@ pub fn count_sessions(state: State, selection: Selection, only: Version?) -> Tal
       for row in take rows {
         prove state.sessions.row(row.key()) == some(row.value())
         session = row.value()
-        start = start_under(name, session, selection, common_names) else continue
-        match conditions.judge(session, start, direction, hidden, common_names) {
+        start = start_under(name, session, selection, walker.common_names) else continue
+        match conditions.judge(session, start, walker) {
           :left_out => unmatched.left_out += 1
           :unsure => unmatched.unsure += 1
           :matched => {
-            routes.get_or_insert(route_of(session, start, selection, common_names), 0) += 1
-            sightings.add(conditions.look_beyond(session, start, direction, hidden, common_names))
+            routes.get_or_insert(route_of(session, start, selection, walker), 0) += 1
+            sightings.add(conditions.look_beyond(session, start, walker))
           }
         }
       }
@@ -84,14 +84,15 @@ fn start_under(
   if session.views[start].screen == found_under { start } else { none }
 }
 
-fn route_of(session: Session, start: Size, selection: Selection, common_names: Mappings) -> Route {
-  proved require is_start(start, session, selection, common_names)
-  proved require is_matched(start, session, selection, common_names)
-  claim is_route_of(result, session, selection, common_names)
+fn route_of(session: Session, start: Size, selection: Selection, walker: Walker) -> Route {
+  proved require is_start(start, session, selection, walker.common_names)
+  proved require is_matched(start, session, selection, walker)
+  claim is_route_of(result, session, selection, walker)
 
-  views = trail.walk(session, start, selection.direction, selection.hidden, common_names)
-  stops = views[1..].map(stop => stop.map(view => copy shown_name(view.screen, common_names)))
-  prove stops == named(views[1..], common_names)
+  views = walker.walk(session, start)
+  stops =
+    views[1..].map(stop => stop.map(view => copy shown_name(view.screen, walker.common_names)))
+  prove stops == named(views[1..], walker.common_names)
   folding.fold(stops, selection.depth)
 }
 
@@ -113,10 +114,17 @@ fn find_start(session: Session, selection: Selection, common_names: Mappings) ->
 // Some stored session that meets the conditions took the route.
 pub spec fn was_taken(route: Route, state: State, selection: Selection) -> Bool {
   any id: SessionId {
-    state.sessions.row(id) is some(session) and any common_names: Mappings {
-      state.has_mappings(common_names) and is_route_of(route, session, selection, common_names)
+    state.sessions.row(id) is some(session) and any walker: Walker {
+      is_walker_for(walker, selection, state) and is_route_of(route, session, selection, walker)
     }
   }
+}
+
+// The walker goes the selection's way, hides just its screens and has the stored mappings.
+pub spec fn is_walker_for(walker: Walker, selection: Selection, state: State) -> Bool {
+  walker.direction == selection.direction
+    and walker.hidden == selection.hidden
+    and state.has_mappings(walker.common_names)
 }
 
 // The session is matched, and the route is its walk from the chosen view, put under common names
@@ -125,29 +133,22 @@ pub spec fn is_route_of(
   route: Route,
   session: Session,
   selection: Selection,
-  common_names: Mappings,
+  walker: Walker,
 ) -> Bool {
   any start in 0..session.views.size {
-    is_start(start, session, selection, common_names)
-      and is_matched(start, session, selection, common_names)
+    is_start(start, session, selection, walker.common_names)
+      and is_matched(start, session, selection, walker)
       and any views: List<View?> {
-        trail.is_walk(views, session, start, selection.direction, selection.hidden, common_names)
-          and folding.is_fold_of(route, named(views[1..], common_names), selection.depth)
+        walker.is_walk(views, session, start)
+          and folding.is_fold_of(route, named(views[1..], walker.common_names), selection.depth)
       }
   }
 }
 
-spec fn is_matched(
-  start: Int,
-  session: Session,
-  selection: Selection,
-  common_names: Mappings,
-) -> Bool {
+spec fn is_matched(start: Int, session: Session, selection: Selection, walker: Walker) -> Bool {
   opaque
   session.views.get(start) is some(chosen)
-    and selection.conditions.verdict(
-      session, chosen.sequence, selection.direction, selection.hidden, common_names,
-    ) is :matched
+    and selection.conditions.verdict(session, chosen.sequence, walker) is :matched
 }
 
 pub spec fn named(views: [View?], common_names: Mappings) -> [Stop] {
@@ -216,30 +217,22 @@ pub proof fn gapped_just_if_a_view_is_missing(
   session: Session,
   start: Size,
   selection: Selection,
-  common_names: Mappings,
+  walker: Walker,
 ) {
   require start < session.views.size
-  require trail.is_walk(views, session, start, selection.direction, selection.hidden, common_names)
-  require folding.is_fold_of(route, named(views[1..], common_names), selection.depth)
+  require walker.is_walk(views, session, start)
+  require folding.is_fold_of(route, named(views[1..], walker.common_names), selection.depth)
 
   spec stretch = folding.stops_from(selection.screen, route.legs)
   spec chosen = session.views[start].sequence
-  claim if stretch.has(none) { trail.has_gap_on(selection.direction, chosen, session) }
+  claim if stretch.has(none) { trail.has_gap_on(walker.direction, chosen, session) }
   claim if not stretch.has(none) {
     views.get(stretch.size - 1) is some(some(last)) and every missing: Int {
-      if trail.is_on(selection.direction, chosen, missing) and trail.is_gap(session, missing) {
-        route.goes_on and trail.is_on(selection.direction, last.sequence, missing)
+      if trail.is_on(walker.direction, chosen, missing) and trail.is_gap(session, missing) {
+        route.goes_on and trail.is_on(walker.direction, last.sequence, missing)
       }
     }
   }
 
-  trail.walk_meets_gaps(
-    views,
-    stretch.size - 1,
-    session,
-    start,
-    selection.direction,
-    selection.hidden,
-    common_names,
-  )
+  trail.walk_meets_gaps(views, stretch.size - 1, session, start, walker)
 }

@@ -14,58 +14,56 @@ pub spec fn Direction.in_time_order(self, screens: [Text]) -> [Text] {
   if self is :before { screens.reversed() } else { screens }
 }
 
+// How one report steps through each of its sessions.
+pub data Walker {
+  direction: Direction,
+  hidden: List<Text>,  // the common names of the screens to pass over
+  common_names: Mappings,
+}
+
 // Returns the view at `start` and then those beyond it, nearest first. A none is a gap, which
 // stands for one or more missing numbers. Nothing shows that the end of a session is missing.
-// `hidden` has the common names of the screens to leave out.
-pub fn walk(
-  session: Session,
-  start: Size,
-  direction: Direction,
-  hidden: [Text],
-  common_names: Mappings,
-) -> List<View?> {
+pub fn Walker.walk(self, session: Session, start: Size) -> List<View?> {
   require start < session.views.size
-  claim is_walk(result, session, start, direction, hidden, common_names)
+  claim @is_walk(result, session, start)
 
   views = session.views
   proof all_in_order(session)
-  ahead = if direction is :before { views[..start + 1].reversed() } else { copy views[start..] }
+  ahead = if @direction is :before { views[..start + 1].reversed() } else { copy views[start..] }
   var stops: List<View?> = [some(ahead[0])]
   for at in 1..ahead.size {
     invariant stops.size > 0 and stops[0] == ahead[0]
-    invariant stops.filter_map(stop => stop)
-      == [ahead[0]] + shown(ahead[1..at], hidden, common_names)
+    invariant stops.filter_map(stop => stop) == [ahead[0]] + @shown(ahead[1..at])
     invariant if stops[stops.size - 1] is some(last) {
-      next_shown(last.sequence, session, direction, hidden, common_names)
-        == next_shown(ahead[at - 1].sequence, session, direction, hidden, common_names)
+      @next_shown(last.sequence, session) == @next_shown(ahead[at - 1].sequence, session)
     }
 
-    invariant joins_only_neighbors(stops, session, direction, hidden, common_names)
-    invariant has_only_real_gaps(stops, session, direction, hidden, common_names)
+    invariant @joins_only_neighbors(stops, session)
+    invariant @has_only_real_gaps(stops, session)
 
     // A hidden view's number counts here like any other, so hiding neither makes nor hides a gap.
-    if ahead[at].sequence != ahead[at - 1].sequence + direction.step {
-      prove ahead[at - 1] == views[start + (at - 1) * direction.step]
-      prove ahead[at] == views[start + at * direction.step]
-      prove is_gap(session, ahead[at - 1].sequence + direction.step)
+    if ahead[at].sequence != ahead[at - 1].sequence + @direction.step {
+      prove ahead[at - 1] == views[start + (at - 1) * @direction.step]
+      prove ahead[at] == views[start + at * @direction.step]
+      prove is_gap(session, ahead[at - 1].sequence + @direction.step)
       add_gap(edit stops)
     }
 
-    if not is_hidden(ahead[at], hidden, common_names) { stops.push(some(ahead[at])) }
+    if not @is_hidden(ahead[at]) { stops.push(some(ahead[at])) }
   }
 
   prove ahead[1..]
-    == if direction is :before { views[..start].reversed() } else { views[start + 1..] }
-  prove stops.filter_map(stop => stop) == [views[start]] + shown(ahead[1..], hidden, common_names)
+    == if @direction is :before { views[..start].reversed() } else { views[start + 1..] }
+  prove stops.filter_map(stop => stop) == [views[start]] + @shown(ahead[1..])
   spec end = ahead[ahead.size - 1].sequence
-  prove not is_hidden_at(end + direction.step, session, hidden, common_names)
-  prove next_shown(end, session, direction, hidden, common_names) == end + direction.step
-  if direction is :before and views[0].sequence != 1 {
-    prove is_gap(session, end + direction.step)
+  prove not @is_hidden_at(end + @direction.step, session)
+  prove @next_shown(end, session) == end + @direction.step
+  if @direction is :before and views[0].sequence != 1 {
+    prove is_gap(session, end + @direction.step)
     add_gap(edit stops)
-    prove joins_only_neighbors(stops, session, direction, hidden, common_names)
-    prove has_only_real_gaps(stops, session, direction, hidden, common_names)
-    prove stops.filter_map(stop => stop) == [views[start]] + shown(ahead[1..], hidden, common_names)
+    prove @joins_only_neighbors(stops, session)
+    prove @has_only_real_gaps(stops, session)
+    prove stops.filter_map(stop => stop) == [views[start]] + @shown(ahead[1..])
   }
 
   stops
@@ -76,9 +74,9 @@ fn add_gap(edit stops: List<View?>) {
   if stops[stops.size - 1] is not none { stops.push(none) }
 }
 
-fn is_hidden(view: View, hidden: [Text], common_names: Mappings) -> Bool {
+fn Walker.is_hidden(self, view: View) -> Bool {
   // Most reports hide nothing, and needn't look the name up.
-  not hidden.is_empty() and hidden.has(shown_name(view.screen, common_names))
+  not @hidden.is_empty() and @hidden.has(shown_name(view.screen, @common_names))
 }
 
 // Returns whether a number is missing anywhere on that side of the view at `start`.
@@ -98,100 +96,68 @@ pub fn has_gap(session: Session, start: Size, side: Direction) -> Bool {
   }
 }
 
-pub spec fn is_walk(
-  stops: [View?],
-  session: Session,
-  start: Int,
-  direction: Direction,
-  hidden: [Text],
-  common_names: Mappings,
-) -> Bool {
+pub spec fn Walker.is_walk(self, stops: [View?], session: Session, start: Int) -> Bool {
   if stops.is_empty() or not 0 <= start < session.views.size { return false }
 
   // Just the hidden views are skipped, and none is made up.
-  further = match direction {
+  further = match @direction {
     :before => session.views[..start].reversed()
     :after => session.views[start + 1..]
   }
 
   has_every_view = stops[0] == session.views[start]
-    and stops.filter_map(stop => stop)
-      == [session.views[start]] + shown(further, hidden, common_names)
+    and stops.filter_map(stop => stop) == [session.views[start]] + @shown(further)
 
   // The walk ends in a view only if the session has nothing past it but hidden views.
   ends_well = stops[stops.size - 1] is not some(last)
-    or is_outside(session, next_shown(last.sequence, session, direction, hidden, common_names))
+    or is_outside(session, @next_shown(last.sequence, session))
 
   has_every_view
     and ends_well
-    and joins_only_neighbors(stops, session, direction, hidden, common_names)
-    and has_only_real_gaps(stops, session, direction, hidden, common_names)
+    and @joins_only_neighbors(stops, session)
+    and @has_only_real_gaps(stops, session)
 }
 
-spec fn shown(views: [View], hidden: [Text], common_names: Mappings) -> [View] {
-  views.filter(view => not hidden.has(name_of(view, common_names)))
+spec fn Walker.shown(self, views: [View]) -> [View] {
+  views.filter(view => not @hidden.has(name_of(view, @common_names)))
 }
 
 // The next number outward that isn't a stored view of a hidden screen.
-pub spec fn next_shown(
-  from: Int,
-  session: Session,
-  direction: Direction,
-  hidden: [Text],
-  common_names: Mappings,
-) -> Int {
-  claim is_on(direction, from, result) and not is_hidden_at(result, session, hidden, common_names)
+pub spec fn Walker.next_shown(self, from: Int, session: Session) -> Int {
+  claim is_on(@direction, from, result) and not @is_hidden_at(result, session)
   claim every passed: Int {
-    if is_on(direction, from, passed) and is_on(direction, passed, result) {
-      is_hidden_at(passed, session, hidden, common_names)
+    if is_on(@direction, from, passed) and is_on(@direction, passed, result) {
+      @is_hidden_at(passed, session)
     }
   }
 
-  decreases if direction is :before { from } else { max_sequence - from }
+  decreases if @direction is :before { from } else { max_sequence - from }
 
-  next = from + direction.step
-  if not is_hidden_at(next, session, hidden, common_names) { return next }
-  next_shown(next, session, direction, hidden, common_names)
+  next = from + @direction.step
+  if not @is_hidden_at(next, session) { return next }
+  @next_shown(next, session)
 }
 
-pub spec fn is_hidden_at(
-  sequence: Int,
-  session: Session,
-  hidden: [Text],
-  common_names: Mappings,
-) -> Bool {
+pub spec fn Walker.is_hidden_at(self, sequence: Int, session: Session) -> Bool {
   any view in session.views {
-    view.sequence == sequence and hidden.has(name_of(view, common_names))
+    view.sequence == sequence and @hidden.has(name_of(view, @common_names))
   }
 }
 
 // Two views are side by side only if each number between them is a stored, hidden view's.
-pub spec fn joins_only_neighbors(
-  stops: [View?],
-  session: Session,
-  direction: Direction,
-  hidden: [Text],
-  common_names: Mappings,
-) -> Bool {
+pub spec fn Walker.joins_only_neighbors(self, stops: [View?], session: Session) -> Bool {
   every i in 1..stops.size {
     if stops[i - 1] is some(near) and stops[i] is some(far) {
-      far.sequence == next_shown(near.sequence, session, direction, hidden, common_names)
+      far.sequence == @next_shown(near.sequence, session)
     }
   }
 }
 
 // A gap comes only after a view whose next number, past any hidden views, is missing.
-spec fn has_only_real_gaps(
-  stops: [View?],
-  session: Session,
-  direction: Direction,
-  hidden: [Text],
-  common_names: Mappings,
-) -> Bool {
+spec fn Walker.has_only_real_gaps(self, stops: [View?], session: Session) -> Bool {
   every i in 1..stops.size {
     if stops[i] is none {
-      stops[i - 1] is some(near)
-        and is_gap(session, next_shown(near.sequence, session, direction, hidden, common_names))
+      stops[i - 1] is some(near) and is_gap(session, @next_shown(near.sequence, session))
     }
   }
 }
@@ -240,27 +206,23 @@ pub proof fn walk_meets_gaps(
   end: Int,
   session: Session,
   start: Size,
-  direction: Direction,
-  hidden: [Text],
-  common_names: Mappings,
+  walker: Walker,
 ) {
   require start < session.views.size, 0 <= end < stops.size
-  require is_walk(stops, session, start, direction, hidden, common_names)
+  require walker.is_walk(stops, session, start)
 
   spec chosen = session.views[start].sequence
   claim if any at in 0..end + 1 { stops[at] is none } {
-    has_gap_on(direction, chosen, session)
+    has_gap_on(walker.direction, chosen, session)
   } else {
     stops[end] is some(last)
-      and not is_on(direction, last.sequence, chosen)
+      and not is_on(walker.direction, last.sequence, chosen)
       and every missing: Int {
-        if is_on(direction, chosen, missing) and is_gap(session, missing) {
-          is_on(direction, last.sequence, missing)
+        if is_on(walker.direction, chosen, missing) and is_gap(session, missing) {
+          is_on(walker.direction, last.sequence, missing)
         }
       }
   }
 
-  if end > 0 {
-    walk_meets_gaps(stops, end - 1, session, start, direction, hidden, common_names)
-  }
+  if end > 0 { walk_meets_gaps(stops, end - 1, session, start, walker) }
 }

@@ -19,7 +19,7 @@ fn walked_past(
     _ = session.record(View { sequence, screen })
   }
 
-  walk(session, start, direction, ["spinner"], Map())
+  Walker { direction, hidden: ["spinner"], common_names: Map() }.walk(session, start)
     .map(stop => stop.map(view => "{view.sequence}") else "?")
     .join(" ")
 }

@@ -23,51 +23,39 @@ proof fn follow_is_settled(
   stored: Session,
   fuller: Session,
   chosen: Int,
-  direction: Direction,
-  hidden: [Text],
-  common_names: Mappings,
+  walker: Walker,
 ) {
   require only_fills_gaps(fuller, stored), 0 <= done <= follow.size
-  require goes_by(follow, done, stored, chosen, direction, hidden, common_names)
-  require goes_by(follow, done, fuller, chosen, direction, hidden, common_names)
-  require outward(chosen, done, stored, direction, hidden, common_names)
-    == outward(chosen, done, fuller, direction, hidden, common_names)
+  require goes_by(follow, done, stored, chosen, walker)
+  require goes_by(follow, done, fuller, chosen, walker)
+  require outward(chosen, done, stored, walker) == outward(chosen, done, fuller, walker)
 
-  spec verdict = followed(follow, stored, chosen, direction, hidden, common_names)
-  claim verdict is :unsure
-    or verdict == followed(follow, fuller, chosen, direction, hidden, common_names)
+  spec verdict = followed(follow, stored, chosen, walker)
+  claim verdict is :unsure or verdict == followed(follow, fuller, chosen, walker)
 
   if done < follow.size {
-    from = outward(chosen, done, stored, direction, hidden, common_names)
-    next = outward(chosen, done + 1, stored, direction, hidden, common_names)
-    next_view_is_settled(from, stored, fuller, direction, hidden, common_names)
-    prove is_gap(stored, next)
-      or next == outward(chosen, done + 1, fuller, direction, hidden, common_names)
-    if shows(follow[done], next, stored, common_names) {
-      follow_is_settled(follow, done + 1, stored, fuller, chosen, direction, hidden, common_names)
+    from = outward(chosen, done, stored, walker)
+    next = outward(chosen, done + 1, stored, walker)
+    next_view_is_settled(from, stored, fuller, walker)
+    prove is_gap(stored, next) or next == outward(chosen, done + 1, fuller, walker)
+    if shows(follow[done], next, stored, walker.common_names) {
+      follow_is_settled(follow, done + 1, stored, fuller, chosen, walker)
     } else if not is_gap(stored, next) {
-      prove not shows(follow[done], next, fuller, common_names) and not is_gap(fuller, next)
+      prove not shows(follow[done], next, fuller, walker.common_names) and not is_gap(fuller, next)
     }
   }
 }
 
 // A late view may be a hidden one, so it can change which view is next, but only at a gap.
-proof fn next_view_is_settled(
-  from: Int,
-  stored: Session,
-  fuller: Session,
-  direction: Direction,
-  hidden: [Text],
-  common_names: Mappings,
-) {
+proof fn next_view_is_settled(from: Int, stored: Session, fuller: Session, walker: Walker) {
   require only_fills_gaps(fuller, stored)
 
-  spec next = next_shown(from, stored, direction, hidden, common_names)
-  claim is_gap(stored, next) or next == next_shown(from, fuller, direction, hidden, common_names)
+  spec next = walker.next_shown(from, stored)
+  claim is_gap(stored, next) or next == walker.next_shown(from, fuller)
 
-  decreases if direction is :before { from } else { max_sequence - from }
+  decreases if walker.direction is :before { from } else { max_sequence - from }
 
-  if trail.is_hidden_at(from + direction.step, stored, hidden, common_names) {
-    next_view_is_settled(from + direction.step, stored, fuller, direction, hidden, common_names)
+  if walker.is_hidden_at(from + walker.direction.step, stored) {
+    next_view_is_settled(from + walker.direction.step, stored, fuller, walker)
   }
 }

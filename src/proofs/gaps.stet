@@ -252,16 +252,16 @@ proof fn runs_were_seen(run: [Text], from: Int, route: Route, state: State, sele
 
   screens = selection.direction.in_time_order(run)
   prove every id: SessionId {
-    every common_names: Mappings {
+    every walker: Walker {
       if state.sessions.row(id) is some(session)
-          and state.has_mappings(common_names)
-          and is_route_of(route, session, selection, common_names) {
+          and is_walker_for(walker, selection, state)
+          and is_route_of(route, session, selection, walker) {
         showed(screens, selection.hidden, session, state)
       }
     }
   } by {
     if state.sessions.row(id) is some(session) {
-      run_is_in_session(run, from, route, session, state, selection, common_names)
+      run_is_in_session(run, from, route, session, state, selection, walker)
     }
   }
 }
@@ -273,26 +273,22 @@ proof fn run_is_in_session(
   session: Session,
   state: State,
   selection: Selection,
-  common_names: Mappings,
+  walker: Walker,
 ) {
-  require state.has_mappings(common_names), is_route_of(route, session, selection, common_names)
+  require is_walker_for(walker, selection, state), is_route_of(route, session, selection, walker)
   require folding.has_run(folding.stops_from(selection.screen, route.legs), run, from)
   claim showed(selection.direction.in_time_order(run), selection.hidden, session, state)
 
   prove every start in 0..session.views.size {
     every views: List<View?> {
-      if is_start(start, session, selection, common_names)
-          and trail.is_walk(
-            views, session, start, selection.direction, selection.hidden, common_names,
-          )
-          and folding.is_fold_of(route, named(views[1..], common_names), selection.depth) {
+      if is_start(start, session, selection, walker.common_names)
+          and walker.is_walk(views, session, start)
+          and folding.is_fold_of(route, named(views[1..], walker.common_names), selection.depth) {
         showed(selection.direction.in_time_order(run), selection.hidden, session, state)
       }
     }
   } by {
-    run_is_in_walk(
-      run, from, views, session, start, selection.direction, selection.hidden, state, common_names,
-    )
+    run_is_in_walk(run, from, views, session, start, state, walker)
   }
 }
 
@@ -302,15 +298,12 @@ proof fn run_is_in_walk(
   views: [View?],
   session: Session,
   start: Int,
-  direction: Direction,
-  hidden: [Text],
   state: State,
-  common_names: Mappings,
+  walker: Walker,
 ) {
-  require state.has_mappings(common_names),
-    trail.is_walk(views, session, start, direction, hidden, common_names)
-  require folding.has_run(named(views, common_names), run, from)
-  claim showed(direction.in_time_order(run), hidden, session, state)
+  require state.has_mappings(walker.common_names), walker.is_walk(views, session, start)
+  require folding.has_run(named(views, walker.common_names), run, from)
+  claim showed(walker.direction.in_time_order(run), walker.hidden, session, state)
 
   prove every stop in views {
     if stop is some(view) { session.views.has(view) }
@@ -326,27 +319,19 @@ proof fn run_is_in_walk(
 
   prove every at in 1..run_views.size {
     (near, far) = (run_views[at - 1], run_views[at])
-    if direction is :after {
-      went_straight(near, far, hidden, session, state)
+    if walker.direction is :after {
+      went_straight(near, far, walker.hidden, session, state)
     } else {
-      went_straight(far, near, hidden, session, state)
+      went_straight(far, near, walker.hidden, session, state)
     }
   } by {
-    neighbors_went_straight(
-      run_views[at - 1],
-      run_views[at],
-      session,
-      direction,
-      hidden,
-      state,
-      common_names,
-    )
+    neighbors_went_straight(run_views[at - 1], run_views[at], session, state, walker)
   }
 
-  if direction is :after {
-    prove showed_in(run_views, run, hidden, session, state)
+  if walker.direction is :after {
+    prove showed_in(run_views, run, walker.hidden, session, state)
   } else {
-    prove showed_in(run_views.reversed(), run.reversed(), hidden, session, state)
+    prove showed_in(run_views.reversed(), run.reversed(), walker.hidden, session, state)
   }
 }
 
@@ -354,21 +339,22 @@ proof fn neighbors_went_straight(
   near: View,
   far: View,
   session: Session,
-  direction: Direction,
-  hidden: [Text],
   state: State,
-  common_names: Mappings,
+  walker: Walker,
 ) {
-  require state.has_mappings(common_names)
-  require far.sequence == trail.next_shown(near.sequence, session, direction, hidden, common_names)
-  claim if direction is :after {
-    went_straight(near, far, hidden, session, state)
+  require state.has_mappings(walker.common_names)
+  require far.sequence == walker.next_shown(near.sequence, session)
+  claim if walker.direction is :after {
+    went_straight(near, far, walker.hidden, session, state)
   } else {
-    went_straight(far, near, hidden, session, state)
+    went_straight(far, near, walker.hidden, session, state)
   }
 
-  prove every view in session.views { name_of(view, common_names) == common_name(view, state) }
+  prove every view in session.views {
+    name_of(view, walker.common_names) == common_name(view, state)
+  }
+
   prove every between in min(near.sequence, far.sequence) + 1..max(near.sequence, far.sequence) {
-    trail.is_hidden_at(between, session, hidden, common_names)
+    walker.is_hidden_at(between, session)
   }
 }
