@@ -1,7 +1,7 @@
 // Counts the matched sessions by what they have one view further on, to show what could be followed
 // next.
 import json { Json }
-import ./conditions { Sight }
+import ./trail { Sight }
 
 const max_listed = 50
 

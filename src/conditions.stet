@@ -2,7 +2,7 @@
 import server/http
 import ./session { Screen, Session, all_in_order, max_sequence }
 import ./state { Mappings, name_of, shown_name }
-import ./trail { Direction, Walker, has_gap_on, is_gap, is_on, is_outside }
+import ./trail { Direction, Sight, Walker, has_gap_on, is_gap, is_on }
 
 part proofs/conditions
 
@@ -106,10 +106,10 @@ fn judge_follow(follow: [Screen], session: Session, start: Size, walker: Walker)
   var sequence: Int = chosen
   proof all_in_order(session)
   for at, screen in follow {
-    invariant sequence == outward(chosen, at, session, walker)
+    invariant sequence == walker.outward(chosen, at, session)
     invariant goes_by(follow, at, session, chosen, walker)
 
-    match move_on(edit sequence, session, walker) {
+    match walker.move_on(edit sequence, session) {
       :screen(name) => if name != screen { return :left_out }
       :ending => return :left_out
       :gap => return :unsure
@@ -123,47 +123,18 @@ fn judge_follow(follow: [Screen], session: Session, start: Size, walker: Walker)
 pub fn Conditions.look_beyond(self, session: Session, start: Size, walker: Walker) -> Sight {
   require start < session.views.size
   spec chosen = session.views[start].sequence
-  spec beyond = outward(chosen, @follow.size + 1, session, walker)
-  claim is_sight(result, beyond, session, walker.common_names)
+  spec beyond = walker.outward(chosen, @follow.size + 1, session)
+  claim walker.is_sight(result, beyond, session)
   claim if result is :screen(name) { not walker.hidden.has(name) }
 
   var sequence: Int = session.views[start].sequence
   for passed in 0..@follow.size {
-    invariant sequence == outward(chosen, passed, session, walker)
+    invariant sequence == walker.outward(chosen, passed, session)
 
-    _ = move_on(edit sequence, session, walker)
+    _ = walker.move_on(edit sequence, session)
   }
 
-  move_on(edit sequence, session, walker)
-}
-
-// What a session has at some number: a screen's common name, a missing view, or nothing, since the
-// number is past its start or its end.
-pub type Sight = screen(Text) | gap | ending
-
-// Moves outward to the next number that isn't a hidden view's, and returns what's there.
-fn move_on(edit sequence: Int, session: Session, walker: Walker) -> Sight {
-  claim sequence == walker.next_shown(old sequence, session)
-  claim is_sight(result, sequence, session, walker.common_names)
-  claim if result is :screen(name) { not walker.hidden.has(name) }
-
-  loop {
-    invariant walker.next_shown(sequence, session) == walker.next_shown(old sequence, session)
-
-    sequence += walker.direction.step
-    sight = look_at(sequence, session, walker.common_names)
-    if not (sight is :screen(name) and walker.hidden.has(name)) { return sight }
-  }
-}
-
-fn look_at(sequence: Int, session: Session, common_names: Mappings) -> Sight {
-  claim is_sight(result, sequence, session, common_names)
-
-  if sequence < 1 { return :ending }
-
-  at = session.views.partition_point(view => view.sequence < sequence)
-  view = session.views.get(at) else return :ending
-  if view.sequence == sequence { :screen(shown_name(view.screen, common_names)) } else { :gap }
+  walker.move_on(edit sequence, session)
 }
 
 // The rule, a condition at a time. `chosen` is the chosen view's number.
@@ -238,7 +209,7 @@ spec fn followed(follow: [Screen], session: Session, chosen: Int, walker: Walker
 
   meets_gap = any at in 0..follow.size {
     goes_by(follow, at, session, chosen, walker)
-      and is_gap(session, outward(chosen, at + 1, session, walker))
+      and is_gap(session, walker.outward(chosen, at + 1, session))
   }
 
   if meets_gap { :unsure } else { :left_out }
@@ -253,29 +224,7 @@ spec fn goes_by(
   walker: Walker,
 ) -> Bool {
   every at, screen in follow {
-    at >= count
-      or shows(screen, outward(chosen, at + 1, session, walker), session, walker.common_names)
-  }
-}
-
-// The number that's `count` further out than the chosen view's, not counting hidden views.
-spec fn outward(chosen: Int, count: Int, session: Session, walker: Walker) -> Int {
-  if count <= 0 { return chosen }
-  nearer = outward(chosen, count - 1, session, walker)
-  walker.next_shown(nearer, session)
-}
-
-spec fn shows(screen: Text, sequence: Int, session: Session, common_names: Mappings) -> Bool {
-  any view in session.views {
-    view.sequence == sequence and name_of(view, common_names) == screen
-  }
-}
-
-spec fn is_sight(sight: Sight, sequence: Int, session: Session, common_names: Mappings) -> Bool {
-  match sight {
-    :screen(name) => shows(name, sequence, session, common_names)
-    :gap => is_gap(session, sequence)
-    :ending => is_outside(session, sequence)
+    at >= count or walker.is_screen_at(screen, walker.outward(chosen, at + 1, session), session)
   }
 }
 

@@ -1,7 +1,17 @@
-// Walks a session outward from one of its views, passes over the hidden ones, and marks where
-// numbers are missing.
+// Steps through a session outward from one of its views, passes over the hidden ones, and finds
+// where numbers are missing.
+//
+// There are two ways to do that. `walk` lists all of one side, because a loop that's folded may be
+// of any length. `move_on` takes a single step, because `follow` and `beyond` need only the next
+// few views, and a session that `follow` leaves out shouldn't cost a copy of its views.
+//
+// They agree because both are proved against `next_shown`: what comes after a view is the view, the
+// gap or the end that's at that number. They differ only past a gap, which is one stop in a walk,
+// but a step of `move_on` for each missing number. `follow` and `beyond` never look past one.
 import ./session { Session, View, all_in_order, max_sequence }
 import ./state { Mappings, name_of, shown_name }
+
+part proofs/trail
 
 // `step` is how the sequence number changes from one view to the next.
 pub table Direction | step: Int {
@@ -79,6 +89,35 @@ fn Walker.is_hidden(self, view: View) -> Bool {
   not @hidden.is_empty() and @hidden.has(shown_name(view.screen, @common_names))
 }
 
+// What a session has at some number: a screen's common name, a missing view, or nothing, since the
+// number is past its start or its end.
+pub type Sight = screen(Text) | gap | ending
+
+// Moves outward to the next number that isn't a hidden view's, and returns what's there.
+pub fn Walker.move_on(self, edit sequence: Int, session: Session) -> Sight {
+  claim sequence == @next_shown(old sequence, session)
+  claim @is_sight(result, sequence, session)
+  claim if result is :screen(name) { not @hidden.has(name) }
+
+  loop {
+    invariant @next_shown(sequence, session) == @next_shown(old sequence, session)
+
+    sequence += @direction.step
+    sight = @look_at(sequence, session)
+    if not (sight is :screen(name) and @hidden.has(name)) { return sight }
+  }
+}
+
+fn Walker.look_at(self, sequence: Int, session: Session) -> Sight {
+  claim @is_sight(result, sequence, session)
+
+  if sequence < 1 { return :ending }
+
+  at = session.views.partition_point(view => view.sequence < sequence)
+  view = session.views.get(at) else return :ending
+  if view.sequence == sequence { :screen(shown_name(view.screen, @common_names)) } else { :gap }
+}
+
 // Returns whether a number is missing anywhere on that side of the view at `start`.
 pub fn has_gap(session: Session, start: Size, side: Direction) -> Bool {
   require start < session.views.size
@@ -138,6 +177,26 @@ pub spec fn Walker.next_shown(self, from: Int, session: Session) -> Int {
   @next_shown(next, session)
 }
 
+// The number that's `count` further out than the chosen view's, not counting hidden views.
+pub spec fn Walker.outward(self, chosen: Int, count: Int, session: Session) -> Int {
+  if count <= 0 { return chosen }
+  @next_shown(@outward(chosen, count - 1, session), session)
+}
+
+pub spec fn Walker.is_sight(self, sight: Sight, sequence: Int, session: Session) -> Bool {
+  match sight {
+    :screen(name) => @is_screen_at(name, sequence, session)
+    :gap => is_gap(session, sequence)
+    :ending => is_outside(session, sequence)
+  }
+}
+
+pub spec fn Walker.is_screen_at(self, screen: Text, sequence: Int, session: Session) -> Bool {
+  any view in session.views {
+    view.sequence == sequence and name_of(view, @common_names) == screen
+  }
+}
+
 pub spec fn Walker.is_hidden_at(self, sequence: Int, session: Session) -> Bool {
   any view in session.views {
     view.sequence == sequence and @hidden.has(name_of(view, @common_names))
@@ -182,47 +241,4 @@ pub spec fn is_on(side: Direction, chosen: Int, sequence: Int) -> Bool {
 
 pub spec fn has_gap_on(side: Direction, chosen: Int, session: Session) -> Bool {
   any sequence: Int { is_on(side, chosen, sequence) and is_gap(session, sequence) }
-}
-
-proof fn spare_numbers_are_missing(session: Session, from: Int, to: Int) {
-  require 0 <= from <= to < session.views.size
-
-  spec low = session.views[from].sequence
-  spec high = session.views[to].sequence
-  claim high - low >= to - from
-  claim (high - low > to - from)
-    == any sequence: Int { low < sequence < high and is_gap(session, sequence) }
-
-  if from < to {
-    spare_numbers_are_missing(session, from, to - 1)
-    next = session.views[to - 1].sequence + 1
-    prove next == high or is_gap(session, next)
-  }
-}
-
-// As far as the stop at `end`, a walk has a gap just if a number is missing.
-pub proof fn walk_meets_gaps(
-  stops: [View?],
-  end: Int,
-  session: Session,
-  start: Size,
-  walker: Walker,
-) {
-  require start < session.views.size, 0 <= end < stops.size
-  require walker.is_walk(stops, session, start)
-
-  spec chosen = session.views[start].sequence
-  claim if any at in 0..end + 1 { stops[at] is none } {
-    has_gap_on(walker.direction, chosen, session)
-  } else {
-    stops[end] is some(last)
-      and not is_on(walker.direction, last.sequence, chosen)
-      and every missing: Int {
-        if is_on(walker.direction, chosen, missing) and is_gap(session, missing) {
-          is_on(walker.direction, last.sequence, missing)
-        }
-      }
-  }
-
-  if end > 0 { walk_meets_gaps(stops, end - 1, session, start, walker) }
 }

@@ -28,20 +28,20 @@ proof fn follow_is_settled(
   require only_fills_gaps(fuller, stored), 0 <= done <= follow.size
   require goes_by(follow, done, stored, chosen, walker)
   require goes_by(follow, done, fuller, chosen, walker)
-  require outward(chosen, done, stored, walker) == outward(chosen, done, fuller, walker)
+  require walker.outward(chosen, done, stored) == walker.outward(chosen, done, fuller)
 
   spec verdict = followed(follow, stored, chosen, walker)
   claim verdict is :unsure or verdict == followed(follow, fuller, chosen, walker)
 
   if done < follow.size {
-    from = outward(chosen, done, stored, walker)
-    next = outward(chosen, done + 1, stored, walker)
+    from = walker.outward(chosen, done, stored)
+    next = walker.outward(chosen, done + 1, stored)
     next_view_is_settled(from, stored, fuller, walker)
-    prove is_gap(stored, next) or next == outward(chosen, done + 1, fuller, walker)
-    if shows(follow[done], next, stored, walker.common_names) {
+    prove is_gap(stored, next) or next == walker.outward(chosen, done + 1, fuller)
+    if walker.is_screen_at(follow[done], next, stored) {
       follow_is_settled(follow, done + 1, stored, fuller, chosen, walker)
     } else if not is_gap(stored, next) {
-      prove not shows(follow[done], next, fuller, walker.common_names) and not is_gap(fuller, next)
+      prove not walker.is_screen_at(follow[done], next, fuller) and not is_gap(fuller, next)
     }
   }
 }
