@@ -2,7 +2,6 @@
 import error
 import format
 import json { Json }
-import time { Date }
 import server/http { Later, Request, Response }
 import server/verbs { Verbs }
 import ./access { Analyst }
@@ -12,14 +11,15 @@ import ./comparison { Comparison }
 import ./conditions { Conditions }
 import ./gaps
 import ./hiding
-import ./parameters { bad_parameter, check_query }
-import ./selection { Selection, Visit }
-import ./session { Screen, Version }
+import ./report_query { Wanted, check_parameters }
+import ./selection { Selection }
+import ./session { Version }
 import ./share { MinPercent }
 import ./state { database, State }
 import ./trail { Direction }
 import ./tree { Node }
 import ./turns { in_turn }
+import ./unseen { find_unseen, lists_unseen }
 
 pub fn add_routes(edit router: http.Router<Text>) {
   // A report holds each distinct route in memory. With a `time_limit`, `cpu` isn't a total, and
@@ -28,108 +28,6 @@ pub fn add_routes(edit router: http.Router<Text>) {
     group.read("GET /paths", show_paths)
     group.read("GET /compare", compare)
   })
-}
-
-type Depth = Int where 1 <= it <= 20
-
-const max_conditions = 20
-const max_hidden = 10
-
-// The part of the query that both routes take, along with the conditions.
-data Wanted is http.Query {
-  screen: Screen,
-  direction: Direction,
-  visit: Visit = :first,
-  depth: Depth = 5,
-  min_percent: MinPercent = 1,
-  first_day: Date?,
-  last_day: Date?,
-  hide: List<Screen> = [],
-}
-
-const shared_parameters: List<Text> = [
-  "screen", "direction", "visit", "depth", "min_percent", "first_day", "last_day", "earlier",
-  "later", "not_earlier", "not_later", "follow", "hide",
-]
-
-// An empty parameter would quietly widen a report.
-fn check_parameters(request: Request, own_parameters: [Text]) {
-  check_query(request, copy shared_parameters + own_parameters, allows_empty: false)
-}
-
-fn Wanted.selection(self, conditions: Conditions, state: State) -> Selection {
-  if @first_day is some(first) and @last_day is some(last) {
-    error.check(first <= last, "first_day is after last_day")
-  }
-
-  error.check(
-    conditions.screens().size <= max_conditions,
-    "a report takes at most {max_conditions} condition values",
-  )
-
-  if @hide.size > max_hidden {
-    fail bad_parameter("hide", "a report takes at most {max_hidden} of these")
-  }
-
-  screen = state.common_name(@screen)
-  renamed = conditions.renamed(name => state.common_name(name))
-  hidden = each_once(@hide.map(name => state.common_name(name)))
-  if hidden.has(screen) { fail bad_parameter("hide", "it can't be the chosen screen") }
-  if hidden.any(name => renamed.screens().has(name)) {
-    fail bad_parameter("hide", "it can't be a screen that a condition names")
-  }
-
-  Selection {
-    screen,
-    direction: @direction,
-    visit: @visit,
-    depth: @depth,
-    first_day: @first_day,
-    last_day: @last_day,
-    conditions: renamed,
-    hidden,
-  }
-}
-
-// Gives each screen once, in the order of /screens.
-fn each_once(screens: [Screen]) -> List<Screen> {
-  claim every screen: Screen { result.has(screen) == screens.has(screen) }
-
-  Set.of(screens).keys().sorted()
-}
-
-// A condition on a screen that nobody saw is allowed, but its name was probably mistyped.
-fn find_unseen(conditions: Conditions, state: State) -> List<Text> {
-  claim lists_unseen(result, conditions, state)
-
-  var unseen = List<Text>()
-  screens = each_once(conditions.screens())
-  for at, screen in screens {
-    invariant every other: Screen {
-      if unseen.has(other) { screens[..at].has(other) }
-    }
-
-    invariant every done in screens[..at] {
-      if state.has_true_counts() and state.common_names.row(done) is none {
-        unseen.has(done) == not state.has_view_of(done)
-      }
-    }
-
-    if not state.was_shown(screen) { unseen.push(screen) }
-  }
-
-  unseen
-}
-
-// `State.rules` keeps the counts true, and `Wanted.selection` gives conditions their common names.
-spec fn lists_unseen(unseen: [Text], conditions: Conditions, state: State) -> Bool {
-  if state.has_true_counts() and every screen: Screen {
-    not conditions.names(screen) or state.common_names.row(screen) is none
-  } {
-    every screen: Screen {
-      unseen.has(screen) == (conditions.names(screen) and not state.has_view_of(screen))
-    }
-  }
 }
 
 data OneVersion is http.Query { version: Version? }

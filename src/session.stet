@@ -58,6 +58,13 @@ pub fn Session.screens(self) -> Set<Screen> {
   Set.of(@views.map(view => view.screen))
 }
 
+// Gives each screen once, in the order of /screens.
+pub fn each_once(screens: [Screen]) -> List<Screen> {
+  claim every screen: Screen { result.has(screen) == screens.has(screen) }
+
+  Set.of(screens).keys().sorted()
+}
+
 // Returns whether this session has the version, the day and all of the views of `earlier`.
 pub fn Session.extends(self, earlier: Session) -> Bool {
   claim result
