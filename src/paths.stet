@@ -58,7 +58,7 @@ fn show_paths(
   narrowing: Later<Conditions>,
   versions: Later<OneVersion>,
 ) -> Response {
-  check_parameters(request, ["version"])
+  check_parameters<OneVersion>(request)
   (wanted, conditions, only) = (query.read(), narrowing.read(), versions.read())
   body = in_turn(() => database.read(request, state => {
     paths = find_paths(state, wanted.selection(conditions, state), only.version, wanted.min_percent)
@@ -148,7 +148,7 @@ fn compare(
   narrowing: Later<Conditions>,
   versions: Later<TwoVersions>,
 ) -> Comparison {
-  check_parameters(request, ["base", "target"])
+  check_parameters<TwoVersions>(request)
   (wanted, conditions, both) = (query.read(), narrowing.read(), versions.read())
   in_turn(() => database.read(request, state => {
     find_comparison(state, wanted.selection(conditions, state), both, wanted.min_percent)

@@ -1,5 +1,6 @@
 // The query that both reports take: which parameters it may have, and what it selects.
 import error
+import format
 import time { Date }
 import server/http { Request }
 import ./conditions { Conditions }
@@ -27,14 +28,15 @@ pub data Wanted is http.Query {
   hide: List<Screen> = [],
 }
 
-const shared_parameters: List<Text> = [
-  "screen", "direction", "visit", "depth", "min_percent", "first_day", "last_day", "earlier",
-  "later", "not_earlier", "not_later", "follow", "hide",
-]
+// The names of a query's fields.
+const parameters_of<T: http.Query>: List<Text> =
+  format.names_of<T, http.InQuery>().map(name => copy name)
 
-// An empty parameter would quietly widen a report.
-pub fn check_parameters(request: Request, own_parameters: [Text]) {
-  check_query(request, copy shared_parameters + own_parameters, allows_empty: false)
+// Allows just the fields of `Wanted`, of `Conditions` and of the route's own record. An empty
+// parameter is refused, since it would quietly widen a report.
+pub fn check_parameters<Own: http.Query>(request: Request) {
+  known = copy parameters_of<Wanted> + parameters_of<Conditions> + parameters_of<Own>
+  check_query(request, known, allows_empty: false)
 }
 
 // Checks the parameters against each other, and puts every screen under its common name.
