@@ -12,7 +12,7 @@ import server/saved_state_disk
 import ./access { Credentials }
 import ./health
 import ./names
-import ./paths
+import ./reports
 import ./screens
 import ./selection
 import ./state { database }
@@ -42,7 +42,7 @@ fn add_routes(edit router: http.Router<Text>) {
 
   views.add_routes(edit router)
   screens.add_routes(edit router)
-  paths.add_routes(edit router)
+  reports.add_routes(edit router)
   names.add_routes(edit router)
   health.add_routes(edit router)
 }

@@ -1,5 +1,4 @@
-// The routes that report on the paths before or after a screen.
-import error
+// GET /paths, which gives the tree of the paths before or after a screen.
 import format
 import json { Json }
 import server/http { Later, Request, Response }
@@ -7,7 +6,6 @@ import server/verbs { Verbs }
 import ./access { Analyst }
 import ./beyond { Beyond }
 import ./circling { Backtrack, Loop }
-import ./comparison { Comparison }
 import ./conditions { Conditions }
 import ./gaps
 import ./hiding
@@ -21,14 +19,7 @@ import ./tree { Node }
 import ./turns { in_turn }
 import ./unseen { find_unseen, lists_unseen }
 
-pub fn add_routes(edit router: http.Router<Text>) {
-  // A report holds each distinct route in memory. With a `time_limit`, `cpu` isn't a total, and
-  // only limits each step that can't be paused.
-  router.with(http.Options { memory: 2 << 30, time_limit: 120s, cpu: 30s }, group => {
-    group.read("GET /paths", show_paths)
-    group.read("GET /compare", compare)
-  })
-}
+pub fn add_routes(edit router: http.Router<Text>) { router.read("GET /paths", show_paths) }
 
 data OneVersion is http.Query { version: Version? }
 data Counted<T> { what: format.Flat<T>, sessions: Int }
@@ -137,63 +128,4 @@ fn most_common<T: Key + Ordered + Copy>(
     .entry_list()
     .sorted_by(entry => (-entry.value, entry.key))
     .map(entry => Counted { what: format.Flat(entry.key), sessions: entry.value })
-}
-
-data TwoVersions is http.Query { base: Version, target: Version }
-
-fn compare(
-  _: Analyst,
-  request: Request,
-  query: Later<Wanted>,
-  narrowing: Later<Conditions>,
-  versions: Later<TwoVersions>,
-) -> Comparison {
-  check_parameters<TwoVersions>(request)
-  (wanted, conditions, both) = (query.read(), narrowing.read(), versions.read())
-  in_turn(() => database.read(request, state => {
-    find_comparison(state, wanted.selection(conditions, state), both, wanted.min_percent)
-      else fail no_sessions(conditions)
-  }))
-}
-
-fn no_sessions(conditions: Conditions) -> error.Error {
-  message: error.Sentence = if conditions.screens().is_empty() {
-    "One of the versions has no sessions for that screen and range of days."
-  } else {
-    "One of the versions has no sessions for that screen and range of days that match the conditions."
-  }
-
-  error.new(404, message, code: "no_sessions")
-}
-
-fn find_comparison(
-  state: State,
-  selected: Selection,
-  versions: TwoVersions,
-  min_percent: MinPercent,
-) -> Comparison? {
-  // Nothing in the comparison crosses a gap.
-  claim if result is some(compared) { gaps.comparison_was_seen(compared, state) }
-
-  // A hidden screen appears nowhere but in `hidden`.
-  claim if result is some(compared) {
-    compared.hidden == selected.hidden and hiding.comparison_avoids(compared, compared.hidden)
-  }
-
-  claim if result is some(compared) { lists_unseen(compared.unseen, selected.conditions, state) }
-
-  in_base = selection.count_sessions(state, selected, versions.base)
-  in_target = selection.count_sessions(state, selected, versions.target)
-  (base, target) = (tree.flows_of(in_base.routes), tree.flows_of(in_target.routes))
-  unseen = find_unseen(selected.conditions, state)
-  compared = try comparison.compare(
-    selected, unseen, base, target, in_base.unmatched, in_target.unmatched, min_percent,
-  )
-  proof gaps.comparison_has_only_seen_rows(compared, base, target, min_percent, state, selected)
-
-  // Either version's routes can give a row, so both have to be free of hidden screens.
-  proof hiding.taken_flows_avoid(base, state, selected)
-  proof hiding.taken_flows_avoid(target, state, selected)
-  proof hiding.compared_rows_avoid(compared, base, target, min_percent, selected)
-  compared
 }

@@ -1,0 +1,78 @@
+// GET /compare, which reports on two versions. comparison.stet works out its numbers.
+import error
+import server/http { Later, Request }
+import server/verbs { Verbs }
+import ./access { Analyst }
+import ./comparison { Comparison }
+import ./conditions { Conditions }
+import ./gaps
+import ./hiding
+import ./report_query { Wanted, check_parameters }
+import ./selection { Selection }
+import ./session { Version }
+import ./share { MinPercent }
+import ./state { database, State }
+import ./tree
+import ./turns { in_turn }
+import ./unseen { find_unseen, lists_unseen }
+
+pub fn add_routes(edit router: http.Router<Text>) { router.read("GET /compare", show_comparison) }
+
+data TwoVersions is http.Query { base: Version, target: Version }
+
+fn show_comparison(
+  _: Analyst,
+  request: Request,
+  query: Later<Wanted>,
+  narrowing: Later<Conditions>,
+  versions: Later<TwoVersions>,
+) -> Comparison {
+  check_parameters<TwoVersions>(request)
+  (wanted, conditions, both) = (query.read(), narrowing.read(), versions.read())
+  in_turn(() => database.read(request, state => {
+    find_comparison(state, wanted.selection(conditions, state), both, wanted.min_percent)
+      else fail no_sessions(conditions)
+  }))
+}
+
+fn no_sessions(conditions: Conditions) -> error.Error {
+  message: error.Sentence = if conditions.screens().is_empty() {
+    "One of the versions has no sessions for that screen and range of days."
+  } else {
+    "One of the versions has no sessions for that screen and range of days that match the conditions."
+  }
+
+  error.new(404, message, code: "no_sessions")
+}
+
+fn find_comparison(
+  state: State,
+  selected: Selection,
+  versions: TwoVersions,
+  min_percent: MinPercent,
+) -> Comparison? {
+  // Nothing in the comparison crosses a gap.
+  claim if result is some(compared) { gaps.comparison_was_seen(compared, state) }
+
+  // A hidden screen appears nowhere but in `hidden`.
+  claim if result is some(compared) {
+    compared.hidden == selected.hidden and hiding.comparison_avoids(compared, compared.hidden)
+  }
+
+  claim if result is some(compared) { lists_unseen(compared.unseen, selected.conditions, state) }
+
+  in_base = selection.count_sessions(state, selected, versions.base)
+  in_target = selection.count_sessions(state, selected, versions.target)
+  (base, target) = (tree.flows_of(in_base.routes), tree.flows_of(in_target.routes))
+  unseen = find_unseen(selected.conditions, state)
+  compared = try comparison.compare(
+    selected, unseen, base, target, in_base.unmatched, in_target.unmatched, min_percent,
+  )
+  proof gaps.comparison_has_only_seen_rows(compared, base, target, min_percent, state, selected)
+
+  // Either version's routes can give a row, so both have to be free of hidden screens.
+  proof hiding.taken_flows_avoid(base, state, selected)
+  proof hiding.taken_flows_avoid(target, state, selected)
+  proof hiding.compared_rows_avoid(compared, base, target, min_percent, selected)
+  compared
+}
