@@ -1,9 +1,11 @@
 // GET /compare, which reports on two versions. comparison.stet works out its numbers.
 import error
+import format
+import json { Json }
 import server/http { Later, Request }
 import server/verbs { Verbs }
 import ./access { Analyst }
-import ./comparison { Comparison }
+import ./comparison { Cohort, Comparison }
 import ./conditions { Conditions }
 import ./gaps
 import ./hiding
@@ -12,7 +14,7 @@ import ./selection { Selection }
 import ./session { Version }
 import ./share { MinPercent }
 import ./state { database, State }
-import ./tree
+import ./trail { Direction }
 import ./turns { in_turn }
 import ./unseen { find_unseen, lists_unseen }
 
@@ -20,13 +22,21 @@ pub fn add_routes(edit router: http.Router<Text>) { router.read("GET /compare", 
 
 data TwoVersions is http.Query { base: Version, target: Version }
 
+data Reply is Json {
+  screen: Text,
+  direction: Direction,
+  hidden: List<Text>,
+  unseen: List<Text>,
+  compared: format.Flat<Comparison>,
+}
+
 fn show_comparison(
   _: Analyst,
   request: Request,
   query: Later<Wanted>,
   narrowing: Later<Conditions>,
   versions: Later<TwoVersions>,
-) -> Comparison {
+) -> Reply {
   check_parameters<TwoVersions>(request)
   (wanted, conditions, both) = (query.read(), narrowing.read(), versions.read())
   in_turn(() => database.read(request, state => {
@@ -50,29 +60,39 @@ fn find_comparison(
   selected: Selection,
   versions: TwoVersions,
   min_percent: MinPercent,
-) -> Comparison? {
-  // Nothing in the comparison crosses a gap.
-  claim if result is some(compared) { gaps.comparison_was_seen(compared, state) }
-
-  // A hidden screen appears nowhere but in `hidden`.
-  claim if result is some(compared) {
-    compared.hidden == selected.hidden and hiding.comparison_avoids(compared, compared.hidden)
+) -> Reply? {
+  claim if result is some(reply) {
+    reply.screen == selected.screen and reply.direction == selected.direction
   }
 
-  claim if result is some(compared) { lists_unseen(compared.unseen, selected.conditions, state) }
+  // Nothing in the comparison crosses a gap.
+  claim if result is some(reply) {
+    Reply { screen, direction, hidden, compared, .. } = reply
+    gaps.comparison_was_seen(compared.value, screen, direction, hidden, state)
+  }
+
+  // A hidden screen appears nowhere but in `hidden`.
+  claim if result is some(reply) {
+    reply.hidden == selected.hidden
+      and not reply.hidden.has(reply.screen)
+      and hiding.comparison_avoids(reply.compared.value, reply.hidden)
+  }
+
+  claim if result is some(reply) { lists_unseen(reply.unseen, selected.conditions, state) }
 
   in_base = selection.count_sessions(state, selected, versions.base)
   in_target = selection.count_sessions(state, selected, versions.target)
-  (base, target) = (tree.flows_of(in_base.routes), tree.flows_of(in_target.routes))
+  (base, target) = (Cohort(in_base), Cohort(in_target))
   unseen = find_unseen(selected.conditions, state)
-  compared = try comparison.compare(
-    selected, unseen, base, target, in_base.unmatched, in_target.unmatched, min_percent,
+  compared = try comparison.compare(selected, base, target, min_percent)
+  proof gaps.comparison_has_only_seen_rows(
+    compared, base.flows, target.flows, min_percent, state, selected,
   )
-  proof gaps.comparison_has_only_seen_rows(compared, base, target, min_percent, state, selected)
 
   // Either version's routes can give a row, so both have to be free of hidden screens.
-  proof hiding.taken_flows_avoid(base, state, selected)
-  proof hiding.taken_flows_avoid(target, state, selected)
-  proof hiding.compared_rows_avoid(compared, base, target, min_percent, selected)
-  compared
+  proof hiding.taken_flows_avoid(base.flows, state, selected)
+  proof hiding.taken_flows_avoid(target.flows, state, selected)
+  proof hiding.compared_rows_avoid(compared, base.flows, target.flows, min_percent, selected)
+  Selection { screen, direction, hidden, .. } = selected
+  Reply { screen, direction, hidden, unseen, compared: format.Flat(compared) }
 }

@@ -3,7 +3,7 @@ import format
 import json { Json }
 import ./circling { Backtrack, Loop }
 import ./folding { Step }
-import ./selection { Selection, Unmatched }
+import ./selection { Selection, Tally, Unmatched }
 import ./share { MinPercent, Percent }
 import ./trail { Direction }
 import ./tree { Flow, Label, sessions_in, sessions_on }
@@ -21,15 +21,14 @@ pub data Row<T> { what: format.Flat<T>, counts: format.Flat<Pair> }
 pub data Start is Json { steps: List<Label> }
 
 pub data Comparison is Json {
-  screen: Text,
-  direction: Direction,
-  hidden: List<Text>,
-  unseen: List<Text>,
   matched: Pair,
   left_out: Pair,
   unsure: Pair,
+
+  // These repeat the sessions in `matched`. The reply had them first, so callers may rely on them.
   base_sessions: Int,
   target_sessions: Int,
+
   looping: Pair,
   backtracking: Pair,
   gapped: Pair,
@@ -60,48 +59,45 @@ fn Scale.pair(self, base: Size, target: Size) -> Pair {
   }
 }
 
-// The flows are those of the matched sessions. Returns none if either version has none.
+// One version's sessions: the flows of those that are matched, and how many aren't.
+pub data Cohort { flows: List<Flow>, unmatched: Unmatched }
+
+pub fn Cohort.new(tally: Tally) -> Cohort {
+  Cohort { flows: tree.flows_of(tally.routes), unmatched: tally.unmatched }
+}
+
+// Returns none if either version has no matched sessions.
 pub fn compare(
   selection: Selection,
-  unseen: [Text],
-  base: [Flow],
-  target: [Flow],
-  unmatched_base: Unmatched,
-  unmatched_target: Unmatched,
+  base: Cohort,
+  target: Cohort,
   min_percent: MinPercent,
 ) -> Comparison? {
-  claim (result is none) == (sessions_in(base) == 0 or sessions_in(target) == 0)
-  claim if result is some(compared) { compared.unseen == unseen }
+  claim (result is none) == (sessions_in(base.flows) == 0 or sessions_in(target.flows) == 0)
   claim if result is some(compared) {
-    is_comparison_of(compared, selection, base, target, min_percent)
+    is_comparison_of(compared, selection, base.flows, target.flows, min_percent)
   }
 
-  claim if result is some(compared) {
-    has_verdicts(compared, sessions_in(base), sessions_in(target), unmatched_base, unmatched_target)
-  }
+  claim if result is some(compared) { has_verdicts(compared, base, target) }
 
   Selection { screen, direction, .. } = selection
-  if tree.total(base) == 0 or tree.total(target) == 0 { return none }
-  scale = Scale { base: tree.total(base), target: tree.total(target), min_percent }
+  if tree.total(base.flows) == 0 or tree.total(target.flows) == 0 { return none }
+  scale = Scale { base: tree.total(base.flows), target: tree.total(target.flows), min_percent }
   covered = Scale {
-    base: scale.base + unmatched_base.left_out + unmatched_base.unsure,
-    target: scale.target + unmatched_target.left_out + unmatched_target.unsure,
+    base: scale.base + base.unmatched.left_out + base.unmatched.unsure,
+    target: scale.target + target.unmatched.left_out + target.unmatched.unsure,
     min_percent,
   }
 
   var routes = List<Row<Start>>()
-  add_routes(edit routes, [], base, target, scale, direction)
+  add_routes(edit routes, [], base.flows, target.flows, scale, direction)
 
-  in_base = circling.count(screen, base, direction)
-  in_target = circling.count(screen, target, direction)
+  in_base = circling.count(screen, base.flows, direction)
+  in_target = circling.count(screen, target.flows, direction)
   compared = Comparison {
-    screen,
-    direction,
-    hidden: selection.hidden,
-    unseen,
     matched: covered.pair(scale.base, scale.target),
-    left_out: covered.pair(unmatched_base.left_out, unmatched_target.left_out),
-    unsure: covered.pair(unmatched_base.unsure, unmatched_target.unsure),
+    left_out: covered.pair(base.unmatched.left_out, target.unmatched.left_out),
+    unsure: covered.pair(base.unmatched.unsure, target.unmatched.unsure),
     base_sessions: scale.base,
     target_sessions: scale.target,
     looping: scale.pair(in_base.looping, in_target.looping),
@@ -114,29 +110,29 @@ pub fn compare(
 
   prove scale.is_pair(
     compared.looping,
-    circling.sessions_looping(screen, base),
-    circling.sessions_looping(screen, target),
+    circling.sessions_looping(screen, base.flows),
+    circling.sessions_looping(screen, target.flows),
   )
   prove scale.is_pair(
     compared.backtracking,
-    circling.sessions_backtracking(screen, base),
-    circling.sessions_backtracking(screen, target),
+    circling.sessions_backtracking(screen, base.flows),
+    circling.sessions_backtracking(screen, target.flows),
   )
   prove scale.is_pair(
     compared.gapped,
-    circling.sessions_gapped(screen, base),
-    circling.sessions_gapped(screen, target),
+    circling.sessions_gapped(screen, base.flows),
+    circling.sessions_gapped(screen, target.flows),
   )
-  prove has_routes(compared.routes, [], base, target, scale, direction)
+  prove has_routes(compared.routes, [], base.flows, target.flows, scale, direction)
   prove scale.has_rows(
     compared.loops,
-    found => circling.sessions_with_loop(found, screen, base, direction),
-    found => circling.sessions_with_loop(found, screen, target, direction),
+    found => circling.sessions_with_loop(found, screen, base.flows, direction),
+    found => circling.sessions_with_loop(found, screen, target.flows, direction),
   )
   prove scale.has_rows(
     compared.backtracks,
-    found => circling.sessions_with_backtrack(found, screen, base),
-    found => circling.sessions_with_backtrack(found, screen, target),
+    found => circling.sessions_with_backtrack(found, screen, base.flows),
+    found => circling.sessions_with_backtrack(found, screen, target.flows),
   )
   compared
 }
@@ -289,10 +285,7 @@ pub spec fn is_comparison_of(
   min_percent: MinPercent,
 ) -> Bool {
   Selection { screen, direction, .. } = selection
-  compared.screen == screen
-    and compared.direction == direction
-    and compared.hidden == selection.hidden
-    and compared.base_sessions == sessions_in(base)
+  compared.base_sessions == sessions_in(base)
     and compared.target_sessions == sessions_in(target)
     and any scale: Scale {
       scale.base == sessions_in(base)
@@ -331,19 +324,14 @@ pub spec fn is_comparison_of(
 }
 
 // Each verdict is a share of all three together in its version.
-spec fn has_verdicts(
-  compared: Comparison,
-  base: Int,
-  target: Int,
-  unmatched_base: Unmatched,
-  unmatched_target: Unmatched,
-) -> Bool {
+spec fn has_verdicts(compared: Comparison, base: Cohort, target: Cohort) -> Bool {
+  (in_base, in_target) = (sessions_in(base.flows), sessions_in(target.flows))
   any covered: Scale {
-    covered.base == base + unmatched_base.left_out + unmatched_base.unsure
-      and covered.target == target + unmatched_target.left_out + unmatched_target.unsure
-      and covered.is_pair(compared.matched, base, target)
-      and covered.is_pair(compared.left_out, unmatched_base.left_out, unmatched_target.left_out)
-      and covered.is_pair(compared.unsure, unmatched_base.unsure, unmatched_target.unsure)
+    covered.base == in_base + base.unmatched.left_out + base.unmatched.unsure
+      and covered.target == in_target + target.unmatched.left_out + target.unmatched.unsure
+      and covered.is_pair(compared.matched, in_base, in_target)
+      and covered.is_pair(compared.left_out, base.unmatched.left_out, target.unmatched.left_out)
+      and covered.is_pair(compared.unsure, base.unmatched.unsure, target.unmatched.unsure)
   }
 }
 

@@ -84,14 +84,18 @@ pub spec fn tree_was_seen(node: Node, direction: Direction, hidden: [Text], stat
   }
 }
 
-pub spec fn comparison_was_seen(compared: Comparison, state: State) -> Bool {
+pub spec fn comparison_was_seen(
+  compared: Comparison,
+  screen: Text,
+  direction: Direction,
+  hidden: [Text],
+  state: State,
+) -> Bool {
   (every row in compared.routes {
-    path_was_seen(compared.screen, row.what.value.steps, compared.direction, compared.hidden, state)
+    path_was_seen(screen, row.what.value.steps, direction, hidden, state)
   })
-    and (every row in compared.loops { loop_was_seen(row.what.value, compared.hidden, state) })
-    and every row in compared.backtracks {
-      backtrack_was_seen(row.what.value, compared.hidden, state)
-    }
+    and (every row in compared.loops { loop_was_seen(row.what.value, hidden, state) })
+    and every row in compared.backtracks { backtrack_was_seen(row.what.value, hidden, state) }
 }
 
 spec fn path_was_seen(

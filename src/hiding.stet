@@ -24,10 +24,9 @@ pub spec fn backtrack_avoids(found: Backtrack, hidden: [Text]) -> Bool {
 }
 
 pub spec fn comparison_avoids(compared: Comparison, hidden: [Text]) -> Bool {
-  not hidden.has(compared.screen)
-    and (every row in compared.routes {
-      every step in row.what.value.steps { avoids(step.screens, hidden) }
-    })
+  (every row in compared.routes {
+    every step in row.what.value.steps { avoids(step.screens, hidden) }
+  })
     and (every row in compared.loops { avoids(row.what.value.names(), hidden) })
     and every row in compared.backtracks { backtrack_avoids(row.what.value, hidden) }
 }

@@ -34,7 +34,9 @@ pub proof fn comparison_has_only_seen_rows(
 ) {
   require were_taken(base, state, selection), were_taken(target, state, selection)
   require comparison.is_comparison_of(compared, selection, base, target, min_percent)
-  claim comparison_was_seen(compared, state)
+  claim comparison_was_seen(
+    compared, selection.screen, selection.direction, selection.hidden, state,
+  )
 
   counted_circling_was_seen(base, state, selection)
   counted_circling_was_seen(target, state, selection)
