@@ -90,7 +90,7 @@ pub fn compare(
   }
 
   var routes = List<Row<Start>>()
-  add_routes(edit routes, [], base.flows, target.flows, scale, direction)
+  add_route_rows(edit routes, [], base.flows, target.flows, scale, direction)
 
   in_base = circling.count(screen, base.flows, direction)
   in_target = circling.count(screen, target.flows, direction)
@@ -138,7 +138,7 @@ pub fn compare(
 }
 
 // Adds a row for each way in which the flows go on from `steps`, unless it's rare.
-fn add_routes(
+fn add_route_rows(
   edit rows: List<Row<Start>>,
   steps: [Label],
   base: [Flow],
@@ -181,7 +181,7 @@ fn add_routes(
     spec size = rows.size
 
     // allow(may-not-terminate): each call takes a leg off every flow, and a route has at most 20
-    add_routes(edit rows, start.steps, in_base, in_target, scale, direction)
+    add_route_rows(edit rows, start.steps, in_base, in_target, scale, direction)
     prove rows[(old rows).size..] == earlier + [rows[size - 1]] + rows[size..]
     proof step_adds_its_routes(
       next,

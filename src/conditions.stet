@@ -1,7 +1,7 @@
 // Judges whether a session is one of those that a report was narrowed to.
 import server/http
 import ./session { Screen, Session, all_in_order, max_sequence }
-import ./state { Mappings, name_of, shown_name }
+import ./state { Mappings, name_of, common_name_of }
 import ./trail { Direction, Sight, Walker, has_gap_on, is_gap, is_on }
 
 part proofs/conditions
@@ -82,15 +82,15 @@ fn judge_side(
   if wanted.is_empty() and unwanted.is_empty() { return :matched }
 
   views = if side is :before { session.views[..start] } else { session.views[start + 1..] }
-  shown = views.map(view => shown_name(view.screen, common_names))
+  screens = views.map(view => common_name_of(view.screen, common_names))
   proof all_in_order(session)
   prove every screen: Text {
-    shown.has(screen) == is_stored_on(side, screen, session, chosen, common_names)
+    screens.has(screen) == is_stored_on(side, screen, session, chosen, common_names)
   }
 
-  if unwanted.any(screen => shown.has(screen)) { return :left_out }
+  if unwanted.any(screen => screens.has(screen)) { return :left_out }
 
-  has_wanted = wanted.all(screen => shown.has(screen))
+  has_wanted = wanted.all(screen => screens.has(screen))
   if trail.has_gap(session, start, side) {
     if has_wanted and unwanted.is_empty() { :matched } else { :unsure }
   } else {

@@ -182,9 +182,9 @@ fn starts_of(routes: [ModelRoute]) -> List<List<Text>> {
 
 // Returns a line for each node of the tree, and one for each of a loop's numbers of laps.
 pub fn tree_lines(routes: [ModelRoute], question: Question) -> List<Text> {
-  shown = starts_of(routes)
+  common = starts_of(routes)
     .filter(steps => is_common(starting_with(routes, steps).size, routes.size, question))
-  var lines = List<Text>(), nodes = copy shown
+  var lines = List<Text>(), nodes = copy common
   nodes.push([])
   for steps in nodes {
     arrived = starting_with(routes, steps)
@@ -192,7 +192,7 @@ pub fn tree_lines(routes: [ModelRoute], question: Question) -> List<Text> {
     for route in arrived {
       if route.steps == steps and not route.goes_on {
         ending += 1
-      } else if route.steps != steps and shown.has(copy route.steps[..steps.size + 1]) {
+      } else if route.steps != steps and common.has(copy route.steps[..steps.size + 1]) {
         continuing += 1
       } else {
         other += 1

@@ -4,7 +4,7 @@ import ./beyond { Beyond, Sightings }
 import ./conditions { Conditions }
 import ./folding { Route, Stop }
 import ./session { Screen, Session, SessionId, Version, View }
-import ./state { Mappings, State, name_of, shown_name }
+import ./state { Mappings, State, name_of, common_name_of }
 import ./trail { Direction, Walker }
 
 // Which view a route starts from, in a session that showed the screen more than once.
@@ -91,7 +91,7 @@ fn route_of(session: Session, start: Size, selection: Selection, walker: Walker)
 
   views = walker.walk(session, start)
   stops =
-    views[1..].map(stop => stop.map(view => copy shown_name(view.screen, walker.common_names)))
+    views[1..].map(stop => stop.map(view => copy common_name_of(view.screen, walker.common_names)))
   prove stops == named(views[1..], walker.common_names)
   folding.fold(stops, selection.depth)
 }
@@ -105,9 +105,10 @@ fn find_start(session: Session, selection: Selection, common_names: Mappings) ->
 
   views = session.views
   match selection.visit {
-    :first => views.find_where(view => shown_name(view.screen, common_names) == selection.screen)
+    :first =>
+      views.find_where(view => common_name_of(view.screen, common_names) == selection.screen)
     :last =>
-      views.find_last_where(view => shown_name(view.screen, common_names) == selection.screen)
+      views.find_last_where(view => common_name_of(view.screen, common_names) == selection.screen)
   }
 }
 

@@ -124,7 +124,7 @@ pub spec fn State.has_mappings(self, mappings: Mappings) -> Bool {
   every screen: Screen { mappings.get(screen) == @common_names.row(screen) }
 }
 
-pub fn shown_name(screen: Str, common_names: Mappings) -> Str {
+pub fn common_name_of(screen: Str, common_names: Mappings) -> Str {
   common_names.get(screen) else screen
 }
 
@@ -147,7 +147,7 @@ pub fn State.names_of(self, common_name: Screen) -> List<Screen> {
 }
 
 // Returns whether any session, of any version or day, showed the screen under any of its names.
-pub fn State.was_shown(self, common_name: Screen) -> Bool {
+pub fn State.was_ever_stored(self, common_name: Screen) -> Bool {
   claim if @has_true_counts() and @common_names.row(common_name) is none {
     result == @has_view_of(common_name)
   }

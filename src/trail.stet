@@ -5,11 +5,11 @@
 // of any length. `move_on` takes a single step, because `follow` and `beyond` need only the next
 // few views, and a session that `follow` leaves out shouldn't cost a copy of its views.
 //
-// They agree because both are proved against `next_shown`: what comes after a view is the view, the
-// gap or the end that's at that number. They differ only past a gap, which is one stop in a walk,
-// but a step of `move_on` for each missing number. `follow` and `beyond` never look past one.
+// They agree because both are proved against `next_unhidden`: what comes after a view is the view,
+// the gap or the end that's at that number. They differ only past a gap, which is one stop in a
+// walk, but a step of `move_on` for each missing number. `follow` and `beyond` never look past one.
 import ./session { Session, View, all_in_order, max_sequence }
-import ./state { Mappings, name_of, shown_name }
+import ./state { Mappings, name_of, common_name_of }
 
 part proofs/trail
 
@@ -43,9 +43,9 @@ pub fn Walker.walk(self, session: Session, start: Size) -> List<View?> {
   var stops: List<View?> = [some(ahead[0])]
   for at in 1..ahead.size {
     invariant stops.size > 0 and stops[0] == ahead[0]
-    invariant stops.filter_map(stop => stop) == [ahead[0]] + @shown(ahead[1..at])
+    invariant stops.filter_map(stop => stop) == [ahead[0]] + @unhidden(ahead[1..at])
     invariant if stops[stops.size - 1] is some(last) {
-      @next_shown(last.sequence, session) == @next_shown(ahead[at - 1].sequence, session)
+      @next_unhidden(last.sequence, session) == @next_unhidden(ahead[at - 1].sequence, session)
     }
 
     invariant @joins_only_neighbors(stops, session)
@@ -64,16 +64,16 @@ pub fn Walker.walk(self, session: Session, start: Size) -> List<View?> {
 
   prove ahead[1..]
     == if @direction is :before { views[..start].reversed() } else { views[start + 1..] }
-  prove stops.filter_map(stop => stop) == [views[start]] + @shown(ahead[1..])
+  prove stops.filter_map(stop => stop) == [views[start]] + @unhidden(ahead[1..])
   spec end = ahead[ahead.size - 1].sequence
   prove not @is_hidden_at(end + @direction.step, session)
-  prove @next_shown(end, session) == end + @direction.step
+  prove @next_unhidden(end, session) == end + @direction.step
   if @direction is :before and views[0].sequence != 1 {
     prove is_gap(session, end + @direction.step)
     add_gap(edit stops)
     prove @joins_only_neighbors(stops, session)
     prove @has_only_real_gaps(stops, session)
-    prove stops.filter_map(stop => stop) == [views[start]] + @shown(ahead[1..])
+    prove stops.filter_map(stop => stop) == [views[start]] + @unhidden(ahead[1..])
   }
 
   stops
@@ -86,7 +86,7 @@ fn add_gap(edit stops: List<View?>) {
 
 fn Walker.is_hidden(self, view: View) -> Bool {
   // Most reports hide nothing, and needn't look the name up.
-  not @hidden.is_empty() and @hidden.has(shown_name(view.screen, @common_names))
+  not @hidden.is_empty() and @hidden.has(common_name_of(view.screen, @common_names))
 }
 
 // What a session has at some number: a screen's common name, a missing view, or nothing, since the
@@ -95,12 +95,12 @@ pub type Sight = screen(Text) | gap | ending
 
 // Moves outward to the next number that isn't a hidden view's, and returns what's there.
 pub fn Walker.move_on(self, edit sequence: Int, session: Session) -> Sight {
-  claim sequence == @next_shown(old sequence, session)
+  claim sequence == @next_unhidden(old sequence, session)
   claim @is_sight(result, sequence, session)
   claim if result is :screen(name) { not @hidden.has(name) }
 
   loop {
-    invariant @next_shown(sequence, session) == @next_shown(old sequence, session)
+    invariant @next_unhidden(sequence, session) == @next_unhidden(old sequence, session)
 
     sequence += @direction.step
     sight = @look_at(sequence, session)
@@ -115,7 +115,7 @@ fn Walker.look_at(self, sequence: Int, session: Session) -> Sight {
 
   at = session.views.partition_point(view => view.sequence < sequence)
   view = session.views.get(at) else return :ending
-  if view.sequence == sequence { :screen(shown_name(view.screen, @common_names)) } else { :gap }
+  if view.sequence == sequence { :screen(common_name_of(view.screen, @common_names)) } else { :gap }
 }
 
 // Returns whether a number is missing anywhere on that side of the view at `start`.
@@ -145,11 +145,11 @@ pub spec fn Walker.is_walk(self, stops: [View?], session: Session, start: Int) -
   }
 
   has_every_view = stops[0] == session.views[start]
-    and stops.filter_map(stop => stop) == [session.views[start]] + @shown(further)
+    and stops.filter_map(stop => stop) == [session.views[start]] + @unhidden(further)
 
   // The walk ends in a view only if the session has nothing past it but hidden views.
   ends_well = stops[stops.size - 1] is not some(last)
-    or is_outside(session, @next_shown(last.sequence, session))
+    or is_outside(session, @next_unhidden(last.sequence, session))
 
   has_every_view
     and ends_well
@@ -157,12 +157,12 @@ pub spec fn Walker.is_walk(self, stops: [View?], session: Session, start: Int) -
     and @has_only_real_gaps(stops, session)
 }
 
-spec fn Walker.shown(self, views: [View]) -> [View] {
+spec fn Walker.unhidden(self, views: [View]) -> [View] {
   views.filter(view => not @hidden.has(name_of(view, @common_names)))
 }
 
 // The next number outward that isn't a stored view of a hidden screen.
-pub spec fn Walker.next_shown(self, from: Int, session: Session) -> Int {
+pub spec fn Walker.next_unhidden(self, from: Int, session: Session) -> Int {
   claim is_on(@direction, from, result) and not @is_hidden_at(result, session)
   claim every passed: Int {
     if is_on(@direction, from, passed) and is_on(@direction, passed, result) {
@@ -174,13 +174,13 @@ pub spec fn Walker.next_shown(self, from: Int, session: Session) -> Int {
 
   next = from + @direction.step
   if not @is_hidden_at(next, session) { return next }
-  @next_shown(next, session)
+  @next_unhidden(next, session)
 }
 
 // The number that's `count` further out than the chosen view's, not counting hidden views.
 pub spec fn Walker.outward(self, chosen: Int, count: Int, session: Session) -> Int {
   if count <= 0 { return chosen }
-  @next_shown(@outward(chosen, count - 1, session), session)
+  @next_unhidden(@outward(chosen, count - 1, session), session)
 }
 
 pub spec fn Walker.is_sight(self, sight: Sight, sequence: Int, session: Session) -> Bool {
@@ -207,7 +207,7 @@ pub spec fn Walker.is_hidden_at(self, sequence: Int, session: Session) -> Bool {
 pub spec fn Walker.joins_only_neighbors(self, stops: [View?], session: Session) -> Bool {
   every i in 1..stops.size {
     if stops[i - 1] is some(near) and stops[i] is some(far) {
-      far.sequence == @next_shown(near.sequence, session)
+      far.sequence == @next_unhidden(near.sequence, session)
     }
   }
 }
@@ -216,7 +216,7 @@ pub spec fn Walker.joins_only_neighbors(self, stops: [View?], session: Session) 
 spec fn Walker.has_only_real_gaps(self, stops: [View?], session: Session) -> Bool {
   every i in 1..stops.size {
     if stops[i] is none {
-      stops[i - 1] is some(near) and is_gap(session, @next_shown(near.sequence, session))
+      stops[i - 1] is some(near) and is_gap(session, @next_unhidden(near.sequence, session))
     }
   }
 }

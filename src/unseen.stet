@@ -20,7 +20,7 @@ pub fn find_unseen(conditions: Conditions, state: State) -> List<Text> {
       }
     }
 
-    if not state.was_shown(screen) { unseen.push(screen) }
+    if not state.was_ever_stored(screen) { unseen.push(screen) }
   }
 
   unseen

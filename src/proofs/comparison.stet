@@ -1,4 +1,4 @@
-// The lemmas behind the claims of `add_routes`.
+// The lemmas behind the claims of `add_route_rows`.
 part of comparison
 
 // The rows have each common way on that begins with `step`.

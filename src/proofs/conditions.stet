@@ -50,8 +50,8 @@ proof fn follow_is_settled(
 proof fn next_view_is_settled(from: Int, stored: Session, fuller: Session, walker: Walker) {
   require only_fills_gaps(fuller, stored)
 
-  spec next = walker.next_shown(from, stored)
-  claim is_gap(stored, next) or next == walker.next_shown(from, fuller)
+  spec next = walker.next_unhidden(from, stored)
+  claim is_gap(stored, next) or next == walker.next_unhidden(from, fuller)
 
   decreases if walker.direction is :before { from } else { max_sequence - from }
 

@@ -345,7 +345,7 @@ proof fn neighbors_went_straight(
   walker: Walker,
 ) {
   require state.has_mappings(walker.common_names)
-  require far.sequence == walker.next_shown(near.sequence, session)
+  require far.sequence == walker.next_unhidden(near.sequence, session)
   claim if walker.direction is :after {
     went_straight(near, far, walker.hidden, session, state)
   } else {
