@@ -357,6 +357,6 @@ Both reports are compared with a plain model (src/model.tests) on generated sess
 conditions, hidden screens and ranges of days. The model leaves out the order of ties, except in
 `beyond`.
 
-The claims are at the top of their functions, src/gaps.stet says what rule 2 means,
-src/conditions.stet and src/hiding.stet do that for rules 10 and 11, and src/proofs/ has the longer
+The claims are at the top of their functions, src/gaps_spec.stet says what rule 2 means,
+src/conditions.stet and src/hiding_spec.stet do that for rules 10 and 11, and src/proofs/ has the longer
 lemmas. `stet prove --list-claims` prints them all.

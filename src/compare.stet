@@ -7,8 +7,8 @@ import server/verbs { Verbs }
 import ./access { Analyst }
 import ./comparison { Cohort, Comparison }
 import ./conditions { Conditions }
-import ./gaps
-import ./hiding
+import ./gaps_spec
+import ./hiding_spec
 import ./report_query { Wanted, check_parameters }
 import ./selection { Selection }
 import ./session { Version }
@@ -68,14 +68,14 @@ fn find_comparison(
   // Nothing in the comparison crosses a gap.
   claim if result is some(reply) {
     Reply { screen, direction, hidden, compared, .. } = reply
-    gaps.comparison_was_seen(compared.value, screen, direction, hidden, state)
+    gaps_spec.comparison_was_seen(compared.value, screen, direction, hidden, state)
   }
 
   // A hidden screen appears nowhere but in `hidden`.
   claim if result is some(reply) {
     reply.hidden == selected.hidden
       and not reply.hidden.has(reply.screen)
-      and hiding.comparison_avoids(reply.compared.value, reply.hidden)
+      and hiding_spec.comparison_avoids(reply.compared.value, reply.hidden)
   }
 
   claim if result is some(reply) { lists_unseen(reply.unseen, selected.conditions, state) }
@@ -85,14 +85,14 @@ fn find_comparison(
   (base, target) = (Cohort(in_base), Cohort(in_target))
   unseen = find_unseen(selected.conditions, state)
   compared = try comparison.compare(selected, base, target, min_percent)
-  proof gaps.comparison_has_only_seen_rows(
+  proof gaps_spec.comparison_has_only_seen_rows(
     compared, base.flows, target.flows, min_percent, state, selected,
   )
 
   // Either version's routes can give a row, so both have to be free of hidden screens.
-  proof hiding.taken_flows_avoid(base.flows, state, selected)
-  proof hiding.taken_flows_avoid(target.flows, state, selected)
-  proof hiding.compared_rows_avoid(compared, base.flows, target.flows, min_percent, selected)
+  proof hiding_spec.taken_flows_avoid(base.flows, state, selected)
+  proof hiding_spec.taken_flows_avoid(target.flows, state, selected)
+  proof hiding_spec.compared_rows_avoid(compared, base.flows, target.flows, min_percent, selected)
   Selection { screen, direction, hidden, .. } = selected
   Reply { screen, direction, hidden, unseen, compared: format.Flat(compared) }
 }

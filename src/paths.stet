@@ -7,8 +7,8 @@ import ./access { Analyst }
 import ./beyond { Beyond }
 import ./circling { Backtrack, Loop }
 import ./conditions { Conditions }
-import ./gaps
-import ./hiding
+import ./gaps_spec
+import ./hiding_spec
 import ./report_query { Wanted, check_parameters }
 import ./selection { Selection }
 import ./session { Version }
@@ -61,18 +61,23 @@ fn show_paths(
 
 fn find_paths(state: State, selected: Selection, only: Version?, min_percent: MinPercent) -> Paths {
   // Nothing in the report crosses a gap.
-  claim gaps.tree_was_seen(result.tree, result.direction, result.hidden, state)
-  claim every row in result.loops { gaps.loop_was_seen(row.what.value, result.hidden, state) }
+  claim gaps_spec.tree_was_seen(result.tree, result.direction, result.hidden, state)
+  claim every row in result.loops {
+    gaps_spec.loop_was_seen(row.what.value, result.hidden, state)
+  }
+
   claim every row in result.backtracks {
-    gaps.backtrack_was_seen(row.what.value, result.hidden, state)
+    gaps_spec.backtrack_was_seen(row.what.value, result.hidden, state)
   }
 
   // A hidden screen appears nowhere but in `hidden`.
   claim result.hidden == selected.hidden and not result.hidden.has(result.screen)
-  claim hiding.tree_avoids(result.tree, result.hidden)
+  claim hiding_spec.tree_avoids(result.tree, result.hidden)
   claim every row in result.beyond.screens { not result.hidden.has(row.screen) }
-  claim every row in result.loops { hiding.avoids(row.what.value.names(), result.hidden) }
-  claim every row in result.backtracks { hiding.backtrack_avoids(row.what.value, result.hidden) }
+  claim every row in result.loops { hiding_spec.avoids(row.what.value.names(), result.hidden) }
+  claim every row in result.backtracks {
+    hiding_spec.backtrack_avoids(row.what.value, result.hidden)
+  }
 
   claim lists_unseen(result.unseen, selected.conditions, state)
 
@@ -84,11 +89,11 @@ fn find_paths(state: State, selected: Selection, only: Version?, min_percent: Mi
   flows = tree.flows_of(tally.routes)
   min_sessions = share.min_sessions(tree.total(flows), min_percent)
   root = tree.grow(:screen(screen), none, flows, direction, min_sessions)
-  proof gaps.tree_has_only_seen_steps(root, [], flows, min_sessions, state, selected)
-  proof gaps.counted_circling_was_seen(flows, state, selected)
-  proof hiding.taken_flows_avoid(flows, state, selected)
-  proof hiding.grown_tree_avoids(root, [], flows, min_sessions, selected)
-  proof hiding.counted_circling_avoids(flows, selected)
+  proof gaps_spec.tree_has_only_seen_steps(root, [], flows, min_sessions, state, selected)
+  proof gaps_spec.counted_circling_was_seen(flows, state, selected)
+  proof hiding_spec.taken_flows_avoid(flows, state, selected)
+  proof hiding_spec.grown_tree_avoids(root, [], flows, min_sessions, selected)
+  proof hiding_spec.counted_circling_avoids(flows, selected)
   circles = circling.count(screen, flows, direction)
   Paths {
     screen,

@@ -1,4 +1,5 @@
-// Proves that nothing in a report crosses a gap. There's no code here that runs.
+// Says what it means for nothing in a report to cross a gap (rule 2 in NOTES.md).
+// Only claims use this. The code that finds gaps is in trail.stet.
 import ./circling { Backtrack, Loop }
 import ./comparison { Comparison }
 import ./folding { Leg, Route, Stop }
@@ -9,7 +10,7 @@ import ./state { State, name_of }
 import ./trail { Direction, Walker }
 import ./tree { Flow, Label, Node }
 
-part proofs/gaps
+part proofs/gaps_spec
 
 // Some stored session showed these screens, by their common names, with no view missing and only
 // hidden ones in between. With nothing hidden, their numbers are consecutive.

@@ -1,5 +1,5 @@
 // The lemmas that carry a session's gaps from its route to each part of a report.
-part of gaps
+part of gaps_spec
 
 pub proof fn tree_has_only_seen_steps(
   node: Node,
