@@ -1,12 +1,10 @@
 // Runs the built server with a million sessions of each of two kinds, the size that README.md gives
 // times for, and asks for the reports that need most memory. It takes up to a quarter of an hour,
 // and README.md has its command.
-import exec
-import json
 import random
 import tasks
 import ../test/built {
-  Batch, Comparison, Paths, Receipt, View, accounts_for, adds_up, check_crowd, client, start,
+  Batch, Comparison, Paths, accounts_for, adds_up, check_crowd, client, start, stop,
 }
 
 const sessions = 1_000_000
@@ -29,10 +27,7 @@ fn post_sessions(name: Str, screens_of: fn(edit random.Rng) -> List<Text>) {
     phones,
     phone => for number in phone..sessions by phones {
       var rng = random.new(u64(number))
-      screens = screens_of(edit rng)
-      views = List.filled_by(screens.size, at => View { sequence: at + 1, screen: screens[at] })
-      batch = Batch { session: "{name}{number}", version: "{number % 2}", views }
-      _ = app.post_json<Receipt>("/views", json.encode(batch))
+      Batch("{name}{number}", "{number % 2}", screens_of(edit rng)).post(app)
     },
   )
 }
@@ -134,5 +129,5 @@ fn main() {
   check_narrowed("pay")
   check_hidden("pay")
 
-  if exec.stop(server, :term, 10s) is not :exited(0) { panic("the server didn't stop cleanly") }
+  stop(server)
 }

@@ -1,4 +1,4 @@
-// What the scripts in test/ and slow/ need to start the built server and call it.
+// What the scripts in test/ and slow/ need to start the built server, call it and stop it.
 import exec
 import json { Json }
 import settings
@@ -7,7 +7,7 @@ import web
 
 pub data View is Json { sequence: Int, screen: Text }
 pub data Batch is Json { session: Text, version: Text, views: List<View> }
-pub data Receipt is Json { added: Int }
+data Receipt is Json { added: Int }
 
 pub data Node is Json {
   sessions: Int,
@@ -57,12 +57,41 @@ pub fn start(memory: Setting? = none) -> exec.Child {
   server
 }
 
+pub fn stop(server: exec.Child) {
+  if exec.stop(server, :term, 10s) is not :exited(0) { panic("the server didn't stop cleanly") }
+}
+
 pub fn client(name: Str) -> web.Client {
   url = settings.url("URL") else panic("URL isn't set")
   var api = web.Client { site: web.site(url) }
   api.auth = web.bearer_from_secret("{name}-token-for-tests", url)
   api.timeout = 3m  // A report may take two minutes.
   api
+}
+
+// A screen's name that has 200 bytes, which is the most that's allowed.
+pub fn long_name(number: Int) -> Text { "{number}".pad_start(200, 'x') }
+
+pub fn Batch.new(session: Text, version: Text, screens: [Text], first_number: Int = 1) -> Batch {
+  views = List.filled_by(screens.size, at => {
+    View { sequence: first_number + at, screen: screens[at] }
+  })
+
+  Batch { session, version, views }
+}
+
+// Returns the reply, whatever its status.
+pub fn Batch.send(self, app: web.Client) -> web.Response {
+  call = web.Request { method: "POST", body: :json(json.encode(self)) }
+  :response(response) = app.send("/views", call) else panic("a batch got no reply")
+  response
+}
+
+// Sends the batch, and checks that each of its views was added.
+pub fn Batch.post(self, app: web.Client) {
+  response = @send(app)
+  if response.status != 200 { panic("a batch wasn't saved") }
+  if json.decode<Receipt>(response.body).added != @views.size { panic("a view wasn't added") }
 }
 
 pub fn adds_up(node: Node) -> Bool {
@@ -97,9 +126,7 @@ pub fn check_crowd(reports: Int) {
   tasks.each_index(reports, at => {
     if analyst.get(queries[at % 2]).body != alone[at % 2] { panic("a report changed in a crowd") }
 
-    view = View { sequence: at + 1, screen: "elsewhere" }
-    batch = Batch { session: "meanwhile", version: "0", views: [view] }
-    _ = app.post_json<Receipt>("/views", json.encode(batch))
+    Batch("meanwhile", "0", ["elsewhere"], first_number: at + 1).post(app)
     _ = app.get("/healthz")
   })
 }

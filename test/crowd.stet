@@ -1,21 +1,14 @@
 // Asks the built server for far more reports at once than it has memory for.
-import exec
-import json
 import random
 import tasks
 import web
-import ./built { Batch, Receipt, View, check_crowd, client, start }
+import ./built { Batch, check_crowd, client, long_name, start, stop }
 
 // No two of these take the same route, and their long names make a report large with few sessions.
 fn post_varied(app: web.Client, number: Int) {
   var rng = random.new(u64(number))
-  var views = List.filled_by(20, at => {
-    View { sequence: at + 1, screen: "{rng.below(30)}".pad_start(200, 'x') }
-  })
-
-  views.push(View { sequence: 21, screen: "help" })
-  batch = Batch { session: "session{number}", version: "{number % 2}", views }
-  _ = app.post_json<Receipt>("/views", json.encode(batch))
+  screens = List.filled_by(20, _ => long_name(rng.below(30))) + ["help"]
+  Batch("session{number}", "{number % 2}", screens).post(app)
 }
 
 fn main() {
@@ -24,5 +17,5 @@ fn main() {
   tasks.each_index(20_000, max_tasks: 32, number => post_varied(app, number))
   check_crowd(reports: 16)
 
-  if exec.stop(server, :term, 10s) is not :exited(0) { panic("the server didn't stop cleanly") }
+  stop(server)
 }

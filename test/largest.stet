@@ -1,38 +1,30 @@
 // Runs the built server on real sockets and files, with the largest session that it accepts and a
 // few thousand ordinary ones. Tests of behavior, races and failures are in src/main.tests.
 import exec
-import json
 import random
 import tasks
 import web
-import ./built { Batch, Comparison, Paths, Receipt, View, accounts_for, adds_up, client, start }
-
-fn long_name(number: Int) -> Text { "{number}".pad_start(200, 'x') }
+import ./built {
+  Batch, Comparison, Paths, View, accounts_for, adds_up, client, long_name, start, stop,
+}
 
 // Posts 10,000 views that go round this many screens, in the largest batches and the worst order.
 fn post_longest(app: web.Client, screens: Int) {
-  for batch in reverse 0..10 {
-    views = List.filled_by(1_000, at => {
-      sequence = (batch + 1) * 1_000 - at
-      View { sequence, screen: long_name(sequence % screens) }
-    })
-
-    body = json.encode(Batch {
-      session: "{screens}".pad_start(128, 's'),
-      version: "v".repeat(64),
-      views,
-    })
-
-    if app.post_json<Receipt>("/views", body).added != 1_000 { panic("a view wasn't added") }
+  for thousands in reverse 0..10 {
+    first = thousands * 1_000 + 1
+    names = List.filled_by(1_000, at => long_name((first + at) % screens))
+    var batch = Batch("{screens}".pad_start(128, 's'), "v".repeat(64), names, first)
+    batch.views.reverse()
+    batch.post(app)
   }
 }
 
 fn post_ordinary(app: web.Client, number: Int) {
   var rng = random.new(u64(number))
-  var views = List.filled_by(30, at => View { sequence: at + 1, screen: "screen{rng.below(4)}" })
-  views.push(View { sequence: 32 - number % 2, screen: "help" })
-  batch = Batch { session: "session{number}", version: "{number % 2}", views }
-  _ = app.post_json<Receipt>("/views", json.encode(batch))
+  screens = List.filled_by(30, _ => "screen{rng.below(4)}")
+  var batch = Batch("session{number}", "{number % 2}", screens)
+  batch.views.push(View { sequence: 32 - number % 2, screen: "help" })  // Half have a gap.
+  batch.post(app)
 }
 
 fn main() {
@@ -91,5 +83,5 @@ fn main() {
     panic("the comparison is wrong")
   }
 
-  if exec.stop(server, :term, 10s) is not :exited(0) { panic("the server didn't stop cleanly") }
+  stop(server)
 }
