@@ -3,21 +3,21 @@
 // and README.md has its command.
 import random
 import tasks
-import ../test/built {
-  Batch, Comparison, Paths, accounts_for, adds_up, check_crowd, client, start, stop,
-}
+import ../test/built { Batch, Comparison, Paths, accounts_for, check_crowd, client, start, stop }
 
 const sessions = 1_000_000
 const phones = 64
 
+fn screen_name(number: Int) -> Text { "SomeViewController{number}" }
+
 // Hardly any two of these take the same route, so a deep report has to hold them all.
 fn wandering_to_help(edit rng: random.Rng) -> List<Text> {
-  List.filled_by(20, _ => "SomeViewController{rng.below(rng.between(1, 30))}") + ["help"]
+  List.filled_by(20, _ => screen_name(rng.below(rng.between(1, 30)))) + ["help"]
 }
 
 // Nor do these, and each also has a loop of its own, which the tree doesn't fold.
 fn circling_through_pay(edit rng: random.Rng) -> List<Text> {
-  lap = List.filled_by(9, _ => "SomeViewController{rng.below(30)}") + ["pay"]
+  lap = List.filled_by(9, _ => screen_name(rng.below(30))) + ["pay"]
   copy lap + lap
 }
 
@@ -32,84 +32,69 @@ fn post_sessions(name: Str, screens_of: fn(edit random.Rng) -> List<Text>) {
   )
 }
 
-// Asks for both reports, and returns how many sessions are looping.
-fn check_reports(screen: Str, depth: Int) -> Int {
-  analyst = client("analyst")
-  paths =
-    analyst.get_json<Paths>("/paths?screen={screen}&direction=before&visit=last&depth={depth}")
-  if paths.tree.sessions != sessions or not adds_up(paths.tree) { panic("the tree is wrong") }
-
-  compared = analyst.get_json<Comparison>(
-    "/compare?screen={screen}&direction=before&visit=last&depth={depth}&base=0&target=1"
-  )
-  if compared != Comparison { base_sessions: sessions / 2, target_sessions: sessions / 2 } {
-    panic("the comparison is wrong")
-  }
-
-  paths.looping
+// A report on what came before the last view of `screen`.
+data Question {
+  screen: Text,
+  depth: Int = 20,
+  not_earlier: List<Text> = [],
+  not_later: List<Text> = [],
+  follow: List<Text> = [],
+  hide: List<Text> = [],
 }
 
-// Adds 19 conditions that every session meets, but only once each of its views has been looked at.
-fn with_unseen(take query: Url) -> Url {
-  for number in 30..49 {
-    query = query.add_query_param("not_earlier", "SomeViewController{number}")
+fn Question.added_to(self, route: Url) -> Url {
+  var url = route
+    .add_query_param("screen", @screen)
+    .add_query_param("direction", "before")
+    .add_query_param("visit", "last")
+    .add_query_param("depth", "{@depth}")
+  for screen in @not_earlier { url = url.add_query_param("not_earlier", screen) }
+  for screen in @not_later { url = url.add_query_param("not_later", screen) }
+  for screen in @follow { url = url.add_query_param("follow", screen) }
+  for screen in @hide { url = url.add_query_param("hide", screen) }
+  url
+}
+
+fn Question.paths(self) -> Paths { client("analyst").get_json<Paths>(@added_to("/paths")) }
+
+// Checks that every session is matched in both reports, and returns that of /paths.
+fn check_reports(question: Question) -> Paths {
+  paths = question.paths()
+  if paths.matched != sessions or not accounts_for(paths, sessions) {
+    panic("a session is lost in {question}")
   }
 
-  query
+  compared = client("analyst").get_json<Comparison>(question.added_to("/compare?base=0&target=1"))
+  if compared != Comparison { base_sessions: sessions / 2, target_sessions: sessions / 2 } {
+    panic("the comparison is wrong for {question}")
+  }
+
+  paths
+}
+
+// Every session meets these 19 conditions, but only once each of its views has been looked at.
+fn with_conditions(screen: Text) -> Question {
+  Question { screen, not_earlier: List.filled_by(19, at => screen_name(30 + at)) }
 }
 
 // Asks for both reports with 20 conditions, and then follows the busiest screen.
-fn check_narrowed(screen: Str) {
-  analyst = client("analyst")
-  query = with_unseen("/paths?screen={screen}&direction=before&visit=last&depth=20")
-  paths = analyst.get_json<Paths>(query.add_query_param("not_later", screen))
-  if paths.matched != sessions or not accounts_for(paths, sessions) { panic("a session is lost") }
-
-  compared = analyst.get_json<Comparison>(
-    with_unseen(
-      "/compare?screen={screen}&direction=before&visit=last&depth=20&base=0&target=1&not_later={screen}"
-    )
-  )
-  if compared != Comparison { base_sessions: sessions / 2, target_sessions: sessions / 2 } {
-    panic("the narrowed comparison is wrong")
-  }
-
+fn check_narrowed(screen: Text) {
+  paths = check_reports(Question { ..with_conditions(screen), not_later: [screen] })
   busiest = paths.beyond.screens[0]
-  branch = analyst.get_json<Paths>(query.add_query_param("follow", busiest.screen))
+  branch = Question { ..with_conditions(screen), follow: [busiest.screen] }.paths()
   if branch.matched != busiest.sessions or not accounts_for(branch, sessions) {
     panic("the branch is wrong")
   }
 }
 
-// Hides 10 screens, starting at number `first`.
-fn with_hidden(take query: Url, first: Int) -> Url {
-  for number in first..first + 10 {
-    query = query.add_query_param("hide", "SomeViewController{number}")
-  }
-
-  query
-}
-
 // Asks for both reports with 19 conditions and 10 screens hidden. Nobody saw those from number 50,
 // so hiding them leaves the most to hold.
-fn check_hidden(screen: Str) {
-  analyst = client("analyst")
+fn check_hidden(screen: Text) {
   for first in [0, 50] {
-    query = with_unseen("/paths?screen={screen}&direction=before&visit=last&depth=20")
-    paths = analyst.get_json<Paths>(with_hidden(query, first))
-    if paths.matched != sessions or not accounts_for(paths, sessions) {
-      panic("hiding lost a session")
-    }
-
+    hide = List.filled_by(10, at => screen_name(first + at))
+    paths = check_reports(Question { ..with_conditions(screen), hide })
     if paths.hidden.size != 10 or paths.beyond.screens.any(row => paths.hidden.has(row.screen)) {
       panic("a screen wasn't hidden")
-    }
-
-    both =
-      with_unseen("/compare?screen={screen}&direction=before&visit=last&depth=20&base=0&target=1")
-    compared = analyst.get_json<Comparison>(with_hidden(both, first))
-    if compared != Comparison { base_sessions: sessions / 2, target_sessions: sessions / 2 } {
-      panic("the comparison that hides screens is wrong")
     }
   }
 }
@@ -122,10 +107,10 @@ fn main() {
   check_crowd(reports: 6)
 
   // A shallow report comes last, since it can be made to pay for the memory that a deep one freed.
-  for depth in [20, 5] { _ = check_reports("help", depth) }
+  for depth in [20, 5] { _ = check_reports(Question { screen: "help", depth }) }
 
   post_sessions("circling", circling_through_pay)
-  if check_reports("pay", 20) != sessions { panic("a loop was missed") }
+  if check_reports(Question { screen: "pay" }).looping != sessions { panic("a loop was missed") }
   check_narrowed("pay")
   check_hidden("pay")
 
