@@ -18,7 +18,7 @@
 ## Other rules
 
 ### Sessions and tokens
-- The app numbers a session's views from 1. A session whose first stored view is number 3 begins with a gap, and a batch that has number 0 is refused.
+- A session whose first stored view is number 3 begins with a gap, and a batch that has number 0 is refused.
 - Views that are missing from the end of a session can't be noticed, so that session counts as ending, and `later` and `follow` can be false of it.
 - Sessions are kept for ever. Nothing deletes them.
 - Long sessions slow the others down: 20 one-view batches a second to the largest sessions leave room for about 40 others a second, down from 4,000.

@@ -1,35 +1,55 @@
 # App Screen Path Explorer
 
-An HTTP service that merges a mobile app's sessions into a tree of the paths before or after any
-screen. It folds repeated screens into loops, gathers rare branches as "other", shows missing views
-as gaps, and compares routes and backtracking between versions. A report can be narrowed to the
-sessions that did or didn't show other screens, and can hide the screens that only flash by.
+This HTTP service shows a mobile team what customers do before or after any screen of their app, such
+as just before they tap the help button. The app posts the screens that each anonymous session
+showed. An analyst picks a screen and a direction, and gets a tree of the routes that people took.
+The tree folds repeated screens into loops, gathers rare branches as "other" and shows missing views
+as gaps. A product manager can compare two versions of the app, even if screens were renamed in
+between. No report shows a session ID.
 
 ## Running it
+
+Build the service and start it:
 
     stet build
     APP_TOKENS=app:example-app-token ANALYST_TOKENS=ann:example-analyst-token \
       ADMIN_TOKENS=bo:example-admin-token tmp/main
 
-Each of those settings is a comma-separated list of `name:token`, so use long random tokens of your
-own. Callers send theirs as a bearer token. The service listens on `HOST` and `PORT`
-(127.0.0.1:8080), and keeps its data in the folder `DATA` (data). "Sizes" says how much memory to
-give it.
+Each of those settings is a comma-separated list of `name:token`, and callers send theirs as a bearer
+token. The service listens on `HOST` and `PORT` (127.0.0.1:8080), and keeps its data in the folder
+`DATA` (data). Before you use it for real, read "Running it in production".
 
-Have the app make each session ID at random, as a UUID. Anyone who has the app's token and can guess
-an ID can add to that session, and work out its screens from the replies.
+## A first report
 
-    curl 127.0.0.1:8080/views -H 'Authorization: Bearer example-app-token' --json '{
-      "session": "7f3a9c1e-52d4-4b8a-9e06-d1c7a40b83f5", "version": "4.1", "views": [
+The examples on this page build on each other. Start with an empty data folder, and run them in
+order in a second shell. They need curl and jq.
+
+The app numbers each session's views from 1, and posts them in batches. This customer tried to pay
+twice, and then asked for help:
+
+    curl -s 127.0.0.1:8080/views -H 'Authorization: Bearer example-app-token' --json '{
+      "session": "s1", "version": "4.1", "views": [
         {"sequence": 1, "screen": "home"},
-        {"sequence": 3, "screen": "pay"}, {"sequence": 4, "screen": "error"},
-        {"sequence": 5, "screen": "pay"}, {"sequence": 6, "screen": "error"},
-        {"sequence": 7, "screen": "HelpVC"}]}'
+        {"sequence": 2, "screen": "pay"}, {"sequence": 3, "screen": "error"},
+        {"sequence": 4, "screen": "pay"}, {"sequence": 5, "screen": "error"},
+        {"sequence": 6, "screen": "HelpVC"}]}'
 
-    curl -X PUT '127.0.0.1:8080/names?screen=HelpVC' \
+```json
+{"added": 6, "repeated": 0}
+```
+
+An administrator gives HelpVC the common name help:
+
+    curl -s -X PUT '127.0.0.1:8080/names?screen=HelpVC' \
       -H 'Authorization: Bearer example-admin-token' --json '{"common_name": "help"}'
 
-    curl '127.0.0.1:8080/paths?screen=help&direction=before&depth=2' \
+```json
+{"screen": "HelpVC", "common_name": "help"}
+```
+
+An analyst asks what came before help:
+
+    curl -s '127.0.0.1:8080/paths?screen=help&direction=before' \
       -H 'Authorization: Bearer example-analyst-token'
 
 ```json
@@ -39,14 +59,31 @@ an ID can add to that session, and work out its screens from the replies.
           "sessions": 1, "continuing": 1, "ending": 0, "other": 0, "branches": [
    {"kind": "loop", "screens": ["pay", "error"], "laps": [{"laps": 2, "sessions": 1}],
     "sessions": 1, "continuing": 1, "ending": 0, "other": 0, "branches": [
-     {"kind": "gap", "screens": [],
-      "sessions": 1, "continuing": 0, "ending": 0, "other": 1, "branches": []}]}]},
+     {"kind": "screen", "screens": ["home"],
+      "sessions": 1, "continuing": 0, "ending": 1, "other": 0, "branches": []}]}]},
  "beyond": {"screens": [{"screen": "error", "sessions": 1}], "other": 0, "gap": 0, "ending": 0},
- "looping": 1, "backtracking": 1, "gapped": 1,
+ "looping": 1, "backtracking": 1, "gapped": 0,
  "loops": [{"screens": ["error", "pay"], "sessions": 1}],
  "backtracks": [{"screen": "error", "via": "pay", "sessions": 1},
                 {"screen": "pay", "via": "error", "sessions": 1}]}
 ```
+
+The tree reads back in time, from help through two laps of pay and error to home.
+
+The other examples use these two shell functions. `post` takes a session ID, a version and the
+session's screens, where _ is a view that never arrived. `ask` gets a report.
+
+    post() {
+      session=$1 version=$2 views= number=0
+      shift 2
+      for screen in "$@"; do
+        number=$((number + 1))
+        [ "$screen" = _ ] || views="$views,{\"sequence\": $number, \"screen\": \"$screen\"}"
+      done
+      curl -fsS -o /dev/null 127.0.0.1:8080/views -H 'Authorization: Bearer example-app-token' \
+        --json "{\"session\": \"$session\", \"version\": \"$version\", \"views\": [${views#,}]}"
+    }
+    ask() { curl -s "127.0.0.1:8080$1" -H 'Authorization: Bearer example-analyst-token'; }
 
 ## Routes
 
@@ -105,32 +142,35 @@ an empty value. Only POST /views and /healthz ignore the query.
   the chosen view if there's no `follow`. It lists the 50 most common `screens`, with ties in the
   order of /screens, and the rest are `other`. `gap` is those with a missing view there, and `ending`
   those with nothing further. Folding, `depth` and `min_percent` don't affect it.
-- **A comparison** gives `looping`, `backtracking`, `gapped`, `loops`, `backtracks` and `routes` as
-  sessions and a percentage of those matched in each version, with the `change` in points. `routes`
-  has each path that's in either version's tree. The lists start with the largest change. `matched`,
-  `left_out` and `unsure` have the same form, but are percentages of all three together.
 
 ## Narrowing a report
 
-Say that five sessions are stored, where _ is a missing view:
+Conditions narrow a report to the sessions that did or didn't show other screens. Post four more
+sessions, which makes five that reached help:
 
-    home pay error help
-    home pay error pay error help
-    home cards help
-    help
-    home _ help
+    post s2 4.1 home pay error help
+    post s3 4.1 home cards help
+    post s4 4.1 help
+    post s5 4.1 home _ help
 
 What came just before help? The tree splits the answer between a screen and a loop, so read `beyond`:
 
-    curl '127.0.0.1:8080/paths?screen=help&direction=before' \
-      -H 'Authorization: Bearer example-analyst-token'
+    ask '/paths?screen=help&direction=before' | jq .beyond
 
 ```json
 {"screens": [{"screen": "error", "sessions": 2}, {"screen": "cards", "sessions": 1}],
  "other": 0, "gap": 1, "ending": 1}
 ```
 
-Pick one of those screens and add it as `follow`, and go on the same way until one branch is left:
+Pick one of those screens, and add it as `follow`:
+
+    ask '/paths?screen=help&direction=before&follow=error' | jq '{matched, left_out, unsure}'
+
+```json
+{"matched": 2, "left_out": 2, "unsure": 1}
+```
+
+Go on the same way until one branch is left:
 
 | Added to the query | `matched` | `left_out` | `unsure` | `beyond` |
 |-|-|-|-|-|
@@ -160,18 +200,16 @@ leaves nobody out if the screen is called done. If `unseen` isn't empty, look fo
 
 ## Hiding screens
 
-A spinner that shows only when the network is slow splits one route into several. Say that three
-sessions are stored:
+A spinner that shows only when the network is slow splits one route into several:
 
-    review spinner done
-    review done
-    review spinner spinner done
+    post s6 4.1 review spinner done
+    post s7 4.1 review done
+    post s8 4.1 review spinner spinner done
 
 After review, the tree has three branches, and `follow=done` matches just one session. So hide the
 spinner:
 
-    curl '127.0.0.1:8080/paths?screen=review&direction=after&hide=spinner' \
-      -H 'Authorization: Bearer example-analyst-token'
+    ask '/paths?screen=review&direction=after&hide=spinner'
 
 ```json
 {"screen": "review", "direction": "after", "hidden": ["spinner"], "unseen": [],
@@ -196,6 +234,25 @@ three, and pay, spinner, pay is pay twice running. Nothing that's stored changes
 - Repeats count toward the 10 values, and those don't count toward the 20 conditions. More than 10
   gets a 400 that names `hide`. So does hiding the chosen screen, or one that a condition names,
   under any of its names. Hiding a screen that nobody saw isn't an error.
+
+## Comparing versions
+
+Say that version 4.2 was meant to stop customers from going round in circles. Post two of its
+sessions, and compare what came before help:
+
+    post s9 4.2 home pay error help
+    post s10 4.2 home cards help
+    ask '/compare?screen=help&direction=before&base=4.1&target=4.2' | jq .looping
+
+```json
+{"base": {"sessions": 1, "percent": 20}, "target": {"sessions": 0, "percent": 0}, "change": -20}
+```
+
+A comparison gives `looping`, `backtracking`, `gapped`, `loops`, `backtracks` and `routes` as
+sessions and a percentage of those matched in each version, with the `change` in points. `routes`
+has each path that's in either version's tree. The lists start with the largest change. `matched`,
+`left_out` and `unsure` have the same form, but are percentages of all three together.
+`base_sessions` and `target_sessions` repeat the sessions in `matched`.
 
 ## Watching it
 
