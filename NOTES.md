@@ -19,11 +19,8 @@
 
 ### Sessions and tokens
 - A session whose first stored view is number 3 begins with a gap, and a batch that has number 0 is refused.
-- Views that are missing from the end of a session can't be noticed, so that session counts as ending, and `later` and `follow` can be false of it.
-- Sessions are kept for ever. Nothing deletes them.
 - Long sessions slow the others down: 20 one-view batches a second to the largest sessions leave room for about 40 others a second, down from 4,000.
 - Only the app's token stops made-up views, and anyone can take it out of the app. It can't read a report, but it can skew the reports or fill the disk. Every phone shares it, so there's no quota. Holding back a phone that floods the service is the job of the bank's gateway.
-- The app is told when a batch repeats or contradicts what's stored. So someone with the app's token and a session's ID can test guesses at its version and screens, without changing it.
 - A token has one role. The server doesn't start if one is in two of its lists.
 
 ### Names

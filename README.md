@@ -90,7 +90,7 @@ session's screens, where _ is a view that never arrived. `ask` gets a report.
 | Route | Who | What it does |
 |-|-|-|
 | `POST /views` | The app | Stores up to 1,000 views of one session, in any order. A retry is harmless. A batch that contradicts a stored view or version gets 409, and none of it is stored |
-| `GET /screens` | Staff | Lists each screen in each version, with its common name and its sessions. A page has `limit` rows, 200 by default and up to 1,000. Pass `next` as `cursor` for another |
+| `GET /screens` | Staff | Lists each screen in each version, with its common name and its sessions. A page has `limit` rows, 200 by default and up to 1,000. Pass `next` as `cursor` for another. A junk `cursor` can give the first page, and no error |
 | `GET /paths` | Staff | The tree, with its loops, its backtracks and what could be followed next. Pass `version` to see just one |
 | `GET /compare` | Staff | Compares the versions `base` and `target` |
 | `GET /names` | Staff | Lists the mappings |
@@ -180,7 +180,9 @@ Go on the same way until one branch is left:
 
 The report is the one that it would be if only the matched sessions were stored. Its tree still
 starts at help, and following a rare screen opens up what was under `other`. To ask about customers
-who hit an error and never paid, use `screen=error&direction=after&not_later=done`.
+who hit an error and never paid, use `screen=error&direction=after&not_later=done`. **A session
+that's still going, or whose last views were lost, then counts as never paying,** since nothing
+shows that views are missing from the end of a session. In the tree, it counts as `ending`.
 
 Conditions are judged from the view that `visit` picks, which is neither earlier nor later than
 itself, and `depth` doesn't limit them. A missing view could have shown anything, so:
@@ -254,7 +256,26 @@ has each path that's in either version's tree. The lists start with the largest 
 `left_out` and `unsure` have the same form, but are percentages of all three together.
 `base_sessions` and `target_sessions` repeat the sessions in `matched`.
 
-## Watching it
+A plain route can seem to vanish because it became part of a loop. If customers used to come to help
+from one error, and now come from two laps of pay and error, the route "error" falls to 0%. To see
+what really came next, ask /paths for each `version` and read `beyond`.
+
+Comparing few, varied sessions can give a very large reply, since no route is then rare. With 1,000
+in each version, `depth=20&min_percent=0.1` gave about 25 MB.
+
+## Running it in production
+
+Use long random tokens of your own. Have the app make each session ID at random, as a UUID. Anyone
+who has the app's token and can guess an ID can add to that session, and work out its version and
+screens from the replies, even without changing it.
+
+### Keeping the data safe
+
+**Copy the data folder only while the service is stopped,** or the copy may not open. After the
+first start, set `DATA_THERE=1`. The service then won't start if its data is missing, where it would
+otherwise begin again with none.
+
+### Watching it
 
 /healthz gives 503 for 60 seconds after any batch that the store failed to save, starting within a
 second, and then 200 again. The log says what went wrong, and reports are still answered meanwhile.
@@ -263,12 +284,7 @@ A batch that's refused for its token, its contents or a merely busy server doesn
 **The trouble is noticed only when a batch is sent.** After a minute without one, /healthz says `ok`
 even if no view could be saved.
 
-This tests a busy server, and is too slow for the gate:
-
-    stet build && rm -rf tmp/busy
-    PROGRAM=tmp/main DATA=tmp/busy PORT=8123 URL=http://127.0.0.1:8123 stet run slow/busy.stet
-
-## Sizes
+### Sizes
 
 A session has up to 10,000 views. A session ID takes up to 128 bytes, a version 64 and a screen's
 name 200. Each batch rewrites its whole session while other batches wait, which takes 50 ms for the
@@ -278,6 +294,9 @@ A report reads every session that showed its screen in its versions and days, ma
 may take two minutes and 2 GiB. If one needs more, it's refused, so ask for fewer days or less
 depth. One that takes over 10 s can also get 503 if the store compacts its files meanwhile, as it
 does about a minute after a start, so ask again.
+
+Sessions are never deleted, so a report over all days keeps growing. At depth 20, one got 507 at 1.4
+million varied sessions.
 
 At most two reports run at once, counting both routes, and the others wait their turn. Waiting
 counts toward a report's two minutes, after which it gets 504. No other route waits for a turn.
@@ -291,11 +310,7 @@ the service never used over 3.5 GB. With 6G, some got 507.
 On four cores, the service stored 4,000 sessions of about 20 views a second, and a million of them
 took 1 GB of disk. A tree of all of those took 7 to 13 s, by how varied they were, or 12 to 18 s and
 up to 1.8 GB of memory at depth 20. With 20 conditions that every session met, that took 19 s in the
-same memory, and with 10 screens hidden as well, it took no longer. This tests that size, also with
-a different loop in nearly every session, and is too slow for the gate:
-
-    stet build && rm -rf tmp/million
-    PROGRAM=tmp/main DATA=tmp/million PORT=8123 URL=http://127.0.0.1:8123 stet run slow/million.stet
+same memory, and with 10 screens hidden as well, it took no longer.
 
 ## What's proved, and what isn't
 
@@ -417,3 +432,21 @@ conditions, hidden screens and ranges of days. The model leaves out the order of
 The claims are at the top of their functions, src/gaps_spec.stet says what rule 2 means,
 src/conditions.stet and src/hiding_spec.stet do that for rules 10 and 11, and src/proofs/ has the longer
 lemmas. `stet prove --list-claims` prints them all.
+
+## Working on it
+
+NOTES.md lists the rules that must always hold. A change has to pass these two commands:
+
+    stet prove --thorough
+    stet test --thorough --scripts
+
+Two more tests are too slow for every change. The first floods the server for about a minute. The
+second takes up to a quarter of an hour, and asks for the largest reports on a million sessions.
+
+    stet build && rm -rf tmp/busy tmp/million
+    PROGRAM=tmp/main DATA=tmp/busy PORT=8123 URL=http://127.0.0.1:8123 stet run slow/busy.stet
+    PROGRAM=tmp/main DATA=tmp/million PORT=8123 URL=http://127.0.0.1:8123 stet run slow/million.stet
+
+To follow a report through the code, start at src/paths.stet or src/compare.stet. Each claim is at
+the top of its function, and src/proofs/ has the longer lemmas. src/scenes/ tests the whole server,
+with a file for each subject, and the scripts in test/ run the built program.

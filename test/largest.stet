@@ -1,5 +1,5 @@
 // Runs the built server on real sockets and files, with the largest session that it accepts and a
-// few thousand ordinary ones. Tests of behavior, races and failures are in src/main.tests.
+// few thousand ordinary ones. Tests of behavior, races and failures are in src/scenes/.
 import exec
 import random
 import tasks
