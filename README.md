@@ -312,126 +312,53 @@ took 1 GB of disk. A tree of all of those took 7 to 13 s, by how varied they wer
 up to 1.8 GB of memory at depth 20. With 20 conditions that every session met, that took 19 s in the
 same memory, and with 10 screens hidden as well, it took no longer.
 
-## What's proved, and what isn't
+## What's proved, and what's only tested
 
-The numbers are those of the rules in NOTES.md. A proof covers the calls that return, and takes the
-store's word for what its tables do.
+A report finds the stored sessions, works out each one's route from the chosen view, and counts
+those routes. Working out a route is proved for every input, and so is making the tree and the lists
+from the routes. **No proof covers a whole report, from the query to the reply,** so every number in
+a reply also rests on tests.
 
-**No proof covers a whole report, from the query to the reply.** A report finds the stored sessions,
-works out each one's route from the chosen view, and counts those routes. Working out a route is
-proved, and so is making the tree and the lists from the routes. That it finds the right sessions,
-counts each once and puts each answer in the right field is only tested, so every number in a reply
-also rests on tests.
+The numbers below are those of the rules in NOTES.md. A proof covers the calls that return, and
+takes the store's word for what its tables do. `stet prove --list-claims` prints the exact claims.
 
-### Proved, for every input
+### Proved
 
-About any report:
+- **The counts add up (1, 3).** At every node, the sessions that continue, end or are other add up
+  to those that arrived. The tree's root and `beyond` each add up to `matched`.
+- **No report crosses a gap or makes up a loop (2).** Some stored session took each direct step,
+  loop and backtrack that's shown, with no view missing and only hidden ones in between.
+- **A route is what the customer saw (4, 6).** Unfolding it gives back that session's screens and
+  gaps as far as the depth, under their common names, and less just the hidden ones.
+- **The routes that were found are counted correctly (9, 12).** Each node, loop and backtrack has the
+  right number of sessions, and so has `gapped`. A comparison has the right rows, percentages and
+  changes.
+- **Conditions work as this page says, and a gap is never evidence (10).** A session that's matched
+  or left out still is, whatever fills its gaps, unless that changes which view is the chosen one.
+- **A screen in `hidden` is in no tree, route, loop, backtrack or `beyond` (11).**
+- **`unseen` has just the conditions' screens that no stored session showed (13).**
+- **No request loses or changes a stored view (5, 8).** A batch adds just its own views, in whatever
+  order they arrive, and each screen's count stays the number of sessions that showed it.
+- **No route is left open (7).** All but /healthz ask the caller to sign in, and all that write,
+  apart from POST /views, ask for the administrator's role.
 
-- **Counts add up (1).** At every node of a tree, the sessions that continue, end or are other add up
-  to those that arrived. None is negative, and the branches add up to those that continue.
-- **No report crosses a gap or makes up a loop (2).** For each direct step, loop and backtrack
-  that it shows, a stored session showed those screens in that order, with no view missing and only
-  hidden ones in between. For a loop, that's two whole laps.
-- **A hidden screen appears nowhere but in `hidden` (11).** None of the names that `hidden` lists is
-  the reply's `screen`, or in its tree, `beyond`, loops, backtracks or `routes`. That `hidden` lists
-  what you asked to hide is only tested. So is keeping those out of `unseen`, which is done by
-  refusing to hide a screen that a condition names.
-- **`unseen` has just the conditions' screens that no stored session showed (13),** under any name,
-  in any version or on any day. That takes the conditions as already under their common names.
-- **`beyond` adds up to `matched` (3),** and so does the tree's root. That matched, left out and
-  unsure add up is only tested.
-
-About each session in a report:
-
-- **Its route is what the customer saw (2, 4, 6).** Each counted route is a stored, matched
-  session's. It starts at the first or last view of the screen under any of its names, has every
-  screen under its common name, and skips just the hidden views. It has a gap just where a number is
-  missing before the session's last stored view, and never two gaps in a row.
-- **Folding hides nothing (4).** Unfolding a route gives back exactly its screens and gaps, as far as
-  its depth. If a loop of up to 20 screens starts where a step does, it's folded. Of several, the one
-  that covers most views wins, and then the one with fewest screens. No loop is folded at the chosen
-  view, or inside another.
-- **Its stretch has a gap only if a view is missing on that side (12).** If it has none, then no view
-  is missing between the chosen one and the stretch's end, or anywhere on that side if the route ends
-  within the depth. Views that are missing from a session's end aren't a gap.
-- **It's matched, left out or unsure as "Narrowing a report" says.** `follow` passes over just the
-  hidden views, and so does `beyond` in finding what came next.
-- **A gap is never evidence (10).** A session that's matched or left out still is, whatever screens
-  fill its gaps, unless one of them becomes the chosen view. Views that are missing from the end
-  aren't a gap, so those can change the answer.
-
-About counting the routes that a report found:
-
-- **The tree has the right numbers.** Each node has just the sessions whose routes begin that way,
-  and `ending` is just those that end there. A step has one branch if it has at least `min_sessions`,
-  and otherwise none.
-- **Every loop of up to 20 screens is counted, however it's folded (9).** Its number is the sessions
-  that went round it twice anywhere in their stretch, each once, whichever screen they entered it by.
-  Only its shortest form is counted. `looping` is the sessions that have any such loop, even one
-  that's too rare for `loops` to list.
-- **So is every backtrack,** once for each session that has it.
-- **`gapped` is just the sessions that have a gap in their stretch (12),** each once.
-- **A comparison has the right rows.** It has one for each route, loop and backtrack that's common in
-  either version, and no others. Each has the right sessions, percentages and change, and the largest
-  change is first. Matched, left out and unsure are each the right percentage of all three together.
-- **`beyond` lists the 50 most common screens that it counted,** by number and then by name.
-
-About the stored data and who can reach it:
-
-- **A batch adds just its own views (3, 5).** Recording a well-formed batch fails only if it
-  contradicts itself or what's stored. Otherwise the session has just its earlier views and the
-  batch's, and keeps its version and day. No other session changes, and the order in which views
-  arrive makes no difference. No request loses or changes a stored view.
-- **Each screen's count is the number of sessions that showed it (8),** in each version, after any
-  requests to a store that began empty.
-- **A report knows where to look (3, 6).** Each session is indexed by every screen that it showed. A
-  screen's names and versions are each listed once, with none missed. A session that showed it under
-  two names counts under just one, given that no common name is itself mapped.
-- **No route is left open (7).** All but GET /healthz ask the caller to sign in, and all that write,
-  apart from POST /views, ask for the role that's set aside for administrators. Checking a token, and
-  who gets which role, are only tested.
-- **A report only gathers its routes while it has a turn.** That there are two turns in all, and that
-  each is given back, is only tested.
-- **A report gets time to free its memory.** Its limits allow a second for each 100 MB that it may
-  use. That doesn't prove that it finishes.
-
-### Checked at every change to the data, which is refused otherwise
-
-- No stored view is lost or changed, and the screen counts move with the sessions. Both are also
-  proved.
-- Only an administrator changes a mapping, and no common name is itself mapped.
+Two more rules are checked at every change to the data, which is refused if it breaks one. Only an
+administrator changes a mapping, and no common name is itself mapped.
 
 ### Only tested
 
-- **That a report finds every session once, and only those of its versions and days (3, 9).** A
-  proof can't see which rows an index on disk gives, so it stops short of the code that counts the
-  routes.
-- **That each of those sessions is added to the count for its verdict, so that matched, left out and
-  unsure add up, whatever is hidden (3),** and that a matched one is added to the right part of
-  `beyond`.
-- Passing a query's parameters, those routes and the threshold on to the proved code, and putting
-  each of its answers in the right field of the reply. That includes putting the chosen screen, the
-  conditions and the screens to hide under common names.
-- Refusing unknown and empty parameters, over 20 conditions, and a `hide` that isn't allowed.
-- That /screens orders names as `beyond`, `hidden` and `unseen` do.
-- A loop's `laps` in the tree, the order of branches and of the lists in /paths, and that no list
-  has a row twice.
-- That a wrong token is refused, that only the app posts views, that only staff read reports, and
-  that only an administrator's token has the administrator's role (7).
-- That no reply to staff depends on a session's ID.
-- That POST /views records a batch before it acknowledges it (5), and with today's date.
-- A batch's `added` and `repeated`, and the replies of /screens and /names.
-- Races, and that acknowledged views outlast crashes and disk failures (5).
-- When /healthz fails, and for how long.
-- That a report on a million sessions finishes within its limits, alone or as one of six at once.
+- A report finds just the sessions of its versions and days. It counts each of them once, as
+  matched, left out or unsure, and puts a matched one in the right part of `beyond` (3, 9, 12).
+- A bad query is refused. A good one reaches the proved code with its screens under their common
+  names, and each answer goes in the right field of the reply (6, 11, 13).
+- A loop's `laps` are right, no list has a row twice, and branches and ties are in the right order.
+- Each token gets just its own role, and no reply to staff depends on a session's ID (7).
+- A batch is saved before it's acknowledged, and outlasts races, crashes and disk failures (5).
+- /views, /screens, /names and /healthz reply as this page says.
+- Two reports run at a time, and those on a million sessions finish within their limits.
 
-Both reports are compared with a plain model (src/model.tests) on generated sessions, mappings,
-conditions, hidden screens and ranges of days. The model leaves out the order of ties, except in
-`beyond`.
-
-The claims are at the top of their functions, src/gaps_spec.stet says what rule 2 means,
-src/conditions.stet and src/hiding_spec.stet do that for rules 10 and 11, and src/proofs/ has the longer
-lemmas. `stet prove --list-claims` prints them all.
+The tests also compare both reports with a slow, plain model (src/model.tests), on generated
+sessions, mappings, conditions, hidden screens and ranges of days.
 
 ## Working on it
 
