@@ -248,9 +248,10 @@ pub proof fn missing_views_change_no_verdict(
   claim conditions.judge(stored, start, walker) is :unsure
     or conditions.judge(stored, start, walker) == conditions.judge(fuller, same_start, walker)
 
-  all_in_order(stored)
   all_in_order(fuller)
   chosen = stored.views[start].sequence
+
+  // Both lemmas start from this.
   prove only_fills_gaps(fuller, stored)
   sides_are_settled(stored, fuller, chosen, walker.common_names)
   follow_is_settled(conditions.follow, 0, stored, fuller, chosen, walker)
