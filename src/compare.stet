@@ -83,8 +83,15 @@ fn find_comparison(
   in_base = selection.count_sessions(state, selected, versions.base)
   in_target = selection.count_sessions(state, selected, versions.target)
   (base, target) = (Cohort(in_base), Cohort(in_target))
-  unseen = find_unseen(selected.conditions, state)
-  compared = try comparison.compare(selected, base, target, min_percent)
+  found = Reply {
+    screen: selected.screen,
+    direction: selected.direction,
+    hidden: selected.hidden,
+    unseen: find_unseen(selected.conditions, state),
+    compared: format.Flat(try comparison.compare(selected, base, target, min_percent)),
+  }
+
+  spec compared = found.compared.value
   proof gaps_spec.comparison_has_only_seen_rows(
     compared, base.flows, target.flows, min_percent, state, selected,
   )
@@ -93,6 +100,5 @@ fn find_comparison(
   proof hiding_spec.taken_flows_avoid(base.flows, state, selected)
   proof hiding_spec.taken_flows_avoid(target.flows, state, selected)
   proof hiding_spec.compared_rows_avoid(compared, base.flows, target.flows, min_percent, selected)
-  Selection { screen, direction, hidden, .. } = selected
-  Reply { screen, direction, hidden, unseen, compared: format.Flat(compared) }
+  found
 }
