@@ -1,7 +1,7 @@
 # App Screen Path Explorer
 
-This HTTP service shows a mobile team what customers do before or after any screen of their app, such
-as just before they tap the help button. The app posts the screens that each anonymous session
+This HTTP service shows a mobile team what customers do before or after any screen of their app,
+such as just before they tap the help button. The app posts the screens that each anonymous session
 showed. An analyst picks a screen and a direction, and gets a tree of the routes that people took.
 The tree folds repeated screens into loops, gathers rare branches as "other" and shows missing views
 as gaps. A product manager can compare two versions of the app, even if screens were renamed in
@@ -15,14 +15,14 @@ Build the service and start it:
     APP_TOKENS=app:example-app-token ANALYST_TOKENS=ann:example-analyst-token \
       ADMIN_TOKENS=bo:example-admin-token tmp/main
 
-Each of those settings is a comma-separated list of `name:token`, and callers send theirs as a bearer
-token. The service listens on `HOST` and `PORT` (127.0.0.1:8080), and keeps its data in the folder
-`DATA` (data). Before you use it for real, read "Running it in production".
+Each of those settings is a comma-separated list of `name:token`, and callers send theirs as a
+bearer token. The service listens on `HOST` and `PORT` (127.0.0.1:8080), and keeps its data in the
+folder `DATA` (data). Before you use it for real, read "Running it in production".
 
 ## A first report
 
 The examples on this page build on each other. Start with an empty data folder, and run them in
-order in a second shell. They need curl and jq.
+order in a second shell. They need jq, and curl 7.82 or later.
 
 The app numbers each session's views from 1, and posts them in batches. This customer tried to pay
 twice, and then asked for help:
@@ -153,7 +153,8 @@ sessions, which makes five that reached help:
     post s4 4.1 help
     post s5 4.1 home _ help
 
-What came just before help? The tree splits the answer between a screen and a loop, so read `beyond`:
+What came just before help? The tree splits the answer between a screen and a loop, so read
+`beyond`:
 
     ask '/paths?screen=help&direction=before' | jq .beyond
 
@@ -329,7 +330,7 @@ takes the store's word for what its tables do. `stet prove --list-claims` prints
 - **No report crosses a gap or makes up a loop (2).** Some stored session took each direct step,
   loop and backtrack that's shown, with no view missing and only hidden ones in between.
 - **A route is what the customer saw (4, 6).** Unfolding it gives back that session's screens and
-  gaps as far as the depth, under their common names, and less just the hidden ones.
+  gaps as far as the depth, under their common names. Only the hidden screens are left out.
 - **The routes that were found are counted correctly (9, 12).** Each node, loop and backtrack has the
   right number of sessions, and so has `gapped`. A comparison has the right rows, percentages and
   changes.
@@ -354,8 +355,8 @@ administrator changes a mapping, and no common name is itself mapped.
 - A loop's `laps` are right, no list has a row twice, and branches and ties are in the right order.
 - Each token gets just its own role, and no reply to staff depends on a session's ID (7).
 - A batch is saved before it's acknowledged, and outlasts races, crashes and disk failures (5).
-- /views, /screens, /names and /healthz reply as this page says.
-- Two reports run at a time, and those on a million sessions finish within their limits.
+- The routes /views, /screens, /names and /healthz reply as this page says.
+- At most two reports run at once, and those on a million sessions finish within their limits.
 
 The tests also compare both reports with a slow, plain model (src/model.tests), on generated
 sessions, mappings, conditions, hidden screens and ranges of days.
