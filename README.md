@@ -334,8 +334,10 @@ takes the store's word for what its tables do. `stet prove --list-claims` prints
 - **The routes that were found are counted correctly (9, 12).** Each node, loop and backtrack has the
   right number of sessions, and so has `gapped`. A comparison has the right rows, percentages and
   changes.
-- **Conditions work as this page says, and a gap is never evidence (10).** A session that's matched
-  or left out still is, whatever fills its gaps, unless that changes which view is the chosen one.
+- **Each session is matched, left out or unsure by the rules in "Narrowing a report".**
+- **A gap is never evidence (10).** A session that's matched or left out still is, whatever fills
+  its gaps, unless that changes which view is the chosen one. Views that are missing from its end
+  aren't a gap, so those can change the answer.
 - **A screen in `hidden` is in no tree, route, loop, backtrack or `beyond` (11).**
 - **`unseen` has just the conditions' screens that no stored session showed (13).**
 - **No request loses or changes a stored view (5, 8).** A batch adds just its own views, in whatever
